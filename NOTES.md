@@ -1,0 +1,14 @@
+# Notes
+
+## Open questions
+- **Should the coder also shrink repeated phrases?** SPEC.md speaks of "repeated text", but asks for "a simple run coder". It codes runs of one byte, so padding, indents and ruled lines shrink, and a sentence that appears twice doesn't.
+- **Should a volume outlive its program?** SPEC.md has a simulated disk, and says nothing of restarts or disk faults. So the disk and the map are in memory, the disk never fails, and a volume can't be saved or reopened.
+
+## Rules that must always hold
+1. I read back exactly what I last wrote to a block, whatever has been overwritten or repacked since.
+2. Reading a block takes at most one sector read.
+3. A write that can't find room fails, and every block still reads as it did before.
+4. A block that doesn't shrink is stored as it is, so no block ever costs me more than one sector.
+5. The free space that I'm shown is true: overwritten contents don't count as used, and no sector is ever lost.
+6. Repacking gives back the sectors that are mostly dead, and never leaves me with fewer free ones.
+7. A fragment goes to the open sector that it fits most tightly.

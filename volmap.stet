@@ -1,0 +1,4 @@
+// A block volume that compresses each block, and packs the fragments into the sectors of a
+// simulated disk.
+
+pub module
