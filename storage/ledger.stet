@@ -1,0 +1,59 @@
+// Accounts for the disk's space. A sector's room is every byte of it that isn't live, whether that
+// was never filled or has been overwritten. A sector with nothing live in it is free.
+
+import ./max_tree { MaxTree }
+
+pub type Ledger {
+  sector_size: Size,
+  free: List<u32>,
+
+  // The room in each sector that's in use. A free sector has 0, so that searches pass over it.
+  rooms: MaxTree,
+
+  // The free sectors and the room in the others, added up.
+  pub readonly free_bytes: Size,
+}
+
+pub fn Ledger.new(sector_count: Size, sector_size: Size) -> Ledger {
+  Ledger {
+    sector_size,
+    free: List.filled_by(sector_count, i => u32(sector_count - 1 - i)),
+    rooms: MaxTree.new(sector_count),
+    free_bytes: sector_count * sector_size,
+  }
+}
+
+pub fn Ledger.free_sectors(self) -> Size { @free.size }
+
+// These two are only for a sector that's in use.
+pub fn Ledger.room(self, sector: Size) -> Size { @rooms.get(sector) }
+pub fn Ledger.live_bytes(self, sector: Size) -> Size { @sector_size - @room(sector) }
+
+// Returns the sector in use that has the most room, or none if they're all full.
+pub fn Ledger.roomiest(self) -> Size? { @rooms.find_max() }
+pub fn Ledger.roomiest_except(self, sector: Size) -> Size? { @rooms.find_max_except(sector) }
+
+// Puts a free sector to use, if there is one. The caller then has to charge something to it.
+pub fn Ledger.allocate(edit self) -> Size? {
+  sector = try @free.pop()
+  @rooms.set(sector, @sector_size)
+  Int(sector)
+}
+
+pub fn Ledger.charge(edit self, sector: Size, bytes: Size) {
+  require bytes <= @room(sector)
+
+  @rooms.set(sector, @room(sector) - bytes)
+  @free_bytes -= bytes
+}
+
+// Records that some bytes are dead, and returns whether that has freed their sector.
+pub fn Ledger.refund(edit self, sector: Size, bytes: Size) -> Bool {
+  require bytes <= @live_bytes(sector)
+
+  is_freed = bytes == @live_bytes(sector)
+  @rooms.set(sector, if is_freed { 0 } else { @room(sector) + bytes })
+  if is_freed { @free.push(u32(sector)) }
+  @free_bytes += bytes
+  is_freed
+}
