@@ -2,3 +2,121 @@
 // simulated disk.
 
 pub module
+
+import ./storage/store { Store }
+
+// Blocks and sectors are numbered in 32 bits.
+pub type Count = Int where 1 <= it <= 1 << 32
+
+// An offset in a sector has 16 bits.
+pub type BlockSize = Int where 1 <= it <= 1 << 16
+
+pub data Options {
+  // There can be more blocks than sectors, since most blocks take only part of one.
+  block_count: Count,
+  sector_count: Count,
+
+  // A sector has this size too, so that a block that doesn't shrink is still one read.
+  block_size: BlockSize = 4096,
+}
+
+pub data Space {
+  // What the blocks' current contents take on the disk.
+  used_bytes: Size,
+
+  // All the rest of the disk.
+  free_bytes: Size,
+
+  // Sectors with nothing live in them. At least this many more writes will succeed.
+  free_sectors: Size,
+}
+
+pub data NoSuchBlock { block: Int, block_count: Size }
+pub data WrongSize { size: Size, block_size: Size }
+pub data NoRoom { needed_bytes: Size, free_bytes: Size }
+
+NoSuchBlock is Shown {
+  fn text(self) -> Text { "there's no block {@block} in a volume of {@block_count}" }
+}
+
+WrongSize is Shown {
+  fn text(self) -> Text { "a block has {@block_size} bytes, and not {@size}" }
+}
+
+NoRoom is Shown {
+  fn text(self) -> Text {
+    "no sector has room for {@needed_bytes} bytes ({@free_bytes} are free on the whole disk)"
+  }
+}
+
+pub type Volume { pub readonly options: Options, store: Store }
+
+// Makes a volume on a new disk. Every block starts as zeros.
+pub fn Volume.new(options: Options) -> Volume {
+  store = Store.new(options.block_count, options.sector_count, options.block_size)
+  Volume { options, store }
+}
+
+pub fn Volume.read(edit self, block: Int) -> List<u8> fails NoSuchBlock {
+  claim @sector_reads() <= (old self).sector_reads() + 1
+  claim fails == not 0 <= block < @options.block_count
+
+  @check_block(block)
+  var contents = List.filled(@options.block_size, u8(0))
+  @load(block, edit contents)
+  contents
+}
+
+// Does what `read` does, into a buffer of the block size.
+pub fn Volume.read_into(edit self, block: Int, edit out: [u8]) fails NoSuchBlock | WrongSize {
+  claim @sector_reads() <= (old self).sector_reads() + 1
+  claim succeeds == (0 <= block < @options.block_count and out.size == @options.block_size)
+
+  @check_block(block)
+  @check_size(out.size)
+  @load(block, edit out)
+}
+
+// Replaces a block's contents. If it fails, every block reads as it did before.
+pub fn Volume.write(edit self, block: Int, contents: [u8]) fails NoSuchBlock | WrongSize | NoRoom {
+  @check_block(block)
+  @check_size(contents.size)
+  if not @store.put(block, contents) {
+    fail NoRoom { needed_bytes: contents.size, free_bytes: @store.ledger.free_bytes }
+  }
+}
+
+// Sets a block to zeros, which take no space.
+pub fn Volume.discard(edit self, block: Int) fails NoSuchBlock {
+  @check_block(block)
+  @store.remove(block)
+}
+
+pub fn Volume.space(self) -> Space {
+  free_bytes = @store.ledger.free_bytes
+  Space {
+    used_bytes: @options.sector_count * @options.block_size - free_bytes,
+    free_bytes,
+    free_sectors: @store.ledger.free_sectors(),
+  }
+}
+
+// How many sectors the disk has read and written so far.
+pub fn Volume.sector_reads(self) -> Size { @store.disk.reads }
+pub fn Volume.sector_writes(self) -> Size { @store.disk.writes }
+
+// How much memory the map from blocks to sectors takes.
+pub fn Volume.map_bytes(self) -> Size { @store.map.memory_bytes() }
+
+fn Volume.load(edit self, block: Size, edit out: [u8]) {
+  @store.get(block, stored => if stored.is_empty() { out.fill(0) } else { out.copy_from(stored) })
+}
+
+fn Volume.check_block(self, block: Int) {
+  block_count = @options.block_count
+  if not 0 <= block < block_count { fail NoSuchBlock { block, block_count } }
+}
+
+fn Volume.check_size(self, size: Size) {
+  if size != @options.block_size { fail WrongSize { size, block_size: @options.block_size } }
+}
