@@ -3,6 +3,7 @@
 
 pub module
 
+import ./storage/run_coder
 import ./storage/store { Store }
 
 // Blocks and sectors are numbered in 32 bits.
@@ -18,13 +19,18 @@ pub data Options {
 
   // A sector has this size too, so that a block that doesn't shrink is still one read.
   block_size: BlockSize = 4096,
+
+  // How many sectors compete for new fragments. More of them pack tighter, but each takes a sector
+  // of memory, and is looked at by every read and write.
+  open_sectors: Count = 8,
 }
 
 pub data Space {
-  // What the blocks' current contents take on the disk.
+  // What the blocks' current contents take on the disk, with their slots.
   used_bytes: Size,
 
-  // All the rest of the disk.
+  // All the rest of the disk, including what overwrites have left dead. A block can't span sectors,
+  // so the part of this that's scattered in small gaps is only of use to small fragments.
   free_bytes: Size,
 
   // Sectors with nothing live in them. At least this many more writes will succeed.
@@ -49,12 +55,20 @@ NoRoom is Shown {
   }
 }
 
-pub type Volume { pub readonly options: Options, store: Store }
+pub type Volume {
+  pub readonly options: Options,
+  store: Store,
+
+  // Scratch space for a write. A block whose code doesn't fit here is stored as it is.
+  code: List<u8>,
+}
 
 // Makes a volume on a new disk. Every block starts as zeros.
 pub fn Volume.new(options: Options) -> Volume {
-  store = Store.new(options.block_count, options.sector_count, options.block_size)
-  Volume { options, store }
+  Options { block_count, sector_count, block_size, open_sectors } = options
+  store = Store.new(block_count, sector_count, block_size, open_sectors)
+  code = List.filled(store.max_fragment_size(), u8(0))
+  Volume { options, store, code }
 }
 
 pub fn Volume.read(edit self, block: Int) -> List<u8> fails NoSuchBlock {
@@ -81,8 +95,16 @@ pub fn Volume.read_into(edit self, block: Int, edit out: [u8]) fails NoSuchBlock
 pub fn Volume.write(edit self, block: Int, contents: [u8]) fails NoSuchBlock | WrongSize | NoRoom {
   @check_block(block)
   @check_size(contents.size)
-  if not @store.put(block, contents) {
-    fail NoRoom { needed_bytes: contents.size, free_bytes: @store.ledger.free_bytes }
+  if contents.all(byte => byte == 0) { return @store.remove(block) }
+
+  stored = if run_coder.encode(contents, edit @code) is some(size) {
+    @code[..size]
+  } else {
+    contents
+  }
+
+  if not @store.put(block, stored) {
+    fail NoRoom { needed_bytes: @store.cost(stored.size), free_bytes: @store.ledger.free_bytes }
   }
 }
 
@@ -109,7 +131,15 @@ pub fn Volume.sector_writes(self) -> Size { @store.disk.writes }
 pub fn Volume.map_bytes(self) -> Size { @store.map.memory_bytes() }
 
 fn Volume.load(edit self, block: Size, edit out: [u8]) {
-  @store.get(block, stored => if stored.is_empty() { out.fill(0) } else { out.copy_from(stored) })
+  @store.get(block, stored => {
+    if stored.is_empty() {
+      out.fill(0)
+    } else if stored.size == out.size {
+      out.copy_from(stored)
+    } else {
+      run_coder.decode(stored, edit out)
+    }
+  })
 }
 
 fn Volume.check_block(self, block: Int) {

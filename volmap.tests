@@ -1,13 +1,24 @@
 const block_size = 100
 
-fn new_volume(sector_count: Count) -> Volume {
-  Volume.new(Options { block_count: 50, sector_count, block_size })
+fn new_volume(sector_count: Count, open_sectors: Count = 2) -> Volume {
+  Volume.new(Options { block_count: 50, sector_count, block_size, open_sectors })
 }
 
 fn zeros() -> List<u8> { List.filled(block_size, u8(0)) }
 
 // Returns a block that has no runs. Each seed gives a different one.
 fn noise(seed: Int) -> List<u8> { List.filled_by(block_size, i => u8((seed + i) % 251 + 1)) }
+
+// Returns a block of text and then padding, that takes exactly `cost` bytes of the disk: 6 for its
+// slot, and the rest for a literal and a run. A header takes a second byte from a length of 64.
+fn page(cost: Int, seed: Int = 0) -> List<u8> {
+  require 11 <= cost <= 105, cost != 73
+
+  text_size = if cost < 47 { cost - 10 } else if cost < 73 { cost - 9 } else { cost - 10 }
+  noise(seed)[..text_size] + List.filled(block_size - text_size, u8(255))
+}
+
+fn Volume.sector_of(self, block: Size) -> Size? { @store.map.get(block)?.sector }
 
 test "a block reads as zeros until it's written, and after it's discarded" {
   var volume = new_volume(1)
@@ -64,4 +75,54 @@ test "each failure says what went wrong" {
   expect "{WrongSize { size: 3, block_size: 512 }}" == "a block has 512 bytes, and not 3"
   expect "{NoRoom { needed_bytes: 70, free_bytes: 90 }}"
     == "no sector has room for 70 bytes (90 are free on the whole disk)"
+}
+
+test "fragments share a sector, which they can fill to its last byte" {
+  var volume = new_volume(2)
+  costs = [11, 40, 49]
+  for block, cost in costs { volume.write(block, page(cost, block)) }
+  expect volume.space() == Space { used_bytes: 100, free_bytes: 100, free_sectors: 1 }
+  for block, cost in costs { expect volume.read(block) == page(cost, block) }
+}
+
+test "a block is only stored as a fragment if that saves room" {
+  var volume = new_volume(1)
+  cost = each(98..=105)
+  volume.write(0, page(cost))
+  expect volume.space().used_bytes == min(cost, 100)
+  expect volume.store.map.get(0)?.size == if cost < 100 { cost - 6 } else { 100 }
+  expect volume.read(0) == page(cost)
+}
+
+test "a block of zeros takes no room, even on a full disk" {
+  var volume = new_volume(1)
+  volume.write(0, noise(1))
+  volume.write(1, zeros())
+  volume.write(0, zeros())
+  expect volume.read(0) == zeros() and volume.space().free_sectors == 1
+}
+
+test "a fragment goes to the open sector that it fits most tightly" {
+  var volume = new_volume(4, open_sectors: 3)
+  for block, cost in [60, 80, 70] { volume.write(block, page(cost)) }
+  (cost, neighbor) = each((11, 1), (20, 1), (21, 2), (30, 2), (31, 0), (40, 0))
+  volume.write(3, page(cost))
+  expect volume.sector_of(3) == volume.sector_of(neighbor)
+}
+
+test "the fullest open sector is closed to make way, and then takes one read" {
+  var volume = new_volume(3)
+  costs = [60, 80, 70]
+  for block, cost in costs { volume.write(block, page(cost)) }
+  expect volume.sector_writes() == 1
+  expect volume.read(0) == page(60) and volume.read(2) == page(70) and volume.sector_reads() == 0
+  expect volume.read(1) == page(80) and volume.sector_reads() == 1
+}
+
+test "overwrites in an open sector reuse its dead bytes" {
+  var volume = new_volume(2)
+  volume.write(0, page(30))
+  for seed in 1..20 { volume.write(1, page(50 + seed, seed)) }
+  expect volume.read(0) == page(30) and volume.read(1) == page(69, 19)
+  expect volume.space() == Space { used_bytes: 99, free_bytes: 101, free_sectors: 1 }
 }

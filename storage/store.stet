@@ -1,41 +1,146 @@
-// Keeps each block's bytes in a sector of the disk.
+// Finds each block's bytes a place on the disk.
+//
+// Bytes of a sector's size get a sector to themselves. Anything smaller is a fragment, and is
+// packed with others into one of a few open sectors, which reach the disk when they're closed.
 
 import ./block_map { BlockMap, Location }
 import ./disk { Disk }
 import ./ledger { Ledger }
+import ./packed_sector { OpenSector, fragment_at, slot_size }
 
-pub type Store { pub readonly disk: Disk, pub readonly map: BlockMap, pub readonly ledger: Ledger }
+pub type Store {
+  pub readonly disk: Disk,
+  pub readonly map: BlockMap,
+  pub readonly ledger: Ledger,
+  open: List<OpenSector> = [],
+  max_open: Size,
+}
 
-pub fn Store.new(block_count: Size, sector_count: Size, sector_size: Size) -> Store {
-  largest = Location { sector: sector_count - 1, slot: 0, size: sector_size }
+pub fn Store.new(
+  block_count: Size,
+  sector_count: Size,
+  sector_size: Size,
+  max_open: Size,
+) -> Store {
+  slot = sector_size / (slot_size + 1)
   Store {
     disk: Disk.new(sector_count, sector_size),
-    map: BlockMap.new(block_count, largest),
+    map: BlockMap.new(block_count, Location { sector: sector_count - 1, slot, size: sector_size }),
     ledger: Ledger.new(sector_count, sector_size),
+    max_open,
   }
+}
+
+// A larger fragment and its slot would take a whole sector or more, and so save nothing.
+pub fn Store.max_fragment_size(self) -> Size { max(@disk.sector_size - slot_size - 1, 0) }
+
+// Returns the room that bytes of this size take.
+pub fn Store.cost(self, size: Size) -> Size {
+  if @is_whole(size) { size } else { size + slot_size }
 }
 
 // Calls `visit` with the bytes that were put for a block, which are empty if there are none.
 pub fn Store.get(edit self, block: Size, visit: fn([u8])) {
   location = @map.get(block) else return visit([])
-  @disk.read(location.sector, visit)
+  if @is_whole(location.size) {
+    @disk.read(location.sector, visit)
+  } else if @find_open(location.sector) is some(index) {
+    visit(fragment_at(@open[index].bytes, location))
+  } else {
+    @disk.read(location.sector, sector => visit(fragment_at(sector, location)))
+  }
 }
 
 // Replaces a block's bytes. If there's no room, it returns false, and the block keeps its old ones.
 pub fn Store.put(edit self, block: Size, bytes: [u8]) -> Bool {
-  if @ledger.free_sectors() == 0 and @map.get(block) is none { return false }
+  require @is_whole(bytes.size) or 0 < bytes.size <= @max_fragment_size()
+
+  cost = @cost(bytes.size)
+  if not @has_room(block, cost) { return false }
 
   // Nothing can fail from here on, so the old bytes can give up their room first.
   @remove(block)
-  sector = @ledger.allocate() else panic("a sector is free, or has just been freed")
-  @disk.write(sector, bytes)
-  @ledger.charge(sector, bytes.size)
-  @map.set(block, Location { sector, slot: 0, size: bytes.size })
+  if @is_whole(bytes.size) {
+    @put_whole(block, bytes)
+  } else {
+    index = best_fit(@open, @ledger, cost) else { @open_another() }
+    @append(index, block, bytes)
+  }
+
   true
 }
 
 pub fn Store.remove(edit self, block: Size) {
   location = @map.get(block) else return
   @map.clear(block)
-  _ = @ledger.refund(location.sector, location.size)
+  is_freed = @ledger.refund(location.sector, @cost(location.size))
+  if is_freed and @find_open(location.sector) is some(index) { @open.swap_remove(index) }
 }
+
+// Whether there's room for a block's new bytes, counting what its old ones would give up.
+fn Store.has_room(self, block: Size, cost: Size) -> Bool {
+  if @ledger.free_sectors() > 0 or best_fit(@open, @ledger, cost) is not none { return true }
+  @map.get(block) is some(own) and @ledger.live_bytes(own.sector) == @cost(own.size)
+}
+
+fn Store.put_whole(edit self, block: Size, bytes: [u8]) {
+  sector = @ledger.allocate() else panic("only a free sector has room for a whole one")
+  @disk.write(sector, bytes)
+  @ledger.charge(sector, bytes.size)
+  @map.set(block, Location { sector, slot: 0, size: bytes.size })
+}
+
+// Adds a fragment to an open sector that has room for it, though some of that may be dead bytes.
+fn Store.append(edit self, index: Size, block: Size, fragment: [u8]) {
+  cost = @cost(fragment.size)
+  edit sector = @open[index]
+  if not sector.can_append(fragment.size) {
+    sector.compact(@ledger.live_bytes(sector.number), edit @map)
+  }
+
+  sector.append(block, fragment, edit @map)
+  @ledger.charge(sector.number, cost)
+}
+
+// Returns the index of the open sector with the least room that's enough.
+fn best_fit(open: [OpenSector], ledger: Ledger, cost: Size) -> Size? {
+  claim (result is none) == open.all(sector => ledger.room(sector.number) < cost)
+  claim if result is some(index) {
+    index < open.size and cost <= ledger.room(open[index].number) and every other in open {
+      not cost <= ledger.room(other.number) < ledger.room(open[index].number)
+    }
+  }
+
+  var best: Size? = none, best_room = Int.max_value()
+  for index, sector in open {
+    invariant best_room
+      == if best is some(at) { ledger.room(open[at].number) } else { Int.max_value() }
+    invariant every other in open[..index] { not cost <= ledger.room(other.number) < best_room }
+
+    room = ledger.room(sector.number)
+    if cost <= room < best_room { (best, best_room) = (index, room) }
+  }
+
+  best
+}
+
+fn Store.open_another(edit self) -> Size {
+  @open_empty(@ledger.allocate() else panic("has_room found a free sector"))
+}
+
+// Opens a sector with no fragments, and returns its index. If too many would be open, it closes the
+// fullest, which is the least likely to be of use.
+fn Store.open_empty(edit self, number: Size) -> Size {
+  if @open.size < @max_open {
+    @open.push(OpenSector.new(number, @disk.sector_size))
+    return @open.size - 1
+  }
+
+  fullest = best_fit(@open, @ledger, 0) else panic("at least one sector may be open")
+  @disk.write(@open[fullest].number, @open[fullest].bytes)
+  @open[fullest].restart(number)
+  fullest
+}
+
+fn Store.find_open(self, number: Size) -> Size? { @open.find_where(open => open.number == number) }
+fn Store.is_whole(self, size: Size) -> Bool { size == @disk.sector_size }
