@@ -126,3 +126,50 @@ test "overwrites in an open sector reuse its dead bytes" {
   expect volume.read(0) == page(30) and volume.read(1) == page(69, 19)
   expect volume.space() == Space { used_bytes: 99, free_bytes: 101, free_sectors: 1 }
 }
+
+// Returns a volume with no free sector. Each list is what one sector's blocks cost, and they're
+// numbered in that order from 0. The sectors' other bytes are dead, and only the last one is open.
+fn volume_of(sectors: [List<Int>]) -> Volume {
+  var volume = new_volume(sectors.size, open_sectors: 1), block = 0, filler = 49
+  for costs in sectors {
+    for cost in costs {
+      volume.write(block, page(cost, block))
+      block += 1
+    }
+
+    if costs.sum() < block_size {
+      volume.write(filler, page(block_size - costs.sum()))
+      filler -= 1
+    }
+  }
+
+  for dead in block..50 { volume.discard(dead) }
+  expect volume.space().free_sectors == 0
+  volume
+}
+
+fn Volume.expect_pages(edit self, costs: [Int]) {
+  for block, cost in costs { expect @read(block) == page(cost, block) }
+}
+
+test "with no free sector, the dead bytes of a closed one are reused" {
+  var volume = volume_of([[30, 30], [80], [50, 50]])
+  volume.write(5, page(40, 5))
+  expect volume.sector_of(5) == volume.sector_of(0)
+  volume.expect_pages([30, 30, 80, 50, 50, 40])
+}
+
+test "an overwrite can use the room of the contents that it replaces" {
+  var volume = volume_of([[30, 55], [50, 50]])
+  volume.write(0, page(45))
+  volume.expect_pages([45, 55, 50, 50])
+  expect volume.space().free_bytes == 0
+}
+
+test "an overwrite that can't find room fails, and leaves the previous contents" {
+  var volume = volume_of([[30, 55], [50, 50]])
+  expect volume.write(0, page(46, 9)) fails NoRoom { needed_bytes: 46, free_bytes: 15 }
+  expect volume.write(2, noise(9)) fails NoRoom { needed_bytes: 100, free_bytes: 15 }
+  volume.expect_pages([30, 55, 50, 50])
+  expect volume.space() == Space { used_bytes: 185, free_bytes: 15, free_sectors: 0 }
+}

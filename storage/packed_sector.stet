@@ -33,6 +33,12 @@ pub fn OpenSector.restart(edit self, number: Size) {
   (@number, @slot_count, @fragments_end) = (number, 0, 0)
 }
 
+// Takes up the live fragments from the sector's bytes on the disk.
+pub fn OpenSector.load(edit self, bytes: [u8], live_bytes: Size, edit map: BlockMap) {
+  @bytes.copy_from(bytes)
+  @compact(live_bytes, edit map)
+}
+
 // Whether a fragment of this size can be appended without compacting first.
 pub fn OpenSector.can_append(self, size: Size) -> Bool {
   @fragments_end + size <= slot_offset(@bytes.size, @slot_count)

@@ -79,8 +79,9 @@ pub fn Store.remove(edit self, block: Size) {
 
 // Whether there's room for a block's new bytes, counting what its old ones would give up.
 fn Store.has_room(self, block: Size, cost: Size) -> Bool {
-  if @ledger.free_sectors() > 0 or best_fit(@open, @ledger, cost) is not none { return true }
-  @map.get(block) is some(own) and @ledger.live_bytes(own.sector) == @cost(own.size)
+  if @ledger.free_sectors() > 0 { return true }
+  if @ledger.roomiest() is some(sector) and cost <= @ledger.room(sector) { return true }
+  @map.get(block) is some(own) and cost <= @ledger.room(own.sector) + @cost(own.size)
 }
 
 fn Store.put_whole(edit self, block: Size, bytes: [u8]) {
@@ -124,8 +125,19 @@ fn best_fit(open: [OpenSector], ledger: Ledger, cost: Size) -> Size? {
   best
 }
 
+// For a fragment that fits in no open sector. A free sector is preferred, since it needs no read.
 fn Store.open_another(edit self) -> Size {
-  @open_empty(@ledger.allocate() else panic("has_room found a free sector"))
+  if @ledger.allocate() is some(sector) { return @open_empty(sector) }
+  @reopen(@ledger.roomiest() else panic("has_room found a sector with room"))
+}
+
+// Opens a closed sector again without its dead fragments, and returns its index. That's done in
+// place, so it works on a disk with no free sector.
+fn Store.reopen(edit self, number: Size) -> Size {
+  index = @open_empty(number)
+  edit sector = @open[index]
+  @disk.read(number, bytes => sector.load(bytes, @ledger.live_bytes(number), edit @map))
+  index
 }
 
 // Opens a sector with no fragments, and returns its index. If too many would be open, it closes the
