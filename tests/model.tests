@@ -1,0 +1,156 @@
+// Runs a volume beside a plain list of blocks, through its public calls alone.
+
+import random
+import volmap { NoRoom, Options, Volume }
+
+// What a block should cost, worked out from the format that README.md gives.
+fn plain_cost(contents: [u8]) -> Int {
+  if contents.all(byte => byte == 0) { return 0 }
+
+  var cost = 6, literal = 0
+  for run in contents.chunks_by(byte => byte) {
+    if run.size < 4 {
+      literal += run.size
+    } else {
+      cost += literal_cost(literal) + header_cost(run.size) + 1
+      literal = 0
+    }
+  }
+
+  min(cost + literal_cost(literal), contents.size)
+}
+
+fn literal_cost(length: Int) -> Int {
+  if length == 0 { 0 } else { header_cost(length) + length }
+}
+
+fn header_cost(length: Int) -> Int {
+  if length < 64 { 1 } else if length < 8192 { 2 } else { 3 }
+}
+
+type Pair { volume: Volume, blocks: List<List<u8>>, costs: List<Int>, refusals: Int = 0 }
+
+fn Pair.new(options: Options) -> Pair {
+  Pair {
+    volume: Volume.new(options),
+    blocks: List.filled(options.block_count, List.filled(options.block_size, u8(0))),
+    costs: List.filled(options.block_count, 0),
+  }
+}
+
+fn Pair.write(edit self, block: Int, contents: [u8]) {
+  cost = plain_cost(contents)
+  before = @volume.space()
+  @volume.write(block, contents) catch NoRoom(refusal) {
+    expect refusal == NoRoom { needed_bytes: cost, free_bytes: before.free_bytes }
+    expect before.free_sectors == 0 and cost > @costs[block]
+    @refusals += 1
+    return
+  }
+
+  expect @volume.space().free_sectors >= before.free_sectors - 1
+  @blocks[block] = copy contents
+  @costs[block] = cost
+}
+
+fn Pair.discard(edit self, block: Int) {
+  @volume.discard(block)
+  @blocks[block].fill(0)
+  @costs[block] = 0
+}
+
+fn Pair.expect_agreement(edit self) {
+  for block, contents in @blocks {
+    (reads, writes) = (@volume.sector_reads(), @volume.sector_writes())
+    expect @volume.read(block) == contents
+    expect @volume.sector_reads() <= reads + 1 and @volume.sector_writes() == writes
+  }
+
+  Options { sector_count, block_size, .. } = @volume.options
+  space = @volume.space()
+  expect space.used_bytes == @costs.sum()
+  expect space.free_bytes == sector_count * block_size - @costs.sum()
+  expect space.free_sectors * block_size <= space.free_bytes
+}
+
+// Every sector that's said to be free takes a whole block, and none is lost for good.
+fn Pair.expect_free_sectors_are_real(edit self, edit rng: random.Rng) {
+  Options { block_count, sector_count, block_size, .. } = @volume.options
+  refusals = @refusals
+  for block in 0..min(@volume.space().free_sectors, block_count) {
+    @write(block, rng.bytes(block_size))
+  }
+
+  expect @refusals == refusals
+  @expect_agreement()
+
+  for block in 0..block_count { @discard(block) }
+  expect @volume.space().free_sectors == sector_count
+}
+
+// Returns random text of the given size, somewhere in a block of padding.
+fn padded_text(edit rng: random.Rng, block_size: Size, text_size: Size) -> List<u8> {
+  var contents = List.filled(block_size, u8(' ' * rng.below(2)))
+  start = rng.below(block_size - text_size + 1)
+  contents[start..start + text_size].copy_from(rng.bytes(text_size))
+  contents
+}
+
+type Few = Int where 1 <= it <= 5
+type Block = Int where 0 <= it < 12
+type Percent = Int where 0 <= it <= 100
+type SmallSize = Int where 1 <= it <= 200
+type Step = write(Block, Percent) | discard(Block)
+
+test "any steps agree with the list" (
+  sector_count: Few,
+  open_sectors: Few,
+  block_size: SmallSize,
+  steps: List<Step>,
+) {
+  var pair = Pair.new(Options { block_count: 12, sector_count, block_size, open_sectors })
+  var rng = random.new(1)
+  for step in steps {
+    match step {
+      :write(block, share) => {
+        pair.write(block, padded_text(edit rng, block_size, block_size * share / 100))
+      }
+      :discard(block) => pair.discard(block)
+    }
+
+    pair.expect_agreement()
+  }
+
+  pair.expect_free_sectors_are_real(edit rng)
+}
+
+// Generated steps are too few to keep a disk full for long, which is when fragments move.
+test "so does a long run on a disk that's too small" (seed: u32, open_sectors: Few) {
+  var pair = Pair.new(Options { block_count: 40, sector_count: 11, block_size: 128, open_sectors })
+  var rng = random.new(seed)
+  for step in 0..500 {
+    block = rng.below(40)
+    match rng.below(20) {
+      0 => pair.discard(block)
+      1 | 2 => pair.write(block, rng.bytes(128))
+      3..=8 => pair.write(block, padded_text(edit rng, 128, rng.below(129)))
+      else => pair.write(block, padded_text(edit rng, 128, rng.below(30)))
+    }
+
+    if step % 10 == 0 { pair.expect_agreement() }
+  }
+
+  expect pair.refusals > 0
+  pair.expect_free_sectors_are_real(edit rng)
+}
+
+test "blocks of the largest size" {
+  var pair = Pair.new(Options { block_count: 4, sector_count: 2, block_size: 65_536 })
+  var rng = random.new(1)
+  for block, text_size in [65_536, 65_500, 1, 0] {
+    pair.write(block, padded_text(edit rng, 65_536, text_size))
+  }
+
+  pair.write(2, List.filled(65_536, u8(7)))
+  pair.expect_agreement()
+}
