@@ -136,8 +136,8 @@ fn Volume.load(edit self, block: Size, edit out: [u8]) {
       out.fill(0)
     } else if stored.size == out.size {
       out.copy_from(stored)
-    } else {
-      run_coder.decode(stored, edit out)
+    } else if not run_coder.decode(stored, edit out) {
+      panic("a fragment is the code of a whole block")
     }
   })
 }

@@ -12,7 +12,10 @@ pub const slot_size = 6
 
 // Returns the fragment at a location, given the bytes of its sector.
 pub fn fragment_at(sector: [u8], location: Location) -> [u8] {
-  start = Int(sector.load_le16(slot_offset(sector.size, location.slot) + 4))
+  require slot_offset(sector.size, location.slot) >= 0
+  require fragment_start(sector, location.slot) + location.size <= sector.size
+
+  start = fragment_start(sector, location.slot)
   sector[start..start + location.size]
 }
 
@@ -46,7 +49,7 @@ pub fn OpenSector.can_append(self, size: Size) -> Bool {
 
 // Adds a block's fragment, and points the map to it.
 pub fn OpenSector.append(edit self, block: Size, fragment: [u8], edit map: BlockMap) {
-  require @can_append(fragment.size)
+  require fragment.size > 0, @can_append(fragment.size)
 
   @bytes[@fragments_end..@fragments_end + fragment.size].copy_from(fragment)
   @add_slot(block, fragment.size, edit map)
@@ -58,10 +61,9 @@ pub fn OpenSector.compact(edit self, live_bytes: Size, edit map: BlockMap) {
   @restart(@number)
   var slot = 0
   while @fragments_end + @slot_count * slot_size < live_bytes {
-    at = slot_offset(@bytes.size, slot)
-    block = @bytes.load_le32(at)
+    block = fragment_owner(@bytes, slot)
     if map.get(block) is some(location) and location.sector == @number and location.slot == slot {
-      @bytes.copy_items(@bytes.load_le16(at + 4), @fragments_end, location.size)
+      @bytes.copy_items(fragment_start(@bytes, slot), @fragments_end, location.size)
       @add_slot(block, location.size, edit map)
     }
 
@@ -77,6 +79,14 @@ fn OpenSector.add_slot(edit self, block: Size, size: Size, edit map: BlockMap) {
   map.set(block, Location { sector: @number, slot: @slot_count, size })
   @slot_count += 1
   @fragments_end += size
+}
+
+fn fragment_owner(sector: [u8], slot: Size) -> Size {
+  sector.load_le32(slot_offset(sector.size, slot))
+}
+
+fn fragment_start(sector: [u8], slot: Size) -> Size {
+  sector.load_le16(slot_offset(sector.size, slot) + 4)
 }
 
 fn slot_offset(sector_size: Size, slot: Size) -> Int { sector_size - (slot + 1) * slot_size }

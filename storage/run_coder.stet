@@ -9,11 +9,17 @@
 // isn't worth coding.
 const min_run = 4
 
+// A header has up to three bytes of seven bits, and one of those bits is the kind of token.
+const max_header_size = 3
+const max_length = (1 << (7 * max_header_size - 1)) - 1
+
 // How many bytes are compared at a time.
 const lanes = 32
 
 // Writes the block's code at the start of `out` and returns its size, or none if it doesn't fit.
 pub simd fn encode(block: [u8], edit out: [u8]) -> Size? {
+  require block.size <= max_length
+
   var at: Size = 0, written: Size = 0
   while at < block.size {
     start = next_run(block, at)
@@ -30,24 +36,23 @@ pub simd fn encode(block: [u8], edit out: [u8]) -> Size? {
   written
 }
 
-// Undoes `encode`. The code has to be that of a block of this size, and it panics otherwise.
-pub fn decode(code: [u8], edit block: [u8]) {
+// Undoes `encode`. Returns false if the code isn't that of a block of this size.
+pub fn decode(code: [u8], edit block: [u8]) -> Bool {
+  claim never panics
+
   var at: Size = 0, filled: Size = 0
   while at < code.size {
-    header = read_header(code, edit at)
-    length = header / 2
-    if header % 2 == 1 {
-      block[filled..filled + length].fill(code[at])
-      at += 1
-    } else {
-      block[filled..filled + length].copy_from(code[at..at + length])
-      at += length
-    }
+    (header, body) = read_header(code, at) else return false
+    (length, is_run) = (header / 2, header % 2 == 1)
+    end = body + if is_run { 1 } else { length }
+    if end > code.size or filled + length > block.size { return false }
 
-    filled += length
+    edit part = block[filled..filled + length]
+    if is_run { part.fill(code[body]) } else { part.copy_from(code[body..end]) }
+    (at, filled) = (end, filled + length)
   }
 
-  if filled != block.size { panic("the code is that of a shorter block") }
+  filled == block.size
 }
 
 // Returns where the next run that's worth coding starts, or the block's size if there's none.
@@ -111,13 +116,14 @@ inline fn put_token(edit out: [u8], start: Size, header: Int, body: [u8]) -> Siz
   end
 }
 
-inline fn read_header(code: [u8], edit at: Size) -> Size {
-  var header: Size = 0, shift = 0
-  loop {
-    byte = code[at]
-    at += 1
-    header += Int(byte % 128) << shift
-    if byte < 128 { return header }
-    shift += 7
+// Returns a header and where it ends, or none if it's cut off or too long.
+inline fn read_header(code: [u8], at: Size) -> (Size, Size)? {
+  var header: Size = 0
+  for i in 0..max_header_size {
+    byte = try code.get(at + i)
+    header += Int(byte % 128) << (7 * i)
+    if byte < 128 { return (header, at + i + 1) }
   }
+
+  none
 }

@@ -36,8 +36,7 @@ fn check_block(block: [u8]) {
   if not code.is_empty() { expect encoded(block, code.size - 1) is none }
 
   var decoded = List.filled(block.size, u8(0xee))
-  decode(code, edit decoded)
-  expect decoded == block
+  expect decode(code, edit decoded) and decoded == block
 }
 
 fn without_runs(size: Size) -> List<u8> { List.filled_by(size, i => u8('a' + i % 7)) }
@@ -79,4 +78,12 @@ test "lengths at which a header grows" {
   length = each(63, 64, 8191, 8192, 65_536)
   check_block(List.filled(length, u8(0)))
   check_block(without_runs(length))
+}
+
+test "a code that's cut off, or is for another size, is refused" {
+  var block = [u8(0); 4]
+  expect decode([9, 'a'], edit block)
+  for code in ["b", "\t"] { expect not decode(code, edit block) }
+  expect not decode([7, 'a'], edit block) and not decode([11, 'a'], edit block)
+  expect not decode([0x89], edit block) and not decode([0x89, 0x80, 0x80, 0, 'a'], edit block)
 }
