@@ -114,6 +114,11 @@ pub fn Volume.discard(edit self, block: Int) fails NoSuchBlock {
   @store.remove(block)
 }
 
+// Frees sectors that are mostly dead, by moving what's live in them into other sectors, and returns
+// how many it freed. Unless it stops at `max_sectors`, it leaves at most one that's under half
+// full.
+pub fn Volume.repack(edit self, max_sectors: Size = 1 << 32) -> Size { @store.repack(max_sectors) }
+
 pub fn Volume.space(self) -> Space {
   free_bytes = @store.ledger.free_bytes
   Space {

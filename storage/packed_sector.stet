@@ -19,6 +19,30 @@ pub fn fragment_at(sector: [u8], location: Location) -> [u8] {
   sector[start..start + location.size]
 }
 
+pub data Fragment { block: Size, location: Location }
+
+// Lists the live fragments of the sector that has this number, in the order of their slots.
+// `live_bytes` is what they and their slots add up to, which says when they've all been found.
+pub fn live_fragments(
+  sector: [u8],
+  number: Size,
+  live_bytes: Size,
+  map: BlockMap,
+) -> List<Fragment> {
+  var fragments = List<Fragment>(), found_bytes = 0, slot = 0
+  while found_bytes < live_bytes {
+    block = fragment_owner(sector, slot)
+    if map.get(block) is some(location) and location.sector == number and location.slot == slot {
+      fragments.push(Fragment { block, location })
+      found_bytes += location.size + slot_size
+    }
+
+    slot += 1
+  }
+
+  fragments
+}
+
 // A sector that's being filled in memory. Its place on the disk is out of date until it's closed.
 pub type OpenSector {
   pub readonly number: Size,
@@ -56,18 +80,12 @@ pub fn OpenSector.append(edit self, block: Size, fragment: [u8], edit map: Block
 }
 
 // Slides the live fragments together over the dead ones, and points the map to their new slots.
-// `live_bytes` is what they and their slots add up to, which says when they've all been found.
 pub fn OpenSector.compact(edit self, live_bytes: Size, edit map: BlockMap) {
+  fragments = live_fragments(@bytes, @number, live_bytes, map)
   @restart(@number)
-  var slot = 0
-  while @fragments_end + @slot_count * slot_size < live_bytes {
-    block = fragment_owner(@bytes, slot)
-    if map.get(block) is some(location) and location.sector == @number and location.slot == slot {
-      @bytes.copy_items(fragment_start(@bytes, slot), @fragments_end, location.size)
-      @add_slot(block, location.size, edit map)
-    }
-
-    slot += 1
+  for Fragment { block, location } in fragments {
+    @bytes.copy_items(fragment_start(@bytes, location.slot), @fragments_end, location.size)
+    @add_slot(block, location.size, edit map)
   }
 }
 

@@ -3,10 +3,12 @@
 // Bytes of a sector's size get a sector to themselves. Anything smaller is a fragment, and is
 // packed with others into one of a few open sectors, which reach the disk when they're closed.
 
+part repacking
+
 import ./block_map { BlockMap, Location }
 import ./disk { Disk }
 import ./ledger { Ledger }
-import ./packed_sector { OpenSector, fragment_at, slot_size }
+import ./packed_sector { Fragment, OpenSector, fragment_at, live_fragments, slot_size }
 
 pub type Store {
   pub readonly disk: Disk,
@@ -44,10 +46,8 @@ pub fn Store.get(edit self, block: Size, visit: fn([u8])) {
   location = @map.get(block) else return visit([])
   if @is_whole(location.size) {
     @disk.read(location.sector, visit)
-  } else if @find_open(location.sector) is some(index) {
-    visit(fragment_at(@open[index].bytes, location))
   } else {
-    @disk.read(location.sector, sector => visit(fragment_at(sector, location)))
+    @read_packed(location.sector, sector => visit(fragment_at(sector, location)))
   }
 }
 
@@ -73,8 +73,23 @@ pub fn Store.put(edit self, block: Size, bytes: [u8]) -> Bool {
 pub fn Store.remove(edit self, block: Size) {
   location = @map.get(block) else return
   @map.clear(block)
+  _ = @release(location)
+}
+
+fn Store.read_packed(edit self, number: Size, visit: fn([u8])) {
+  if @find_open(number) is some(index) {
+    visit(@open[index].bytes)
+  } else {
+    @disk.read(number, visit)
+  }
+}
+
+// Gives up the room at a location that the map no longer has. Returns whether that freed its
+// sector.
+fn Store.release(edit self, location: Location) -> Bool {
   is_freed = @ledger.refund(location.sector, @cost(location.size))
   if is_freed and @find_open(location.sector) is some(index) { @open.swap_remove(index) }
+  is_freed
 }
 
 // Whether there's room for a block's new bytes, counting what its old ones would give up.
@@ -103,12 +118,14 @@ fn Store.append(edit self, index: Size, block: Size, fragment: [u8]) {
   @ledger.charge(sector.number, cost)
 }
 
-// Returns the index of the open sector with the least room that's enough.
-fn best_fit(open: [OpenSector], ledger: Ledger, cost: Size) -> Size? {
-  claim (result is none) == open.all(sector => ledger.room(sector.number) < cost)
+// Returns the index of the open sector with the least room that's enough, passing over `skipped`.
+fn best_fit(open: [OpenSector], ledger: Ledger, cost: Size, skipped: Size? = none) -> Size? {
+  claim (result is none) == open.all(sector => not can_take(sector, ledger, cost, skipped))
   claim if result is some(index) {
-    index < open.size and cost <= ledger.room(open[index].number) and every other in open {
-      not cost <= ledger.room(other.number) < ledger.room(open[index].number)
+    index < open.size and can_take(open[index], ledger, cost, skipped) and every other in open {
+      if can_take(other, ledger, cost, skipped) {
+        ledger.room(open[index].number) <= ledger.room(other.number)
+      }
     }
   }
 
@@ -116,13 +133,20 @@ fn best_fit(open: [OpenSector], ledger: Ledger, cost: Size) -> Size? {
   for index, sector in open {
     invariant best_room
       == if best is some(at) { ledger.room(open[at].number) } else { Int.max_value() }
-    invariant every other in open[..index] { not cost <= ledger.room(other.number) < best_room }
+    invariant if best is some(at) { can_take(open[at], ledger, cost, skipped) }
+    invariant every other in open[..index] {
+      if can_take(other, ledger, cost, skipped) { best_room <= ledger.room(other.number) }
+    }
 
     room = ledger.room(sector.number)
-    if cost <= room < best_room { (best, best_room) = (index, room) }
+    if cost <= room < best_room and sector.number != skipped { (best, best_room) = (index, room) }
   }
 
   best
+}
+
+spec fn can_take(sector: OpenSector, ledger: Ledger, cost: Int, skipped: Size?) -> Bool {
+  sector.number != skipped and cost <= ledger.room(sector.number)
 }
 
 // For a fragment that fits in no open sector. A free sector is preferred, since it needs no read.

@@ -59,6 +59,17 @@ fn Pair.discard(edit self, block: Int) {
   @costs[block] = 0
 }
 
+fn Pair.repack(edit self) {
+  before = @volume.space().free_sectors
+  freed = @volume.repack()
+  space = @volume.space()
+  expect space.free_sectors == before + freed
+
+  // All of the sectors in use but one are now at least half full.
+  in_use = @volume.options.sector_count - space.free_sectors
+  expect (in_use - 1) * @volume.options.block_size <= 2 * space.used_bytes
+}
+
 fn Pair.expect_agreement(edit self) {
   for block, contents in @blocks {
     (reads, writes) = (@volume.sector_reads(), @volume.sector_writes())
@@ -100,7 +111,7 @@ type Few = Int where 1 <= it <= 5
 type Block = Int where 0 <= it < 12
 type Percent = Int where 0 <= it <= 100
 type SmallSize = Int where 1 <= it <= 200
-type Step = write(Block, Percent) | discard(Block)
+type Step = write(Block, Percent) | discard(Block) | repack
 
 test "any steps agree with the list" (
   sector_count: Few,
@@ -116,6 +127,7 @@ test "any steps agree with the list" (
         pair.write(block, padded_text(edit rng, block_size, block_size * share / 100))
       }
       :discard(block) => pair.discard(block)
+      :repack => pair.repack()
     }
 
     pair.expect_agreement()
@@ -134,6 +146,7 @@ test "so does a long run on a disk that's too small" (seed: u32, open_sectors: F
       0 => pair.discard(block)
       1 | 2 => pair.write(block, rng.bytes(128))
       3..=8 => pair.write(block, padded_text(edit rng, 128, rng.below(129)))
+      9 => pair.repack()
       else => pair.write(block, padded_text(edit rng, 128, rng.below(30)))
     }
 
