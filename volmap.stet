@@ -91,7 +91,8 @@ pub fn Volume.read_into(edit self, block: Int, edit out: [u8]) fails NoSuchBlock
   @load(block, edit out)
 }
 
-// Replaces a block's contents. If it fails, every block reads as it did before.
+// Replaces a block's contents, and moves other fragments if that's needed to make room. If it
+// fails, every block reads as it did before.
 pub fn Volume.write(edit self, block: Int, contents: [u8]) fails NoSuchBlock | WrongSize | NoRoom {
   @check_block(block)
   @check_size(contents.size)

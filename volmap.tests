@@ -208,3 +208,37 @@ test "a sector that can only be partly emptied keeps the rest" {
   expect volume.repack() == 0
   volume.expect_pages([80, 15, 30])
 }
+
+test "a write empties the roomiest sector for a block that doesn't shrink" {
+  var volume = volume_of([[55], [40], [20, 20, 20, 20, 20]])
+  volume.write(7, noise(7))
+  expect volume.read(7) == noise(7)
+  volume.expect_pages([55, 40, 20, 20, 20, 20, 20])
+}
+
+test "a write moves no more fragments than it has to" {
+  var volume = volume_of([[20, 20, 20], [75], [75]])
+  volume.write(5, page(60, 5))
+  expect [0, 1, 2].count(block => volume.sector_of(block) == volume.sector_of(5)) == 2
+  volume.expect_pages([20, 20, 20, 75, 75, 60])
+}
+
+test "a block that grows can push its neighbor out" {
+  var volume = volume_of([[60], [70, 30], [25, 25, 25, 25]])
+  volume.write(1, noise(1))
+  expect volume.read(1) == noise(1) and volume.read(2) == page(30, 2)
+}
+
+test "small fragments make way when the roomiest sectors' large ones can't" {
+  var volume = volume_of([[51], [51], [20, 20, 20], [51]])
+  volume.write(6, noise(6))
+  expect volume.read(6) == noise(6)
+  volume.expect_pages([51, 51, 20, 20, 20, 51])
+}
+
+test "a write that moves fragments and still fails loses nothing" {
+  var volume = volume_of([[15, 45], [60], [50, 20]])
+  expect volume.write(4, noise(4)) fails NoRoom { needed_bytes: 100, free_bytes: 110 }
+  expect volume.sector_of(0) != volume.sector_of(1)
+  volume.expect_pages([15, 45, 60, 50, 20])
+}

@@ -10,6 +10,10 @@ pub type Ledger {
   // The room in each sector that's in use. A free sector has 0, so that searches pass over it.
   rooms: MaxTree,
 
+  // How much smaller than a sector its largest fragment is, or 0 if it has no fragments. It's only
+  // a hint, since that fragment may have died.
+  fineness: MaxTree,
+
   // The free sectors and the room in the others, added up.
   pub readonly free_bytes: Size,
 }
@@ -19,6 +23,7 @@ pub fn Ledger.new(sector_count: Size, sector_size: Size) -> Ledger {
     sector_size,
     free: List.filled_by(sector_count, i => u32(sector_count - 1 - i)),
     rooms: MaxTree.new(sector_count),
+    fineness: MaxTree.new(sector_count),
     free_bytes: sector_count * sector_size,
   }
 }
@@ -32,6 +37,13 @@ pub fn Ledger.live_bytes(self, sector: Size) -> Size { @sector_size - @room(sect
 // Returns the sector in use that has the most room, or none if they're all full.
 pub fn Ledger.roomiest(self) -> Size? { @rooms.find_max() }
 pub fn Ledger.roomiest_except(self, sector: Size) -> Size? { @rooms.find_max_except(sector) }
+
+// Returns the sector whose largest fragment is the smallest, or none if no sector has fragments.
+pub fn Ledger.finest(self) -> Size? { @fineness.find_max() }
+
+pub fn Ledger.note_largest(edit self, sector: Size, fragment_size: Size) {
+  @fineness.set(sector, @sector_size - fragment_size)
+}
 
 // Puts a free sector to use, if there is one. The caller then has to charge something to it.
 pub fn Ledger.allocate(edit self) -> Size? {
@@ -53,7 +65,11 @@ pub fn Ledger.refund(edit self, sector: Size, bytes: Size) -> Bool {
 
   is_freed = bytes == @live_bytes(sector)
   @rooms.set(sector, if is_freed { 0 } else { @room(sector) + bytes })
-  if is_freed { @free.push(u32(sector)) }
+  if is_freed {
+    @fineness.set(sector, 0)
+    @free.push(u32(sector))
+  }
+
   @free_bytes += bytes
   is_freed
 }

@@ -21,3 +21,15 @@ test "the roomiest sector is never a free one or a full one" {
   _ = ledger.refund(1, 20)
   expect ledger.roomiest() == 2 and ledger.roomiest_except(2) is none
 }
+
+test "the finest sector is one that still has fragments" {
+  var ledger = Ledger.new(3, 100)
+  for bytes in [100, 20, 70] { ledger.charge(try ledger.allocate(), bytes) }
+  expect ledger.finest() is none
+  ledger.note_largest(1, 14)
+  ledger.note_largest(2, 29)
+  expect ledger.finest() == 1
+
+  _ = ledger.refund(1, 20)
+  expect ledger.finest() == 2
+}

@@ -47,6 +47,7 @@ pub fn live_fragments(
 pub type OpenSector {
   pub readonly number: Size,
   pub readonly bytes: List<u8>,
+  pub readonly largest_fragment: Size = 0,
   slot_count: Size = 0,
   fragments_end: Size = 0,
 }
@@ -57,7 +58,7 @@ pub fn OpenSector.new(number: Size, size: Size) -> OpenSector {
 
 // Starts on another sector, in the same memory.
 pub fn OpenSector.restart(edit self, number: Size) {
-  (@number, @slot_count, @fragments_end) = (number, 0, 0)
+  (@number, @largest_fragment, @slot_count, @fragments_end) = (number, 0, 0, 0)
 }
 
 // Takes up the live fragments from the sector's bytes on the disk.
@@ -97,6 +98,7 @@ fn OpenSector.add_slot(edit self, block: Size, size: Size, edit map: BlockMap) {
   map.set(block, Location { sector: @number, slot: @slot_count, size })
   @slot_count += 1
   @fragments_end += size
+  @largest_fragment = max(@largest_fragment, size)
 }
 
 fn fragment_owner(sector: [u8], slot: Size) -> Size {

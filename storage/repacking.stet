@@ -16,8 +16,22 @@ pub fn Store.repack(edit self, limit: Size) -> Size {
   limit
 }
 
-// Moves out each of a sector's fragments that fits elsewhere, and returns whether that freed it.
-fn Store.drain(edit self, source: Size) -> Bool {
+// Tries to gather enough room in one sector. The best arrangement is a bin-packing problem, so it
+// only drains the sectors that are likeliest to do, which also bounds the work of one write.
+fn Store.make_room(edit self, request: Request) -> Bool {
+  own_cost = if @map.get(request.block) is some(own) { @cost(own.size) } else { 0 }
+  if @ledger.free_bytes + own_cost < request.cost { return false }
+
+  if @ledger.roomiest() is some(sector) and @drain(sector, request) { return true }
+  if @map.get(request.block) is some(own) and @drain(own.sector, request) { return true }
+
+  // The gaps may all be too small for those sectors' fragments, and still take smaller ones.
+  @ledger.finest() is some(sector) and @drain(sector, request)
+}
+
+// Moves out each of a sector's fragments that fits elsewhere, until the sector is free or there's
+// room for the request. Returns whether it got that far.
+fn Store.drain(edit self, source: Size, request: Request? = none) -> Bool {
   // This is a copy, since the moves open, close and write other sectors.
   var bytes = List<u8>()
   @read_packed(source, sector => bytes.extend(sector))
@@ -26,9 +40,11 @@ fn Store.drain(edit self, source: Size) -> Bool {
   var fragments = live_fragments(bytes, source, @ledger.live_bytes(source), @map)
   fragments.sort_by(fragment => -fragment.location.size)
   for Fragment { block, location } in fragments {
+    if block == request?.block { continue }  // Its room already counts toward the request.
     index = @open_for_move(@cost(location.size), source) else continue
     @append(index, block, fragment_at(bytes, location))
     if @release(location) { return true }
+    if request is some(waiting) and @has_room(waiting) { return true }
   }
 
   false

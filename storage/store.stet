@@ -18,6 +18,9 @@ pub type Store {
   max_open: Size,
 }
 
+// A block that's about to be written, and the room that its new bytes need.
+data Request { block: Size, cost: Size }
+
 pub fn Store.new(
   block_count: Size,
   sector_count: Size,
@@ -55,15 +58,15 @@ pub fn Store.get(edit self, block: Size, visit: fn([u8])) {
 pub fn Store.put(edit self, block: Size, bytes: [u8]) -> Bool {
   require @is_whole(bytes.size) or 0 < bytes.size <= @max_fragment_size()
 
-  cost = @cost(bytes.size)
-  if not @has_room(block, cost) { return false }
+  request = Request { block, cost: @cost(bytes.size) }
+  if not @has_room(request) and not @make_room(request) { return false }
 
   // Nothing can fail from here on, so the old bytes can give up their room first.
   @remove(block)
   if @is_whole(bytes.size) {
     @put_whole(block, bytes)
   } else {
-    index = best_fit(@open, @ledger, cost) else { @open_another() }
+    index = best_fit(@open, @ledger, request.cost) else { @open_another() }
     @append(index, block, bytes)
   }
 
@@ -93,7 +96,8 @@ fn Store.release(edit self, location: Location) -> Bool {
 }
 
 // Whether there's room for a block's new bytes, counting what its old ones would give up.
-fn Store.has_room(self, block: Size, cost: Size) -> Bool {
+fn Store.has_room(self, request: Request) -> Bool {
+  Request { block, cost } = request
   if @ledger.free_sectors() > 0 { return true }
   if @ledger.roomiest() is some(sector) and cost <= @ledger.room(sector) { return true }
   @map.get(block) is some(own) and cost <= @ledger.room(own.sector) + @cost(own.size)
@@ -116,6 +120,7 @@ fn Store.append(edit self, index: Size, block: Size, fragment: [u8]) {
 
   sector.append(block, fragment, edit @map)
   @ledger.charge(sector.number, cost)
+  @ledger.note_largest(sector.number, sector.largest_fragment)
 }
 
 // Returns the index of the open sector with the least room that's enough, passing over `skipped`.

@@ -44,6 +44,9 @@ fn Pair.write(edit self, block: Int, contents: [u8]) {
   @volume.write(block, contents) catch NoRoom(refusal) {
     expect refusal == NoRoom { needed_bytes: cost, free_bytes: before.free_bytes }
     expect before.free_sectors == 0 and cost > @costs[block]
+
+    // If two sectors were at most half full, one could have been emptied into the other.
+    expect (@volume.options.sector_count - 1) * contents.size <= 2 * before.used_bytes
     @refusals += 1
     return
   }
