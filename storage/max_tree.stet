@@ -13,7 +13,7 @@ pub fn MaxTree.set(edit self, index: Size, value: Size) {
   var node = @first_leaf() + index, greatest = u32(value)
   while @nodes[node] != greatest {
     @nodes[node] = greatest
-    if node == 1 { break }
+    if node <= 1 { break }
     greatest = max(greatest, @nodes[node ^ 1])
     node /= 2
   }
@@ -38,6 +38,8 @@ pub fn MaxTree.find_max_except(self, skipped: Size) -> Size? {
 }
 
 fn MaxTree.find_max_under(self, top: Size) -> Size? {
+  require top >= 1
+
   greatest = @nodes[top]
   if greatest == 0 { return none }
 
