@@ -16,6 +16,8 @@ const max_length = (1 << (7 * max_header_size - 1)) - 1
 // How many bytes are compared at a time.
 const lanes = 32
 
+const cache_line = 64
+
 // Writes the block's code at the start of `out` and returns its size, or none if it doesn't fit.
 pub simd fn encode(block: [u8], edit out: [u8]) -> Size? {
   require block.size <= max_length
@@ -39,6 +41,9 @@ pub simd fn encode(block: [u8], edit out: [u8]) -> Size? {
 // Undoes `encode`. Returns false if the code isn't that of a block of this size.
 pub fn decode(code: [u8], edit block: [u8]) -> Bool {
   claim never panics
+
+  // The code is seldom in the cache, and each header would otherwise wait for its own line.
+  for at in 0..code.size by cache_line { code.prefetch(at) }
 
   var at: Size = 0, filled: Size = 0
   while at < code.size {
