@@ -242,3 +242,16 @@ test "a write that moves fragments and still fails loses nothing" {
   expect volume.sector_of(0) != volume.sector_of(1)
   volume.expect_pages([15, 45, 60, 50, 20])
 }
+
+test "a sector has enough slots to be filled with the smallest fragments" {
+  (size, cost) = each((63, 8), (512, 9), (4096, 9))
+  block_count = size / cost
+  var volume = Volume.new(Options { block_count, sector_count: 1, block_size: size })
+  for block in 0..block_count { volume.write(block, List.filled(size, u8(block % 255 + 1))) }
+  expect volume.space().free_bytes == size % cost
+
+  volume.write(0, List.filled(size, u8(1)))  // This moves every other fragment to a new slot.
+  for block in 0..block_count {
+    expect volume.read(block) == List.filled(size, u8(block % 255 + 1))
+  }
+}
