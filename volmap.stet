@@ -94,6 +94,11 @@ pub fn Volume.read_into(edit self, block: Int, edit out: [u8]) fails NoSuchBlock
 // Replaces a block's contents, and moves other fragments if that's needed to make room. If it
 // fails, every block reads as it did before.
 pub fn Volume.write(edit self, block: Int, contents: [u8]) fails NoSuchBlock | WrongSize | NoRoom {
+  spec is_valid = 0 <= block < old @options.block_count and contents.size == old @options.block_size
+
+  claim if not is_valid { fails and identical(self, old self) }
+  claim if is_valid and (old self).store.ledger.free_sectors() > 0 { succeeds }
+
   @check_block(block)
   @check_size(contents.size)
   if contents.all(byte => byte == 0) { return @store.remove(block) }
@@ -121,6 +126,8 @@ pub fn Volume.discard(edit self, block: Int) fails NoSuchBlock {
 pub fn Volume.repack(edit self, max_sectors: Size = 1 << 32) -> Size { @store.repack(max_sectors) }
 
 pub fn Volume.space(self) -> Space {
+  claim result.free_sectors == @store.ledger.free_sectors()
+
   free_bytes = @store.ledger.free_bytes
   Space {
     used_bytes: @options.sector_count * @options.block_size - free_bytes,

@@ -13,6 +13,8 @@ pub fn Disk.new(sector_count: Size, sector_size: Size) -> Disk {
 
 // Lends a sector's bytes to `visit`, which saves copying those that it doesn't need.
 pub fn Disk.read(edit self, sector: Size, visit: fn([u8])) {
+  claim @reads == old @reads + 1
+
   @reads += 1
   visit(@bytes.chunk(sector, @sector_size))
 }
