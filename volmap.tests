@@ -255,3 +255,9 @@ test "a sector has enough slots to be filled with the smallest fragments" {
     expect volume.read(block) == List.filled(size, u8(block % 255 + 1))
   }
 }
+
+test "the map has only the bits that the disk's shape needs" {
+  // A sector of 10 takes 4 bits, a slot takes 4 and a size takes 7. There's one spare word.
+  volume = Volume.new(Options { block_count: 640, sector_count: 10, block_size })
+  expect volume.map_bytes() == 640 * 15 / 8 + 8
+}

@@ -1,5 +1,6 @@
 // Times a volume of 1 GiB of listing pages, and shows how full a disk gets before a write fails.
-// It checks every block at the end of each part, and panics if one is wrong.
+// It checks every block at the end of each part, and panics if one is wrong, so it's also the test
+// at full size. Its times only mean something in an optimized build.
 
 import random
 import volmap { NoRoom, Options, Volume }
