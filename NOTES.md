@@ -12,3 +12,11 @@
 5. The free space that I'm shown is true: overwritten contents don't count as used, and no sector is ever lost.
 6. Repacking gives back the sectors that are mostly dead, and never leaves me with fewer free ones.
 7. A fragment goes to the open sector that it fits most tightly.
+
+## Other rules
+- Writing a block of zeros is the same as discarding it, so it succeeds on a full disk.
+- Reading a block of zeros, or one in an open sector, takes no sector read.
+- A sector is free as soon as its last live fragment dies, with no need to repack.
+- Repacking treats bytes that were never filled as dead too. It may move some of a sector's fragments and still be unable to free it.
+- A refused write may have moved other blocks' fragments, and so read and written sectors.
+- A volume has from 1 to 2^32 blocks, and as many sectors. An option out of its range is the caller's bug, and panics.

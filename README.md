@@ -1,2 +1,64 @@
 # volmap
-A block volume that compresses each block, and packs the fragments into the sectors of a simulated disk. SPEC.md describes it, and NOTES.md has its rules.
+A block volume that compresses each block with a run coder, and packs the fragments into the sectors of a simulated disk. It suits pages that are mostly padding. Reading a block takes at most one sector read, however often it has been overwritten.
+
+Add it to a program with `stet add DIR local/volmap`, where DIR is this folder.
+
+```stet
+import local/volmap { NoRoom, Options, Volume }
+
+fn main() {
+  // 1,000 blocks of 4,096 bytes, on a disk with a tenth as many sectors.
+  var volume = Volume.new(Options { block_count: 1000, sector_count: 100 })
+
+  volume.write(7, "Bicycle, hardly used".pad_end(4096)) catch NoRoom(refusal) {
+    Log.line("the listing wasn't changed: {refusal}")
+  }
+
+  Console.print(volume.read(7).utf8_lossy().trim())     // Bicycle, hardly used
+  Console.print("{volume.space().used_bytes} bytes")    // 30 bytes
+}
+```
+
+| Call | What it does |
+|-|-|
+| `Volume.new(options)` | Makes a volume of `block_count` blocks, all zeros, on a disk of `sector_count` sectors. Both have `block_size` bytes (4,096 by default, and up to 65,536). `open_sectors` is 8 by default. |
+| `write(block, contents)` | Replaces a whole block. If it fails with `NoRoom`, every block reads as it did before. |
+| `read(block)`, `read_into(block, edit out)` | Returns a block, or copies it into your buffer. |
+| `discard(block)` | Sets a block to zeros, which take no space. |
+| `repack(max_sectors)` | Frees sectors that are less than half live, and returns how many. The limit is optional. |
+| `space()` | Returns `used_bytes`, `free_bytes` and `free_sectors`. |
+| `sector_reads()`, `sector_writes()`, `map_bytes()` | Say how much the disk has been used, and how large the map is. |
+
+A block number outside the volume fails with `NoSuchBlock`, and contents or a buffer of another size with `WrongSize`. The disk and the map are in memory, and last only as long as the Volume.
+
+## The demo
+`stet run demo/main.stet` posts 1,000 listings, sells most of them, repacks, and then fills the disk.
+
+    Posted: 178,350 bytes free, 39 whole sectors
+    Sold three in four: 637,320 bytes free, 34 whole sectors
+    Repacked 120 sectors: 637,320 bytes free, 154 whole sectors
+    Listing 162 was refused: no sector has room for 4096 bytes (2142 are free on the whole disk)
+    It still says: Sold.
+
+## How it uses space
+- **A fragment** is a block's code. Each run of four or more equal bytes becomes a header and one byte, and the bytes between runs are kept, after a header of their own. A header takes 1 byte for a length under 64, 2 under 8,192, and otherwise 3. The fragment's slot takes 6 more. If all that wouldn't be less than a sector, the block is stored as it is.
+- **Open sectors** are filled in memory, and a fragment goes to the one that it fits most tightly. If it fits none, a free sector is opened, or else the one with the most room is reopened without its dead fragments. If too many would be open, the fullest is written to the disk.
+- **Free space** is exact. `free_bytes` is all that the current contents and their slots don't take, so it includes what overwrites have left dead. `free_sectors` are wholly empty, and at least that many more writes will succeed.
+- **When no sector has room,** a write moves fragments out of up to three likely sectors before it gives up, so you needn't repack first. It can fail with bytes still free, since a block can't span sectors and the search doesn't try every arrangement. An overwrite that takes no more room than the old contents always succeeds.
+
+## Speed
+`stet build test/bench.stet -o tmp/bench && tmp/bench` stores 1 GiB of pages that shrink to a fifth. On one x86-64 core, a write took about 1.2 µs and a random read 0.8 µs, and the map had 40 bits for each block. A smaller disk was 99% full at its first refusal. Overwrites kept it 97% full, and took about 2 µs each.
+
+## What's proved
+- A read takes at most one sector read, and is refused only for a wrong block number or buffer size.
+- A write with a wrong block number or size fails and changes nothing. No other write is refused while `free_sectors` is above 0.
+- The search of the open sectors finds one whenever one has enough room, and picks the tightest. That a write uses its answer, and that the room on record is right, are only tested.
+- No bytes can make the run decoder panic.
+
+Apart from the last, these are about calls that return. The volume's other indexes and sums are checked at run time, where only a bug in the package could trip them.
+
+## What's only tested
+- Blocks read back as they were written, through overwrites, refused writes and repacking, and `space()` is exact. Generated steps compare a volume with a plain list of blocks, and its accounts with its map.
+- An overwrite that doesn't grow succeeds, and a block that doesn't shrink is stored as it is.
+- A full repack leaves at most one sector in use that's less than half live, and never fewer free ones.
+- The coder agrees with a plain version, and decoding undoes it.
