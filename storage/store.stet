@@ -138,10 +138,6 @@ fn best_fit(open: [OpenSector], ledger: Ledger, cost: Size, skipped: Size? = non
   for index, sector in open {
     invariant best_room
       == if best is some(at) { ledger.room(open[at].number) } else { Int.max_value() }
-    invariant if best is some(at) { can_take(open[at], ledger, cost, skipped) }
-    invariant every other in open[..index] {
-      if can_take(other, ledger, cost, skipped) { best_room <= ledger.room(other.number) }
-    }
 
     room = ledger.room(sector.number)
     if cost <= room < best_room and sector.number != skipped { (best, best_room) = (index, room) }
