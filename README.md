@@ -47,7 +47,7 @@ A block number outside the volume fails with `NoSuchBlock`, and contents or a bu
 - **When no sector has room,** a write moves fragments out of up to three likely sectors before it gives up, so you needn't repack first. It can fail with bytes still free, since a block can't span sectors and the search doesn't try every arrangement. An overwrite that takes no more room than the old contents always succeeds.
 
 ## Speed
-`stet build test/bench.stet -o tmp/bench && tmp/bench` stores 1 GiB of pages that shrink to a fifth. On one x86-64 core, a write took about 1.2 µs and a random read 0.8 µs, and the map had 40 bits for each block. A smaller disk was 99% full at its first refusal. Overwrites kept it 97% full, and took about 2 µs each.
+`stet build test/bench.stet -o tmp/bench && tmp/bench` stores 1 GiB of pages that shrink to a fifth. On one x86-64 core, a write took about 1.2 µs and a random read 0.9 µs, and the map had 40 bits for each block. A smaller disk was 99% full at its first refusal. Overwrites kept it 97% full, and took about 2 µs each.
 
 ## What's proved
 - A read takes at most one sector read, and is refused only for a wrong block number or buffer size.
