@@ -1,7 +1,8 @@
-// Runs a volume beside a plain list of blocks, through its public calls alone.
+// Runs a volume beside a plain list of blocks and a plain store, through its public calls alone.
 
 import random
 import volmap { NoRoom, Options, Volume }
+import ./plain_store { PlainStore }
 
 // What a block should cost, worked out from the format that README.md gives.
 fn plain_cost(contents: [u8]) -> Int {
@@ -28,20 +29,30 @@ fn header_cost(length: Int) -> Int {
   if length < 64 { 1 } else if length < 8192 { 2 } else { 3 }
 }
 
-type Pair { volume: Volume, blocks: List<List<u8>>, costs: List<Int>, refusals: Int = 0 }
+type Pair {
+  volume: Volume,
+  plain: PlainStore,
+  blocks: List<List<u8>>,
+  costs: List<Int>,
+  refusals: Int = 0,
+}
 
 fn Pair.new(options: Options) -> Pair {
+  Options { block_count, sector_count, block_size, open_sectors } = options
   Pair {
     volume: Volume.new(options),
-    blocks: List.filled(options.block_count, List.filled(options.block_size, u8(0))),
-    costs: List.filled(options.block_count, 0),
+    plain: PlainStore.new(block_count, sector_count, block_size, open_sectors),
+    blocks: List.filled(block_count, List.filled(block_size, u8(0))),
+    costs: List.filled(block_count, 0),
   }
 }
 
 fn Pair.write(edit self, block: Int, contents: [u8]) {
   cost = plain_cost(contents)
   before = @volume.space()
+  has_room = @plain.put(block, cost)
   @volume.write(block, contents) catch NoRoom(refusal) {
+    expect not has_room
     expect refusal == NoRoom { needed_bytes: cost, free_bytes: before.free_bytes }
     expect before.free_sectors == 0 and cost > @costs[block]
 
@@ -51,13 +62,14 @@ fn Pair.write(edit self, block: Int, contents: [u8]) {
     return
   }
 
-  expect @volume.space().free_sectors >= before.free_sectors - 1
+  expect has_room and @volume.space().free_sectors >= before.free_sectors - 1
   @blocks[block] = copy contents
   @costs[block] = cost
 }
 
 fn Pair.discard(edit self, block: Int) {
   @volume.discard(block)
+  expect @plain.put(block, 0)
   @blocks[block].fill(0)
   @costs[block] = 0
 }
@@ -65,6 +77,7 @@ fn Pair.discard(edit self, block: Int) {
 fn Pair.repack(edit self) {
   before = @volume.space().free_sectors
   freed = @volume.repack()
+  expect freed == @plain.repack(1 << 32)
   space = @volume.space()
   expect space.free_sectors == before + freed
 
@@ -78,7 +91,11 @@ fn Pair.expect_agreement(edit self) {
     (reads, writes) = (@volume.sector_reads(), @volume.sector_writes())
     expect @volume.read(block) == contents
     expect @volume.sector_reads() <= reads + 1 and @volume.sector_writes() == writes
+    @plain.get(block)
   }
+
+  expect @volume.sector_reads() == @plain.reads and @volume.sector_writes() == @plain.writes
+  expect @volume.space().free_sectors == @plain.free.size
 
   Options { sector_count, block_size, .. } = @volume.options
   space = @volume.space()
@@ -157,6 +174,27 @@ test "so does a long run on a disk that's too small" (seed: u32, open_sectors: F
   }
 
   expect pair.refusals > 0
+  pair.expect_free_sectors_are_real(edit rng)
+}
+
+// Few sizes are used, so that sectors and fragments often tie.
+test "and one on a disk of many sectors" (seed: u32) {
+  var rng = random.new(seed)
+  (sector_count, open_sectors) = (rng.between(33, 80), rng.between(1, 12))
+  block_count = sector_count * rng.between(2, 4)
+  var pair = Pair.new(Options { block_count, sector_count, block_size: 64, open_sectors })
+  for step in 0..1000 {
+    block = rng.below(block_count)
+    match rng.below(50) {
+      0 | 1 => pair.discard(block)
+      2 => pair.repack()
+      3..=9 => pair.write(block, padded_text(edit rng, 64, 8 * rng.below(9)))
+      else => pair.write(block, padded_text(edit rng, 64, 8 * rng.below(4)))
+    }
+
+    if step % 200 == 0 { pair.expect_agreement() }
+  }
+
   pair.expect_free_sectors_are_real(edit rng)
 }
 
