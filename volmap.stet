@@ -144,12 +144,12 @@ pub fn Volume.sector_writes(self) -> Size { @store.disk.writes }
 pub fn Volume.map_bytes(self) -> Size { @store.map.memory_bytes() }
 
 fn Volume.load(edit self, block: Size, edit out: [u8]) {
-  @store.get(block, stored => {
-    if stored.is_empty() {
+  @store.get(block, (bytes, size) => {
+    if size == 0 {
       out.fill(0)
-    } else if stored.size == out.size {
-      out.copy_from(stored)
-    } else if not run_coder.decode(stored, edit out) {
+    } else if size == out.size {
+      out.copy_from(bytes)
+    } else if not run_coder.decode(bytes, size, edit out) {
       panic("a fragment is the code of a whole block")
     }
   })

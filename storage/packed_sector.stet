@@ -105,7 +105,7 @@ fn fragment_owner(sector: [u8], slot: Size) -> Size {
   sector.load_le32(slot_offset(sector.size, slot))
 }
 
-fn fragment_start(sector: [u8], slot: Size) -> Size {
+pub fn fragment_start(sector: [u8], slot: Size) -> Size {
   sector.load_le16(slot_offset(sector.size, slot) + 4)
 }
 

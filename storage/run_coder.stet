@@ -16,7 +16,10 @@ const max_length = (1 << (7 * max_header_size - 1)) - 1
 // How many bytes are compared at a time.
 const lanes = 32
 
-const cache_line = 64
+// A token of up to this many bytes is copied at this width, whatever its length. That needs no
+// branch on the length, which would be hard to predict.
+const wide_run = 32
+const wide_literal = 96
 
 // Writes the block's code at the start of `out` and returns its size, or none if it doesn't fit.
 pub simd fn encode(block: [u8], edit out: [u8]) -> Size? {
@@ -38,26 +41,50 @@ pub simd fn encode(block: [u8], edit out: [u8]) -> Size? {
   written
 }
 
-// Undoes `encode`. Returns false if the code isn't that of a block of this size.
-pub fn decode(code: [u8], edit block: [u8]) -> Bool {
-  claim never panics
+// Undoes `encode`, given the code in the first `size` of these bytes. Returns false if it isn't
+// that of a block of this size. It's faster if more bytes follow the code, though they make no
+// difference.
+pub simd fn decode(bytes: [u8], size: Size, edit block: [u8]) -> Bool {
+  tested claim never panics
 
-  // The code is seldom in the cache, and each header would otherwise wait for its own line.
-  for at in 0..code.size by cache_line { code.prefetch(at) }
+  if size > bytes.size { return false }
 
   var at: Size = 0, filled: Size = 0
-  while at < code.size {
-    (header, body) = read_header(code, at) else return false
+  while at < size {
+    // These are the short tokens. What one writes past its end is overwritten by the next ones.
+    while at < size
+        and at + 2 + wide_literal <= bytes.size
+        and filled + wide_literal <= block.size {
+      first = Int(bytes[at])
+      second = bytes[at + 1]
+      if first % 2 == 1 {
+        if first > 2 * wide_run + 1 { break }
+        edit part = block[filled..filled + wide_run]
+        for k in 0..wide_run { part[k] = second }
+        (at, filled) = (at + 2, filled + first / 2)
+      } else {
+        is_long = first >> 7
+        length = (first & 127) / 2 + ((Int(second) << 6) & -is_long)
+        if length > wide_literal { break }
+        body = at + 1 + is_long
+        block[filled..filled + wide_literal].copy_from(bytes[body..body + wide_literal])
+        (at, filled) = (body + length, filled + length)
+      }
+    }
+
+    if at >= size { break }
+
+    (header, body) = read_header(bytes, at) else return false
     (length, is_run) = (header / 2, header % 2 == 1)
     end = body + if is_run { 1 } else { length }
-    if end > code.size or filled + length > block.size { return false }
+    if end > size or filled + length > block.size { return false }
 
     edit part = block[filled..filled + length]
-    if is_run { part.fill(code[body]) } else { part.copy_from(code[body..end]) }
+    if is_run { part.fill(bytes[body]) } else { part.copy_from(bytes[body..end]) }
     (at, filled) = (end, filled + length)
   }
 
-  filled == block.size
+  at == size and filled == block.size
 }
 
 // Returns where the next run that's worth coding starts, or the block's size if there's none.

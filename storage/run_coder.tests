@@ -1,4 +1,5 @@
 import leb128
+import random
 
 // The format, followed one byte at a time.
 fn plain_encode(block: [u8]) -> List<u8> {
@@ -35,8 +36,30 @@ fn check_block(block: [u8]) {
   expect encoded(block, code.size) == code
   if not code.is_empty() { expect encoded(block, code.size - 1) is none }
 
-  var decoded = List.filled(block.size, u8(0xee))
-  expect decode(code, edit decoded) and decoded == block
+  for following in [0, 200] {
+    var decoded = List.filled(block.size, u8(0xee))
+    expect decode(code + List.filled(following, u8(3)), code.size, edit decoded)
+    expect decoded == block
+  }
+}
+
+fn decode_all(code: [u8], edit block: [u8]) -> Bool { decode(code, code.size, edit block) }
+
+// The decoder, a token at a time. It reads nothing but the code.
+fn plain_decode(code: [u8], block_size: Size) -> List<u8>? {
+  var block = List<u8>(), at = 0
+  while at < code.size {
+    last = at + try code[at..].first_items(3).find_where(byte => byte < 128)
+    var header = 0
+    for byte in reverse code[at..last + 1] { header = 128 * header + byte % 128 }
+    if block.size + header / 2 > block_size { return none }
+
+    body = try code.slice(last + 1, last + 1 + if header % 2 == 1 { 1 } else { header / 2 })
+    if header % 2 == 1 { block.grow_by(header / 2, body[0]) } else { block.extend(body) }
+    at = last + 1 + body.size
+  }
+
+  if block.size == block_size { block } else { none }
 }
 
 fn without_runs(size: Size) -> List<u8> { List.filled_by(size, i => u8('a' + i % 7)) }
@@ -82,8 +105,27 @@ test "lengths at which a header grows" {
 
 test "a code that's cut off, or is for another size, is refused" {
   var block = [u8(0); 4]
-  expect decode([9, 'a'], edit block)
-  for code in ["b", "\t"] { expect not decode(code, edit block) }
-  expect not decode([7, 'a'], edit block) and not decode([11, 'a'], edit block)
-  expect not decode([0x89], edit block) and not decode([0x89, 0x80, 0x80, 0, 'a'], edit block)
+  expect decode_all([9, 'a'], edit block)
+  for code in ["b", "\t"] { expect not decode_all(code, edit block) }
+  expect not decode_all([7, 'a'], edit block) and not decode_all([11, 'a'], edit block)
+  expect not decode_all([0x89], edit block)
+    and not decode_all([0x89, 0x80, 0x80, 0, 'a'], edit block)
+}
+
+test "a damaged code is decoded or refused as the plain version does it" (seed: u32) {
+  var rng = random.new(seed), block = List<u8>()
+  for _ in 0..rng.below(12) {
+    block.extend(rng.bytes(rng.below(120)))
+    block.grow_by(rng.below(70), ' ')
+  }
+
+  var bytes = plain_encode(block)
+  size = max(bytes.size + rng.between(-1, 1), 0)
+  bytes.extend(rng.bytes(rng.between(1, 200)))
+  for _ in 0..rng.below(4) { bytes[rng.below(bytes.size)] = u8(rng.below(256)) }
+
+  expected = plain_decode(bytes[..size], block.size)
+  expect decode(bytes, size, edit block) == (expected is not none)
+  if expected is some(contents) { expect block == contents }
+  expect not decode(bytes, bytes.size + 1, edit block)
 }

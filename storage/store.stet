@@ -8,7 +8,11 @@ part repacking
 import ./block_map { BlockMap, Location }
 import ./disk { Disk }
 import ./ledger { Ledger }
-import ./packed_sector { Fragment, OpenSector, fragment_at, live_fragments, slot_size }
+import ./packed_sector {
+  Fragment, OpenSector, fragment_at, fragment_start, live_fragments, slot_size,
+}
+
+const cache_line = 64
 
 pub type Store {
   pub readonly disk: Disk,
@@ -44,13 +48,20 @@ pub fn Store.cost(self, size: Size) -> Size {
   if @is_whole(size) { size } else { size + slot_size }
 }
 
-// Calls `visit` with the bytes that were put for a block, which are empty if there are none.
-pub fn Store.get(edit self, block: Size, visit: fn([u8])) {
-  location = @map.get(block) else return visit([])
+// Calls `visit` with the bytes that were put for a block, and their size, which is 0 if there are
+// none. The rest of their sector follows them, so that they can be read in whole vectors.
+pub fn Store.get(edit self, block: Size, visit: fn([u8], Size)) {
+  location = @map.get(block) else return visit([], 0)
   if @is_whole(location.size) {
-    @disk.read(location.sector, visit)
+    @disk.read(location.sector, sector => visit(sector, location.size))
   } else {
-    @read_packed(location.sector, sector => visit(fragment_at(sector, location)))
+    @read_packed(location.sector, sector => {
+      bytes = sector[fragment_start(sector, location.slot)..]
+
+      // They're seldom in the cache, and each header would otherwise wait for its own line.
+      for at in 0..location.size + cache_line by cache_line { bytes.prefetch(at) }
+      visit(bytes, location.size)
+    })
   }
 }
 
