@@ -61,6 +61,7 @@ pub type Volume {
 
   // Scratch space for a write. A block whose code doesn't fit here is stored as it is.
   code: List<u8>,
+  edges: List<u16>,
 }
 
 // Makes a volume on a new disk. Every block starts as zeros.
@@ -68,7 +69,7 @@ pub fn Volume.new(options: Options) -> Volume {
   Options { block_count, sector_count, block_size, open_sectors } = options
   store = Store.new(block_count, sector_count, block_size, open_sectors)
   code = List.filled(store.max_fragment_size(), u8(0))
-  Volume { options, store, code }
+  Volume { options, store, code, edges: run_coder.new_edges(block_size) }
 }
 
 pub fn Volume.read(edit self, block: Int) -> List<u8> fails NoSuchBlock {
@@ -103,7 +104,7 @@ pub fn Volume.write(edit self, block: Int, contents: [u8]) fails NoSuchBlock | W
   @check_size(contents.size)
   if contents.all(byte => byte == 0) { return @store.remove(block) }
 
-  stored = if run_coder.encode(contents, edit @code) is some(size) {
+  stored = if run_coder.encode(contents, edit @code, edit @edges) is some(size) {
     @code[..size]
   } else {
     contents

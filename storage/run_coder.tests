@@ -8,32 +8,32 @@ fn plain_encode(block: [u8]) -> List<u8> {
     if run.size < 4 {
       literal.extend(run)
     } else {
-      put_literal(edit code, literal.take())
+      plain_literal(edit code, literal.take())
       leb128.put(edit code, u64(2 * run.size + 1))
       code.push(run[0])
     }
   }
 
-  put_literal(edit code, literal)
+  plain_literal(edit code, literal)
   code
 }
 
-fn put_literal(edit code: List<u8>, literal: [u8]) {
+fn plain_literal(edit code: List<u8>, literal: [u8]) {
   if literal.is_empty() { return }
   leb128.put(edit code, u64(2 * literal.size))
   code.extend(literal)
 }
 
 fn encoded(block: [u8], limit: Size) -> List<u8>? {
-  var out = List.filled(limit, u8(0))
-  size = try encode(block, edit out)
+  var out = List.filled(limit, u8(0)), edges = new_edges(block.size)
+  size = try encode(block, edit out, edit edges)
   copy out[..size]
 }
 
 // The code is the plain version's, needs no more room than its own size, and decodes to the block.
 fn check_block(block: [u8]) {
   code = plain_encode(block)
-  expect encoded(block, code.size) == code
+  expect encoded(block, code.size) == code and encoded(block, code.size + 200) == code
   if not code.is_empty() { expect encoded(block, code.size - 1) is none }
 
   for following in [0, 200] {
@@ -128,4 +128,25 @@ test "a damaged code is decoded or refused as the plain version does it" (seed: 
   expect decode(bytes, size, edit block) == (expected is not none)
   if expected is some(contents) { expect block == contents }
   expect not decode(bytes, bytes.size + 1, edit block)
+}
+
+test "padding is found wherever it starts, and whatever comes before it" {
+  for text_size in 0..140 {
+    for padding in [3, 4, 127, 128, 129, 131, 256, 300] {
+      check_block(without_runs(text_size) + List.filled(padding, u8(' ')))
+      check_block(List.filled(text_size, u8('=')) + List.filled(padding, u8(' ')))
+    }
+  }
+}
+
+test "a block can be all short runs" {
+  (size, run) = each((64, 4), (65, 4), (200, 5), (4096, 4), (65_536, 4))
+  check_block(List.filled_by(size, i => u8(i / run % 3)))
+}
+
+test "lengths around the fixed widths and the short header, in the middle of a block" {
+  literal = each(0, 1, 63, 64, wide_literal, wide_literal + 1, 8192)
+  run = each(4, wide_run, wide_run + 1, 63, 64, 8191, 8192)
+  line = without_runs(literal) + List.filled(run, u8(' '))
+  check_block(concat(["====", line, "====", line, without_runs(200)]))
 }
