@@ -34,6 +34,9 @@ pub fn Ledger.free_sectors(self) -> Size { @free.size }
 pub fn Ledger.room(self, sector: Size) -> Size { @rooms.get(sector) }
 pub fn Ledger.live_bytes(self, sector: Size) -> Size { @sector_size - @room(sector) }
 
+// The most room that a sector in use has.
+pub fn Ledger.most_room(self) -> Size { @rooms.greatest }
+
 // Returns the sector in use that has the most room, or none if they're all full.
 pub fn Ledger.roomiest(self) -> Size? { @rooms.find_max() }
 pub fn Ledger.roomiest_except(self, sector: Size) -> Size? { @rooms.find_max_except(sector) }
@@ -42,20 +45,23 @@ pub fn Ledger.roomiest_except(self, sector: Size) -> Size? { @rooms.find_max_exc
 pub fn Ledger.finest(self) -> Size? { @fineness.find_max() }
 
 pub fn Ledger.note_largest(edit self, sector: Size, fragment_size: Size) {
-  @fineness.set(sector, @sector_size - fragment_size)
+  @fineness.set(sector, u16(@sector_size - fragment_size))
 }
 
-// Puts a free sector to use, if there is one. The caller then has to charge something to it.
-pub fn Ledger.allocate(edit self) -> Size? {
+// Puts a free sector to use, if there is one, and charges its first bytes.
+pub fn Ledger.allocate(edit self, bytes: Size) -> Size? {
+  require 0 < bytes <= @sector_size
+
   sector = try @free.pop()
-  @rooms.set(sector, @sector_size)
+  @rooms.set(sector, u16(@sector_size - bytes))
+  @free_bytes -= bytes
   Int(sector)
 }
 
 pub fn Ledger.charge(edit self, sector: Size, bytes: Size) {
   require bytes <= @room(sector)
 
-  @rooms.set(sector, @room(sector) - bytes)
+  @rooms.set(sector, u16(@room(sector) - bytes))
   @free_bytes -= bytes
 }
 
@@ -64,10 +70,12 @@ pub fn Ledger.refund(edit self, sector: Size, bytes: Size) -> Bool {
   require bytes <= @live_bytes(sector)
 
   is_freed = bytes == @live_bytes(sector)
-  @rooms.set(sector, if is_freed { 0 } else { @room(sector) + bytes })
   if is_freed {
+    @rooms.set(sector, 0)
     @fineness.set(sector, 0)
     @free.push(u32(sector))
+  } else {
+    @rooms.increase(sector, u16(bytes))
   }
 
   @free_bytes += bytes

@@ -74,12 +74,7 @@ pub fn Store.put(edit self, block: Size, bytes: [u8]) -> Bool {
 
   // Nothing can fail from here on, so the old bytes can give up their room first.
   @remove(block)
-  if @is_whole(bytes.size) {
-    @put_whole(block, bytes)
-  } else {
-    index = best_fit(@open, @ledger, request.cost) else { @open_another() }
-    @append(index, block, bytes)
-  }
+  if @is_whole(bytes.size) { @put_whole(block, bytes) } else { @put_fragment(block, bytes) }
 
   true
 }
@@ -109,16 +104,28 @@ fn Store.release(edit self, location: Location) -> Bool {
 // Whether there's room for a block's new bytes, counting what its old ones would give up.
 fn Store.has_room(self, request: Request) -> Bool {
   Request { block, cost } = request
-  if @ledger.free_sectors() > 0 { return true }
-  if @ledger.roomiest() is some(sector) and cost <= @ledger.room(sector) { return true }
+  if @ledger.free_sectors() > 0 or cost <= @ledger.most_room() { return true }
   @map.get(block) is some(own) and cost <= @ledger.room(own.sector) + @cost(own.size)
 }
 
 fn Store.put_whole(edit self, block: Size, bytes: [u8]) {
-  sector = @ledger.allocate() else panic("only a free sector has room for a whole one")
+  sector = @ledger.allocate(bytes.size) else panic("only a free sector has room for a whole one")
   @disk.write(sector, bytes)
-  @ledger.charge(sector, bytes.size)
   @map.set(block, Location { sector, slot: 0, size: bytes.size })
+}
+
+fn Store.put_fragment(edit self, block: Size, fragment: [u8]) {
+  cost = @cost(fragment.size)
+  if best_fit(@open, @ledger, cost) is some(index) { return @append(index, block, fragment) }
+
+  // A free sector is preferred, since it needs no read.
+  if @ledger.allocate(cost) is some(sector) {
+    @open[@open_empty(sector)].append(block, fragment, edit @map)
+    return @ledger.note_largest(sector, fragment.size)
+  }
+
+  roomiest = @ledger.roomiest() else panic("has_room found a sector with room")
+  @append(@reopen(roomiest), block, fragment)
 }
 
 // Adds a fragment to an open sector that has room for it, though some of that may be dead bytes.
@@ -159,12 +166,6 @@ fn best_fit(open: [OpenSector], ledger: Ledger, cost: Size, skipped: Size? = non
 
 spec fn can_take(sector: OpenSector, ledger: Ledger, cost: Int, skipped: Size?) -> Bool {
   sector.number != skipped and cost <= ledger.room(sector.number)
-}
-
-// For a fragment that fits in no open sector. A free sector is preferred, since it needs no read.
-fn Store.open_another(edit self) -> Size {
-  if @ledger.allocate() is some(sector) { return @open_empty(sector) }
-  @reopen(@ledger.roomiest() else panic("has_room found a sector with room"))
 }
 
 // Opens a closed sector again without its dead fragments, and returns its index. That's done in
