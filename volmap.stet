@@ -20,8 +20,8 @@ pub data Options {
   // A sector has this size too, so that a block that doesn't shrink is still one read.
   block_size: BlockSize = 4096,
 
-  // How many sectors compete for new fragments. More of them pack tighter, but each takes a sector
-  // of memory, and is looked at by every read and write.
+  // How many sectors compete for new fragments. More of them pack tighter, but each is looked at
+  // by every read and write.
   open_sectors: Count = 8,
 }
 

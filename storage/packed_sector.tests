@@ -1,28 +1,46 @@
-fn new_map() -> BlockMap { BlockMap.new(10, Location { sector: 3, slot: 7, size: 32 }) }
+type Bench { sector: OpenSector, bytes: List<u8>, map: BlockMap }
+
+fn Bench.new(size: Size) -> Bench {
+  map = BlockMap.new(10, Location { sector: 3, slot: 7, size: 32 })
+  Bench { sector: OpenSector.new(3), bytes: List.filled(size, u8(0)), map }
+}
+
+fn Bench.append(edit self, block: Size, fragment: [u8]) {
+  start = @sector.append(edit @bytes, block, fragment.size, edit @map)
+  @bytes[start..start + fragment.size].copy_from(fragment)
+}
+
+fn Bench.can_append(self, size: Size) -> Bool { @sector.can_append(@bytes, size) }
+
+fn Bench.fragment_of(self, block: Size) -> [u8]? {
+  location = try @map.get(block)
+  @bytes[fragment_start(@bytes, location.slot)..][..location.size]
+}
 
 test "the layout, worked by hand" {
-  var sector = OpenSector.new(3, 20), map = new_map()
-  sector.append(9, "abc", edit map)
-  expect sector.can_append(5) and not sector.can_append(6)
-  sector.append(4, "de", edit map)
+  var bench = Bench.new(20)
+  bench.append(9, "abc")
+  expect bench.can_append(5) and not bench.can_append(6)
+  bench.append(4, "de")
 
-  expect sector.bytes == concat(["abcde", [0, 0, 0], [4, 0, 0, 0, 3, 0], [9, 0, 0, 0, 0, 0]])
-  expect map.get(4) == Location { sector: 3, slot: 1, size: 2 }
-  expect fragment_at(sector.bytes, try map.get(4)) == "de"
+  expect bench.bytes == concat(["abcde", [0, 0, 0], [4, 0, 0, 0, 3, 0], [9, 0, 0, 0, 0, 0]])
+  expect bench.map.get(4) == Location { sector: 3, slot: 1, size: 2 }
+  expect (try bench.fragment_of(4)) == "de"
 }
 
 test "compacting keeps only the fragments that the map points to" {
-  var sector = OpenSector.new(3, 32), map = new_map()
-  sector.append(1, "old", edit map)
-  sector.append(2, "x", edit map)
-  sector.append(1, "ne", edit map)
-  sector.append(5, "w!", edit map)
+  var bench = Bench.new(32), live = List<Fragment>()
+  bench.append(1, "old")
+  bench.append(2, "x")
+  bench.append(1, "ne")
+  bench.append(5, "w!")
   elsewhere = Location { sector: 2, slot: 1, size: 1 }
-  map.set(2, elsewhere)
+  bench.map.set(2, elsewhere)
 
-  sector.compact(16, edit map)
-  expect sector.can_append(10) and not sector.can_append(11)
-  expect map.get(1)?.slot == 0 and map.get(5)?.slot == 1 and map.get(2) == elsewhere
-  expect fragment_at(sector.bytes, try map.get(1)) == "ne"
-  expect fragment_at(sector.bytes, try map.get(5)) == "w!"
+  list_live(bench.bytes, 3, 16, bench.map, edit live)
+  bench.sector.compact(edit bench.bytes, live, edit bench.map)
+  expect bench.can_append(10) and not bench.can_append(11)
+  expect bench.map.get(1)?.slot == 0 and bench.map.get(5)?.slot == 1
+  expect bench.map.get(2) == elsewhere
+  expect (try bench.fragment_of(1)) == "ne" and (try bench.fragment_of(5)) == "w!"
 }

@@ -32,18 +32,19 @@ fn Store.make_room(edit self, request: Request) -> Bool {
 // Moves out each of a sector's fragments that fits elsewhere, until the sector is free or there's
 // room for the request. Returns whether it got that far.
 fn Store.drain(edit self, source: Size, request: Request? = none) -> Bool {
-  // This is a copy, since the moves open, close and write other sectors.
-  var bytes = List<u8>()
-  @read_packed(source, sector => bytes.extend(sector))
+  // Its bytes stay as they are while it's drained, even if the moves close it.
+  if @find_open(source) is none { @disk.open() }
+  list_live(@disk.opened(source), source, @ledger.live_bytes(source), @map, edit @leaving)
 
   // The largest go first, while there's the most room to choose from.
-  var fragments = live_fragments(bytes, source, @ledger.live_bytes(source), @map)
-  fragments.sort_by(fragment => -fragment.location.size)
-  for Fragment { block, location } in fragments {
+  @leaving.sort_by(fragment => -fragment.size)
+  for i in 0..@leaving.size {
+    Fragment { block, start, size } = @leaving[i]
     if block == request?.block { continue }  // Its room already counts toward the request.
-    index = @open_for_move(@cost(location.size), source) else continue
-    @append(index, block, fragment_at(bytes, location))
-    if @release(location) { return true }
+    index = @open_for_move(@cost(size), source) else continue
+    place = @append(index, block, size)
+    @disk.copy_between(Place { sector: source, offset: start }, place, size)
+    if @release(source, size) { return true }
     if request is some(waiting) and @has_room(waiting) { return true }
   }
 

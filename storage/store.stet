@@ -1,18 +1,14 @@
 // Finds each block's bytes a place on the disk.
 //
 // Bytes of a sector's size get a sector to themselves. Anything smaller is a fragment, and is
-// packed with others into one of a few open sectors, which reach the disk when they're closed.
+// packed with others into one of a few open sectors, which count as written when they're closed.
 
 part repacking
 
 import ./block_map { BlockMap, Location }
-import ./disk { Disk }
+import ./disk { Disk, Place, cache_line }
 import ./ledger { Ledger }
-import ./packed_sector {
-  Fragment, OpenSector, fragment_at, fragment_start, live_fragments, slot_size,
-}
-
-const cache_line = 64
+import ./packed_sector { Fragment, OpenSector, fragment_start, list_live, slot_size }
 
 pub type Store {
   pub readonly disk: Disk,
@@ -20,6 +16,10 @@ pub type Store {
   pub readonly ledger: Ledger,
   open: List<OpenSector> = [],
   max_open: Size,
+
+  // Scratch space for compacting a sector, and for draining one.
+  live: List<Fragment> = [],
+  leaving: List<Fragment> = [],
 }
 
 // A block that's about to be written, and the room that its new bytes need.
@@ -74,7 +74,12 @@ pub fn Store.put(edit self, block: Size, bytes: [u8]) -> Bool {
 
   // Nothing can fail from here on, so the old bytes can give up their room first.
   @remove(block)
-  if @is_whole(bytes.size) { @put_whole(block, bytes) } else { @put_fragment(block, bytes) }
+  if @is_whole(bytes.size) {
+    @put_whole(block, bytes)
+  } else {
+    Place { sector, offset } = @place_fragment(block, bytes.size)
+    @disk.opened(sector)[offset..offset + bytes.size].copy_from(bytes)
+  }
 
   true
 }
@@ -82,22 +87,22 @@ pub fn Store.put(edit self, block: Size, bytes: [u8]) -> Bool {
 pub fn Store.remove(edit self, block: Size) {
   location = @map.get(block) else return
   @map.clear(block)
-  _ = @release(location)
+  _ = @release(location.sector, location.size)
 }
 
 fn Store.read_packed(edit self, number: Size, visit: fn([u8])) {
-  if @find_open(number) is some(index) {
-    visit(@open[index].bytes)
+  if @find_open(number) is not none {
+    visit(@disk.opened(number))
   } else {
     @disk.read(number, visit)
   }
 }
 
-// Gives up the room at a location that the map no longer has. Returns whether that freed its
+// Gives up the room of bytes that the map no longer points to. Returns whether that freed their
 // sector.
-fn Store.release(edit self, location: Location) -> Bool {
-  is_freed = @ledger.refund(location.sector, @cost(location.size))
-  if is_freed and @find_open(location.sector) is some(index) { @open.swap_remove(index) }
+fn Store.release(edit self, sector: Size, size: Size) -> Bool {
+  is_freed = @ledger.refund(sector, @cost(size))
+  if is_freed and @find_open(sector) is some(index) { @open.swap_remove(index) }
   is_freed
 }
 
@@ -114,31 +119,41 @@ fn Store.put_whole(edit self, block: Size, bytes: [u8]) {
   @map.set(block, Location { sector, slot: 0, size: bytes.size })
 }
 
-fn Store.put_fragment(edit self, block: Size, fragment: [u8]) {
-  cost = @cost(fragment.size)
-  if best_fit(@open, @ledger, cost) is some(index) { return @append(index, block, fragment) }
+// Gives a block's new fragment a slot, and returns where the caller has to put it.
+fn Store.place_fragment(edit self, block: Size, size: Size) -> Place {
+  cost = @cost(size)
+  if best_fit(@open, @ledger, cost) is some(index) { return @append(index, block, size) }
 
   // A free sector is preferred, since it needs no read.
   if @ledger.allocate(cost) is some(sector) {
-    @open[@open_empty(sector)].append(block, fragment, edit @map)
-    return @ledger.note_largest(sector, fragment.size)
+    @disk.open_blank(sector)
+    return @add_slot(@open_empty(sector), block, size)
   }
 
   roomiest = @ledger.roomiest() else panic("has_room found a sector with room")
-  @append(@reopen(roomiest), block, fragment)
+  @append(@reopen(roomiest), block, size)
 }
 
-// Adds a fragment to an open sector that has room for it, though some of that may be dead bytes.
-fn Store.append(edit self, index: Size, block: Size, fragment: [u8]) {
-  cost = @cost(fragment.size)
-  edit sector = @open[index]
-  if not sector.can_append(fragment.size) {
-    sector.compact(@ledger.live_bytes(sector.number), edit @map)
-  }
+// Does that in an open sector that has room for it, though some of that may be dead bytes.
+fn Store.append(edit self, index: Size, block: Size, size: Size) -> Place {
+  number = @open[index].number
+  if not @open[index].can_append(@disk.opened(number), size) { @compact(index) }
+  @ledger.charge(number, @cost(size))
+  @add_slot(index, block, size)
+}
 
-  sector.append(block, fragment, edit @map)
-  @ledger.charge(sector.number, cost)
+fn Store.add_slot(edit self, index: Size, block: Size, size: Size) -> Place {
+  edit sector = @open[index]
+  offset = sector.append(edit @disk.opened(sector.number), block, size, edit @map)
   @ledger.note_largest(sector.number, sector.largest_fragment)
+  Place { sector: sector.number, offset }
+}
+
+fn Store.compact(edit self, index: Size) {
+  edit sector = @open[index]
+  edit bytes = @disk.opened(sector.number)
+  list_live(bytes, sector.number, @ledger.live_bytes(sector.number), @map, edit @live)
+  sector.compact(edit bytes, @live, edit @map)
 }
 
 // Returns the index of the open sector with the least room that's enough, passing over `skipped`.
@@ -172,8 +187,8 @@ spec fn can_take(sector: OpenSector, ledger: Ledger, cost: Int, skipped: Size?) 
 // place, so it works on a disk with no free sector.
 fn Store.reopen(edit self, number: Size) -> Size {
   index = @open_empty(number)
-  edit sector = @open[index]
-  @disk.read(number, bytes => sector.load(bytes, @ledger.live_bytes(number), edit @map))
+  @disk.open()
+  @compact(index)
   index
 }
 
@@ -181,13 +196,13 @@ fn Store.reopen(edit self, number: Size) -> Size {
 // fullest, which is the least likely to be of use.
 fn Store.open_empty(edit self, number: Size) -> Size {
   if @open.size < @max_open {
-    @open.push(OpenSector.new(number, @disk.sector_size))
+    @open.push(OpenSector.new(number))
     return @open.size - 1
   }
 
   fullest = best_fit(@open, @ledger, 0) else panic("at least one sector may be open")
-  @disk.write(@open[fullest].number, @open[fullest].bytes)
-  @open[fullest].restart(number)
+  @disk.close()
+  @open[fullest] = OpenSector.new(number)
   fullest
 }
 
