@@ -2,13 +2,28 @@
 //
 // The entries lie end to end, with no padding. From its lowest bit, each has a size, a slot and a
 // sector. A size of 0 means that the block isn't stored.
+//
+// The slot's field has more values than there are slots. The first few slots use the spare ones to
+// say which cache line their fragment starts in, so that a read can fetch it along with the slot.
+
+import ./disk { cache_line }
 
 // The size is kept here so that an overwrite can account for the old contents without reading them.
 pub data Location { sector: Size, slot: Size, size: Size }
 
 type Width = Int where 0 <= it < 64
 
-pub type BlockMap { words: List<u64>, size_bits: Width, slot_bits: Width, entry_bits: Width }
+pub type BlockMap {
+  words: List<u64>,
+  size_bits: Width,
+  slot_bits: Width,
+  entry_bits: Width,
+
+  // A slot below `slots_with_line` is stored above a line. The others follow, at the first value
+  // that those leave unused.
+  line_bits: Width,
+  slots_with_line: Size,
+}
 
 // Makes an empty map, for locations whose fields are no greater than those of `largest`.
 pub fn BlockMap.new(block_count: Size, largest: Location) -> BlockMap {
@@ -18,30 +33,59 @@ pub fn BlockMap.new(block_count: Size, largest: Location) -> BlockMap {
 
   // With a spare word at the end, every entry can be treated as if it crossed into a second word.
   words = List.filled((block_count * entry_bits).ceil_div(64) + 1, u64(0))
-  BlockMap { words, size_bits, slot_bits, entry_bits }
+
+  line_bits = max(u64((largest.size - 1) / cache_line).bit_width(), 1)
+  spare_values = (1 << slot_bits) - (largest.slot + 1)
+  slots_with_line = min(spare_values / ((1 << line_bits) - 1), largest.slot + 1)
+  BlockMap { words, size_bits, slot_bits, entry_bits, line_bits, slots_with_line }
 }
 
 pub fn BlockMap.memory_bytes(self) -> Size { 8 * @words.size }
 
-pub fn BlockMap.get(self, block: Size) -> Location? {
+pub inline fn BlockMap.get(self, block: Size) -> Location? {
   entry = @entry(block)
   if entry == 0 { return none }
 
+  field = @slot_field(entry)
   Location {
     sector: Int(entry >> (@size_bits + @slot_bits)),
-    slot: Int((entry >> @size_bits) & low_bits(@slot_bits)),
+    slot: max(field >> @line_bits, field - @line_values()),
     size: Int(entry & low_bits(@size_bits)),
   }
 }
 
-pub fn BlockMap.set(edit self, block: Size, location: Location) {
-  require location.size > 0, location.size >> @size_bits == 0, location.slot >> @slot_bits == 0
+// Returns the offset of the cache line that a stored block's bytes start in, if there was room to
+// record it.
+pub inline fn BlockMap.rough_offset(self, block: Size) -> Size? {
+  field = @slot_field(@entry(block))
+  if field >> @line_bits >= @slots_with_line { return none }
+  cache_line * (field & Int(low_bits(@line_bits)))
+}
 
-  place = (u64(location.sector) << @slot_bits) | u64(location.slot)
+// `offset` is where the block's bytes start in the sector.
+pub fn BlockMap.set(edit self, block: Size, location: Location, offset: Size = 0) {
+  require location.size > 0, location.size >> @size_bits == 0
+  require (offset / cache_line) >> @line_bits == 0
+
+  field = if location.slot < @slots_with_line {
+    (location.slot << @line_bits) | (offset / cache_line)
+  } else {
+    location.slot + @line_values()
+  }
+
+  if field >> @slot_bits != 0 { panic("the map has no room for slot {location.slot}") }
+  place = (u64(location.sector) << @slot_bits) | u64(field)
   @set_entry(block, (place << @size_bits) | u64(location.size))
 }
 
 pub fn BlockMap.clear(edit self, block: Size) { @set_entry(block, 0) }
+
+inline fn BlockMap.slot_field(self, entry: u64) -> Size {
+  Int((entry >> @size_bits) & low_bits(@slot_bits))
+}
+
+// How many of the field's spare values are in use.
+inline fn BlockMap.line_values(self) -> Size { (@slots_with_line << @line_bits) - @slots_with_line }
 
 inline fn BlockMap.entry(self, block: Size) -> u64 {
   first_bit = block * @entry_bits

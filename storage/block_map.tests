@@ -47,3 +47,15 @@ test "an entry takes only the bits that it needs" {
   map = BlockMap.new(6400, Location { sector: 1023, slot: 454, size: 4096 })
   expect map.memory_bytes() == 6400 * (10 + 9 + 13) / 8 + 8
 }
+
+test "every slot reads back at any offset, and the first few keep their line" {
+  (size, slots_with_line) = each((1, 0), (64, 6), (100, 1), (512, 7), (4096, 6), (65_536, 6))
+  var map = BlockMap.new(1, Location { sector: 5, slot: size / 7, size })
+  for slot in 0..=size / 7 {
+    for offset in [0, size / 3, size - 1] {
+      map.set(0, Location { sector: 5, slot, size }, offset)
+      expect map.get(0) == Location { sector: 5, slot, size }
+      expect map.rough_offset(0) == if slot < slots_with_line { offset - offset % 64 } else { none }
+    }
+  }
+}

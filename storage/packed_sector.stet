@@ -64,7 +64,7 @@ pub fn OpenSector.append(
   (start, at) = (@fragments_end, slot_offset(bytes.size, @slot_count))
   bytes.store_le32(at, u32(block))
   bytes.store_le16(at + 4, u16(start))
-  map.set(block, Location { sector: @number, slot: @slot_count, size })
+  map.set(block, Location { sector: @number, slot: @slot_count, size }, start)
   @slot_count += 1
   @fragments_end += size
   @largest_fragment = max(@largest_fragment, size)
@@ -88,4 +88,4 @@ pub fn fragment_start(sector: [u8], slot: Size) -> Size {
   sector.load_le16(slot_offset(sector.size, slot) + 4)
 }
 
-fn slot_offset(sector_size: Size, slot: Size) -> Int { sector_size - (slot + 1) * slot_size }
+pub fn slot_offset(sector_size: Size, slot: Size) -> Int { sector_size - (slot + 1) * slot_size }

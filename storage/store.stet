@@ -8,7 +8,7 @@ part repacking
 import ./block_map { BlockMap, Location }
 import ./disk { Disk, Place, cache_line }
 import ./ledger { Ledger }
-import ./packed_sector { Fragment, OpenSector, fragment_start, list_live, slot_size }
+import ./packed_sector { Fragment, OpenSector, fragment_start, list_live, slot_offset, slot_size }
 
 pub type Store {
   pub readonly disk: Disk,
@@ -53,16 +53,27 @@ pub fn Store.cost(self, size: Size) -> Size {
 pub fn Store.get(edit self, block: Size, visit: fn([u8], Size)) {
   location = @map.get(block) else return visit([], 0)
   if @is_whole(location.size) {
-    @disk.read(location.sector, sector => visit(sector, location.size))
-  } else {
-    @read_packed(location.sector, sector => {
-      bytes = sector[fragment_start(sector, location.slot)..]
-
-      // They're seldom in the cache, and each header would otherwise wait for its own line.
-      for at in 0..location.size + cache_line by cache_line { bytes.prefetch(at) }
-      visit(bytes, location.size)
-    })
+    return @disk.read(location.sector, sector => visit(sector, location.size))
   }
+
+  // A fragment is seldom in the cache, and each of its lines would otherwise be a separate wait.
+  rough_offset = @map.rough_offset(block)
+  if rough_offset is some(offset) {
+    @disk.prefetch(
+      Place { sector: location.sector, offset: slot_offset(@disk.sector_size, location.slot) },
+      1,
+    )
+    @disk.prefetch(Place { sector: location.sector, offset }, location.size + 2 * cache_line)
+  }
+
+  @read_packed(location.sector, sector => {
+    bytes = sector[fragment_start(sector, location.slot)..]
+    if rough_offset is none {
+      for at in 0..location.size + cache_line by cache_line { bytes.prefetch(at) }
+    }
+
+    visit(bytes, location.size)
+  })
 }
 
 // Replaces a block's bytes. If there's no room, it returns false, and the block keeps its old ones.
