@@ -102,14 +102,11 @@ pub fn Volume.write(edit self, block: Int, contents: [u8]) fails NoSuchBlock | W
 
   @check_block(block)
   @check_size(contents.size)
+  @store.map.prefetch(block)
+  size = run_coder.encode(contents, edit @code, edit @edges, () => @store.prefetch_for_put(block))
   if contents.all(byte => byte == 0) { return @store.remove(block) }
 
-  stored = if run_coder.encode(contents, edit @code, edit @edges) is some(size) {
-    @code[..size]
-  } else {
-    contents
-  }
-
+  stored = if size is some(end) { @code[..end] } else { contents }
   if not @store.put(block, stored) {
     fail NoRoom { needed_bytes: @store.cost(stored.size), free_bytes: @store.ledger.free_bytes }
   }

@@ -6,7 +6,7 @@
 // The slot's field has more values than there are slots. The first few slots use the spare ones to
 // say which cache line their fragment starts in, so that a read can fetch it along with the slot.
 
-import ./disk { cache_line }
+import ./cache
 
 // The size is kept here so that an overwrite can account for the old contents without reading them.
 pub data Location { sector: Size, slot: Size, size: Size }
@@ -34,7 +34,7 @@ pub fn BlockMap.new(block_count: Size, largest: Location) -> BlockMap {
   // With a spare word at the end, every entry can be treated as if it crossed into a second word.
   words = List.filled((block_count * entry_bits).ceil_div(64) + 1, u64(0))
 
-  line_bits = max(u64((largest.size - 1) / cache_line).bit_width(), 1)
+  line_bits = max(u64((largest.size - 1) / cache.line_size).bit_width(), 1)
   spare_values = (1 << slot_bits) - (largest.slot + 1)
   slots_with_line = min(spare_values / ((1 << line_bits) - 1), largest.slot + 1)
   BlockMap { words, size_bits, slot_bits, entry_bits, line_bits, slots_with_line }
@@ -59,16 +59,16 @@ pub inline fn BlockMap.get(self, block: Size) -> Location? {
 pub inline fn BlockMap.rough_offset(self, block: Size) -> Size? {
   field = @slot_field(@entry(block))
   if field >> @line_bits >= @slots_with_line { return none }
-  cache_line * (field & Int(low_bits(@line_bits)))
+  cache.line_size * (field & Int(low_bits(@line_bits)))
 }
 
 // `offset` is where the block's bytes start in the sector.
 pub fn BlockMap.set(edit self, block: Size, location: Location, offset: Size = 0) {
   require location.size > 0, location.size >> @size_bits == 0
-  require (offset / cache_line) >> @line_bits == 0
+  require (offset / cache.line_size) >> @line_bits == 0
 
   field = if location.slot < @slots_with_line {
-    (location.slot << @line_bits) | (offset / cache_line)
+    (location.slot << @line_bits) | (offset / cache.line_size)
   } else {
     location.slot + @line_values()
   }
@@ -77,6 +77,8 @@ pub fn BlockMap.set(edit self, block: Size, location: Location, offset: Size = 0
   place = (u64(location.sector) << @slot_bits) | u64(field)
   @set_entry(block, (place << @size_bits) | u64(location.size))
 }
+
+pub fn BlockMap.prefetch(self, block: Size) { @words.prefetch(block * @entry_bits / 64) }
 
 pub fn BlockMap.clear(edit self, block: Size) { @set_entry(block, 0) }
 

@@ -1,6 +1,6 @@
 // A simulated disk, which is read and written in whole sectors and counts each time.
 
-pub const cache_line = 64
+import ./cache
 
 pub data Place { sector: Size, offset: Size }
 
@@ -50,10 +50,14 @@ pub fn Disk.copy_between(edit self, from: Place, to: Place, size: Size) {
   @bytes.copy_items(@address(from), @address(to), size)
 }
 
-// Starts to bring part of a sector into the processor's cache.
+// These two start to bring part of a sector into the processor's cache.
 pub fn Disk.prefetch(self, place: Place, size: Size) {
   start = @address(place)
-  for at in start..start + size by cache_line { @bytes.prefetch(at) }
+  cache.prefetch(@bytes, start, start + size)
+}
+
+pub fn Disk.prefetch_line(self, sector: Size, offset: Int) {
+  @bytes.prefetch(sector * @sector_size + offset)
 }
 
 fn Disk.address(self, place: Place) -> Size { place.sector * @sector_size + place.offset }

@@ -34,6 +34,11 @@ pub fn Ledger.free_sectors(self) -> Size { @free.size }
 pub fn Ledger.room(self, sector: Size) -> Size { @rooms.get(sector) }
 pub fn Ledger.live_bytes(self, sector: Size) -> Size { @sector_size - @room(sector) }
 
+pub fn Ledger.prefetch(self, sector: Size) {
+  @rooms.prefetch(sector)
+  @fineness.prefetch(sector)
+}
+
 // The most room that a sector in use has.
 pub fn Ledger.most_room(self) -> Size { @rooms.greatest }
 

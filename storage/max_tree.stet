@@ -39,6 +39,8 @@ pub fn MaxTree.new(size: Size) -> MaxTree {
 
 pub fn MaxTree.get(self, index: Size) -> u16 { @nodes[@leaf_of(index)] }
 
+pub fn MaxTree.prefetch(self, index: Size) { @nodes.prefetch(@leaf_of(index)) }
+
 pub simd fn MaxTree.set(edit self, index: Size, value: u16) {
   var node = @leaf_of(index), greatest = value
   for start in @level_starts {

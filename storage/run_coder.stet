@@ -6,6 +6,9 @@
 //   2 * length + 1  is followed by one byte, which is repeated that many times
 
 import masks
+import masks
+import cpu/simd512
+import ./cache
 
 // A run's token and the header of the literal after it can take four bytes, so a shorter run
 // isn't worth coding.
@@ -13,91 +16,92 @@ const min_run = 4
 
 // A header has up to three bytes of seven bits, and one of those bits is the kind of token.
 const max_header_size = 3
-const max_short_length = (1 << 13) - 1  // The most that two bytes can hold.
 
 // A position in a block has 16 bits.
 const max_block_size = 1 << 16
 
-// How many bytes are compared at a time.
+// How many bytes are compared or copied at a time.
 const lanes = 64
-const padding_step = 128
 
 // Those lanes seldom have more edges of runs than this.
 const edges_at_once = 6
 
-// A token of up to this many bytes is copied at this width, whatever its length. That needs no
-// branch on the length, which would be hard to predict.
-const wide_run = 32
-const wide_literal = 96
+// Tokens shorter than these are written at a fixed width, and the next ones overwrite what's too
+// much. That needs no branch on their length, which would be hard to predict. Such a literal's
+// header is one byte, with a 1 after it if the length is 64 or more.
+const short_literal = 2 * lanes
+const short_run = 32
+
+// Returns the scratch space that `encode` needs for blocks of this size.
+pub fn new_edges(block_size: Size) -> List<u16> {
+  List.filled(2 * (block_size / min_run) + edges_at_once, u16(0))
+}
 
 // Writes the block's code at the start of `out` and returns its size, or none if it doesn't fit.
-// `edges` is scratch space, from `new_edges`.
-pub simd fn encode(block: [u8], edit out: [u8], edit edges: [u16]) -> Size? {
+// It calls `meanwhile` once it has read the block, so that the caller can ask for what it needs
+// next.
+pub simd fn encode(block: [u8], edit out: [u8], edit edges: [u16], meanwhile: fn()) -> Size? {
   require block.size <= max_block_size
 
-  edge_count = find_runs(block, edit edges)
-  var at: Size = 0, written: Size = 0, edge: Size = 0
-  while edge < edge_count {
-    // These are the runs that follow a short literal.
-    while edge < edge_count
-        and at + wide_literal <= block.size
-        and written + wide_literal + 5 <= out.size {
-      (start, end) = run_at(edges, edge)
-      length = start - at
-      if length > wide_literal or end - start > max_short_length { break }
+  simd512.enable()
+  run_count = find_runs(block, edit edges)
+  meanwhile()
 
-      written += put_short_header(edit out, written, 2 * length) - Int(length == 0)
-      out[written..written + wide_literal].copy_from(block[at..at + wide_literal])
-      written += length
-      written += put_short_header(edit out, written, 2 * (end - start) + 1)
-      out[written] = block[start]
-      (at, written, edge) = (end, written + 1, edge + 2)
+  var at: Size = 0, written: Size = 0
+  for run in 0..run_count {
+    (start, end) = (Int(edges[2 * run]) - 2, Int(edges[2 * run + 1]) + 1)
+    length = start - at
+    has_margin = at + short_literal <= block.size and written + 2 + short_literal <= out.size
+    if 0 < length < short_literal and has_margin {
+      out.store_le16(written, u16(256 + 2 * length))
+      body = written + 1 + length / 64
+      out[body..body + short_literal].copy_from(block[at..at + short_literal])
+      written = body + length
+    } else {
+      written = try put_literal(edit out, written, block[at..start])
     }
 
-    if edge == edge_count { break }
-
-    (start, end) = run_at(edges, edge)
-    written = try put_literal(edit out, written, block[at..start])
-    written = try put_token(edit out, written, 2 * (end - start) + 1, block[start..start + 1])
-    (at, edge) = (end, edge + 2)
+    written = try put_run(edit out, written, block[start], end - start)
+    at = end
   }
 
   put_literal(edit out, written, block[at..])
 }
 
-pub fn new_edges(block_size: Size) -> List<u16> {
-  List.filled(2 * (block_size / min_run) + edges_at_once, u16(0))
-}
-
 // Undoes `encode`, given the code in the first `size` of these bytes. Returns false if it isn't
-// that of a block of this size. It's faster if more bytes follow the code, though they make no
-// difference.
+// that of a block of this size. It's faster if more bytes follow the code, though their values make
+// no difference, and if the caller has prefetched as far as `cache.lookahead`.
 pub simd fn decode(bytes: [u8], size: Size, edit block: [u8]) -> Bool {
   tested claim never panics
 
   if size > bytes.size { return false }
 
-  var at: Size = 0, filled: Size = 0
+  var at: Size = 0, filled: Size = 0, fetched = cache.lookahead
   while at < size {
-    // These are the short tokens. What one writes past its end is overwritten by the next ones.
-    while at < size
-        and at + 2 + wide_literal <= bytes.size
-        and filled + wide_literal <= block.size {
+    // Most of a page is short literals and short runs in turn.
+    while at < size and at + 2 <= bytes.size and filled + short_literal + short_run <= block.size {
       first = Int(bytes[at])
-      second = bytes[at + 1]
-      if first % 2 == 1 {
-        if first > 2 * wide_run + 1 { break }
-        edit part = block[filled..filled + wide_run]
-        for k in 0..wide_run { part[k] = second }
-        (at, filled) = (at + 2, filled + first / 2)
-      } else {
-        is_long = first >> 7
-        length = (first & 127) / 2 + ((Int(second) << 6) & -is_long)
-        if length > wide_literal { break }
+      if first % 2 == 0 {
+        is_long = first / 128
         body = at + 1 + is_long
-        block[filled..filled + wide_literal].copy_from(bytes[body..body + wide_literal])
-        (at, filled) = (body + length, filled + length)
+
+        // The second copy repeats the first unless it's needed, so as not to read further lines.
+        half = lanes * is_long
+        if (Int(bytes[at + 1]) ^ 1) * is_long != 0 or body + half + lanes + 2 > bytes.size { break }
+
+        fetched = cache.prefetch_next(bytes, fetched, size)
+        copy_lanes(bytes, body, edit block, filled)
+        copy_lanes(bytes, body + half, edit block, filled + half)
+        (at, filled) = (body + first / 2, filled + first / 2)
+        if at >= size { break }
       }
+
+      (header, byte) = (Int(bytes[at]), bytes[at + 1])
+      if header % 2 == 0 or header >= 2 * short_run { break }
+
+      edit part = block[filled..filled + short_run]
+      for k in 0..short_run { part[k] = byte }
+      (at, filled) = (at + 2, filled + header / 2)
     }
 
     if at >= size { break }
@@ -107,6 +111,10 @@ pub simd fn decode(bytes: [u8], size: Size, edit block: [u8]) -> Bool {
     end = body + if is_run { 1 } else { length }
     if end > size or filled + length > block.size { return false }
 
+    while fetched < min(end + cache.lookahead, size) {
+      fetched = cache.prefetch_next(bytes, fetched, size)
+    }
+
     edit part = block[filled..filled + length]
     if is_run { part.fill(bytes[body]) } else { part.copy_from(bytes[body..end]) }
     (at, filled) = (end, filled + length)
@@ -115,58 +123,62 @@ pub simd fn decode(bytes: [u8], size: Size, edit block: [u8]) -> Bool {
   at == size and filled == block.size
 }
 
-// Lists two edges for each run that's worth coding, and returns how many edges that is. They're the
-// positions of the run's third byte and of its last.
+inline fn copy_lanes(source: [u8], from: Size, edit target: [u8], to: Size) {
+  require from + lanes <= source.size, to + lanes <= target.size
+
+  target[to..to + lanes].copy_from(source[from..from + lanes])
+}
+
+// Lists two edges for each run that's worth coding, and returns how many runs there are. The edges
+// are the positions of a run's third byte and of its last.
 inline fn find_runs(block: [u8], edit edges: [u16]) -> Size {
-  var count: Size = 0, previous_pairs: u64 = 0, previous_inside: u64 = 0
-  for at in 0..min(find_padding(block) + 3, block.size) by lanes {
+  var fetched = min(cache.lookahead, block.size)
+  cache.prefetch(block, 0, fetched)
+
+  var at: Size = 0, count: Size = 0, previous_pairs: u64 = 0, previous_inside: u64 = 0
+  while at < block.size {
+    fetched = cache.prefetch_next(block, fetched, block.size - 1)
+
     // A byte is inside a run if it equals the two before it and the one after.
     pairs = equal_pairs(block, at)
     inside = pairs & shift_in(pairs, previous_pairs, 1) & shift_in(pairs, previous_pairs, 2)
-    var changes = inside ^ shift_in(inside, previous_inside, 1)
+    changes = inside ^ shift_in(inside, previous_inside, 1)
     (previous_pairs, previous_inside) = (pairs, inside)
-
-    // A fixed number are written at once, and the next ones overwrite any that aren't real.
-    var next = count
+    put_edges(edit edges, count, at, changes)
     count += changes.count_ones()
-    loop {
-      edit batch = edges[next..next + edges_at_once]
-      for k in 0..edges_at_once {
-        batch[k] = u16.wrap(at + changes.trailing_zeros())
-        changes = masks.clear_first_set_bit(changes)
-      }
+    at += lanes
 
-      if changes == 0 { break }
-      next += edges_at_once
+    // A long run, such as the padding, has no edges to look for.
+    if pairs != u64.max_value() { continue }
+    while at + 2 * lanes < block.size and is_all(block[at + 1..at + 1 + 2 * lanes], block[at]) {
+      fetched = cache.prefetch_next(block, fetched, block.size - 1)
+      at += 2 * lanes
     }
   }
 
-  if count % 2 == 0 { return count }
-  edges[count] = u16(block.size - 1)  // The search ended in the padding.
-  count + 1
+  count / 2
 }
 
-// Returns where a run starts and ends, given the index of its first edge.
-inline fn run_at(edges: [u16], edge: Size) -> (Int, Int) {
-  (Int(edges[edge]) - 2, Int(edges[edge + 1]) + 1)
-}
-
-// Returns a position from which all of the bytes are the same. It's near the first such position.
-inline fn find_padding(block: [u8]) -> Size {
-  byte = block.last() else return 0
-  var at = block.size
-  while at >= padding_step {
-    part = block[at - padding_step..at]
-    var differences = [u8(0); 32]
-    for row in 0..padding_step / 32 {
-      for k in 0..32 { differences[k] |= part[32 * row + k] ^ byte }
+// Writes the position of each of a mask's bits, given that of its first. It writes a fixed number
+// at once, and the next call overwrites any that aren't real.
+inline fn put_edges(edit edges: [u16], count: Size, position: Size, mask: u64) {
+  var next = count, rest = mask
+  loop {
+    edit batch = edges[next..next + edges_at_once]
+    for k in 0..edges_at_once {
+      batch[k] = u16.wrap(position + rest.trailing_zeros())  // Only one that isn't real can wrap.
+      rest = masks.clear_first_set_bit(rest)
     }
 
-    if masks.bitmask_x32(k => differences[k] == 0) != 0xffff_ffff { break }
-    at -= padding_step
+    if rest == 0 { break }
+    next += edges_at_once
   }
+}
 
-  at
+inline fn is_all(bytes: [u8], byte: u8) -> Bool {
+  require bytes.size == 2 * lanes
+
+  masks.bitmask_x64(k => ((bytes[k] ^ byte) | (bytes[lanes + k] ^ byte)) != 0) == 0
 }
 
 // Returns a mask whose bit k says that the byte at `at + k` equals the one after it.
@@ -195,24 +207,31 @@ inline fn shift_in(mask: u64, previous: u64, count: Int) -> u64 {
   (mask <<% count) | (previous >> (64 - count))
 }
 
-// Writes a header of one or two bytes, and returns which. It stores two either way.
-inline fn put_short_header(edit out: [u8], at: Size, header: Int) -> Size {
-  require 0 <= header <= 2 * max_short_length + 1
-
-  is_long = Int(header >= 128)
-  out.store_le16(at, u16((header & 127) | (is_long << 7) | ((header >> 7) << 8)))
-  1 + is_long
-}
-
+// These two return where the token ends, or none if it doesn't fit.
 inline fn put_literal(edit out: [u8], start: Size, literal: [u8]) -> Size? {
-  if literal.is_empty() { start } else { put_token(edit out, start, 2 * literal.size, literal) }
+  if literal.is_empty() { return start }
+
+  body = try put_header(edit out, start, 2 * literal.size, literal.size)
+  out[body..body + literal.size].copy_from(literal)
+  body + literal.size
 }
 
-// Returns where the token ends, or none if it doesn't fit.
-inline fn put_token(edit out: [u8], start: Size, header: Int, body: [u8]) -> Size? {
+inline fn put_run(edit out: [u8], start: Size, byte: u8, length: Size) -> Size? {
+  if length < 64 and start + 2 <= out.size {
+    (out[start], out[start + 1]) = (u8(2 * length + 1), byte)
+    return start + 2
+  }
+
+  body = try put_header(edit out, start, 2 * length + 1, 1)
+  out[body] = byte
+  body + 1
+}
+
+// Returns where the header ends, or none if it and the body of its token don't fit.
+inline fn put_header(edit out: [u8], start: Size, header: Int, body_size: Size) -> Size? {
   var at = start, rest = header
   loop {
-    if at + 1 + body.size > out.size { return none }
+    if at + 1 + body_size > out.size { return none }
     if rest < 128 { break }
     out[at] = u8(128 + rest % 128)
     rest /= 128
@@ -220,9 +239,7 @@ inline fn put_token(edit out: [u8], start: Size, header: Int, body: [u8]) -> Siz
   }
 
   out[at] = u8(rest)
-  end = at + 1 + body.size
-  out[at + 1..end].copy_from(body)
-  end
+  at + 1
 }
 
 // Returns a header and where it ends, or none if it's cut off or too long.

@@ -26,7 +26,7 @@ fn plain_literal(edit code: List<u8>, literal: [u8]) {
 
 fn encoded(block: [u8], limit: Size) -> List<u8>? {
   var out = List.filled(limit, u8(0)), edges = new_edges(block.size)
-  size = try encode(block, edit out, edit edges)
+  size = try encode(block, edit out, edit edges, () => {})
   copy out[..size]
 }
 
@@ -145,8 +145,8 @@ test "a block can be all short runs" {
 }
 
 test "lengths around the fixed widths and the short header, in the middle of a block" {
-  literal = each(0, 1, 63, 64, wide_literal, wide_literal + 1, 8192)
-  run = each(4, wide_run, wide_run + 1, 63, 64, 8191, 8192)
+  literal = each(0, 1, 63, 64, 127, 128, 8192)
+  run = each(4, short_run - 1, short_run, 63, 64, 8191, 8192)
   line = without_runs(literal) + List.filled(run, u8(' '))
   check_block(concat(["====", line, "====", line, without_runs(200)]))
 }

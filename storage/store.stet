@@ -6,7 +6,8 @@
 part repacking
 
 import ./block_map { BlockMap, Location }
-import ./disk { Disk, Place, cache_line }
+import ./cache
+import ./disk { Disk, Place }
 import ./ledger { Ledger }
 import ./packed_sector { Fragment, OpenSector, fragment_start, list_live, slot_offset, slot_size }
 
@@ -52,28 +53,29 @@ pub fn Store.cost(self, size: Size) -> Size {
 // none. The rest of their sector follows them, so that they can be read in whole vectors.
 pub fn Store.get(edit self, block: Size, visit: fn([u8], Size)) {
   location = @map.get(block) else return visit([], 0)
-  if @is_whole(location.size) {
-    return @disk.read(location.sector, sector => visit(sector, location.size))
-  }
+  Location { sector, slot, size } = location
+  if @is_whole(size) { return @disk.read(sector, bytes => visit(bytes, size)) }
 
   // A fragment is seldom in the cache, and each of its lines would otherwise be a separate wait.
+  wanted = min(size + cache.line_size, cache.lookahead) + cache.line_size
   rough_offset = @map.rough_offset(block)
   if rough_offset is some(offset) {
-    @disk.prefetch(
-      Place { sector: location.sector, offset: slot_offset(@disk.sector_size, location.slot) },
-      1,
-    )
-    @disk.prefetch(Place { sector: location.sector, offset }, location.size + 2 * cache_line)
+    @prefetch_slot(sector, slot)
+    @disk.prefetch(Place { sector, offset }, wanted)
   }
 
-  @read_packed(location.sector, sector => {
-    bytes = sector[fragment_start(sector, location.slot)..]
-    if rough_offset is none {
-      for at in 0..location.size + cache_line by cache_line { bytes.prefetch(at) }
-    }
-
-    visit(bytes, location.size)
+  @read_packed(sector, bytes => {
+    start = fragment_start(bytes, slot)
+    if rough_offset is none { cache.prefetch(bytes, start, start + wanted) }
+    visit(bytes[start..], size)
   })
+}
+
+// Asks for the memory that replacing a block's bytes will need.
+pub fn Store.prefetch_for_put(self, block: Size) {
+  location = @map.get(block) else return
+  @ledger.prefetch(location.sector)
+  @prefetch_slot(location.sector, 0)  // The sector may be the next to be reopened.
 }
 
 // Replaces a block's bytes. If there's no room, it returns false, and the block keeps its old ones.
@@ -99,6 +101,10 @@ pub fn Store.remove(edit self, block: Size) {
   location = @map.get(block) else return
   @map.clear(block)
   _ = @release(location.sector, location.size)
+}
+
+inline fn Store.prefetch_slot(self, sector: Size, slot: Size) {
+  @disk.prefetch_line(sector, slot_offset(@disk.sector_size, slot))
 }
 
 fn Store.read_packed(edit self, number: Size, visit: fn([u8])) {
