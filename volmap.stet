@@ -55,6 +55,9 @@ NoRoom is Shown {
   }
 }
 
+// About this many bytes can be filled in the time that one wait for memory takes.
+const max_early_fill = 8192
+
 pub type Volume {
   pub readonly options: Options,
   store: Store,
@@ -62,6 +65,10 @@ pub type Volume {
   // Scratch space for a write. A block whose code doesn't fit here is stored as it is.
   code: List<u8>,
   edges: List<u16>,
+
+  // The last byte of the last block that was decoded. It's a guess at the next one's
+  // padding, which a read can then write while it's waiting for memory.
+  padding: u8 = 0,
 }
 
 // Makes a volume on a new disk. Every block starts as zeros.
@@ -77,8 +84,9 @@ pub fn Volume.read(edit self, block: Int) -> List<u8> fails NoSuchBlock {
   claim fails == not 0 <= block < @options.block_count
 
   @check_block(block)
-  var contents = List.filled(@options.block_size, u8(0))
-  @load(block, edit contents)
+  @store.map.prefetch(block)
+  var contents = List.filled(@options.block_size, @padding)
+  @load(block, edit contents, @padding)
   contents
 }
 
@@ -89,7 +97,11 @@ pub fn Volume.read_into(edit self, block: Int, edit out: [u8]) fails NoSuchBlock
 
   @check_block(block)
   @check_size(out.size)
-  @load(block, edit out)
+  if out.size > max_early_fill { return @load(block, edit out, none) }
+
+  @store.map.prefetch(block)
+  out.fill(@padding)
+  @load(block, edit out, @padding)
 }
 
 // Replaces a block's contents, and moves other fragments if that's needed to make room. If it
@@ -141,13 +153,16 @@ pub fn Volume.sector_writes(self) -> Size { @store.disk.writes }
 // How much memory the map from blocks to sectors takes.
 pub fn Volume.map_bytes(self) -> Size { @store.map.memory_bytes() }
 
-fn Volume.load(edit self, block: Size, edit out: [u8]) {
+// `background` is the byte that `out` is filled with, if there is one.
+fn Volume.load(edit self, block: Size, edit out: [u8], background: u8?) {
   @store.get(block, (bytes, size) => {
     if size == 0 {
-      out.fill(0)
+      if background != 0 { out.fill(0) }
     } else if size == out.size {
       out.copy_from(bytes)
-    } else if not run_coder.decode(bytes, size, edit out) {
+    } else if run_coder.decode(bytes, size, edit out, background) {
+      @padding = bytes[size - 1]
+    } else {
       panic("a fragment is the code of a whole block")
     }
   })

@@ -33,6 +33,27 @@ test "a block reads as zeros until it's written, and after it's discarded" {
   expect volume.space() == Space { used_bytes: 0, free_bytes: 100, free_sectors: 1 }
 }
 
+test "a read owes nothing to the padding of the one before, or to what its buffer held" {
+  size = each(300, max_early_fill, max_early_fill + 1)
+  var volume = Volume.new(Options { block_count: 5, sector_count: 5, block_size: size })
+  blocks = [
+    List.filled(size, u8(0)),
+    noise(1) + List.filled(size - 100, u8(0)),
+    noise(2) + List.filled(size - 100, u8(' ')),
+    List.filled(size - 100, u8(' ')) + noise(3),
+    List.filled_by(size, i => u8(i % 251)),
+  ]
+
+  for block, contents in blocks { volume.write(block, contents) }
+  for first in 0..5 {
+    for second in 0..5 {
+      var buffer = List.filled(size, u8(7))
+      volume.read_into(first, edit buffer)
+      expect buffer == blocks[first] and volume.read(second) == blocks[second]
+    }
+  }
+}
+
 test "a block that doesn't shrink is stored as it is, and takes one read" {
   var volume = new_volume(2)
   volume.write(7, noise(1))

@@ -71,7 +71,9 @@ pub simd fn encode(block: [u8], edit out: [u8], edit edges: [u16], meanwhile: fn
 // Undoes `encode`, given the code in the first `size` of these bytes. Returns false if it isn't
 // that of a block of this size. It's faster if more bytes follow the code, though their values make
 // no difference, and if the caller has prefetched as far as `cache.lookahead`.
-pub simd fn decode(bytes: [u8], size: Size, edit block: [u8]) -> Bool {
+// If the block is already filled with one byte, `background` can say which, and saves long runs of
+// it from being written again.
+pub simd fn decode(bytes: [u8], size: Size, edit block: [u8], background: u8? = none) -> Bool {
   tested claim never panics
 
   if size > bytes.size { return false }
@@ -116,7 +118,16 @@ pub simd fn decode(bytes: [u8], size: Size, edit block: [u8]) -> Bool {
     }
 
     edit part = block[filled..filled + length]
-    if is_run { part.fill(bytes[body]) } else { part.copy_from(bytes[body..end]) }
+    if not is_run {
+      part.copy_from(bytes[body..end])
+    } else if bytes[body] == background and length >= lanes {
+      // No token has written further past its end than this.
+      byte = bytes[body]
+      for k in 0..lanes { part[k] = byte }
+    } else {
+      part.fill(bytes[body])
+    }
+
     (at, filled) = (end, filled + length)
   }
 

@@ -40,6 +40,10 @@ fn check_block(block: [u8]) {
     var decoded = List.filled(block.size, u8(0xee))
     expect decode(code + List.filled(following, u8(3)), code.size, edit decoded)
     expect decoded == block
+
+    decoded.fill(' ')
+    expect decode(code + List.filled(following, u8(3)), code.size, edit decoded, ' ')
+    expect decoded == block
   }
 }
 
