@@ -116,7 +116,7 @@ pub fn Volume.write(edit self, block: Int, contents: [u8]) fails NoSuchBlock | W
   @check_size(contents.size)
   @store.map.prefetch(block)
   size = run_coder.encode(contents, edit @code, edit @edges, () => @store.prefetch_for_put(block))
-  if contents.all(byte => byte == 0) { return @store.remove(block) }
+  if is_zeros(contents) { return @store.remove(block) }
 
   stored = if size is some(end) { @code[..end] } else { contents }
   if not @store.put(block, stored) {
@@ -166,6 +166,11 @@ fn Volume.load(edit self, block: Size, edit out: [u8], background: u8?) {
       panic("a fragment is the code of a whole block")
     }
   })
+}
+
+// Comparing a block with itself, shifted by a byte, is much faster than a loop that can stop early.
+fn is_zeros(block: [u8]) -> Bool {
+  block.is_empty() or (block[0] == 0 and block[1..] == block[..block.size - 1])
 }
 
 fn Volume.check_block(self, block: Int) {

@@ -123,6 +123,16 @@ test "a block of zeros takes no room, even on a full disk" {
   expect volume.read(0) == zeros() and volume.space().free_sectors == 1
 }
 
+test "a block with one byte that isn't zero is kept, wherever that is" {
+  var volume = new_volume(1)
+  for at in 0..volume.options.block_size {
+    var contents = zeros()
+    contents[at] = 1
+    volume.write(0, contents)
+    expect volume.read(0) == contents
+  }
+}
+
 test "a fragment goes to the open sector that it fits most tightly" {
   var volume = new_volume(4, open_sectors: 3)
   for block, cost in [60, 80, 70] { volume.write(block, page(cost)) }

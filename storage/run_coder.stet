@@ -6,7 +6,6 @@
 //   2 * length + 1  is followed by one byte, which is repeated that many times
 
 import masks
-import masks
 import cpu/simd512
 import ./cache
 
