@@ -4,8 +4,12 @@
 import ./max_tree { MaxTree }
 
 pub type Ledger {
+  sector_count: Size,
   sector_size: Size,
-  free: List<u32>,
+
+  // The free sectors are those listed, and this many at the disk's end that were never used.
+  freed: List<u32> = [],
+  never_used: Size,
 
   // The room in each sector that's in use. A free sector has 0, so that searches pass over it.
   rooms: MaxTree,
@@ -20,15 +24,16 @@ pub type Ledger {
 
 pub fn Ledger.new(sector_count: Size, sector_size: Size) -> Ledger {
   Ledger {
+    sector_count,
     sector_size,
-    free: List.filled_by(sector_count, i => u32(sector_count - 1 - i)),
+    never_used: sector_count,
     rooms: MaxTree.new(sector_count),
     fineness: MaxTree.new(sector_count),
     free_bytes: sector_count * sector_size,
   }
 }
 
-pub fn Ledger.free_sectors(self) -> Size { @free.size }
+pub fn Ledger.free_sectors(self) -> Size { @freed.size + @never_used }
 
 // These two are only for a sector that's in use.
 pub fn Ledger.room(self, sector: Size) -> Size { @rooms.get(sector) }
@@ -57,10 +62,10 @@ pub fn Ledger.note_largest(edit self, sector: Size, fragment_size: Size) {
 pub fn Ledger.allocate(edit self, bytes: Size) -> Size? {
   require 0 < bytes <= @sector_size
 
-  sector = try @free.pop()
+  sector = try @take_free()
   @rooms.set(sector, u16(@sector_size - bytes))
   @free_bytes -= bytes
-  Int(sector)
+  sector
 }
 
 pub fn Ledger.charge(edit self, sector: Size, bytes: Size) {
@@ -78,11 +83,20 @@ pub fn Ledger.refund(edit self, sector: Size, bytes: Size) -> Bool {
   if is_freed {
     @rooms.set(sector, 0)
     @fineness.set(sector, 0)
-    @free.push(u32(sector))
+    @freed.push(u32(sector))
   } else {
     @rooms.increase(sector, u16(bytes))
   }
 
   @free_bytes += bytes
   is_freed
+}
+
+// It prefers a sector that has been used before, since the disk has no memory for the others yet.
+fn Ledger.take_free(edit self) -> Size? {
+  if @freed.pop() is some(sector) { return Int(sector) }
+  if @never_used == 0 { return none }
+
+  @never_used -= 1
+  @sector_count - 1 - @never_used
 }

@@ -11,6 +11,16 @@ test "a sector is free again once all of its bytes are dead" {
   expect ledger.allocate(1) == 0 and ledger.room(0) == 99
 }
 
+test "sectors that were freed are used again, newest first, before any that were never used" {
+  var ledger = Ledger.new(4, 100)
+  for sector in 0..3 { expect ledger.allocate(10) == sector }
+  expect ledger.refund(0, 10) and ledger.refund(1, 10)
+  expect ledger.free_sectors() == 3
+
+  for sector in [1, 0, 3] { expect ledger.allocate(10) == sector }
+  expect ledger.allocate(10) is none and ledger.free_sectors() == 0
+}
+
 test "the roomiest sector is never a free one or a full one" {
   var ledger = Ledger.new(4, 100)
   expect ledger.roomiest() is none
