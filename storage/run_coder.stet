@@ -73,7 +73,7 @@ pub simd fn encode(block: [u8], edit out: [u8], edit edges: [u16], meanwhile: fn
 // If the block is already filled with one byte, `background` can say which, and saves long runs of
 // it from being written again.
 pub simd fn decode(bytes: [u8], size: Size, edit block: [u8], background: u8? = none) -> Bool {
-  tested claim never panics
+  claim never panics
 
   if size > bytes.size { return false }
 
