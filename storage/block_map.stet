@@ -14,6 +14,7 @@ pub data Location { sector: Size, slot: Size, size: Size }
 type Width = Int where 0 <= it < 64
 
 pub type BlockMap {
+  pub readonly block_count: Size,
   words: List<u64>,
   size_bits: Width,
   slot_bits: Width,
@@ -37,7 +38,7 @@ pub fn BlockMap.new(block_count: Size, largest: Location) -> BlockMap {
   line_bits = max(u64((largest.size - 1) / cache.line_size).bit_width(), 1)
   spare_values = (1 << slot_bits) - (largest.slot + 1)
   slots_with_line = min(spare_values / ((1 << line_bits) - 1), largest.slot + 1)
-  BlockMap { words, size_bits, slot_bits, entry_bits, line_bits, slots_with_line }
+  BlockMap { block_count, words, size_bits, slot_bits, entry_bits, line_bits, slots_with_line }
 }
 
 pub fn BlockMap.memory_bytes(self) -> Size { 8 * @words.size }

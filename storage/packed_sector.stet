@@ -13,18 +13,20 @@ pub const slot_size = 6
 pub data Fragment { block: Size, start: Size, size: Size }
 
 // Lists the live fragments of the sector that has this number, in the order of their slots.
-// `live_bytes` is what they and their slots add up to, which says when they've all been found.
+// `live_bytes` is what they and their slots add up to, which says when they've all been found. It
+// returns false if they don't add up to that, since these bytes then aren't that sector's.
 pub fn list_live(
   sector: [u8],
   number: Size,
   live_bytes: Size,
   map: BlockMap,
   edit fragments: List<Fragment>,
-) {
+) -> Bool {
   fragments.clear()
   var found_bytes = 0, slot = 0
-  while found_bytes < live_bytes {
+  while found_bytes < live_bytes and slot_offset(sector.size, slot) >= 0 {
     block = fragment_owner(sector, slot)
+    if block >= map.block_count { return false }
     if map.get(block) is some(location) and location.sector == number and location.slot == slot {
       fragments.push(Fragment { block, start: fragment_start(sector, slot), size: location.size })
       found_bytes += location.size + slot_size
@@ -32,6 +34,8 @@ pub fn list_live(
 
     slot += 1
   }
+
+  found_bytes == live_bytes
 }
 
 // How far a sector that's open has been filled. Its methods take the sector's bytes.
@@ -85,6 +89,8 @@ fn fragment_owner(sector: [u8], slot: Size) -> Size {
 }
 
 pub fn fragment_start(sector: [u8], slot: Size) -> Size {
+  require slot_offset(sector.size, slot) >= 0
+
   sector.load_le16(slot_offset(sector.size, slot) + 4)
 }
 

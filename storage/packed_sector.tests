@@ -37,10 +37,21 @@ test "compacting keeps only the fragments that the map points to" {
   elsewhere = Location { sector: 2, slot: 1, size: 1 }
   bench.map.set(2, elsewhere)
 
-  list_live(bench.bytes, 3, 16, bench.map, edit live)
+  expect list_live(bench.bytes, 3, 16, bench.map, edit live)
   bench.sector.compact(edit bench.bytes, live, edit bench.map)
   expect bench.can_append(10) and not bench.can_append(11)
   expect bench.map.get(1)?.slot == 0 and bench.map.get(5)?.slot == 1
   expect bench.map.get(2) == elsewhere
   expect (try bench.fragment_of(1)) == "ne" and (try bench.fragment_of(5)) == "w!"
+}
+
+test "bytes that don't agree with the map are noticed" {
+  var bench = Bench.new(32), live = List<Fragment>()
+  bench.append(1, "abc")
+  expect list_live(bench.bytes, 3, 9, bench.map, edit live)
+  for live_bytes in [8, 10] {
+    expect not list_live(bench.bytes, 3, live_bytes, bench.map, edit live)
+  }
+
+  for other in ["", "dxnew!"] { expect not list_live(other, 3, 9, bench.map, edit live) }
 }

@@ -34,7 +34,7 @@ fn Store.make_room(edit self, request: Request) -> Bool {
 fn Store.drain(edit self, source: Size, request: Request? = none) -> Bool {
   // Its bytes stay as they are while it's drained, even if the moves close it.
   if @find_open(source) is none { @disk.open() }
-  list_live(@disk.opened(source), source, @ledger.live_bytes(source), @map, edit @leaving)
+  find_live(source, @disk, @ledger, @map, edit @leaving)
 
   // The largest go first, while there's the most room to choose from.
   @leaving.sort_by(fragment => -fragment.size)

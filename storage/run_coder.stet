@@ -32,15 +32,15 @@ const short_literal = 2 * lanes
 const short_run = 32
 
 // Returns the scratch space that `encode` needs for blocks of this size.
-pub fn new_edges(block_size: Size) -> List<u16> {
-  List.filled(2 * (block_size / min_run) + edges_at_once, u16(0))
-}
+pub fn new_edges(block_size: Size) -> List<u16> { List.filled(edges_needed(block_size), u16(0)) }
+
+fn edges_needed(block_size: Size) -> Size { 2 * (block_size / min_run) + edges_at_once }
 
 // Writes the block's code at the start of `out` and returns its size, or none if it doesn't fit.
 // It calls `meanwhile` once it has read the block, so that the caller can ask for what it needs
 // next.
 pub simd fn encode(block: [u8], edit out: [u8], edit edges: [u16], meanwhile: fn()) -> Size? {
-  require block.size <= max_block_size
+  require block.size <= max_block_size, edges.size >= edges_needed(block.size)
 
   simd512.enable()
   run_count = find_runs(block, edit edges)

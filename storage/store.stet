@@ -168,9 +168,15 @@ fn Store.add_slot(edit self, index: Size, block: Size, size: Size) -> Place {
 
 fn Store.compact(edit self, index: Size) {
   edit sector = @open[index]
-  edit bytes = @disk.opened(sector.number)
-  list_live(bytes, sector.number, @ledger.live_bytes(sector.number), @map, edit @live)
-  sector.compact(edit bytes, @live, edit @map)
+  find_live(sector.number, @disk, @ledger, @map, edit @live)
+  sector.compact(edit @disk.opened(sector.number), @live, edit @map)
+}
+
+// Lists the live fragments of a sector that the disk has open.
+fn find_live(number: Size, disk: Disk, ledger: Ledger, map: BlockMap, edit found: List<Fragment>) {
+  if not list_live(disk.opened(number), number, ledger.live_bytes(number), map, edit found) {
+    panic("a sector's slots agree with the map and the ledger")
+  }
 }
 
 // Returns the index of the open sector with the least room that's enough, passing over `skipped`.
