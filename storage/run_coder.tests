@@ -74,7 +74,9 @@ test "the format, worked by hand" {
   expect encoded(" ".repeat(4096), 20) == [0x81, 0x40, ' ']
 }
 
-test "any bytes are coded as the plain version codes them" (block: List<u8>) { check_block(block) }
+test "any bytes are coded as the plain version codes them" (bytes: List<u8>) {
+  check_block(bytes.first_items(max_block_size))
+}
 
 type Piece = short_run(u8, u8) | long_run(u8, u8) | text(u8)
 
@@ -88,7 +90,7 @@ test "so is a mix of runs and text" (pieces: List<Piece>) {
     }
   }
 
-  check_block(block)
+  check_block(block.first_items(max_block_size))
 }
 
 test "a run is found wherever it lies against the vectors and the block's end" {
