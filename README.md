@@ -42,15 +42,19 @@ A block number outside the volume fails with `NoSuchBlock`, and contents or a bu
 
 ## How it uses space
 - **A fragment** is a block's code. Each run of four or more equal bytes becomes a header and one byte, and the bytes between runs are kept, after a header of their own. A header takes 1 byte for a length under 64, 2 under 8,192, and otherwise 3. The fragment's slot takes 6 more. If all that wouldn't be less than a sector, the block is stored as it is.
-- **Open sectors** are filled in memory, and a fragment goes to the one that it fits most tightly. If it fits none, a free sector is opened, or else the one with the most room is reopened without its dead fragments. If too many would be open, the fullest is written to the disk.
+- **Open sectors** are filled where they lie, as on a memory-mapped disk, and a fragment goes to the one that it fits most tightly. If it fits none, a free sector is opened, or else the one with the most room is reopened without its dead fragments. If too many would be open, the fullest is closed. Reopening a sector counts as one read, and closing one as one write.
 - **Free space** is exact. `free_bytes` is all that the current contents and their slots don't take, so it includes what overwrites have left dead. `free_sectors` are wholly empty, and at least that many more writes will succeed.
 - **When no sector has room,** a write moves fragments out of up to three likely sectors before it gives up, so you needn't repack first. It can fail with bytes still free, since a block can't span sectors and the search doesn't try every arrangement. An overwrite that takes no more room than the old contents always succeeds.
 
 ## Speed
-`stet build test/bench.stet -o tmp/bench && tmp/bench` stores 1 GiB of pages that shrink to a fifth. On one x86-64 core, a write took about 1.2 µs and a random read 0.9 µs, and the map had 40 bits for each block. A smaller disk was 99% full at its first refusal. Overwrites kept it 97% full, and took about 2 µs each.
+Build a benchmark with `stet build FILE -o tmp/bench`, and run that. These times are from one core of a shared x86-64 server, and vary by a fifth or more from run to run.
+
+- **bench/ads_site.stet** writes 500,000 listing pages, and then makes 10 million random calls, of which 70% are reads. That took about 8 s on a disk that's 60% full, and 9 s on one that's 90% full. The peak was 978 MB, of which 965 MB is the simulated disk. A sector takes memory from when it's first used.
+- **test/bench.stet** stores 1 GiB of pages that shrink to a fifth. A write took about 0.9 µs and a random read 0.5 µs, and the map had 40 bits for each block. A smaller disk was 99% full at its first refusal. Overwrites kept it 97% full, and took about 1.5 µs each.
+- **bench/odd_loads.stet** times loads of other kinds, such as tiny volumes, noise and an overfull disk.
 
 ## What's proved
-- A read takes at most one sector read, and is refused only for a wrong block number or buffer size.
+- A read adds at most one to `sector_reads()`, and is refused only for a wrong block number or buffer size. That every read of a closed sector is counted is only tested.
 - A write with a wrong block number or size fails and changes nothing. No other write is refused while `free_sectors` is above 0.
 - The search of the open sectors finds one whenever one has enough room, and picks the tightest. That a write uses its answer, and that the room on record is right, are only tested.
 - No bytes can make the run decoder panic.
@@ -61,4 +65,5 @@ Apart from the last, these are about calls that return. The volume's other index
 - Blocks read back as they were written, through overwrites, refused writes and repacking, and `space()` is exact. Generated steps compare a volume with a plain list of blocks, and its accounts with its map.
 - An overwrite that doesn't grow succeeds, and a block that doesn't shrink is stored as it is.
 - A full repack leaves at most one sector in use that's less than half live, and never fewer free ones.
-- The coder agrees with a plain version, and decoding undoes it.
+- A plain version of the store predicts every refusal, the number of free sectors, and the counts of sector reads and writes.
+- The coder and the decoder agree with plain versions, even on damaged codes, and decoding undoes coding.

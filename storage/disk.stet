@@ -1,4 +1,4 @@
-// A simulated disk, which is read and written in whole sectors and counts each time.
+// A simulated disk, which counts each time that a sector is read or written.
 
 import ./cache
 
