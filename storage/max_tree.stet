@@ -3,6 +3,8 @@
 // The numbers are the leaves of a tree, and each node above them has the greatest of a group of 32
 // in the level below. A group is the size of a cache line, and is searched with vectors.
 
+part proofs/max_tree
+
 import masks
 
 const group_size = 32
@@ -17,16 +19,27 @@ pub type MaxTree {
   nodes: List<u16>,
   level_starts: List<Size>,
   pub readonly greatest: u16 = 0,
+  pub readonly numbers: ProofOnly<List<u16>>,
 }
+  claim @numbers.size == @size
+  claim is_tree_of(levels_of(@nodes, @level_starts, @greatest), @numbers, @leaf_count)
 
 // Makes a list of zeros.
 pub fn MaxTree.new(size: Size) -> MaxTree {
   require size > 0
+  claim result.numbers.size == size and every number in result.numbers { number == 0 }
 
   leaf_count = 1 << u64(size - 1).bit_width()
   var level_starts = List<Size>(), node_count: Size = 0, groups = leaf_count
   loop {
     decreases groups
+    invariant groups >= 1
+    invariant if level_starts.is_empty() {
+      groups == leaf_count and node_count == 0
+    } else {
+      is_stacked(level_starts, node_count, groups)
+        and leaf_count <= width(level_starts, node_count, 0)
+    }
 
     groups = groups.ceil_div(group_size)
     level_starts.push(node_count)
@@ -34,65 +47,145 @@ pub fn MaxTree.new(size: Size) -> MaxTree {
     if groups <= 1 { break }
   }
 
-  MaxTree { size, leaf_count, nodes: List.filled(node_count, u16(0)), level_starts }
+  nodes = List.filled(node_count, u16(0))
+  spec zeros = range_list(0, size).map(_ => u16(0))
+  proof zeros_are_a_tree(levels_of(nodes, level_starts, 0), zeros, leaf_count)
+  MaxTree { size, leaf_count, nodes, level_starts, numbers: proof_only(zeros) }
 }
 
-pub fn MaxTree.get(self, index: Size) -> u16 { @nodes[@leaf_of(index)] }
+pub fn MaxTree.get(self, index: Size) -> u16 {
+  claim if index < @numbers.size { result == @numbers[index] }
+
+  @nodes[@leaf_of(index)]
+}
 
 pub fn MaxTree.prefetch(self, index: Size) { @nodes.prefetch(@leaf_of(index)) }
 
 pub simd fn MaxTree.set(edit self, index: Size, value: u16) {
+  require index < @size
+  claim @numbers == (old @numbers).with_item_at(index, value)
+
   var node = @leaf_of(index), greatest = value
-  for start in @level_starts {
-    others = greatest_except(@group_of(start, node), node % group_size)
+  spec (first, leaf) = (@levels(), node)
+  spec var levels = first
+  for level, start in @level_starts {
+    invariant levels == levels_of(@nodes, @level_starts, @greatest)
+    invariant is_mending(first, leaf, value, levels, level, node, greatest)
+
+    others = greatest_except(group_of(@nodes, start, node), node % group_size)
     @nodes[start + node] = greatest
+    spec was = levels
+    spec levels = levels_of(@nodes, @level_starts, @greatest)
+    proof set_mends_a_level(first, leaf, value, was, levels, level, node, greatest, others)
     greatest = max(greatest, others)
     node /= group_size
   }
 
   @greatest = greatest
+  spec last = levels_of(@nodes, @level_starts, @greatest)
+  proof mending_ends(first, @numbers, @leaf_count, index, value, levels, last, node)
+  @numbers = proof_only(@numbers.with_item_at(index, value))
 }
 
 // Adds to a number. That's faster than `set`, since it needn't look at any others.
 pub fn MaxTree.increase(edit self, index: Size, amount: u16) {
+  require index < @size
+  claim @numbers[index] == (old @numbers)[index] + amount
+  claim @numbers == (old @numbers).with_item_at(index, @numbers[index])
+
   var node = @leaf_of(index)
   value = @nodes[node] + amount
-  for start in @level_starts {
+  prove value == @numbers[index] + amount
+  spec (first, leaf) = (@levels(), node)
+  spec var levels = first
+  for level, start in @level_starts {
+    invariant levels == levels_of(@nodes, @level_starts, @greatest)
+    invariant is_mending(
+      first,
+      leaf,
+      value,
+      levels,
+      level,
+      node,
+      max(levels.at(level, node), value),
+    )
+
     @nodes[start + node] = max(@nodes[start + node], value)
+    spec was = levels
+    spec levels = levels_of(@nodes, @level_starts, @greatest)
+    proof increase_mends_a_level(first, leaf, value, was, levels, level, node)
     node /= group_size
   }
 
   @greatest = max(@greatest, value)
+  spec last = levels_of(@nodes, @level_starts, @greatest)
+  proof mending_ends(first, @numbers, @leaf_count, index, value, levels, last, node)
+  @numbers = proof_only(@numbers.with_item_at(index, value))
 }
 
 // Returns the index of a greatest number, or none if they're all 0.
 pub simd fn MaxTree.find_max(self) -> Size? {
+  claim match result {
+    some(index) => index < @numbers.size and @numbers[index] == @greatest and @greatest > 0
+    none => @greatest == 0
+  }
+
   if @greatest == 0 { none } else { @find_under(@level_starts.size, 0, @greatest) }
 }
 
 // The same, as if the number at `skipped` were 0. Of equal ones, it prefers those that are near it.
 pub simd fn MaxTree.find_max_except(self, skipped: Size) -> Size? {
+  require skipped < @size
+  claim if result is some(index) {
+    index < @numbers.size and index != skipped and @numbers[index] > 0
+  }
+
+  claim every other, number in @numbers {
+    other == skipped or number <= if result is some(index) { @numbers[index] } else { 0 }
+  }
+
   // Every other number is under a sibling of a node on the path from this one to the top.
   var node = @leaf_of(skipped), best: u16 = 0, best_level: Size = 0, best_node = node
+  spec (levels, leaf) = (@levels(), node)
   for level, start in @level_starts {
-    others = greatest_except(@group_of(start, node), node % group_size)
+    invariant levels.has(level, node) and node == ancestor(leaf, level)
+    invariant levels.bounds_others_under(level, leaf, best)
+    invariant if best > 0 {
+      best_level < level
+        and levels.has(best_level, best_node)
+        and best_node == ancestor(leaf, best_level)
+        and is_greatest_except(levels.group(best_level, best_node), best_node % group_size, best)
+    }
+
+    others = greatest_except(group_of(@nodes, start, node), node % group_size)
+    proof siblings_bound_others(levels, level, leaf, best, others)
     if others > best { (best, best_level, best_node) = (others, level, node) }
     node /= group_size
   }
 
+  proof @others_are_bounded(skipped, best)
   if best == 0 { return none }
 
+  proof group_has_nodes(levels, best_level, best_node)
   lane = best_node % group_size
-  holders = lanes_with(@group_of(@level_starts[best_level], best_node), best)
+  holders = lanes_with(group_of(@nodes, @level_starts[best_level], best_node), best)
   @find_under(best_level, best_node - lane + nearest_other(holders, lane), best)
 }
 
 // Returns the index of the first leaf under a node that has the node's value.
 inline fn MaxTree.find_under(self, level: Size, top: Size, value: u16) -> Size {
+  proved require level <= @level_starts.size, value > 0, @levels().at(level, top) == value
+  claim result < @numbers.size and @numbers[result] == value
+  claim ancestor(leaf_for(result, @size, @leaf_count), level) == top
+
   var node = top
-  for start in reverse @level_starts[..level] {
+  for below, start in reverse @level_starts[..level] {
+    invariant @levels().at(below, node) == value and ancestor(node, level - below) == top
+
+    proof some_child_is_equal(@levels(), below, node)
+    proof group_has_nodes(@levels(), below, group_size * node)
     node *= group_size
-    node += lanes_with(@group_of(start, node), value).trailing_zeros()
+    node += lanes_with(group_of(@nodes, start, node), value).trailing_zeros()
   }
 
   @index_of(node)
@@ -110,13 +203,14 @@ inline fn MaxTree.index_of(self, leaf: Size) -> Size {
   (heap_node >> Int(heap_node >= 2 * @size)) - @size
 }
 
-inline fn MaxTree.group_of(self, level_start: Size, node: Size) -> [u16] {
+inline fn group_of(nodes: [u16], level_start: Size, node: Size) -> [u16] {
   first = level_start + node - node % group_size
-  @nodes[first..first + group_size]
+  nodes[first..first + group_size]
 }
 
 inline fn greatest_except(group: [u16], lane: masks.Lane32) -> u16 {
   require group.size == group_size
+  claim is_greatest_except(group, lane, result)
 
   var greatest: u16 = 0
   for k in 0..group_size {
@@ -128,6 +222,7 @@ inline fn greatest_except(group: [u16], lane: masks.Lane32) -> u16 {
 
 inline fn lanes_with(group: [u16], value: u16) -> u32 {
   require group.size == group_size
+  claim every k in 0..group_size { has_bit32(result, k) == (group[k] == value) }
 
   masks.bitmask_x32(k => group[k] == value)
 }
@@ -135,6 +230,10 @@ inline fn lanes_with(group: [u16], value: u16) -> u32 {
 // Returns another lane of the mask, which is the first in the smallest aligned span around this one
 // that has any.
 inline fn nearest_other(mask: u32, lane: masks.Lane32) -> Int {
+  claim if any k in 0..group_size { k != lane and has_bit32(mask, k) } {
+    0 <= result < group_size and result != lane and has_bit32(mask, result)
+  }
+
   others = u64(mask) & ~(u64(1) << lane)
   for span in [2, 4, 8, 16] {
     near = others & (((u64(1) << span) - 1) << (lane - lane % span))
