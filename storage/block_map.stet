@@ -6,6 +6,8 @@
 // The slot's field has more values than there are slots. The first few slots use the spare ones to
 // say which cache line their fragment starts in, so that a read can fetch it along with the slot.
 
+part proofs/block_map
+
 import ./cache
 
 // The size is kept here so that an overwrite can account for the old contents without reading them.
@@ -24,10 +26,22 @@ pub type BlockMap {
   // that those leave unused.
   line_bits: Width,
   slots_with_line: Size,
+
+  pub readonly locations: ProofOnly<List<Location?>>,
+  entries: ProofOnly<List<u64>>,
 }
+  claim @locations.size == @block_count, @entries.size == @block_count
+  claim @size_bits + @slot_bits <= @entry_bits
+  claim every block, entry in @entries { is_entry(@words, @entry_bits, block, entry) }
+  claim every block, entry in @entries {
+    stands_for(entry, @locations[block], @size_bits, @slot_bits, @line_bits, @slots_with_line)
+  }
 
 // Makes an empty map, for locations whose fields are no greater than those of `largest`.
 pub fn BlockMap.new(block_count: Size, largest: Location) -> BlockMap {
+  claim result.block_count == block_count
+  claim every location in result.locations { location is none }
+
   size_bits = u64(largest.size).bit_width()
   slot_bits = u64(largest.slot).bit_width()
   entry_bits = size_bits + slot_bits + u64(largest.sector).bit_width()
@@ -38,12 +52,26 @@ pub fn BlockMap.new(block_count: Size, largest: Location) -> BlockMap {
   line_bits = max(u64((largest.size - 1) / cache.line_size).bit_width(), 1)
   spare_values = (1 << slot_bits) - (largest.slot + 1)
   slots_with_line = min(spare_values / ((1 << line_bits) - 1), largest.slot + 1)
-  BlockMap { block_count, words, size_bits, slot_bits, entry_bits, line_bits, slots_with_line }
+  spec blocks = range_list(0, block_count)
+  proof zero_has_no_bits()
+  BlockMap {
+    block_count,
+    words,
+    size_bits,
+    slot_bits,
+    entry_bits,
+    line_bits,
+    slots_with_line,
+    locations: proof_only(blocks.map(_ => none)),
+    entries: proof_only(blocks.map(_ => u64(0))),
+  }
 }
 
 pub fn BlockMap.memory_bytes(self) -> Size { 8 * @words.size }
 
 pub inline fn BlockMap.get(self, block: Size) -> Location? {
+  claim if block < @block_count { result == @locations[block] }
+
   entry = @entry(block)
   if entry == 0 { return none }
 
@@ -65,8 +93,9 @@ pub inline fn BlockMap.rough_offset(self, block: Size) -> Size? {
 
 // `offset` is where the block's bytes start in the sector.
 pub fn BlockMap.set(edit self, block: Size, location: Location, offset: Size = 0) {
-  require location.size > 0, location.size >> @size_bits == 0
+  require block < @block_count, location.size > 0, location.size >> @size_bits == 0
   require (offset / cache.line_size) >> @line_bits == 0
+  claim @locations == (old @locations).with_item_at(block, location)
 
   field = if location.slot < @slots_with_line {
     (location.slot << @line_bits) | (offset / cache.line_size)
@@ -76,12 +105,26 @@ pub fn BlockMap.set(edit self, block: Size, location: Location, offset: Size = 0
 
   if field >> @slot_bits != 0 { panic("the map has no room for slot {location.slot}") }
   place = (u64(location.sector) << @slot_bits) | u64(field)
-  @set_entry(block, (place << @size_bits) | u64(location.size))
+  entry = (place << @size_bits) | u64(location.size)
+  proof fields_read_back(
+    u64(location.sector),
+    u64(field),
+    u64(location.size),
+    @slot_bits,
+    @size_bits,
+  )
+  proof slot_reads_back(location.slot, offset / cache.line_size, @line_bits, @slots_with_line)
+  @set_entry(block, entry, proof_only(location))
 }
 
 pub fn BlockMap.prefetch(self, block: Size) { @words.prefetch(block * @entry_bits / 64) }
 
-pub fn BlockMap.clear(edit self, block: Size) { @set_entry(block, 0) }
+pub fn BlockMap.clear(edit self, block: Size) {
+  require block < @block_count
+  claim @locations == (old @locations).with_item_at(block, none)
+
+  @set_entry(block, 0, proof_only(none))
+}
 
 inline fn BlockMap.slot_field(self, entry: u64) -> Size {
   Int((entry >> @size_bits) & low_bits(@slot_bits))
@@ -91,22 +134,53 @@ inline fn BlockMap.slot_field(self, entry: u64) -> Size {
 inline fn BlockMap.line_values(self) -> Size { (@slots_with_line << @line_bits) - @slots_with_line }
 
 inline fn BlockMap.entry(self, block: Size) -> u64 {
+  claim if block < @block_count { result == @entries[block] }
+
   first_bit = block * @entry_bits
   (word, shift) = (first_bit / 64, first_bit % 64)
 
   // The second shift is in two steps, since it comes to 64 when the entry starts a word.
   bits = (@words[word] >> shift) | ((@words[word + 1] <<% 1) <<% (63 - shift))
+  prove is_entry(@words, @entry_bits, block, bits & low_bits(@entry_bits)) by {
+    prove every k in 0..64 {
+      has_bit(bits & low_bits(@entry_bits), k)
+        == (k < @entry_bits and bit_at(@words, first_bit + k))
+    } by {
+      bits_of_two_words(@words[word], @words[word + 1], shift, @entry_bits, k)
+    }
+  }
+
+  proof if block < @block_count {
+    entry_is_unique(@words, @entry_bits, block, bits & low_bits(@entry_bits), @entries[block])
+  }
+
   bits & low_bits(@entry_bits)
 }
 
-fn BlockMap.set_entry(edit self, block: Size, entry: u64) {
+fn BlockMap.set_entry(edit self, block: Size, entry: u64, location: ProofOnly<Location?>) {
   require entry >> @entry_bits == 0
+  proved require block < @block_count
+  proved require stands_for(entry, location, @size_bits, @slot_bits, @line_bits, @slots_with_line)
+  claim @locations == (old @locations).with_item_at(block, location)
 
   first_bit = block * @entry_bits
   (word, shift) = (first_bit / 64, first_bit % 64)
   changed = @entry(block) ^ entry
+  spec was = @words
   @words[word] ^= changed <<% shift
   @words[word + 1] ^= (changed >> 1) >> (63 - shift)
+
+  proof change_replaces_entry(was, @words, @entry_bits, block, @entries[block], entry)
+  prove every other, kept in @entries {
+    other == block or is_entry(@words, @entry_bits, other, kept)
+  } by {
+    if other != block {
+      other_entry_stays(was, @words, @entry_bits, block, entry, other, kept)
+    }
+  }
+
+  @entries = proof_only(@entries.with_item_at(block, entry))
+  @locations = proof_only(@locations.with_item_at(block, location))
 }
 
 fn low_bits(width: Width) -> u64 { (u64(1) << width) - 1 }
