@@ -5,6 +5,8 @@
 //   2 * length      is followed by that many literal bytes
 //   2 * length + 1  is followed by one byte, which is repeated that many times
 
+part proofs/run_coder
+
 import masks
 import cpu/simd512
 import ./cache
@@ -30,6 +32,47 @@ const edges_at_once = 6
 // header is one byte, with a 1 after it if the length is 64 or more.
 const short_literal = 2 * lanes
 const short_run = 32
+
+// The format, for claims: the bytes that a code stands for, or none if it's cut off or malformed.
+pub spec fn expand(code: [u8]) -> [u8]? {
+  opaque
+
+  decreases code.size
+
+  if code.is_empty() { return [] }
+  header = try header_at(code, 0)
+  if header.token_size() > code.size { return none }
+  header.bytes(code) + try expand(code[header.token_size()..])
+}
+
+spec data Header { number: Size, size: Size }
+
+spec fn header_at(code: [u8], at: Int) -> Header? {
+  first = Int(try code.get(at))
+  if first < 128 { return Header { number: first, size: 1 } }
+  second = Int(try code.get(at + 1))
+  if second < 128 {
+    return Header { number: first - 128 + 128 * second, size: 2 }
+  }
+
+  third = Int(try code.get(at + 2))
+  if third >= 128 { return none }
+  Header { number: first - 128 + 128 * (second - 128) + 128 * 128 * third, size: 3 }
+}
+
+spec fn Header.is_run(self) -> Bool { @number % 2 == 1 }
+spec fn Header.length(self) -> Int { @number / 2 }
+
+spec fn Header.token_size(self) -> Int {
+  @size + if @is_run() { 1 } else { @length() }
+}
+
+// What the token at the start of `code` stands for.
+spec fn Header.bytes(self, code: [u8]) -> [u8] {
+  require @token_size() <= code.size
+
+  if @is_run() { repeated_byte(code[@size], @length()) } else { code[@size..@token_size()] }
+}
 
 // Returns the scratch space that `encode` needs for blocks of this size.
 pub fn new_edges(block_size: Size) -> List<u16> { List.filled(edges_needed(block_size), u16(0)) }
@@ -74,13 +117,35 @@ pub simd fn encode(block: [u8], edit out: [u8], edit edges: [u16], meanwhile: fn
 // it from being written again.
 pub simd fn decode(bytes: [u8], size: Size, edit block: [u8], background: u8? = none) -> Bool {
   claim never panics
+  claim if size <= bytes.size
+      and expand(bytes[..size]) is some(wanted)
+      and wanted.size == block.size {
+    if background is none or (old block).all(byte => byte == background) {
+      result and block == wanted
+    }
+  }
 
   if size > bytes.size { return false }
 
+  spec code = bytes[..size]
+  spec wanted = expand(code) else []
+  spec is_valid = expand(code) is not none
+    and wanted.size == block.size
+    and (background is none or block.all(byte => byte == background))
+  prove if is_valid { is_rest(code, 0, wanted, 0) } by { prove code[0..] == code }
+
   var at: Size = 0, filled: Size = 0, fetched = cache.lookahead
   while at < size {
+    invariant if is_valid {
+      is_rest(code, at, wanted, filled) and is_filled(block, wanted, filled, background)
+    }
+
     // Most of a page is short literals and short runs in turn.
     while at < size and at + 2 <= bytes.size and filled + short_literal + short_run <= block.size {
+      invariant if is_valid {
+        is_rest(code, at, wanted, filled) and is_filled(block, wanted, filled, background)
+      }
+
       first = Int(bytes[at])
       if first % 2 == 0 {
         is_long = first / 128
@@ -90,16 +155,27 @@ pub simd fn decode(bytes: [u8], size: Size, edit block: [u8], background: u8? = 
         half = lanes * is_long
         if (Int(bytes[at + 1]) ^ 1) * is_long != 0 or body + half + lanes + 2 > bytes.size { break }
 
+        proof if is_valid { next_token(code, at, wanted, filled) }
+        prove if is_valid {
+          header_at(code, at) == Header { number: first, size: 1 + is_long }
+        }
+
         fetched = cache.prefetch_next(bytes, fetched, size)
         copy_lanes(bytes, body, edit block, filled)
         copy_lanes(bytes, body + half, edit block, filled + half)
         (at, filled) = (body + first / 2, filled + first / 2)
+        prove if is_valid {
+          is_rest(code, at, wanted, filled) and is_filled(block, wanted, filled, background)
+        }
+
         if at >= size { break }
       }
 
       (header, byte) = (Int(bytes[at]), bytes[at + 1])
       if header % 2 == 0 or header >= 2 * short_run { break }
 
+      proof if is_valid { next_token(code, at, wanted, filled) }
+      prove if is_valid { header_at(code, at) == Header { number: header, size: 1 } }
       edit part = block[filled..filled + short_run]
       for k in 0..short_run { part[k] = byte }
       (at, filled) = (at + 2, filled + header / 2)
@@ -107,7 +183,12 @@ pub simd fn decode(bytes: [u8], size: Size, edit block: [u8], background: u8? = 
 
     if at >= size { break }
 
+    proof if is_valid { next_token(code, at, wanted, filled) }
     (header, body) = read_header(bytes, at) else return false
+    prove if is_valid {
+      header_at(code, at) == Header { number: header, size: body - at }
+    }
+
     (length, is_run) = (header / 2, header % 2 == 1)
     end = body + if is_run { 1 } else { length }
     if end > size or filled + length > block.size { return false }
@@ -130,6 +211,7 @@ pub simd fn decode(bytes: [u8], size: Size, edit block: [u8], background: u8? = 
     (at, filled) = (end, filled + length)
   }
 
+  proof if is_valid { rest_is_in_bounds(code, at, wanted, filled) }
   at == size and filled == block.size
 }
 
@@ -254,6 +336,11 @@ inline fn put_header(edit out: [u8], start: Size, header: Int, body_size: Size) 
 
 // Returns a header and where it ends, or none if it's cut off or too long.
 inline fn read_header(code: [u8], at: Size) -> (Size, Size)? {
+  claim match result {
+    some((number, end)) => at < end and header_at(code, at) == Header { number, size: end - at }
+    none => header_at(code, at) is none
+  }
+
   var header: Size = 0
   for i in 0..max_header_size {
     byte = try code.get(at + i)
