@@ -84,6 +84,7 @@ fn edges_needed(block_size: Size) -> Size { 2 * (block_size / min_run) + edges_a
 // next.
 pub simd fn encode(block: [u8], edit out: [u8], edit edges: [u16], meanwhile: fn()) -> Size? {
   require block.size <= max_block_size, edges.size >= edges_needed(block.size)
+  claim if result is some(size) { size <= out.size and expand(out[..size]) == block }
 
   simd512.enable()
   run_count = find_runs(block, edit edges)
@@ -91,7 +92,12 @@ pub simd fn encode(block: [u8], edit out: [u8], edit edges: [u16], meanwhile: fn
 
   var at: Size = 0, written: Size = 0
   for run in 0..run_count {
+    invariant is_coded(out, written, block, at)
+
     (start, end) = (Int(edges[2 * run]) - 2, Int(edges[2 * run + 1]) + 1)
+    prove is_run(block, start, end)
+    spec before_literal = out
+    spec literal_start = written
     length = start - at
     has_margin = at + short_literal <= block.size and written + 2 + short_literal <= out.size
     if 0 < length < short_literal and has_margin {
@@ -99,15 +105,24 @@ pub simd fn encode(block: [u8], edit out: [u8], edit edges: [u16], meanwhile: fn
       body = written + 1 + length / 64
       out[body..body + short_literal].copy_from(block[at..at + short_literal])
       written = body + length
+      spec header = Header { number: 2 * length, size: 1 + length / 64 }
+      proof token_is_added(before_literal, out, literal_start, header, block[at..start])
     } else {
       written = try put_literal(edit out, written, block[at..start])
     }
 
+    proof code_grows(before_literal, out, literal_start, written, block, at, start)
+    spec (before_run, run_start) = (out, written)
     written = try put_run(edit out, written, block[start], end - start)
+    prove block[start..end] == repeated_byte(block[start], end - start)
+    proof code_grows(before_run, out, run_start, written, block, start, end)
     at = end
   }
 
-  put_literal(edit out, written, block[at..])
+  spec before_last = out
+  size = try put_literal(edit out, written, block[at..])
+  proof code_grows(before_last, out, written, size, block, at, block.size)
+  size
 }
 
 // Undoes `encode`, given the code in the first `size` of these bytes. Returns false if it isn't
@@ -224,25 +239,37 @@ inline fn copy_lanes(source: [u8], from: Size, edit target: [u8], to: Size) {
 // Lists two edges for each run that's worth coding, and returns how many runs there are. The edges
 // are the positions of a run's third byte and of its last.
 inline fn find_runs(block: [u8], edit edges: [u16]) -> Size {
+  proved require block.size <= max_block_size
+  claim are_runs(block, edges, result)
+
   var fetched = min(cache.lookahead, block.size)
   cache.prefetch(block, 0, fetched)
 
   var at: Size = 0, count: Size = 0, previous_pairs: u64 = 0, previous_inside: u64 = 0
   while at < block.size {
+    invariant is_carry(block, at, previous_pairs, previous_inside)
+      and are_edges(block, edges, count, at)
+
     fetched = cache.prefetch_next(block, fetched, block.size - 1)
 
     // A byte is inside a run if it equals the two before it and the one after.
     pairs = equal_pairs(block, at)
     inside = pairs & shift_in(pairs, previous_pairs, 1) & shift_in(pairs, previous_pairs, 2)
     changes = inside ^ shift_in(inside, previous_inside, 1)
+    proof changes_are_edges(block, at, pairs, previous_pairs, previous_inside)
     (previous_pairs, previous_inside) = (pairs, inside)
-    put_edges(edit edges, count, at, changes)
+    put_edges(edit edges, count, at, changes, proof_only(block))
     count += changes.count_ones()
     at += lanes
 
     // A long run, such as the padding, has no edges to look for.
     if pairs != u64.max_value() { continue }
     while at + 2 * lanes < block.size and is_all(block[at + 1..at + 1 + 2 * lanes], block[at]) {
+      invariant is_inside(block, at - 1) and are_edges(block, edges, count, at)
+      invariant is_carry(block, at, previous_pairs, previous_inside)
+
+      prove is_run(block, at, at + 1 + 2 * lanes)
+      proof edges_stay(block, edges, edges, count, at, at + 2 * lanes)
       fetched = cache.prefetch_next(block, fetched, block.size - 1)
       at += 2 * lanes
     }
@@ -253,22 +280,49 @@ inline fn find_runs(block: [u8], edit edges: [u16]) -> Size {
 
 // Writes the position of each of a mask's bits, given that of its first. It writes a fixed number
 // at once, and the next call overwrites any that aren't real.
-inline fn put_edges(edit edges: [u16], count: Size, position: Size, mask: u64) {
+inline fn put_edges(
+  edit edges: [u16],
+  count: Size,
+  position: Size,
+  mask: u64,
+  block: ProofOnly<List<u8>>,
+) {
+  spec total = count + mask.count_ones()
+  proved require block.size <= max_block_size
+  proved require are_edges(block, edges, count, position), marks_edges(mask, block, position, 0)
+  claim are_edges(block, edges, total, position + lanes)
+
   var next = count, rest = mask
+  spec var listed = count
+  spec var from = 0
   loop {
+    invariant listed == next and is_listing(block, edges, listed, total, position, from, rest)
+
     edit batch = edges[next..next + edges_at_once]
     for k in 0..edges_at_once {
+      invariant 0 <= listed <= next + k and (rest == 0 or listed == next + k)
+      invariant is_listing(block, edges, listed, total, position, from, rest)
+
+      spec was = edges
       batch[k] = u16.wrap(position + rest.trailing_zeros())  // Only one that isn't real can wrap.
+      proof first_edge_is_listed(block, was, edges, listed, total, position, from, rest, next + k)
+      spec from = if rest == 0 { from } else { rest.trailing_zeros() + 1 }
+      spec listed += Int(rest != 0)
       rest = masks.clear_first_set_bit(rest)
     }
 
     if rest == 0 { break }
     next += edges_at_once
   }
+
+  proof listing_ends(block, edges, listed, total, position, from)
 }
 
 inline fn is_all(bytes: [u8], byte: u8) -> Bool {
   require bytes.size == 2 * lanes
+  claim if result {
+    every each in bytes { each == byte }
+  }
 
   masks.bitmask_x64(k => ((bytes[k] ^ byte) | (bytes[lanes + k] ^ byte)) != 0) == 0
 }
@@ -276,6 +330,7 @@ inline fn is_all(bytes: [u8], byte: u8) -> Bool {
 // Returns a mask whose bit k says that the byte at `at + k` equals the one after it.
 inline fn equal_pairs(block: [u8], at: Size) -> u64 {
   require at < block.size
+  claim every k in 0..lanes { has_bit(result, k) == is_pair(block, at + k) }
 
   if at + lanes < block.size { return equal_pairs_in(block[at..at + lanes + 1]) }
   if at == block.size - 1 { return 0 }
@@ -284,45 +339,92 @@ inline fn equal_pairs(block: [u8], at: Size) -> u64 {
   }
 
   var pairs: u64 = 0
-  for k in 0..block.size - at - 1 { pairs |= u64(block[at + k] == block[at + k + 1]) << k }
+  for k in 0..block.size - at - 1 {
+    invariant every j in 0..lanes { has_bit(pairs, j) == (j < k and is_pair(block, at + j)) }
+
+    proof set_bit_if(pairs, k, is_pair(block, at + k))
+    pairs |= u64(block[at + k] == block[at + k + 1]) << k
+  }
+
   pairs
 }
 
 inline fn equal_pairs_in(bytes: [u8]) -> u64 {
   require bytes.size == lanes + 1
+  claim every k in 0..lanes { has_bit(result, k) == (bytes[k] == bytes[k + 1]) }
 
   masks.bitmask_x64(k => bytes[k] == bytes[k + 1])
 }
 
 // Shifts a mask up, and brings in the top bits of the one before it.
 inline fn shift_in(mask: u64, previous: u64, count: Int) -> u64 {
+  require 0 < count < 64
+  claim every k in 0..64 {
+    has_bit(result, k)
+      == if k < count { has_bit(previous, 64 - count + k) } else { has_bit(mask, k - count) }
+  }
+
   (mask <<% count) | (previous >> (64 - count))
 }
 
 // These two return where the token ends, or none if it doesn't fit.
 inline fn put_literal(edit out: [u8], start: Size, literal: [u8]) -> Size? {
+  proved require start <= out.size, literal.size <= max_block_size
+  claim if result is some(end) { adds_token(old out, out, start, end, literal) }
+
   if literal.is_empty() { return start }
 
   body = try put_header(edit out, start, 2 * literal.size, literal.size)
   out[body..body + literal.size].copy_from(literal)
+  proof token_is_added(
+    old out,
+    out,
+    start,
+    Header { number: 2 * literal.size, size: body - start },
+    literal,
+  )
   body + literal.size
 }
 
 inline fn put_run(edit out: [u8], start: Size, byte: u8, length: Size) -> Size? {
+  spec run = repeated_byte(byte, length)
+  proved require length <= max_block_size
+  claim if result is some(end) { adds_token(old out, out, start, end, run) }
+
   if length < 64 and start + 2 <= out.size {
     (out[start], out[start + 1]) = (u8(2 * length + 1), byte)
+    proof token_is_added(old out, out, start, Header { number: 2 * length + 1, size: 1 }, run)
     return start + 2
   }
 
   body = try put_header(edit out, start, 2 * length + 1, 1)
   out[body] = byte
+  proof token_is_added(
+    old out,
+    out,
+    start,
+    Header { number: 2 * length + 1, size: body - start },
+    run,
+  )
   body + 1
 }
 
 // Returns where the header ends, or none if it and the body of its token don't fit.
 inline fn put_header(edit out: [u8], start: Size, header: Int, body_size: Size) -> Size? {
+  proved require 0 <= header < 1 << (7 * max_header_size)
+  claim if result is some(end) {
+    start < end <= out.size - body_size
+      and header_at(out, start) == Header { number: header, size: end - start }
+      and every i in 0..start { out[i] == (old out)[i] }
+  }
+
   var at = start, rest = header
   loop {
+    invariant start <= at < start + max_header_size and rest == header >> (7 * (at - start))
+    invariant every i in 0..min(start, out.size) { out[i] == (old out)[i] }
+    invariant if at > start { out.get(start) == u8(128 + header % 128) }
+    invariant if at > start + 1 { out.get(start + 1) == u8(128 + header / 128 % 128) }
+
     if at + 1 + body_size > out.size { return none }
     if rest < 128 { break }
     out[at] = u8(128 + rest % 128)
