@@ -70,6 +70,9 @@ pub type Volume {
   // padding, which a read can then write while it's waiting for memory.
   padding: u8 = 0,
 }
+  claim @store.is_valid(), @store.map.block_count == @options.block_count
+  claim @store.ledger.live.size == @options.sector_count
+  claim @store.disk.sector_size == @options.block_size
 
 // Makes a volume on a new disk. Every block starts as zeros.
 pub fn Volume.new(options: Options) -> Volume {
@@ -110,7 +113,8 @@ pub fn Volume.write(edit self, block: Int, contents: [u8]) fails NoSuchBlock | W
   spec is_valid = 0 <= block < old @options.block_count and contents.size == old @options.block_size
 
   claim if not is_valid { fails and identical(self, old self) }
-  claim if is_valid and (old self).store.ledger.free_sectors() > 0 { succeeds }
+  claim if is_valid and (old self).space().free_sectors > 0 { succeeds }
+  claim @space().free_sectors >= (old self).space().free_sectors - 1
 
   @check_block(block)
   @check_size(contents.size)
@@ -133,11 +137,18 @@ pub fn Volume.discard(edit self, block: Int) fails NoSuchBlock {
 // Frees sectors that are mostly dead, by moving what's live in them into other sectors, and returns
 // how many it freed. Unless it stops at `max_sectors`, it leaves at most one that's under half
 // full.
-pub fn Volume.repack(edit self, max_sectors: Size = 1 << 32) -> Size { @store.repack(max_sectors) }
+pub fn Volume.repack(edit self, max_sectors: Size = 1 << 32) -> Size {
+  claim @space().free_sectors == (old self).space().free_sectors + result, result <= max_sectors
+
+  @store.repack(max_sectors)
+}
 
 pub fn Volume.space(self) -> Space {
-  claim result.free_sectors == @store.ledger.free_sectors()
+  claim result.used_bytes == @store.used_bytes()
+  claim result.used_bytes + result.free_bytes == @options.sector_count * @options.block_size
+  claim result.free_sectors == @store.empty_sectors()
 
+  proof @store.space_is_true()
   free_bytes = @store.ledger.free_bytes
   Space {
     used_bytes: @options.sector_count * @options.block_size - free_bytes,

@@ -13,6 +13,9 @@ import ./cache
 // The size is kept here so that an overwrite can account for the old contents without reading them.
 pub data Location { sector: Size, slot: Size, size: Size }
 
+// The part of a location that compacting a sector doesn't change.
+pub data Home { sector: Size, size: Size }
+
 type Width = Int where 0 <= it < 64
 
 pub type BlockMap {
@@ -67,6 +70,20 @@ pub fn BlockMap.new(block_count: Size, largest: Location) -> BlockMap {
   }
 }
 
+pub spec fn BlockMap.homes(self) -> [Home?] {
+  opaque
+
+  claim result.size == @locations.size
+  claim every block, location in @locations { result[block] == home_of(location) }
+
+  @locations.map(location => home_of(location))
+}
+
+pub spec fn home_of(location: Location?) -> Home? {
+  some(Location { sector, size, .. }) = location else return none
+  Home { sector, size }
+}
+
 pub fn BlockMap.memory_bytes(self) -> Size { 8 * @words.size }
 
 pub inline fn BlockMap.get(self, block: Size) -> Location? {
@@ -96,6 +113,7 @@ pub fn BlockMap.set(edit self, block: Size, location: Location, offset: Size = 0
   require block < @block_count, location.size > 0, location.size >> @size_bits == 0
   require (offset / cache.line_size) >> @line_bits == 0
   claim @locations == (old @locations).with_item_at(block, location)
+  claim @homes() == (old self).homes().with_item_at(block, home_of(location))
 
   field = if location.slot < @slots_with_line {
     (location.slot << @line_bits) | (offset / cache.line_size)
@@ -122,6 +140,7 @@ pub fn BlockMap.prefetch(self, block: Size) { @words.prefetch(block * @entry_bit
 pub fn BlockMap.clear(edit self, block: Size) {
   require block < @block_count
   claim @locations == (old @locations).with_item_at(block, none)
+  claim @homes() == (old self).homes().with_item_at(block, none)
 
   @set_entry(block, 0, proof_only(none))
 }

@@ -54,7 +54,8 @@ pub fn MaxTree.new(size: Size) -> MaxTree {
 }
 
 pub fn MaxTree.get(self, index: Size) -> u16 {
-  claim if index < @numbers.size { result == @numbers[index] }
+  require index < @size
+  claim result == @numbers[index]
 
   @nodes[@leaf_of(index)]
 }

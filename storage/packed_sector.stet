@@ -6,11 +6,24 @@
 //
 // Nothing in a sector changes when a fragment dies. It's live while the map points to its slot.
 
-import ./block_map { BlockMap, Location }
+import ./block_map { BlockMap, Home, Location }
 
 pub const slot_size = 6
 
 pub data Fragment { block: Size, start: Size, size: Size }
+
+pub spec fn Fragment.is_at_home(self, number: Size, homes: [Home?]) -> Bool {
+  @block < homes.size and homes[@block] == Home { sector: number, size: @size }
+}
+
+// Whether these are fragments of different blocks, which the map has in the sector with this
+// number.
+pub spec fn are_at_home(fragments: [Fragment], number: Size, homes: [Home?]) -> Bool {
+  (every fragment in fragments { fragment.is_at_home(number, homes) })
+    and every j in 0..fragments.size {
+      every i in 0..j { fragments[i].block != fragments[j].block }
+    }
+}
 
 // Lists the live fragments of the sector that has this number, in the order of their slots.
 // `live_bytes` is what they and their slots add up to, which says when they've all been found. It
@@ -22,9 +35,16 @@ pub fn list_live(
   map: BlockMap,
   edit fragments: List<Fragment>,
 ) -> Bool {
+  claim if result { are_at_home(fragments, number, map.homes()) }
+
   fragments.clear()
   var found_bytes = 0, slot = 0
   while found_bytes < live_bytes and slot_offset(sector.size, slot) >= 0 {
+    invariant are_at_home(fragments, number, map.homes())
+    invariant every fragment in fragments {
+      map.locations[fragment.block] is some(at) and at.slot < slot
+    }
+
     block = fragment_owner(sector, slot)
     if block >= map.block_count { return false }
     if map.get(block) is some(location) and location.sector == number and location.slot == slot {
@@ -64,6 +84,8 @@ pub fn OpenSector.append(
   edit map: BlockMap,
 ) -> Size {
   require size > 0, @can_append(bytes, size)
+  claim block < map.block_count
+  claim map.homes() == (old map).homes().with_item_at(block, Home { sector: @number, size })
 
   (start, at) = (@fragments_end, slot_offset(bytes.size, @slot_count))
   bytes.store_le32(at, u32(block))
@@ -77,8 +99,13 @@ pub fn OpenSector.append(
 
 // Slides the live fragments together over the dead ones, and points the map to their new slots.
 pub fn OpenSector.compact(edit self, edit bytes: [u8], live: [Fragment], edit map: BlockMap) {
+  proved require are_at_home(live, @number, map.homes())
+  claim map.homes() == (old map).homes()
+
   (@largest_fragment, @slot_count, @fragments_end) = (0, 0, 0)
   for Fragment { block, start, size } in live {
+    invariant map.homes() == (old map).homes()
+
     new_start = @append(edit bytes, block, size, edit map)
     if new_start != start { bytes.copy_items(start, new_start, size) }
   }

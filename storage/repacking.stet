@@ -5,7 +5,14 @@ part of store
 
 // Frees up to `limit` sectors that are more than half dead or unused, and returns how many.
 pub fn Store.repack(edit self, limit: Size) -> Size {
+  proved require @is_valid()
+  claim @is_valid(), @has_shape_of(old self), result <= limit
+  claim @ledger.free_count() == (old self).ledger.free_count() + result
+
   for freed in 0..limit {
+    invariant @is_valid(), @has_shape_of(old self)
+    invariant @ledger.free_count() == (old self).ledger.free_count() + freed
+
     sector = @ledger.roomiest() else return freed
     if @ledger.room(sector) <= @ledger.live_bytes(sector) { return freed }
 
@@ -19,10 +26,15 @@ pub fn Store.repack(edit self, limit: Size) -> Size {
 // Tries to gather enough room in one sector. The best arrangement is a bin-packing problem, so it
 // only drains the sectors that are likeliest to do, which also bounds the work of one write.
 fn Store.make_room(edit self, request: Request) -> Bool {
+  proved require @is_valid(), request.block < @map.block_count
+  claim @is_valid(), @has_shape_of(old self)
+  claim @ledger.free_count() >= (old self).ledger.free_count()
+
   own_cost = if @map.get(request.block) is some(own) { @cost(own.size) } else { 0 }
   if @ledger.free_bytes + own_cost < request.cost { return false }
 
   if @ledger.roomiest() is some(sector) and @drain(sector, request) { return true }
+  proof @block_is_charged(request.block)
   if @map.get(request.block) is some(own) and @drain(own.sector, request) { return true }
 
   // The gaps may all be too small for those sectors' fragments, and still take smaller ones.
@@ -32,15 +44,27 @@ fn Store.make_room(edit self, request: Request) -> Bool {
 // Moves out each of a sector's fragments that fits elsewhere, until the sector is free or there's
 // room for the request. Returns whether it got that far.
 fn Store.drain(edit self, source: Size, request: Request? = none) -> Bool {
+  proved require @is_valid(), @ledger.is_in_use(source)
+  claim @is_valid(), @has_shape_of(old self)
+  claim @ledger.free_count() == (old self).ledger.free_count() + Int(not @ledger.is_in_use(source))
+  claim if request is none { result == not @ledger.is_in_use(source) }
+
   // Its bytes stay as they are while it's drained, even if the moves close it.
   if @find_open(source) is none { @disk.open() }
   find_live(source, @disk, @ledger, @map, edit @leaving)
 
   // The largest go first, while there's the most room to choose from.
   @leaving.sort_by(fragment => -fragment.size)
+  prove are_at_home(@leaving, source, @map.homes())
   for i in 0..@leaving.size {
+    invariant @is_valid(), @has_shape_of(old self), @ledger.is_in_use(source)
+    invariant @ledger.free_count() == (old self).ledger.free_count()
+    invariant are_at_home(@leaving[i..], source, @map.homes())
+
     Fragment { block, start, size } = @leaving[i]
     if block == request?.block { continue }  // Its room already counts toward the request.
+    prove @leaving[i].is_at_home(source, @map.homes())
+    proof @block_is_charged(block)
     index = @open_for_move(@cost(size), source) else continue
     place = @append(index, block, size)
     @disk.copy_between(Place { sector: source, offset: start }, place, size)
@@ -54,6 +78,14 @@ fn Store.drain(edit self, source: Size, request: Request? = none) -> Bool {
 // Returns the index of an open sector, other than `source`, that has enough room. It reopens one
 // if it has to.
 fn Store.open_for_move(edit self, cost: Size, source: Size) -> Size? {
+  proved require @is_valid(), cost > 0
+  claim @is_valid(), @has_shape_of(old self), @map.homes() == (old self).map.homes()
+  claim if result is some(index) {
+    index < @open.size
+      and @open[index].number != source
+      and cost <= @ledger.room_in(@open[index].number)
+  }
+
   if best_fit(@open, @ledger, cost, skipped: source) is some(index) { return index }
   sector = try @ledger.roomiest_except(source)
   if cost <= @ledger.room(sector) { @reopen(sector) } else { none }

@@ -3,13 +3,15 @@
 // Bytes of a sector's size get a sector to themselves. Anything smaller is a fragment, and is
 // packed with others into one of a few open sectors, which count as written when they're closed.
 
-part repacking
+part repacking, proofs/accounts
 
-import ./block_map { BlockMap, Location }
+import ./block_map { BlockMap, Home, Location }
 import ./cache
 import ./disk { Disk, Place }
 import ./ledger { Ledger }
-import ./packed_sector { Fragment, OpenSector, fragment_start, list_live, slot_offset, slot_size }
+import ./packed_sector {
+  Fragment, OpenSector, are_at_home, fragment_start, list_live, slot_offset, slot_size,
+}
 
 pub type Store {
   pub readonly disk: Disk,
@@ -26,19 +28,64 @@ pub type Store {
 // A block that's about to be written, and the room that its new bytes need.
 data Request { block: Size, cost: Size }
 
+// The helpers break this halfway through a change, so it can't be a claim on the type.
+pub spec fn Store.is_valid(self) -> Bool { @is_valid_but_for(0, 0) }
+
+// Bytes are stored whole, or as a fragment that takes less than a sector with its slot.
+pub spec fn is_storable(size: Int, sector_size: Int) -> Bool {
+  size > 0 and (size == sector_size or size + slot_size < sector_size)
+}
+
+pub spec fn cost_of(size: Int, sector_size: Int) -> Int {
+  if size == sector_size { size } else { size + slot_size }
+}
+
+pub spec fn home_cost(home: Home?, sector_size: Int) -> Int {
+  if home is some(at) { cost_of(at.size, sector_size) } else { 0 }
+}
+
+spec fn is_in(home: Home?, sector: Int) -> Bool { home is some(at) and at.sector == sector }
+
+// These three go by the map alone, and not by the ledger.
+pub spec fn Store.used_bytes(self) -> Int {
+  @map.homes().sum(home => home_cost(home, @disk.sector_size))
+}
+
+spec fn Store.is_empty(self, sector: Int) -> Bool {
+  @map.homes().all(home => not is_in(home, sector))
+}
+
+pub spec fn Store.empty_sectors(self) -> Int {
+  range_list(0, @ledger.live.size).count(sector => @is_empty(sector))
+}
+
+// What no call changes.
+pub spec fn Store.has_shape_of(self, was: Store) -> Bool {
+  @map.block_count == was.map.block_count
+    and @ledger.live.size == was.ledger.live.size
+    and @disk.sector_size == was.disk.sector_size
+    and @max_open == was.max_open
+}
+
 pub fn Store.new(
   block_count: Size,
   sector_count: Size,
   sector_size: Size,
   max_open: Size,
 ) -> Store {
+  claim result.is_valid(), result.map.block_count == block_count
+  claim result.ledger.live.size == sector_count, result.disk.sector_size == sector_size
+
   slot = sector_size / (slot_size + 1)
-  Store {
+  store = Store {
     disk: Disk.new(sector_count, sector_size),
     map: BlockMap.new(block_count, Location { sector: sector_count - 1, slot, size: sector_size }),
     ledger: Ledger.new(sector_count, sector_size),
     max_open,
   }
+
+  proof nothing_is_charged(store.map.homes(), store.ledger.live, sector_size)
+  store
 }
 
 // A larger fragment and its slot would take a whole sector or more, and so save nothing.
@@ -81,6 +128,16 @@ pub fn Store.prefetch_for_put(self, block: Size) {
 // Replaces a block's bytes. If there's no room, it returns false, and the block keeps its old ones.
 pub fn Store.put(edit self, block: Size, bytes: [u8]) -> Bool {
   require @is_whole(bytes.size) or 0 < bytes.size <= @max_fragment_size()
+  spec sector_size = old @disk.sector_size
+  proved require @is_valid(), block < @map.block_count, bytes.size > 0
+  claim @is_valid(), @has_shape_of(old self)
+  claim if (old self).ledger.free_count() > 0 { result }
+  claim if cost_of(bytes.size, sector_size)
+      <= home_cost((old self).map.homes()[block], sector_size) {
+    result
+  }
+
+  claim @ledger.free_count() >= (old self).ledger.free_count() - 1
 
   request = Request { block, cost: @cost(bytes.size) }
   if not @has_room(request) and not @make_room(request) { return false }
@@ -98,7 +155,14 @@ pub fn Store.put(edit self, block: Size, bytes: [u8]) -> Bool {
 }
 
 pub fn Store.remove(edit self, block: Size) {
+  proved require @is_valid(), block < @map.block_count
+  claim @is_valid(), @has_shape_of(old self)
+  claim @map.homes() == (old self).map.homes().with_item_at(block, none)
+  claim @ledger.free_count() >= (old self).ledger.free_count()
+
   location = @map.get(block) else return
+  proof @block_is_charged(block)
+  proof moving_swaps_the_debt(@map.homes(), @ledger.live, @disk.sector_size, block, none)
   @map.clear(block)
   _ = @release(location.sector, location.size)
 }
@@ -118,7 +182,21 @@ fn Store.read_packed(edit self, number: Size, visit: fn([u8])) {
 // Gives up the room of bytes that the map no longer points to. Returns whether that freed their
 // sector.
 fn Store.release(edit self, sector: Size, size: Size) -> Bool {
+  spec cost = cost_of(size, old @disk.sector_size)
+  proved require @is_valid_but_for(sector, cost), @ledger.is_in_use(sector)
+  claim @is_valid(), @has_shape_of(old self)
+  claim @ledger.is_charged(old @ledger, sector, -cost), result == not @ledger.is_in_use(sector)
+  claim @ledger.free_count() == (old self).ledger.free_count() + Int(result)
+
   is_freed = @ledger.refund(sector, @cost(size))
+  proof refunding_pays_the_debt(
+    @map.homes(),
+    old @ledger.live,
+    @ledger.live,
+    @disk.sector_size,
+    sector,
+    cost,
+  )
   if is_freed and @find_open(sector) is some(index) { @open.swap_remove(index) }
   is_freed
 }
@@ -131,18 +209,56 @@ fn Store.has_room(self, request: Request) -> Bool {
 }
 
 fn Store.put_whole(edit self, block: Size, bytes: [u8]) {
-  sector = @ledger.allocate(bytes.size) else panic("only a free sector has room for a whole one")
+  proved require @is_valid(), bytes.size == @disk.sector_size
+  proved require block < @map.block_count, @map.homes()[block] is none
+  claim @is_valid(), @has_shape_of(old self)
+  claim @ledger.free_count() == (old self).ledger.free_count() - 1
+
+  sector = @allocate(bytes.size) else panic("only a free sector has room for a whole one")
   @disk.write(sector, bytes)
+  spec home = Home { sector, size: bytes.size }
+  proof moving_swaps_the_debt(@map.homes(), @ledger.live, @disk.sector_size, block, home)
   @map.set(block, Location { sector, slot: 0, size: bytes.size })
+}
+
+// Puts a free sector to use, if there is one, and charges it for bytes that are about to be put
+// there.
+fn Store.allocate(edit self, cost: Size) -> Size? {
+  proved require @is_valid()
+  claim @has_shape_of(old self), (result is none) == ((old self).ledger.free_count() == 0)
+  claim match result {
+    some(sector) => @is_valid_but_for(sector, cost)
+      and cost > 0
+      and @ledger.is_charged(old @ledger, sector, cost)
+      and not (old @ledger).is_in_use(sector)
+      and @ledger.free_count() == (old self).ledger.free_count() - 1
+    none => identical(self, old self)
+  }
+
+  sector = try @ledger.allocate(cost)
+  proof charging_makes_a_debt(
+    @map.homes(),
+    old @ledger.live,
+    @ledger.live,
+    @disk.sector_size,
+    sector,
+    cost,
+  )
+  sector
 }
 
 // Gives a block's new fragment a slot, and returns where the caller has to put it.
 fn Store.place_fragment(edit self, block: Size, size: Size) -> Place {
+  proved require @is_valid(), 0 < size < @disk.sector_size - slot_size
+  proved require block < @map.block_count, @map.homes()[block] is none
+  claim @is_valid(), @has_shape_of(old self)
+  claim @ledger.free_count() >= (old self).ledger.free_count() - 1
+
   cost = @cost(size)
   if best_fit(@open, @ledger, cost) is some(index) { return @append(index, block, size) }
 
   // A free sector is preferred, since it needs no read.
-  if @ledger.allocate(cost) is some(sector) {
+  if @allocate(cost) is some(sector) {
     @disk.open_blank(sector)
     return @add_slot(@open_empty(sector), block, size)
   }
@@ -153,13 +269,44 @@ fn Store.place_fragment(edit self, block: Size, size: Size) -> Place {
 
 // Does that in an open sector that has room for it, though some of that may be dead bytes.
 fn Store.append(edit self, index: Size, block: Size, size: Size) -> Place {
+  proved require @is_valid(), 0 < size < @disk.sector_size - slot_size
+  proved require index < @open.size,
+    @ledger.is_in_use(@open[index].number),
+    block < @map.block_count
+  claim @is_valid_but_owes((old self).map.homes()[block]), @has_shape_of(old self)
+  claim result.sector == (old @open)[index].number
+  claim @map.homes()
+    == (old self).map.homes().with_item_at(block, Home { sector: result.sector, size })
+  claim @ledger.is_charged(old @ledger, result.sector, size + slot_size)
+  claim @ledger.free_count() == (old self).ledger.free_count()
+
   number = @open[index].number
   if not @open[index].can_append(@disk.opened(number), size) { @compact(index) }
   @ledger.charge(number, @cost(size))
+  proof charging_makes_a_debt(
+    @map.homes(),
+    old @ledger.live,
+    @ledger.live,
+    @disk.sector_size,
+    number,
+    size + slot_size,
+  )
   @add_slot(index, block, size)
 }
 
 fn Store.add_slot(edit self, index: Size, block: Size, size: Size) -> Place {
+  proved require index < @open.size,
+    @ledger.is_in_use(@open[index].number),
+    block < @map.block_count
+  proved require 0 < size < @disk.sector_size - slot_size
+  proved require @is_valid_but_for(@open[index].number, size + slot_size)
+  claim @is_valid_but_owes((old self).map.homes()[block]), @has_shape_of(old self)
+  claim result.sector == (old @open)[index].number, @ledger.live == old @ledger.live
+  claim @map.homes()
+    == (old self).map.homes().with_item_at(block, Home { sector: result.sector, size })
+
+  spec home = Home { sector: @open[index].number, size }
+  proof moving_swaps_the_debt(@map.homes(), @ledger.live, @disk.sector_size, block, home)
   edit sector = @open[index]
   offset = sector.append(edit @disk.opened(sector.number), block, size, edit @map)
   @ledger.note_largest(sector.number, sector.largest_fragment)
@@ -167,6 +314,10 @@ fn Store.add_slot(edit self, index: Size, block: Size, size: Size) -> Place {
 }
 
 fn Store.compact(edit self, index: Size) {
+  proved require @is_valid(), index < @open.size
+  claim @is_valid(), @has_shape_of(old self), @map.homes() == (old self).map.homes()
+  claim @open.size == old @open.size, @open[index].number == (old @open)[index].number
+
   edit sector = @open[index]
   find_live(sector.number, @disk, @ledger, @map, edit @live)
   sector.compact(edit @disk.opened(sector.number), @live, edit @map)
@@ -174,6 +325,8 @@ fn Store.compact(edit self, index: Size) {
 
 // Lists the live fragments of a sector that the disk has open.
 fn find_live(number: Size, disk: Disk, ledger: Ledger, map: BlockMap, edit found: List<Fragment>) {
+  claim are_at_home(found, number, map.homes())
+
   if not list_live(disk.opened(number), number, ledger.live_bytes(number), map, edit found) {
     panic("a sector's slots agree with the map and the ledger")
   }
@@ -185,7 +338,7 @@ fn best_fit(open: [OpenSector], ledger: Ledger, cost: Size, skipped: Size? = non
   claim if result is some(index) {
     index < open.size and can_take(open[index], ledger, cost, skipped) and every other in open {
       if can_take(other, ledger, cost, skipped) {
-        ledger.room(open[index].number) <= ledger.room(other.number)
+        ledger.room_in(open[index].number) <= ledger.room_in(other.number)
       }
     }
   }
@@ -193,7 +346,7 @@ fn best_fit(open: [OpenSector], ledger: Ledger, cost: Size, skipped: Size? = non
   var best: Size? = none, best_room = Int.max_value()
   for index, sector in open {
     invariant best_room
-      == if best is some(at) { ledger.room(open[at].number) } else { Int.max_value() }
+      == if best is some(at) { ledger.room_in(open[at].number) } else { Int.max_value() }
 
     room = ledger.room(sector.number)
     if cost <= room < best_room and sector.number != skipped { (best, best_room) = (index, room) }
@@ -203,12 +356,16 @@ fn best_fit(open: [OpenSector], ledger: Ledger, cost: Size, skipped: Size? = non
 }
 
 spec fn can_take(sector: OpenSector, ledger: Ledger, cost: Int, skipped: Size?) -> Bool {
-  sector.number != skipped and cost <= ledger.room(sector.number)
+  sector.number != skipped and cost <= ledger.room_in(sector.number)
 }
 
 // Opens a closed sector again without its dead fragments, and returns its index. That's done in
 // place, so it works on a disk with no free sector.
 fn Store.reopen(edit self, number: Size) -> Size {
+  proved require @is_valid()
+  claim @is_valid(), @has_shape_of(old self), @map.homes() == (old self).map.homes()
+  claim result < @open.size and @open[result].number == number
+
   index = @open_empty(number)
   @disk.open()
   @compact(index)

@@ -1,0 +1,178 @@
+// Why the ledger agrees with the map.
+
+part of store
+
+spec fn Store.is_valid_but_for(self, debtor: Int, debt: Int) -> Bool {
+  @ledger.sector_size == @disk.sector_size
+    and is_accounted(@map.homes(), @ledger.live, @disk.sector_size, debtor, debt)
+}
+
+// The ledger is still charging for a block's old bytes.
+spec fn Store.is_valid_but_owes(self, home: Home?) -> Bool {
+  @is_valid_but_for(home_sector(home), home_cost(home, @disk.sector_size))
+}
+
+// The ledger has charged each sector for its blocks, and one sector for `debt` bytes more. Those
+// are bytes that the map doesn't point to yet, or no longer does.
+spec fn is_accounted(
+  homes: [Home?],
+  live: [Size],
+  sector_size: Int,
+  debtor: Int,
+  debt: Int,
+) -> Bool {
+  opaque
+  (every home in homes { is_possible(home, live.size, sector_size) })
+    and (every sector, bytes in live {
+      bytes == load(homes, sector, sector_size) + if sector == debtor { debt } else { 0 }
+    })
+    and live.sum() == homes.sum(home => home_cost(home, sector_size)) + debt
+}
+
+spec fn is_possible(home: Home?, sector_count: Int, sector_size: Int) -> Bool {
+  some(Home { sector, size }) = home else return true
+  sector < sector_count and is_storable(size, sector_size)
+}
+
+// What a sector's blocks take, by the map alone.
+spec fn load(homes: [Home?], sector: Int, sector_size: Int) -> Int {
+  opaque
+  homes.sum(home => share(home, sector, sector_size))
+}
+
+spec fn share(home: Home?, sector: Int, sector_size: Int) -> Int {
+  if home is some(at) and at.sector == sector { cost_of(at.size, sector_size) } else { 0 }
+}
+
+proof fn load_changes(homes: [Home?], block: Size, home: Home?, sector: Int, sector_size: Int) {
+  require block < homes.size
+  claim load(homes.with_item_at(block, home), sector, sector_size)
+    == load(homes, sector, sector_size)
+      - share(homes[block], sector, sector_size)
+      + share(home, sector, sector_size)
+}
+
+proof fn load_has_each_share(homes: [Home?], block: Size, sector: Int, sector_size: Int) {
+  require block < homes.size
+  claim share(homes[block], sector, sector_size) <= load(homes, sector, sector_size)
+}
+
+// A block's sector is in use, and has been charged for it.
+proof fn home_is_charged(
+  homes: [Home?],
+  live: [Size],
+  sector_size: Int,
+  debtor: Int,
+  debt: Size,
+  block: Size,
+) {
+  require is_accounted(homes, live, sector_size, debtor, debt), block < homes.size
+  claim is_possible(homes[block], live.size, sector_size)
+  claim if homes[block] is some(Home { sector, size }) {
+    cost_of(size, sector_size) + (if sector == debtor { debt } else { 0 }) <= live[sector]
+  }
+
+  if homes[block] is some(home) { load_has_each_share(homes, block, home.sector, sector_size) }
+}
+
+proof fn charging_makes_a_debt(
+  homes: [Home?],
+  live: [Size],
+  now: [Size],
+  sector_size: Int,
+  sector: Size,
+  cost: Size,
+) {
+  require is_accounted(homes, live, sector_size, 0, 0), sector < live.size, now.size == live.size
+  require now == live.with_item_at(sector, now[sector]), now[sector] == live[sector] + cost
+  claim is_accounted(homes, now, sector_size, sector, cost)
+}
+
+proof fn refunding_pays_the_debt(
+  homes: [Home?],
+  live: [Size],
+  now: [Size],
+  sector_size: Int,
+  sector: Size,
+  cost: Size,
+) {
+  require is_accounted(homes, live, sector_size, sector, cost),
+    sector < live.size,
+    now.size == live.size
+  require now == live.with_item_at(sector, now[sector]), now[sector] == live[sector] - cost
+  claim is_accounted(homes, now, sector_size, 0, 0)
+}
+
+// A block takes up the debt in its new home, and leaves one in its old home.
+proof fn moving_swaps_the_debt(
+  homes: [Home?],
+  live: [Size],
+  sector_size: Int,
+  block: Size,
+  home: Home?,
+) {
+  require block < homes.size, is_possible(home, live.size, sector_size)
+  require is_accounted(homes, live, sector_size, home_sector(home), home_cost(home, sector_size))
+  claim is_accounted(
+    homes.with_item_at(block, home),
+    live,
+    sector_size,
+    home_sector(homes[block]),
+    home_cost(homes[block], sector_size),
+  )
+
+  now = homes.with_item_at(block, home)
+  unfold is_accounted(homes, live, sector_size, home_sector(home), home_cost(home, sector_size))
+  prove every sector in 0..live.size {
+    load(now, sector, sector_size)
+      == load(homes, sector, sector_size)
+        - share(homes[block], sector, sector_size)
+        + share(home, sector, sector_size)
+  } by {
+    load_changes(homes, block, home, sector, sector_size)
+  }
+}
+
+spec fn home_sector(home: Home?) -> Int {
+  if home is some(at) { at.sector } else { 0 }
+}
+
+proof fn nothing_is_charged(homes: [Home?], live: [Size], sector_size: Int) {
+  require (every home in homes { home is none }), every bytes in live { bytes == 0 }
+  claim is_accounted(homes, live, sector_size, 0, 0)
+
+  prove every sector in 0..live.size { load(homes, sector, sector_size) == 0 }
+}
+
+proof fn Store.block_is_charged(self, block: Size) {
+  require @is_valid(), block < @map.block_count
+  claim @map.homes()[block] is none
+    or (@map.homes()[block] is some(Home { sector, size })
+      and is_storable(size, @disk.sector_size)
+      and @ledger.is_in_use(sector)
+      and cost_of(size, @disk.sector_size) <= @ledger.live[sector])
+
+  home_is_charged(@map.homes(), @ledger.live, @disk.sector_size, 0, 0, block)
+}
+
+// The ledger's totals are those of the map.
+pub proof fn Store.space_is_true(self) {
+  require @is_valid()
+  claim @ledger.free_bytes == @ledger.live.size * @disk.sector_size - @used_bytes()
+  claim @ledger.free_count() == @empty_sectors()
+
+  (homes, live, sector_size) = (@map.homes(), @ledger.live, @disk.sector_size)
+  unfold is_accounted(homes, live, sector_size, 0, 0)
+  prove every sector in 0..live.size { (live[sector] == 0) == @is_empty(sector) } by {
+    no_load_is_no_block(homes, sector, sector_size)
+  }
+
+  prove every n in 0..live.size + 1 {
+    live[..n].count(bytes => bytes == 0) == range_list(0, n).count(sector => @is_empty(sector))
+  }
+}
+
+proof fn no_load_is_no_block(homes: [Home?], sector: Int, sector_size: Int) {
+  require every home in homes { home is none or home?.size != 0 }
+  claim (load(homes, sector, sector_size) == 0) == homes.all(home => not is_in(home, sector))
+}
