@@ -3,6 +3,7 @@
 
 pub module
 
+import ./storage/disk { Disk }
 import ./storage/run_coder
 import ./storage/store { Store }
 
@@ -72,7 +73,22 @@ pub type Volume {
 }
   claim @store.is_valid(), @store.map.block_count == @options.block_count
   claim @store.ledger.live.size == @options.sector_count
-  claim @store.disk.sector_size == @options.block_size
+  claim @store.disk.sector_size == @options.block_size, @store.max_open == @options.open_sectors
+
+// A read looks at one closed sector at most. It leaves the disk as it was, apart from that count,
+// so it can't get around this by opening one.
+spec fn Volume.is_one_read_after(self, was: Volume) -> Bool {
+  @sector_reads() <= was.sector_reads() + 1
+    and @sector_writes() == was.sector_writes()
+    and @store.disk.open_sectors == was.store.disk.open_sectors
+}
+
+// Only a few sectors are ever open, and so can be looked at without a read.
+pub proof fn Volume.few_sectors_are_open(self) {
+  claim @store.open_count() <= @options.open_sectors
+
+  @store.few_are_open()
+}
 
 // Makes a volume on a new disk. Every block starts as zeros.
 pub fn Volume.new(options: Options) -> Volume {
@@ -83,7 +99,8 @@ pub fn Volume.new(options: Options) -> Volume {
 }
 
 pub fn Volume.read(edit self, block: Int) -> List<u8> fails NoSuchBlock {
-  claim @sector_reads() <= (old self).sector_reads() + 1
+  claim @is_one_read_after(old self)
+  claim never uses Disk.open_blank
   claim fails == not 0 <= block < @options.block_count
 
   @check_block(block)
@@ -95,7 +112,8 @@ pub fn Volume.read(edit self, block: Int) -> List<u8> fails NoSuchBlock {
 
 // Does what `read` does, into a buffer of the block size.
 pub fn Volume.read_into(edit self, block: Int, edit out: [u8]) fails NoSuchBlock | WrongSize {
-  claim @sector_reads() <= (old self).sector_reads() + 1
+  claim @is_one_read_after(old self)
+  claim never uses Disk.open_blank
   claim succeeds == (0 <= block < @options.block_count and out.size == @options.block_size)
 
   @check_block(block)

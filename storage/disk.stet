@@ -1,4 +1,8 @@
 // A simulated disk, which counts each time that a sector is read or written.
+//
+// Only `read` can look at a closed sector, and it counts each look. Whatever else takes a sector's
+// bytes makes its caller prove that the sector is open or held, so keep that true of any new
+// method.
 
 import ./cache
 
@@ -10,7 +14,14 @@ pub type Disk {
   pub readonly sector_size: Size,
   pub readonly reads: Size = 0,
   pub readonly writes: Size = 0,
+
+  // The sectors that a real disk's user would have in buffers. A held one can only be read.
+  pub readonly open_sectors: ProofOnly<SpecSet<Int>> = proof_only(SpecSet<Int>()),
+  pub readonly held: ProofOnly<Size?> = proof_only(none),
 }
+
+pub spec fn Disk.is_open(self, sector: Int) -> Bool { @open_sectors.has(sector) }
+pub spec fn Disk.is_buffered(self, sector: Size) -> Bool { @is_open(sector) or @held == sector }
 
 pub fn Disk.new(sector_count: Size, sector_size: Size) -> Disk {
   // Reserved memory gets huge pages, which a list of zeros doesn't. They make random reads faster.
@@ -28,29 +39,69 @@ pub fn Disk.read(edit self, sector: Size, visit: fn([u8])) {
 }
 
 pub fn Disk.write(edit self, sector: Size, contents: [u8]) {
-  @open_blank(sector)
-  @opened(sector).copy_from(contents)
-  @close()
+  @make_usable(sector)
+  @bytes.chunk(sector, @sector_size).copy_from(contents)
+  @writes += 1
 }
 
 // A sector can also be opened, and then used where it lies, as on a memory-mapped disk. That saves
 // copying it to a buffer and back. It counts as one read, and as one write when it's closed.
-pub fn Disk.open(edit self) { @reads += 1 }
-pub fn Disk.close(edit self) { @writes += 1 }
+pub fn Disk.open(edit self, sector: Size) {
+  claim @reads == old @reads + 1, @open_sectors == (old @open_sectors).with_key(sector)
+
+  @reads += 1
+  @open_sectors = proof_only(@open_sectors.with_key(sector))
+}
+
+pub fn Disk.close(edit self, sector: Size) {
+  claim @writes == old @writes + 1, @open_sectors == (old @open_sectors).without(sector)
+
+  @writes += 1
+  @abandon(sector)
+}
 
 // Opens a sector without reading it, for a caller that has no use for what it holds.
-pub fn Disk.open_blank(edit self, sector: Size) { @bytes.grow_to((sector + 1) * @sector_size, 0) }
+pub fn Disk.open_blank(edit self, sector: Size) {
+  @make_usable(sector)
+  @open_sectors = proof_only(@open_sectors.with_key(sector))
+}
 
-// These two are only for sectors that are open.
-pub fn Disk.opened(self, sector: Size) -> edit [u8] { @bytes.chunk(sector, @sector_size) }
+// Closes a sector without writing it, for the same reason.
+pub fn Disk.abandon(edit self, sector: Size) {
+  @open_sectors = proof_only(@open_sectors.without(sector))
+}
+
+// Keeps one sector readable until `let_go`, even if it's closed meanwhile. That takes a read unless
+// it's open.
+pub fn Disk.hold(edit self, sector: Size, is_open: Bool) {
+  proved require is_open == @is_open(sector)
+
+  if not is_open { @reads += 1 }
+  @held = proof_only(sector)
+}
+
+pub fn Disk.let_go(edit self) { @held = proof_only(none) }
+
+pub fn Disk.buffered(self, sector: Size) -> [u8] {
+  proved require @is_buffered(sector)
+
+  @bytes.chunk(sector, @sector_size)
+}
+
+pub inline fn Disk.write_at(edit self, place: Place, bytes: [u8]) {
+  proved require @is_open(place.sector)
+
+  @bytes.chunk(place.sector, @sector_size)[place.offset..place.offset + bytes.size].copy_from(bytes)
+}
 
 pub fn Disk.copy_between(edit self, from: Place, to: Place, size: Size) {
   require from.offset + size <= @sector_size, to.offset + size <= @sector_size
+  proved require @is_buffered(from.sector), @is_open(to.sector)
 
   @bytes.copy_items(@address(from), @address(to), size)
 }
 
-// These two start to bring part of a sector into the processor's cache.
+// These two start to bring part of a sector into the processor's cache. They show nothing of it.
 pub fn Disk.prefetch(self, place: Place, size: Size) {
   start = @address(place)
   cache.prefetch(@bytes, start, start + size)
@@ -60,4 +111,5 @@ pub fn Disk.prefetch_line(self, sector: Size, offset: Int) {
   @bytes.prefetch(sector * @sector_size + offset)
 }
 
+fn Disk.make_usable(edit self, sector: Size) { @bytes.grow_to((sector + 1) * @sector_size, 0) }
 fn Disk.address(self, place: Place) -> Size { place.sector * @sector_size + place.offset }

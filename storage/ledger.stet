@@ -63,6 +63,11 @@ pub spec fn Ledger.is_charged(self, was: Ledger, sector: Int, bytes: Int) -> Boo
     and @live == was.live.with_item_at(sector, @live[sector])
 }
 
+// Whether some sector could take this many bytes.
+pub spec fn Ledger.has_room(self, bytes: Int) -> Bool {
+  @free_count() > 0 or any sector in 0..@live.size { bytes <= @room_in(sector) }
+}
+
 pub spec fn Ledger.free_count(self) -> Int { @live.count(bytes => bytes == 0) }
 
 pub fn Ledger.new(sector_count: Size, sector_size: Size) -> Ledger {

@@ -7,6 +7,7 @@
 // Nothing in a sector changes when a fragment dies. It's live while the map points to its slot.
 
 import ./block_map { BlockMap, Home, Location }
+import ./disk { Disk, Place }
 
 pub const slot_size = 6
 
@@ -58,7 +59,7 @@ pub fn list_live(
   found_bytes == live_bytes
 }
 
-// How far a sector that's open has been filled. Its methods take the sector's bytes.
+// How far a sector that's open has been filled.
 pub type OpenSector {
   pub readonly number: Size,
   pub readonly largest_fragment: Size = 0,
@@ -70,26 +71,27 @@ pub type OpenSector {
 pub fn OpenSector.new(number: Size) -> OpenSector { OpenSector { number } }
 
 // Whether a fragment of this size can be appended without compacting first.
-pub fn OpenSector.can_append(self, bytes: [u8], size: Size) -> Bool {
-  @fragments_end + size <= slot_offset(bytes.size, @slot_count)
+pub fn OpenSector.can_append(self, sector_size: Size, size: Size) -> Bool {
+  @fragments_end + size <= slot_offset(sector_size, @slot_count)
 }
 
 // Gives the next slot to a block, and points the map to it. Returns where the caller has to put the
 // fragment.
 pub fn OpenSector.append(
   edit self,
-  edit bytes: [u8],
+  edit disk: Disk,
   block: Size,
   size: Size,
   edit map: BlockMap,
 ) -> Size {
-  require size > 0, @can_append(bytes, size)
+  require size > 0, @can_append(disk.sector_size, size)
+  proved require disk.is_open(@number)
   claim block < map.block_count
   claim map.homes() == (old map).homes().with_item_at(block, Home { sector: @number, size })
 
-  (start, at) = (@fragments_end, slot_offset(bytes.size, @slot_count))
-  bytes.store_le32(at, u32(block))
-  bytes.store_le16(at + 4, u16(start))
+  (start, at) = (@fragments_end, slot_offset(disk.sector_size, @slot_count))
+  disk.write_at(Place { sector: @number, offset: at }, u32(block).le_bytes())
+  disk.write_at(Place { sector: @number, offset: at + 4 }, u16(start).le_bytes())
   map.set(block, Location { sector: @number, slot: @slot_count, size }, start)
   @slot_count += 1
   @fragments_end += size
@@ -98,16 +100,21 @@ pub fn OpenSector.append(
 }
 
 // Slides the live fragments together over the dead ones, and points the map to their new slots.
-pub fn OpenSector.compact(edit self, edit bytes: [u8], live: [Fragment], edit map: BlockMap) {
-  proved require are_at_home(live, @number, map.homes())
+pub fn OpenSector.compact(edit self, edit disk: Disk, live: [Fragment], edit map: BlockMap) {
+  proved require disk.is_open(@number), are_at_home(live, @number, map.homes())
   claim map.homes() == (old map).homes()
 
   (@largest_fragment, @slot_count, @fragments_end) = (0, 0, 0)
   for Fragment { block, start, size } in live {
     invariant map.homes() == (old map).homes()
 
-    new_start = @append(edit bytes, block, size, edit map)
-    if new_start != start { bytes.copy_items(start, new_start, size) }
+    new_start = @append(edit disk, block, size, edit map)
+    if new_start == start { continue }
+    disk.copy_between(
+      Place { sector: @number, offset: start },
+      Place { sector: @number, offset: new_start },
+      size,
+    )
   }
 }
 

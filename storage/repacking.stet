@@ -29,6 +29,7 @@ fn Store.make_room(edit self, request: Request) -> Bool {
   proved require @is_valid(), request.block < @map.block_count
   claim @is_valid(), @has_shape_of(old self)
   claim @ledger.free_count() >= (old self).ledger.free_count()
+  claim if result { @can_fit(request) }
 
   own_cost = if @map.get(request.block) is some(own) { @cost(own.size) } else { 0 }
   if @ledger.free_bytes + own_cost < request.cost { return false }
@@ -45,19 +46,35 @@ fn Store.make_room(edit self, request: Request) -> Bool {
 // room for the request. Returns whether it got that far.
 fn Store.drain(edit self, source: Size, request: Request? = none) -> Bool {
   proved require @is_valid(), @ledger.is_in_use(source)
+  proved require request is none or request is some(waiting) and waiting.block < @map.block_count
+  claim if result and request is some(waiting) { @can_fit(waiting) }
   claim @is_valid(), @has_shape_of(old self)
   claim @ledger.free_count() == (old self).ledger.free_count() + Int(not @ledger.is_in_use(source))
   claim if request is none { result == not @ledger.is_in_use(source) }
 
   // Its bytes stay as they are while it's drained, even if the moves close it.
-  if @find_open(source) is none { @disk.open() }
+  proof @open_is_tracked()
+  @disk.hold(source, is_open: @find_open(source) is not none)
+  is_done = @move_out(source, request)
+  @disk.let_go()
+  is_done
+}
+
+fn Store.move_out(edit self, source: Size, request: Request?) -> Bool {
+  proved require @is_sound(), @ledger.is_in_use(source), @disk.held == source
+  proved require request is none or request is some(waiting) and waiting.block < @map.block_count
+  claim @is_sound(), @has_shape_of(old self)
+  claim @ledger.free_count() == (old self).ledger.free_count() + Int(not @ledger.is_in_use(source))
+  claim if request is none { result == not @ledger.is_in_use(source) }
+  claim if result and request is some(waiting) { @can_fit(waiting) }
+
   find_live(source, @disk, @ledger, @map, edit @leaving)
 
   // The largest go first, while there's the most room to choose from.
   @leaving.sort_by(fragment => -fragment.size)
   prove are_at_home(@leaving, source, @map.homes())
   for i in 0..@leaving.size {
-    invariant @is_valid(), @has_shape_of(old self), @ledger.is_in_use(source)
+    invariant @is_sound(), @has_shape_of(old self), @ledger.is_in_use(source)
     invariant @ledger.free_count() == (old self).ledger.free_count()
     invariant are_at_home(@leaving[i..], source, @map.homes())
 
@@ -78,8 +95,8 @@ fn Store.drain(edit self, source: Size, request: Request? = none) -> Bool {
 // Returns the index of an open sector, other than `source`, that has enough room. It reopens one
 // if it has to.
 fn Store.open_for_move(edit self, cost: Size, source: Size) -> Size? {
-  proved require @is_valid(), cost > 0
-  claim @is_valid(), @has_shape_of(old self), @map.homes() == (old self).map.homes()
+  proved require @is_sound(), cost > 0
+  claim @is_sound(), @has_shape_of(old self), @map.homes() == (old self).map.homes()
   claim if result is some(index) {
     index < @open.size
       and @open[index].number != source

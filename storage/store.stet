@@ -3,7 +3,7 @@
 // Bytes of a sector's size get a sector to themselves. Anything smaller is a fragment, and is
 // packed with others into one of a few open sectors, which count as written when they're closed.
 
-part repacking, proofs/accounts
+part repacking, proofs/accounts, proofs/open_sectors
 
 import ./block_map { BlockMap, Home, Location }
 import ./cache
@@ -18,7 +18,7 @@ pub type Store {
   pub readonly map: BlockMap,
   pub readonly ledger: Ledger,
   open: List<OpenSector> = [],
-  max_open: Size,
+  pub readonly max_open: Size,
 
   // Scratch space for compacting a sector, and for draining one.
   live: List<Fragment> = [],
@@ -29,7 +29,7 @@ pub type Store {
 data Request { block: Size, cost: Size }
 
 // The helpers break this halfway through a change, so it can't be a claim on the type.
-pub spec fn Store.is_valid(self) -> Bool { @is_valid_but_for(0, 0) }
+pub spec fn Store.is_valid(self) -> Bool { @is_sound() and @disk.held is none }
 
 // Bytes are stored whole, or as a fragment that takes less than a sector with its slot.
 pub spec fn is_storable(size: Int, sector_size: Int) -> Bool {
@@ -59,6 +59,10 @@ pub spec fn Store.empty_sectors(self) -> Int {
   range_list(0, @ledger.live.size).count(sector => @is_empty(sector))
 }
 
+pub spec fn Store.open_count(self) -> Int {
+  range_list(0, @ledger.live.size).count(sector => @disk.is_open(sector))
+}
+
 // What no call changes.
 pub spec fn Store.has_shape_of(self, was: Store) -> Bool {
   @map.block_count == was.map.block_count
@@ -73,7 +77,7 @@ pub fn Store.new(
   sector_size: Size,
   max_open: Size,
 ) -> Store {
-  claim result.is_valid(), result.map.block_count == block_count
+  claim result.is_valid(), result.max_open == max_open, result.map.block_count == block_count
   claim result.ledger.live.size == sector_count, result.disk.sector_size == sector_size
 
   slot = sector_size / (slot_size + 1)
@@ -99,6 +103,8 @@ pub fn Store.cost(self, size: Size) -> Size {
 // Calls `visit` with the bytes that were put for a block, and their size, which is 0 if there are
 // none. The rest of their sector follows them, so that they can be read in whole vectors.
 pub fn Store.get(edit self, block: Size, visit: fn([u8], Size)) {
+  proved require @is_valid()
+
   location = @map.get(block) else return visit([], 0)
   Location { sector, slot, size } = location
   if @is_whole(size) { return @disk.read(sector, bytes => visit(bytes, size)) }
@@ -143,12 +149,15 @@ pub fn Store.put(edit self, block: Size, bytes: [u8]) -> Bool {
   if not @has_room(request) and not @make_room(request) { return false }
 
   // Nothing can fail from here on, so the old bytes can give up their room first.
+  prove @can_fit(request)
+  proof @block_is_charged(block)
   @remove(block)
+  prove @ledger.has_room(request.cost)
   if @is_whole(bytes.size) {
     @put_whole(block, bytes)
   } else {
-    Place { sector, offset } = @place_fragment(block, bytes.size)
-    @disk.opened(sector)[offset..offset + bytes.size].copy_from(bytes)
+    place = @place_fragment(block, bytes.size)
+    @disk.write_at(place, bytes)
   }
 
   true
@@ -159,6 +168,10 @@ pub fn Store.remove(edit self, block: Size) {
   claim @is_valid(), @has_shape_of(old self)
   claim @map.homes() == (old self).map.homes().with_item_at(block, none)
   claim @ledger.free_count() >= (old self).ledger.free_count()
+  claim match (old self).map.homes()[block] {
+    some(own) => @ledger.is_charged(old @ledger, own.sector, -cost_of(own.size, @disk.sector_size))
+    none => identical(self, old self)
+  }
 
   location = @map.get(block) else return
   proof @block_is_charged(block)
@@ -172,8 +185,11 @@ inline fn Store.prefetch_slot(self, sector: Size, slot: Size) {
 }
 
 fn Store.read_packed(edit self, number: Size, visit: fn([u8])) {
+  proved require @is_valid()
+
+  proof @open_is_tracked()
   if @find_open(number) is not none {
-    visit(@disk.opened(number))
+    visit(@disk.buffered(number))
   } else {
     @disk.read(number, visit)
   }
@@ -183,8 +199,8 @@ fn Store.read_packed(edit self, number: Size, visit: fn([u8])) {
 // sector.
 fn Store.release(edit self, sector: Size, size: Size) -> Bool {
   spec cost = cost_of(size, old @disk.sector_size)
-  proved require @is_valid_but_for(sector, cost), @ledger.is_in_use(sector)
-  claim @is_valid(), @has_shape_of(old self)
+  proved require @is_sound_but_for(sector, cost), @ledger.is_in_use(sector)
+  claim @is_sound(), @has_shape_of(old self)
   claim @ledger.is_charged(old @ledger, sector, -cost), result == not @ledger.is_in_use(sector)
   claim @ledger.free_count() == (old self).ledger.free_count() + Int(result)
 
@@ -197,21 +213,35 @@ fn Store.release(edit self, sector: Size, size: Size) -> Bool {
     sector,
     cost,
   )
-  if is_freed and @find_open(sector) is some(index) { @open.swap_remove(index) }
+  if is_freed and @find_open(sector) is some(index) {
+    @open.swap_remove(index)
+    @disk.abandon(sector)
+  }
+
   is_freed
 }
 
 // Whether there's room for a block's new bytes, counting what its old ones would give up.
 fn Store.has_room(self, request: Request) -> Bool {
+  claim if request.block < @map.block_count and @is_sound() { result == @can_fit(request) }
+
   Request { block, cost } = request
+  proof if request.block < @map.block_count and @is_sound() { @block_is_charged(block) }
   if @ledger.free_sectors() > 0 or cost <= @ledger.most_room() { return true }
   @map.get(block) is some(own) and cost <= @ledger.room(own.sector) + @cost(own.size)
 }
 
+spec fn Store.can_fit(self, request: Request) -> Bool {
+  @ledger.has_room(request.cost)
+    or request.cost == 0
+    or (@map.homes().get(request.block) is some(some(own))
+      and request.cost <= @ledger.room_in(own.sector) + cost_of(own.size, @disk.sector_size))
+}
+
 fn Store.put_whole(edit self, block: Size, bytes: [u8]) {
-  proved require @is_valid(), bytes.size == @disk.sector_size
+  proved require @is_sound(), bytes.size == @disk.sector_size
   proved require block < @map.block_count, @map.homes()[block] is none
-  claim @is_valid(), @has_shape_of(old self)
+  claim @is_sound(), @has_shape_of(old self)
   claim @ledger.free_count() == (old self).ledger.free_count() - 1
 
   sector = @allocate(bytes.size) else panic("only a free sector has room for a whole one")
@@ -224,10 +254,10 @@ fn Store.put_whole(edit self, block: Size, bytes: [u8]) {
 // Puts a free sector to use, if there is one, and charges it for bytes that are about to be put
 // there.
 fn Store.allocate(edit self, cost: Size) -> Size? {
-  proved require @is_valid()
+  proved require @is_sound()
   claim @has_shape_of(old self), (result is none) == ((old self).ledger.free_count() == 0)
   claim match result {
-    some(sector) => @is_valid_but_for(sector, cost)
+    some(sector) => @is_sound_but_for(sector, cost)
       and cost > 0
       and @ledger.is_charged(old @ledger, sector, cost)
       and not (old @ledger).is_in_use(sector)
@@ -249,18 +279,22 @@ fn Store.allocate(edit self, cost: Size) -> Size? {
 
 // Gives a block's new fragment a slot, and returns where the caller has to put it.
 fn Store.place_fragment(edit self, block: Size, size: Size) -> Place {
-  proved require @is_valid(), 0 < size < @disk.sector_size - slot_size
+  proved require @is_sound(), 0 < size < @disk.sector_size - slot_size
   proved require block < @map.block_count, @map.homes()[block] is none
-  claim @is_valid(), @has_shape_of(old self)
+  proved require @ledger.has_room(size + slot_size)
+  claim @is_sound(), @has_shape_of(old self)
   claim @ledger.free_count() >= (old self).ledger.free_count() - 1
+  claim @disk.is_open(result.sector)
 
   cost = @cost(size)
+  proof @open_is_tracked()
   if best_fit(@open, @ledger, cost) is some(index) { return @append(index, block, size) }
 
   // A free sector is preferred, since it needs no read.
   if @allocate(cost) is some(sector) {
+    index = @open_empty(sector)
     @disk.open_blank(sector)
-    return @add_slot(@open_empty(sector), block, size)
+    return @add_slot(index, block, size)
   }
 
   roomiest = @ledger.roomiest() else panic("has_room found a sector with room")
@@ -269,19 +303,20 @@ fn Store.place_fragment(edit self, block: Size, size: Size) -> Place {
 
 // Does that in an open sector that has room for it, though some of that may be dead bytes.
 fn Store.append(edit self, index: Size, block: Size, size: Size) -> Place {
-  proved require @is_valid(), 0 < size < @disk.sector_size - slot_size
+  proved require @is_sound(), 0 < size < @disk.sector_size - slot_size
   proved require index < @open.size,
     @ledger.is_in_use(@open[index].number),
     block < @map.block_count
-  claim @is_valid_but_owes((old self).map.homes()[block]), @has_shape_of(old self)
+  claim @is_sound_but_owes((old self).map.homes()[block]), @has_shape_of(old self)
   claim result.sector == (old @open)[index].number
   claim @map.homes()
     == (old self).map.homes().with_item_at(block, Home { sector: result.sector, size })
+  claim @disk.is_open(result.sector)
   claim @ledger.is_charged(old @ledger, result.sector, size + slot_size)
   claim @ledger.free_count() == (old self).ledger.free_count()
 
   number = @open[index].number
-  if not @open[index].can_append(@disk.opened(number), size) { @compact(index) }
+  if not @open[index].can_append(@disk.sector_size, size) { @compact(index) }
   @ledger.charge(number, @cost(size))
   proof charging_makes_a_debt(
     @map.homes(),
@@ -299,35 +334,39 @@ fn Store.add_slot(edit self, index: Size, block: Size, size: Size) -> Place {
     @ledger.is_in_use(@open[index].number),
     block < @map.block_count
   proved require 0 < size < @disk.sector_size - slot_size
-  proved require @is_valid_but_for(@open[index].number, size + slot_size)
-  claim @is_valid_but_owes((old self).map.homes()[block]), @has_shape_of(old self)
+  proved require @is_sound_but_for(@open[index].number, size + slot_size)
+  claim @is_sound_but_owes((old self).map.homes()[block]), @has_shape_of(old self)
   claim result.sector == (old @open)[index].number, @ledger.live == old @ledger.live
+  claim @disk.is_open(result.sector)
   claim @map.homes()
     == (old self).map.homes().with_item_at(block, Home { sector: result.sector, size })
 
   spec home = Home { sector: @open[index].number, size }
   proof moving_swaps_the_debt(@map.homes(), @ledger.live, @disk.sector_size, block, home)
+  proof @open_is_tracked()
   edit sector = @open[index]
-  offset = sector.append(edit @disk.opened(sector.number), block, size, edit @map)
+  offset = sector.append(edit @disk, block, size, edit @map)
   @ledger.note_largest(sector.number, sector.largest_fragment)
   Place { sector: sector.number, offset }
 }
 
 fn Store.compact(edit self, index: Size) {
-  proved require @is_valid(), index < @open.size
-  claim @is_valid(), @has_shape_of(old self), @map.homes() == (old self).map.homes()
+  proved require @is_sound(), index < @open.size
+  claim @is_sound(), @has_shape_of(old self), @map.homes() == (old self).map.homes()
   claim @open.size == old @open.size, @open[index].number == (old @open)[index].number
 
+  proof @open_is_tracked()
   edit sector = @open[index]
   find_live(sector.number, @disk, @ledger, @map, edit @live)
-  sector.compact(edit @disk.opened(sector.number), @live, edit @map)
+  sector.compact(edit @disk, @live, edit @map)
 }
 
-// Lists the live fragments of a sector that the disk has open.
+// Lists the live fragments of a sector that the disk has open or is holding.
 fn find_live(number: Size, disk: Disk, ledger: Ledger, map: BlockMap, edit found: List<Fragment>) {
+  proved require disk.is_buffered(number)
   claim are_at_home(found, number, map.homes())
 
-  if not list_live(disk.opened(number), number, ledger.live_bytes(number), map, edit found) {
+  if not list_live(disk.buffered(number), number, ledger.live_bytes(number), map, edit found) {
     panic("a sector's slots agree with the map and the ledger")
   }
 }
@@ -362,12 +401,12 @@ spec fn can_take(sector: OpenSector, ledger: Ledger, cost: Int, skipped: Size?) 
 // Opens a closed sector again without its dead fragments, and returns its index. That's done in
 // place, so it works on a disk with no free sector.
 fn Store.reopen(edit self, number: Size) -> Size {
-  proved require @is_valid()
-  claim @is_valid(), @has_shape_of(old self), @map.homes() == (old self).map.homes()
+  proved require @is_sound(), @ledger.is_in_use(number), not is_listed(@open, number)
+  claim @is_sound(), @has_shape_of(old self), @map.homes() == (old self).map.homes()
   claim result < @open.size and @open[result].number == number
 
   index = @open_empty(number)
-  @disk.open()
+  @disk.open(number)
   @compact(index)
   index
 }
@@ -375,13 +414,20 @@ fn Store.reopen(edit self, number: Size) -> Size {
 // Opens a sector with no fragments, and returns its index. If too many would be open, it closes the
 // fullest, which is the least likely to be of use.
 fn Store.open_empty(edit self, number: Size) -> Size {
+  proved require is_tracked(@open, @disk.open_sectors, @ledger.live), @open.size <= @max_open
+  proved require @ledger.is_in_use(number), not is_listed(@open, number)
+  claim is_tracked(@open, @disk.open_sectors.with_key(number), @ledger.live),
+    @open.size <= @max_open
+  claim result < @open.size and @open[result] == OpenSector.new(number)
+  claim every i, sector in @open { i == result or (old @open).get(i) == sector }
+
   if @open.size < @max_open {
     @open.push(OpenSector.new(number))
     return @open.size - 1
   }
 
   fullest = best_fit(@open, @ledger, 0) else panic("at least one sector may be open")
-  @disk.close()
+  @disk.close(@open[fullest].number)
   @open[fullest] = OpenSector.new(number)
   fullest
 }

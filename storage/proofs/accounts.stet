@@ -2,14 +2,19 @@
 
 part of store
 
-spec fn Store.is_valid_but_for(self, debtor: Int, debt: Int) -> Bool {
+// This holds between the steps of a call too, when a sector may be held.
+spec fn Store.is_sound(self) -> Bool { @is_sound_but_for(0, 0) }
+
+spec fn Store.is_sound_but_for(self, debtor: Int, debt: Int) -> Bool {
   @ledger.sector_size == @disk.sector_size
     and is_accounted(@map.homes(), @ledger.live, @disk.sector_size, debtor, debt)
+    and is_tracked(@open, @disk.open_sectors, @ledger.live)
+    and @open.size <= @max_open
 }
 
 // The ledger is still charging for a block's old bytes.
-spec fn Store.is_valid_but_owes(self, home: Home?) -> Bool {
-  @is_valid_but_for(home_sector(home), home_cost(home, @disk.sector_size))
+spec fn Store.is_sound_but_owes(self, home: Home?) -> Bool {
+  @is_sound_but_for(home_sector(home), home_cost(home, @disk.sector_size))
 }
 
 // The ledger has charged each sector for its blocks, and one sector for `debt` bytes more. Those
@@ -145,7 +150,7 @@ proof fn nothing_is_charged(homes: [Home?], live: [Size], sector_size: Int) {
 }
 
 proof fn Store.block_is_charged(self, block: Size) {
-  require @is_valid(), block < @map.block_count
+  require @is_sound(), block < @map.block_count
   claim @map.homes()[block] is none
     or (@map.homes()[block] is some(Home { sector, size })
       and is_storable(size, @disk.sector_size)
