@@ -133,6 +133,7 @@ pub fn Volume.write(edit self, block: Int, contents: [u8]) fails NoSuchBlock | W
   claim if not is_valid { fails and identical(self, old self) }
   claim if is_valid and (old self).space().free_sectors > 0 { succeeds }
   claim @space().free_sectors >= (old self).space().free_sectors - 1
+  claim if succeeds { @store.is_best_fit(old @store, block) }
 
   @check_block(block)
   @check_size(contents.size)

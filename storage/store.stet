@@ -63,6 +63,37 @@ pub spec fn Store.open_count(self) -> Int {
   range_list(0, @ledger.live.size).count(sector => @disk.is_open(sector))
 }
 
+// Whether a block has gone to the tightest of the open sectors that had room for it. If room had to
+// be made first, none had, and then no sector that's open now would have been tighter.
+pub spec fn Store.is_best_fit(self, was: Store, block: Size) -> Bool {
+  some(some(Home { sector, size })) = @map.homes().get(block) else return true
+  cost = cost_of(size, @disk.sector_size)
+  @is_tightest(sector, cost) and every other in 0..was.ledger.live.size {
+    if was.competes(other, block, cost) {
+      was.competes(sector, block, cost)
+        and was.room_for(block, sector) <= was.room_for(block, other)
+    }
+  }
+}
+
+spec fn Store.is_tightest(self, sector: Int, cost: Int) -> Bool {
+  every other in 0..@ledger.live.size {
+    if other != sector and @disk.is_open(other) and cost <= @ledger.room_in(other) {
+      @ledger.room_in(sector) + cost <= @ledger.room_in(other)
+    }
+  }
+}
+
+// A sector that has only the block's old bytes doesn't compete, since the write frees it.
+spec fn Store.competes(self, sector: Int, block: Size, cost: Int) -> Bool {
+  @disk.is_open(sector) and cost <= @room_for(block, sector) < @disk.sector_size
+}
+
+// A sector's room, with what the block's old bytes would give up.
+spec fn Store.room_for(self, block: Size, sector: Int) -> Int {
+  @ledger.room_in(sector) + share(@map.homes().get(block) else none, sector, @disk.sector_size)
+}
+
 // What no call changes.
 pub spec fn Store.has_shape_of(self, was: Store) -> Bool {
   @map.block_count == was.map.block_count
@@ -144,7 +175,9 @@ pub fn Store.put(edit self, block: Size, bytes: [u8]) -> Bool {
   }
 
   claim @ledger.free_count() >= (old self).ledger.free_count() - 1
+  claim if result { @is_best_fit(old self, block) }
 
+  proof @block_is_charged(block)
   request = Request { block, cost: @cost(bytes.size) }
   if not @has_room(request) and not @make_room(request) { return false }
 
@@ -168,11 +201,16 @@ pub fn Store.remove(edit self, block: Size) {
   claim @is_valid(), @has_shape_of(old self)
   claim @map.homes() == (old self).map.homes().with_item_at(block, none)
   claim @ledger.free_count() >= (old self).ledger.free_count()
+  claim every sector in 0..@ledger.live.size {
+    @disk.is_open(sector) == ((old @disk).is_open(sector) and @ledger.is_in_use(sector))
+  }
+
   claim match (old self).map.homes()[block] {
     some(own) => @ledger.is_charged(old @ledger, own.sector, -cost_of(own.size, @disk.sector_size))
     none => identical(self, old self)
   }
 
+  proof @open_is_tracked()
   location = @map.get(block) else return
   proof @block_is_charged(block)
   proof moving_swaps_the_debt(@map.homes(), @ledger.live, @disk.sector_size, block, none)
@@ -203,7 +241,11 @@ fn Store.release(edit self, sector: Size, size: Size) -> Bool {
   claim @is_sound(), @has_shape_of(old self)
   claim @ledger.is_charged(old @ledger, sector, -cost), result == not @ledger.is_in_use(sector)
   claim @ledger.free_count() == (old self).ledger.free_count() + Int(result)
+  claim every other in 0..@ledger.live.size {
+    @disk.is_open(other) == ((old @disk).is_open(other) and @ledger.is_in_use(other))
+  }
 
+  proof @open_is_tracked()
   is_freed = @ledger.refund(sector, @cost(size))
   proof refunding_pays_the_debt(
     @map.homes(),
@@ -243,6 +285,7 @@ fn Store.put_whole(edit self, block: Size, bytes: [u8]) {
   proved require block < @map.block_count, @map.homes()[block] is none
   claim @is_sound(), @has_shape_of(old self)
   claim @ledger.free_count() == (old self).ledger.free_count() - 1
+  claim @map.homes()[block]?.size == bytes.size
 
   sector = @allocate(bytes.size) else panic("only a free sector has room for a whole one")
   @disk.write(sector, bytes)
@@ -285,6 +328,8 @@ fn Store.place_fragment(edit self, block: Size, size: Size) -> Place {
   claim @is_sound(), @has_shape_of(old self)
   claim @ledger.free_count() >= (old self).ledger.free_count() - 1
   claim @disk.is_open(result.sector)
+  claim @map.homes()[block] == Home { sector: result.sector, size }
+  claim @is_best_fit(old self, block)
 
   cost = @cost(size)
   proof @open_is_tracked()
@@ -311,7 +356,7 @@ fn Store.append(edit self, index: Size, block: Size, size: Size) -> Place {
   claim result.sector == (old @open)[index].number
   claim @map.homes()
     == (old self).map.homes().with_item_at(block, Home { sector: result.sector, size })
-  claim @disk.is_open(result.sector)
+  claim @disk.is_open(result.sector), @disk.open_sectors == old @disk.open_sectors
   claim @ledger.is_charged(old @ledger, result.sector, size + slot_size)
   claim @ledger.free_count() == (old self).ledger.free_count()
 
@@ -404,6 +449,9 @@ fn Store.reopen(edit self, number: Size) -> Size {
   proved require @is_sound(), @ledger.is_in_use(number), not is_listed(@open, number)
   claim @is_sound(), @has_shape_of(old self), @map.homes() == (old self).map.homes()
   claim result < @open.size and @open[result].number == number
+  claim every other in 0..@ledger.live.size {
+    if @disk.is_open(other) { other == number or (old @disk).is_open(other) }
+  }
 
   index = @open_empty(number)
   @disk.open(number)
