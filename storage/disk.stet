@@ -20,6 +20,51 @@ pub type Disk {
   pub readonly held: ProofOnly<Size?> = proof_only(none),
 }
 
+// The bytes of each sector, as far as the last that has been used.
+pub spec fn Disk.sectors(self) -> [List<u8>] { split(@bytes, @sector_size) }
+
+spec fn split(bytes: [u8], size: Size) -> [List<u8>] {
+  opaque
+
+  claim result.size == if size == 0 { 0 } else { bytes.size / size }
+  claim every sector in result { sector.size == size }
+
+  if size == 0 { return [] }
+  range_list(0, bytes.size / size).map(sector => bytes[sector * size..(sector + 1) * size])
+}
+
+// Whether `now` is `was` with these bytes at one place.
+pub spec fn is_overwritten(was: [List<u8>], now: [List<u8>], place: Place, bytes: [u8]) -> Bool {
+  Place { sector, offset } = place
+  sector < was.size
+    and offset + bytes.size <= was[sector].size
+    and now == was.with_item_at(
+      sector,
+      was[sector][..offset] + bytes + was[sector][offset + bytes.size..],
+    )
+}
+
+proof fn only_one_sector_changes(was: [u8], now: [u8], size: Size, place: Place, bytes: [u8]) {
+  spec start = place.sector * size + place.offset
+
+  require place.sector < split(was, size).size,
+    place.offset + bytes.size <= size,
+    now.size == was.size
+  require every i in 0..now.size {
+    now[i] == if start <= i < start + bytes.size { bytes[i - start] } else { was[i] }
+  }
+
+  claim is_overwritten(split(was, size), split(now, size), place, bytes)
+
+  prove every other in 0..split(was, size).size {
+    other == place.sector or split(now, size)[other] == split(was, size)[other]
+  }
+
+  sector = split(was, size)[place.sector]
+  prove split(now, size)[place.sector]
+    == sector[..place.offset] + bytes + sector[place.offset + bytes.size..]
+}
+
 pub spec fn Disk.is_open(self, sector: Int) -> Bool { @open_sectors.has(sector) }
 pub spec fn Disk.is_buffered(self, sector: Size) -> Bool { @is_open(sector) or @held == sector }
 
@@ -35,12 +80,18 @@ pub fn Disk.read(edit self, sector: Size, visit: fn([u8])) {
   claim @reads == old @reads + 1
 
   @reads += 1
-  visit(@bytes.chunk(sector, @sector_size))
+  visit(@bytes_of(sector))
 }
 
 pub fn Disk.write(edit self, sector: Size, contents: [u8]) {
+  require contents.size == @sector_size
+  proved require @sector_size > 0
+  claim @sectors().size == max((old self).sectors().size, sector + 1),
+    @sectors()[sector] == contents
+  claim every other, bytes in (old self).sectors() { other == sector or @sectors()[other] == bytes }
+
   @make_usable(sector)
-  @bytes.chunk(sector, @sector_size).copy_from(contents)
+  @overwrite(Place { sector, offset: 0 }, contents)
   @writes += 1
 }
 
@@ -62,6 +113,9 @@ pub fn Disk.close(edit self, sector: Size) {
 
 // Opens a sector without reading it, for a caller that has no use for what it holds.
 pub fn Disk.open_blank(edit self, sector: Size) {
+  proved require @sector_size > 0
+  claim sector < @sectors().size, (old self).sectors().is_prefix_of(@sectors())
+
   @make_usable(sector)
   @open_sectors = proof_only(@open_sectors.with_key(sector))
 }
@@ -85,20 +139,25 @@ pub fn Disk.let_go(edit self) { @held = proof_only(none) }
 pub fn Disk.buffered(self, sector: Size) -> [u8] {
   proved require @is_buffered(sector)
 
-  @bytes.chunk(sector, @sector_size)
+  @bytes_of(sector)
 }
 
 pub inline fn Disk.write_at(edit self, place: Place, bytes: [u8]) {
-  proved require @is_open(place.sector)
+  proved require @is_open(place.sector), place.sector < @sectors().size
 
-  @bytes.chunk(place.sector, @sector_size)[place.offset..place.offset + bytes.size].copy_from(bytes)
+  @overwrite(place, bytes)
 }
 
 pub fn Disk.copy_between(edit self, from: Place, to: Place, size: Size) {
   require from.offset + size <= @sector_size, to.offset + size <= @sector_size
   proved require @is_buffered(from.sector), @is_open(to.sector)
+  proved require from.sector < @sectors().size, to.sector < @sectors().size
+  spec bytes = (old self).sectors()[from.sector][from.offset..from.offset + size]
+  claim is_overwritten((old self).sectors(), @sectors(), to, bytes)
 
+  prove bytes == @bytes[@address(from)..@address(from) + size]
   @bytes.copy_items(@address(from), @address(to), size)
+  proof only_one_sector_changes(old @bytes, @bytes, @sector_size, to, bytes)
 }
 
 // These two start to bring part of a sector into the processor's cache. They show nothing of it.
@@ -111,5 +170,27 @@ pub fn Disk.prefetch_line(self, sector: Size, offset: Int) {
   @bytes.prefetch(sector * @sector_size + offset)
 }
 
-fn Disk.make_usable(edit self, sector: Size) { @bytes.grow_to((sector + 1) * @sector_size, 0) }
+inline fn Disk.bytes_of(self, sector: Size) -> [u8] {
+  claim if sector < @sectors().size { result == @sectors()[sector] }
+
+  @bytes.chunk(sector, @sector_size)
+}
+
+inline fn Disk.overwrite(edit self, place: Place, bytes: [u8]) {
+  proved require place.sector < @sectors().size
+  claim is_overwritten((old self).sectors(), @sectors(), place, bytes)
+
+  @bytes.chunk(place.sector, @sector_size)[place.offset..place.offset + bytes.size].copy_from(bytes)
+  proof only_one_sector_changes(old @bytes, @bytes, @sector_size, place, bytes)
+}
+
+fn Disk.make_usable(edit self, sector: Size) {
+  proved require @sector_size > 0
+  claim @sectors().size == max((old self).sectors().size, sector + 1)
+  claim (old self).sectors().is_prefix_of(@sectors())
+
+  @bytes.grow_to((sector + 1) * @sector_size, 0)
+  prove every other, bytes in (old self).sectors() { @sectors().get(other) == bytes }
+}
+
 fn Disk.address(self, place: Place) -> Size { place.sector * @sector_size + place.offset }

@@ -6,8 +6,10 @@
 //
 // Nothing in a sector changes when a fragment dies. It's live while the map points to its slot.
 
+part proofs/packed_sector
+
 import ./block_map { BlockMap, Home, Location }
-import ./disk { Disk, Place }
+import ./disk { Disk, Place, is_overwritten }
 
 pub const slot_size = 6
 
@@ -36,16 +38,18 @@ pub fn list_live(
   map: BlockMap,
   edit fragments: List<Fragment>,
 ) -> Bool {
+  spec locations = map.locations
+  proved require is_packed(sector, number, locations), live_bytes == load_from(locations, number, 0)
   claim if result { are_at_home(fragments, number, map.homes()) }
+  claim if result { are_live(fragments, sector, number, locations) }
 
   fragments.clear()
   var found_bytes = 0, slot = 0
   while found_bytes < live_bytes and slot_offset(sector.size, slot) >= 0 {
-    invariant are_at_home(fragments, number, map.homes())
-    invariant every fragment in fragments {
-      map.locations[fragment.block] is some(at) and at.slot < slot
-    }
+    invariant fragments.size <= slot, are_listed(fragments, sector, number, locations, slot)
+    invariant found_bytes + load_from(locations, number, slot) == live_bytes
 
+    proof load_of_one_slot(sector, number, locations, slot)
     block = fragment_owner(sector, slot)
     if block >= map.block_count { return false }
     if map.get(block) is some(location) and location.sector == number and location.slot == slot {
@@ -56,6 +60,7 @@ pub fn list_live(
     slot += 1
   }
 
+  proof if found_bytes == live_bytes { listing_ends(fragments, sector, number, locations, slot) }
   found_bytes == live_bytes
 }
 
@@ -85,8 +90,15 @@ pub fn OpenSector.append(
   edit map: BlockMap,
 ) -> Size {
   require size > 0, @can_append(disk.sector_size, size)
-  proved require disk.is_open(@number)
-  claim block < map.block_count
+  proved require disk.is_open(@number), @number < disk.sectors().size
+  claim block < map.block_count, result == old @fragments_end
+  claim is_appended(old self, self, (old disk).sectors(), disk.sectors(), block, size)
+  claim map.locations == (old map.locations).with_item_at(block, Location {
+    sector: @number,
+    slot: old @slot_count,
+    size,
+  })
+
   claim map.homes() == (old map).homes().with_item_at(block, Home { sector: @number, size })
 
   (start, at) = (@fragments_end, slot_offset(disk.sector_size, @slot_count))
@@ -102,28 +114,73 @@ pub fn OpenSector.append(
 // Slides the live fragments together over the dead ones, and points the map to their new slots.
 pub fn OpenSector.compact(edit self, edit disk: Disk, live: [Fragment], edit map: BlockMap) {
   proved require disk.is_open(@number), are_at_home(live, @number, map.homes())
+  spec first = layout_of(old disk, old map)
+  proved require first.is_packed(@number),
+    are_live(live, first.sector(@number), @number, first.locations)
   claim map.homes() == (old map).homes()
+  claim @describes(layout_of(disk, map)), layout_of(disk, map).changes_only(@number, first)
+  claim every block, location in first.locations {
+    if location?.sector == @number { layout_of(disk, map).stored(block) == first.stored(block) }
+  }
 
   (@largest_fragment, @slot_count, @fragments_end) = (0, 0, 0)
-  for Fragment { block, start, size } in live {
+  spec var placed = first.without(@number)
+  proof compacting_starts(live, first, @number)
+  for done, Fragment { block, start, size } in live {
     invariant map.homes() == (old map).homes()
+    invariant is_compacting(self, live, done, first, placed)
+    invariant placed.sectors == disk.sectors(),
+      placed.sector_size == disk.sector_size,
+      @number < disk.sectors().size
+    invariant placed.locations.size == map.locations.size
+    invariant every other, location in map.locations {
+      if location?.sector == @number and not has_block(live[..done], other) {
+        placed.locations[other] is none
+      } else {
+        placed.locations[other] == location
+      }
+    }
 
+    invariant every other, location in first.locations {
+      has_block(live, other) or map.locations[other] == location
+    }
+
+    spec (was, before) = (self, placed)
     new_start = @append(edit disk, block, size, edit map)
-    if new_start == start { continue }
-    disk.copy_between(
-      Place { sector: @number, offset: start },
-      Place { sector: @number, offset: new_start },
-      size,
-    )
+    spec appended = Layout {
+      ..before,
+      sectors: disk.sectors(),
+      locations: before.locations.with_item_at(block, map.locations[block]),
+    }
+
+    if new_start != start {
+      disk.copy_between(
+        Place { sector: @number, offset: start },
+        Place { sector: @number, offset: new_start },
+        size,
+      )
+    }
+
+    spec placed = Layout { ..appended, sectors: disk.sectors() }
+    proof one_more_is_compacted(was, self, live, done, first, before, appended, placed)
   }
+
+  prove placed.locations == map.locations by {
+    unfold are_live(live, first.sector(@number), @number, first.locations)
+  }
+
+  proof compacting_ends(self, live, first, placed)
 }
 
 fn fragment_owner(sector: [u8], slot: Size) -> Size {
+  claim result == owner_in(sector, slot)
+
   sector.load_le32(slot_offset(sector.size, slot))
 }
 
 pub fn fragment_start(sector: [u8], slot: Size) -> Size {
   require slot_offset(sector.size, slot) >= 0
+  claim result == start_in(sector, slot)
 
   sector.load_le16(slot_offset(sector.size, slot) + 4)
 }
