@@ -185,6 +185,8 @@ pub fn Volume.map_bytes(self) -> Size { @store.map.memory_bytes() }
 
 // `background` is the byte that `out` is filled with, if there is one.
 fn Volume.load(edit self, block: Size, edit out: [u8], background: u8?) {
+  proved require block < @options.block_count
+
   @store.get(block, (bytes, size) => {
     if size == 0 {
       if background != 0 { out.fill(0) }

@@ -49,6 +49,11 @@ pub spec fn Ledger.is_in_use(self, sector: Int) -> Bool {
   0 <= sector < @live.size and @live[sector] > 0
 }
 
+// Whether `note_largest` has been told of a fragment there.
+pub spec fn Ledger.has_fragments(self, sector: Int) -> Bool {
+  (@fineness.numbers.get(sector) else 0) > 0
+}
+
 // What `room` returns, which is 0 for a free sector.
 pub spec fn Ledger.room_in(self, sector: Int) -> Int {
   if @is_in_use(sector) { @sector_size - @live[sector] } else { 0 }
@@ -61,6 +66,9 @@ pub spec fn Ledger.is_charged(self, was: Ledger, sector: Int, bytes: Int) -> Boo
     and @sector_size == was.sector_size
     and @live[sector] == was.live[sector] + bytes
     and @live == was.live.with_item_at(sector, @live[sector])
+    and every other in 0..@live.size {
+      if @has_fragments(other) { was.has_fragments(other) }
+    }
 }
 
 // Whether some sector could take this many bytes.
@@ -139,13 +147,16 @@ pub spec fn Ledger.is_roomiest(self, found: Size?, skipped: Size?) -> Bool {
 
 // Returns the sector whose largest fragment is the smallest, or none if no sector has fragments.
 pub fn Ledger.finest(self) -> Size? {
-  claim if result is some(sector) { @is_in_use(sector) }
+  claim if result is some(sector) { @is_in_use(sector) and @has_fragments(sector) }
 
   @fineness.find_max()
 }
 
 pub fn Ledger.note_largest(edit self, sector: Size, fragment_size: Size) {
   proved require @is_in_use(sector)
+  claim every other in 0..@live.size {
+    other == sector or @has_fragments(other) == (old self).has_fragments(other)
+  }
 
   @fineness.set(sector, u16(@sector_size - fragment_size))
 }

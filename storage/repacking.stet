@@ -6,17 +6,18 @@ part of store
 // Frees up to `limit` sectors that are more than half dead or unused, and returns how many.
 pub fn Store.repack(edit self, limit: Size) -> Size {
   proved require @is_valid()
-  claim @is_valid(), @has_shape_of(old self), result <= limit
+  claim @is_valid(), @has_shape_of(old self), result <= limit, @keeps_all(old self)
   claim @ledger.free_count() == (old self).ledger.free_count() + result
 
   for freed in 0..limit {
-    invariant @is_valid(), @has_shape_of(old self)
+    invariant @is_valid(), @has_shape_of(old self), @keeps_all(old self)
     invariant @ledger.free_count() == (old self).ledger.free_count() + freed
 
     sector = @ledger.roomiest() else return freed
     if @ledger.room(sector) <= @ledger.live_bytes(sector) { return freed }
 
     // If a fragment of less than half a sector fits nowhere, no other sector is mostly dead.
+    proof @sector_is_packed(sector)
     if not @drain(sector) { return freed }
   }
 
@@ -27,25 +28,31 @@ pub fn Store.repack(edit self, limit: Size) -> Size {
 // only drains the sectors that are likeliest to do, which also bounds the work of one write.
 fn Store.make_room(edit self, request: Request) -> Bool {
   proved require @is_valid(), request.block < @map.block_count
-  claim @is_valid(), @has_shape_of(old self)
+  proved require not @can_fit(request), request.cost <= @disk.sector_size
+  claim @is_valid(), @has_shape_of(old self), @keeps_all(old self)
   claim @ledger.free_count() >= (old self).ledger.free_count()
   claim if result { @can_fit(request) }
 
   own_cost = if @map.get(request.block) is some(own) { @cost(own.size) } else { 0 }
   if @ledger.free_bytes + own_cost < request.cost { return false }
 
+  proof @block_is_stored(request.block)
+  proof if @ledger.roomiest() is some(sector) { @sector_is_packed(sector) }
   if @ledger.roomiest() is some(sector) and @drain(sector, request) { return true }
   proof @block_is_charged(request.block)
+  proof @block_is_stored(request.block)
   if @map.get(request.block) is some(own) and @drain(own.sector, request) { return true }
 
   // The gaps may all be too small for those sectors' fragments, and still take smaller ones.
+  proof if @ledger.finest() is some(sector) { @sector_is_packed(sector) }
   @ledger.finest() is some(sector) and @drain(sector, request)
 }
 
 // Moves out each of a sector's fragments that fits elsewhere, until the sector is free or there's
 // room for the request. Returns whether it got that far.
 fn Store.drain(edit self, source: Size, request: Request? = none) -> Bool {
-  proved require @is_valid(), @ledger.is_in_use(source)
+  proved require @is_valid(), @ledger.is_in_use(source), @layout().is_packed(source)
+  claim @keeps_all(old self)
   proved require request is none or request is some(waiting) and waiting.block < @map.block_count
   claim if result and request is some(waiting) { @can_fit(waiting) }
   claim @is_valid(), @has_shape_of(old self)
@@ -61,35 +68,68 @@ fn Store.drain(edit self, source: Size, request: Request? = none) -> Bool {
 }
 
 fn Store.move_out(edit self, source: Size, request: Request?) -> Bool {
-  proved require @is_sound(), @ledger.is_in_use(source), @disk.held == source
+  proved require @is_sound(),
+    @ledger.is_in_use(source),
+    @disk.held == source,
+    @layout().is_packed(source)
+  claim @keeps_all(old self)
   proved require request is none or request is some(waiting) and waiting.block < @map.block_count
   claim @is_sound(), @has_shape_of(old self)
   claim @ledger.free_count() == (old self).ledger.free_count() + Int(not @ledger.is_in_use(source))
   claim if request is none { result == not @ledger.is_in_use(source) }
   claim if result and request is some(waiting) { @can_fit(waiting) }
 
+  proof @fragments_add_up(source)
   find_live(source, @disk, @ledger, @map, edit @leaving)
+  proof live_are_stored(@leaving, @layout(), source)
 
   // The largest go first, while there's the most room to choose from.
   @leaving.sort_by(fragment => -fragment.size)
-  prove are_at_home(@leaving, source, @map.homes())
+  prove @has_waiting(@leaving, source)
+    and every fragment in @leaving { fragment.size < @disk.sector_size }
   for i in 0..@leaving.size {
     invariant @is_sound(), @has_shape_of(old self), @ledger.is_in_use(source)
     invariant @ledger.free_count() == (old self).ledger.free_count()
-    invariant are_at_home(@leaving[i..], source, @map.homes())
+    invariant @has_waiting(@leaving[i..], source), @keeps_all(old self)
 
-    Fragment { block, start, size } = @leaving[i]
+    Fragment { block, size, .. } = @leaving[i]
     if block == request?.block { continue }  // Its room already counts toward the request.
     prove @leaving[i].is_at_home(source, @map.homes())
     proof @block_is_charged(block)
     index = @open_for_move(@cost(size), source) else continue
-    place = @append(index, block, size)
-    @disk.copy_between(Place { sector: source, offset: start }, place, size)
-    if @release(source, size) { return true }
+    if @move(@leaving[i], source, index) { return true }
     if request is some(waiting) and @has_room(waiting) { return true }
   }
 
   false
+}
+
+// Moves a fragment to an open sector that has room for it. Returns whether that freed its source.
+fn Store.move(edit self, fragment: Fragment, source: Size, index: Size) -> Bool {
+  spec cost = fragment.size + slot_size
+  spec target = (old @open)[index].number
+  proved require @is_sound(),
+    @disk.held == source,
+    @has_waiting([fragment], source),
+    fragment.size < @disk.sector_size
+  proved require index < @open.size,
+    @open[index].number != source,
+    cost <= @ledger.room_in(@open[index].number)
+  claim @is_sound(), @has_shape_of(old self), @keeps_all(old self)
+  claim @layout().changes_only(target, (old self).layout())
+  claim @map.homes() == (old self).map.homes()
+    .with_item_at(fragment.block, Home { sector: target, size: fragment.size })
+  claim result == not @ledger.is_in_use(source)
+  claim @ledger.free_count() == (old self).ledger.free_count() + Int(result)
+
+  Fragment { block, start, size } = fragment
+  prove [fragment][0].is_at_home(source, @map.homes())
+  proof @block_is_charged(block)
+  place = @append(index, block, size)
+  spec placed = self
+  @disk.copy_between(Place { sector: source, offset: start }, place, size)
+  proof @is_filled_safely(placed, block, place, (old self).stored(block), source, cost)
+  @release(source, size)
 }
 
 // Returns the index of an open sector, other than `source`, that has enough room. It reopens one
@@ -97,6 +137,11 @@ fn Store.move_out(edit self, source: Size, request: Request?) -> Bool {
 fn Store.open_for_move(edit self, cost: Size, source: Size) -> Size? {
   proved require @is_sound(), cost > 0
   claim @is_sound(), @has_shape_of(old self), @map.homes() == (old self).map.homes()
+  claim @keeps_all(old self)
+  claim if source < (old @disk).sectors().size {
+    @disk.sectors().get(source) == (old @disk).sectors()[source]
+  }
+
   claim if result is some(index) {
     index < @open.size
       and @open[index].number != source

@@ -3,14 +3,17 @@
 // Bytes of a sector's size get a sector to themselves. Anything smaller is a fragment, and is
 // packed with others into one of a few open sectors, which count as written when they're closed.
 
-part repacking, proofs/accounts, proofs/open_sectors
+part repacking, proofs/accounts, proofs/contents, proofs/open_sectors
 
 import ./block_map { BlockMap, Home, Location }
 import ./cache
-import ./disk { Disk, Place }
+import ./disk { Disk, Place, is_overwritten }
 import ./ledger { Ledger }
 import ./packed_sector {
-  Fragment, OpenSector, are_at_home, fragment_start, list_live, slot_offset, slot_size,
+  Fragment, Layout, OpenSector, appending_harms_nothing, are_live, empty_sector_is_described,
+  filling_harms_nothing, fragment_is_inside, has_block, layout_of, layout_stays_valid,
+  live_are_stored, load_from, no_whole_is_packed, share_from, are_at_home, fragment_start,
+  list_live, slot_offset, slot_size,
 }
 
 pub type Store {
@@ -30,6 +33,15 @@ data Request { block: Size, cost: Size }
 
 // The helpers break this halfway through a change, so it can't be a claim on the type.
 pub spec fn Store.is_valid(self) -> Bool { @is_sound() and @disk.held is none }
+
+// The bytes on the disk that a block's entry in the map points to, which are empty if it has none.
+pub spec fn Store.stored(self, block: Int) -> [u8] { @layout().stored(block) }
+
+pub spec fn Store.keeps_all_but(self, block: Int, was: Store) -> Bool {
+  @layout().keeps_all_but(block, was.layout())
+}
+
+pub spec fn Store.keeps_all(self, was: Store) -> Bool { @layout().keeps_all(was.layout()) }
 
 // Bytes are stored whole, or as a fragment that takes less than a sector with its slot.
 pub spec fn is_storable(size: Int, sector_size: Int) -> Bool {
@@ -108,6 +120,8 @@ pub fn Store.new(
   sector_size: Size,
   max_open: Size,
 ) -> Store {
+  proved require sector_size > 0
+  claim every block in 0..block_count { result.stored(block).is_empty() }
   claim result.is_valid(), result.max_open == max_open, result.map.block_count == block_count
   claim result.ledger.live.size == sector_count, result.disk.sector_size == sector_size
 
@@ -134,8 +148,9 @@ pub fn Store.cost(self, size: Size) -> Size {
 // Calls `visit` with the bytes that were put for a block, and their size, which is 0 if there are
 // none. The rest of their sector follows them, so that they can be read in whole vectors.
 pub fn Store.get(edit self, block: Size, visit: fn([u8], Size)) {
-  proved require @is_valid()
+  proved require @is_valid(), block < @map.block_count
 
+  proof @block_is_stored(block)
   location = @map.get(block) else return visit([], 0)
   Location { sector, slot, size } = location
   if @is_whole(size) { return @disk.read(sector, bytes => visit(bytes, size)) }
@@ -176,6 +191,8 @@ pub fn Store.put(edit self, block: Size, bytes: [u8]) -> Bool {
 
   claim @ledger.free_count() >= (old self).ledger.free_count() - 1
   claim if result { @is_best_fit(old self, block) }
+  claim @keeps_all_but(block, old self)
+  claim @stored(block) == if result { bytes } else { (old self).stored(block) }
 
   proof @block_is_charged(block)
   request = Request { block, cost: @cost(bytes.size) }
@@ -190,7 +207,9 @@ pub fn Store.put(edit self, block: Size, bytes: [u8]) -> Bool {
     @put_whole(block, bytes)
   } else {
     place = @place_fragment(block, bytes.size)
+    spec placed = self
     @disk.write_at(place, bytes)
+    proof @is_filled_safely(placed, block, place, bytes, 0, 0)
   }
 
   true
@@ -200,6 +219,7 @@ pub fn Store.remove(edit self, block: Size) {
   proved require @is_valid(), block < @map.block_count
   claim @is_valid(), @has_shape_of(old self)
   claim @map.homes() == (old self).map.homes().with_item_at(block, none)
+  claim @keeps_all_but(block, old self), @stored(block).is_empty()
   claim @ledger.free_count() >= (old self).ledger.free_count()
   claim every sector in 0..@ledger.live.size {
     @disk.is_open(sector) == ((old @disk).is_open(sector) and @ledger.is_in_use(sector))
@@ -215,6 +235,7 @@ pub fn Store.remove(edit self, block: Size) {
   proof @block_is_charged(block)
   proof moving_swaps_the_debt(@map.homes(), @ledger.live, @disk.sector_size, block, none)
   @map.clear(block)
+  proof layout_stays_valid((old self).layout(), @layout(), -1, @open)
   _ = @release(location.sector, location.size)
 }
 
@@ -286,12 +307,15 @@ fn Store.put_whole(edit self, block: Size, bytes: [u8]) {
   claim @is_sound(), @has_shape_of(old self)
   claim @ledger.free_count() == (old self).ledger.free_count() - 1
   claim @map.homes()[block]?.size == bytes.size
+  claim @keeps_all_but(block, old self), @stored(block) == bytes
 
+  proof @open_is_tracked()
   sector = @allocate(bytes.size) else panic("only a free sector has room for a whole one")
   @disk.write(sector, bytes)
   spec home = Home { sector, size: bytes.size }
   proof moving_swaps_the_debt(@map.homes(), @ledger.live, @disk.sector_size, block, home)
   @map.set(block, Location { sector, slot: 0, size: bytes.size })
+  proof layout_stays_valid((old self).layout(), @layout(), sector, @open)
 }
 
 // Puts a free sector to use, if there is one, and charges it for bytes that are about to be put
@@ -302,6 +326,7 @@ fn Store.allocate(edit self, cost: Size) -> Size? {
   claim match result {
     some(sector) => @is_sound_but_for(sector, cost)
       and cost > 0
+      and (every location in @map.locations { location?.sector != sector })
       and @ledger.is_charged(old @ledger, sector, cost)
       and not (old @ledger).is_in_use(sector)
       and @ledger.free_count() == (old self).ledger.free_count() - 1
@@ -309,6 +334,7 @@ fn Store.allocate(edit self, cost: Size) -> Size? {
   }
 
   sector = try @ledger.allocate(cost)
+  proof { (old self).free_sector_is_empty(sector) }
   proof charging_makes_a_debt(
     @map.homes(),
     old @ledger.live,
@@ -330,6 +356,9 @@ fn Store.place_fragment(edit self, block: Size, size: Size) -> Place {
   claim @disk.is_open(result.sector)
   claim @map.homes()[block] == Home { sector: result.sector, size }
   claim @is_best_fit(old self, block)
+  claim @keeps_all_but(block, old self),
+    @layout().is_placed(block, result, size),
+    result.sector < @disk.sectors().size
 
   cost = @cost(size)
   proof @open_is_tracked()
@@ -339,6 +368,9 @@ fn Store.place_fragment(edit self, block: Size, size: Size) -> Place {
   if @allocate(cost) is some(sector) {
     index = @open_empty(sector)
     @disk.open_blank(sector)
+    proof layout_stays_valid((old self).layout(), @layout(), sector, @open)
+    proof empty_sector_is_described(@layout(), sector)
+    prove @keeps_all(old self)
     return @add_slot(index, block, size)
   }
 
@@ -357,7 +389,11 @@ fn Store.append(edit self, index: Size, block: Size, size: Size) -> Place {
   claim @map.homes()
     == (old self).map.homes().with_item_at(block, Home { sector: result.sector, size })
   claim @disk.is_open(result.sector), @disk.open_sectors == old @disk.open_sectors
-  claim @ledger.is_charged(old @ledger, result.sector, size + slot_size)
+  claim @ledger.live == (old @ledger.live).with_item_at(result.sector, @ledger.live[result.sector])
+  claim @ledger.live[result.sector] == (old @ledger.live)[result.sector] + size + slot_size
+  claim @keeps_all_but(block, old self), @layout().is_placed(block, result, size)
+  claim @layout().changes_only(result.sector, (old self).layout()),
+    result.sector < @disk.sectors().size
   claim @ledger.free_count() == (old self).ledger.free_count()
 
   number = @open[index].number
@@ -385,30 +421,50 @@ fn Store.add_slot(edit self, index: Size, block: Size, size: Size) -> Place {
   claim @disk.is_open(result.sector)
   claim @map.homes()
     == (old self).map.homes().with_item_at(block, Home { sector: result.sector, size })
+  claim @keeps_all_but(block, old self), @layout().is_placed(block, result, size)
+  claim @layout().changes_only(result.sector, (old self).layout()),
+    result.sector < @disk.sectors().size
 
   spec home = Home { sector: @open[index].number, size }
   proof moving_swaps_the_debt(@map.homes(), @ledger.live, @disk.sector_size, block, home)
   proof @open_is_tracked()
   edit sector = @open[index]
   offset = sector.append(edit @disk, block, size, edit @map)
+  proof appending_harms_nothing(
+    (old @open)[index],
+    sector,
+    (old self).layout(),
+    layout_of(@disk, @map),
+    block,
+    size,
+  )
+  proof layout_stays_valid((old self).layout(), layout_of(@disk, @map), sector.number, old @open)
+  proof no_whole_is_packed(layout_of(@disk, @map), sector.number)
   @ledger.note_largest(sector.number, sector.largest_fragment)
   Place { sector: sector.number, offset }
 }
 
 fn Store.compact(edit self, index: Size) {
-  proved require @is_sound(), index < @open.size
+  proved require @is_consistent(0, 0), index < @open.size
+  proved require @layout().is_packed(@open[index].number), @describes_all_but(@open[index].number)
+  claim @keeps_all(old self), @layout().changes_only(@open[index].number, (old self).layout())
   claim @is_sound(), @has_shape_of(old self), @map.homes() == (old self).map.homes()
   claim @open.size == old @open.size, @open[index].number == (old @open)[index].number
 
   proof @open_is_tracked()
+  proof @fragments_add_up(@open[index].number)
   edit sector = @open[index]
   find_live(sector.number, @disk, @ledger, @map, edit @live)
   sector.compact(edit @disk, @live, edit @map)
+  proof layout_stays_valid((old self).layout(), layout_of(@disk, @map), sector.number, old @open)
 }
 
 // Lists the live fragments of a sector that the disk has open or is holding.
 fn find_live(number: Size, disk: Disk, ledger: Ledger, map: BlockMap, edit found: List<Fragment>) {
-  proved require disk.is_buffered(number)
+  proved require disk.is_buffered(number), layout_of(disk, map).is_packed(number)
+  proved require ledger.is_in_use(number),
+    ledger.live[number] == load_from(map.locations, number, 0)
+  claim are_live(found, disk.sectors()[number], number, map.locations)
   claim are_at_home(found, number, map.homes())
 
   if not list_live(disk.buffered(number), number, ledger.live_bytes(number), map, edit found) {
@@ -446,13 +502,15 @@ spec fn can_take(sector: OpenSector, ledger: Ledger, cost: Int, skipped: Size?) 
 // Opens a closed sector again without its dead fragments, and returns its index. That's done in
 // place, so it works on a disk with no free sector.
 fn Store.reopen(edit self, number: Size) -> Size {
-  proved require @is_sound(), @ledger.is_in_use(number), not is_listed(@open, number)
+  proved require @is_sound(), @ledger.room_in(number) > 0, not is_listed(@open, number)
+  claim @keeps_all(old self), @layout().changes_only(number, (old self).layout())
   claim @is_sound(), @has_shape_of(old self), @map.homes() == (old self).map.homes()
   claim result < @open.size and @open[result].number == number
   claim every other in 0..@ledger.live.size {
     if @disk.is_open(other) { other == number or (old @disk).is_open(other) }
   }
 
+  proof @sector_is_packed(number)
   index = @open_empty(number)
   @disk.open(number)
   @compact(index)

@@ -6,7 +6,14 @@ part of store
 spec fn Store.is_sound(self) -> Bool { @is_sound_but_for(0, 0) }
 
 spec fn Store.is_sound_but_for(self, debtor: Int, debt: Int) -> Bool {
+  @is_consistent(debtor, debt) and every sector in @open { sector.describes(@layout()) }
+}
+
+spec fn Store.is_consistent(self, debtor: Int, debt: Int) -> Bool {
   @ledger.sector_size == @disk.sector_size
+    and @disk.sector_size > 0
+    and @layout().is_valid()
+    and are_wholes_unlisted(@map.homes(), @ledger)
     and is_accounted(@map.homes(), @ledger.live, @disk.sector_size, debtor, debt)
     and is_tracked(@open, @disk.open_sectors, @ledger.live)
     and @open.size <= @max_open
@@ -169,12 +176,20 @@ pub proof fn Store.space_is_true(self) {
   (homes, live, sector_size) = (@map.homes(), @ledger.live, @disk.sector_size)
   unfold is_accounted(homes, live, sector_size, 0, 0)
   prove every sector in 0..live.size { (live[sector] == 0) == @is_empty(sector) } by {
-    no_load_is_no_block(homes, sector, sector_size)
+    @empty_is_free(sector)
   }
 
   prove every n in 0..live.size + 1 {
     live[..n].count(bytes => bytes == 0) == range_list(0, n).count(sector => @is_empty(sector))
   }
+}
+
+proof fn Store.empty_is_free(self, sector: Size) {
+  require @is_sound(), sector < @ledger.live.size
+  claim (@ledger.live[sector] == 0) == @is_empty(sector)
+
+  unfold is_accounted(@map.homes(), @ledger.live, @disk.sector_size, 0, 0)
+  no_load_is_no_block(@map.homes(), sector, @disk.sector_size)
 }
 
 proof fn no_load_is_no_block(homes: [Home?], sector: Int, sector_size: Int) {

@@ -179,6 +179,15 @@ pub proof fn fragment_is_inside(layout: Layout, block: Size) {
     and layout.stored(block).size == at.size
 }
 
+pub proof fn no_whole_is_packed(layout: Layout, number: Size) {
+  require layout.is_packed(number)
+  claim every location in layout.locations {
+    if location is some(at) and at.sector == number { at.size < layout.sector_size }
+  }
+
+  unfold is_packed(layout.sectors[number], number, layout.locations)
+}
+
 pub proof fn empty_sector_is_described(layout: Layout, number: Size) {
   require number < layout.sectors.size, layout.sectors[number].size == layout.sector_size
   require every location in layout.locations { location?.sector != number }
@@ -411,6 +420,18 @@ pub spec fn are_live(
     and every block, location in locations {
       if location is some(at) and at.sector == number { has_block(fragments, block) }
     }
+}
+
+pub proof fn live_are_stored(fragments: [Fragment], layout: Layout, number: Size) {
+  require layout.is_packed(number),
+    are_live(fragments, layout.sectors[number], number, layout.locations)
+  claim every fragment in fragments {
+    fragment.size < layout.sector_size
+      and layout.sectors[number].slice(fragment.start, fragment.start + fragment.size)
+        == layout.stored(fragment.block)
+  }
+
+  unfold are_live(fragments, layout.sectors[number], number, layout.locations)
 }
 
 proof fn listing_ends(
