@@ -74,6 +74,30 @@ pub type Volume {
   claim @store.is_valid(), @store.map.block_count == @options.block_count
   claim @store.ledger.live.size == @options.sector_count
   claim @store.disk.sector_size == @options.block_size, @store.max_open == @options.open_sectors
+  claim @code.size == @store.max_fragment_size()
+  claim every block in 0..@options.block_count { @contents(block).size == @options.block_size }
+
+// What a block has in it, going by the map and the disk's bytes alone. Reads return this.
+spec fn Volume.contents(self, block: Int) -> [u8] {
+  contents_of(@store.stored(block), @options.block_size)
+}
+
+spec fn contents_of(stored: [u8], block_size: Int) -> [u8] {
+  if stored.is_empty() { return repeated_byte(0, block_size) }
+  if stored.size == block_size { stored } else { run_coder.expand(stored) else [] }
+}
+
+spec fn Volume.keeps_all_but(self, block: Int, was: Volume) -> Bool {
+  @options == was.options and every other in 0..@options.block_count {
+    other == block or @contents(other) == was.contents(other)
+  }
+}
+
+spec fn Volume.keeps_all(self, was: Volume) -> Bool { @keeps_all_but(-1, was) }
+
+spec fn Volume.is_zeros(self, block: Int) -> Bool {
+  @contents(block) == repeated_byte(0, @options.block_size)
+}
 
 // A read looks at one closed sector at most. It leaves the disk as it was, apart from that count,
 // so it can't get around this by opening one.
@@ -92,6 +116,9 @@ pub proof fn Volume.few_sectors_are_open(self) {
 
 // Makes a volume on a new disk. Every block starts as zeros.
 pub fn Volume.new(options: Options) -> Volume {
+  claim result.options == options
+  claim every block in 0..options.block_count { result.is_zeros(block) }
+
   Options { block_count, sector_count, block_size, open_sectors } = options
   store = Store.new(block_count, sector_count, block_size, open_sectors)
   code = List.filled(store.max_fragment_size(), u8(0))
@@ -102,6 +129,8 @@ pub fn Volume.read(edit self, block: Int) -> List<u8> fails NoSuchBlock {
   claim @is_one_read_after(old self)
   claim never uses Disk.open_blank
   claim fails == not 0 <= block < @options.block_count
+  claim if succeeds { result == @contents(block) }
+  claim @keeps_all(old self)
 
   @check_block(block)
   @store.map.prefetch(block)
@@ -115,6 +144,8 @@ pub fn Volume.read_into(edit self, block: Int, edit out: [u8]) fails NoSuchBlock
   claim @is_one_read_after(old self)
   claim never uses Disk.open_blank
   claim succeeds == (0 <= block < @options.block_count and out.size == @options.block_size)
+  claim if succeeds { out == @contents(block) }
+  claim @keeps_all(old self)
 
   @check_block(block)
   @check_size(out.size)
@@ -129,6 +160,24 @@ pub fn Volume.read_into(edit self, block: Int, edit out: [u8]) fails NoSuchBlock
 // fails, every block reads as it did before.
 pub fn Volume.write(edit self, block: Int, contents: [u8]) fails NoSuchBlock | WrongSize | NoRoom {
   spec is_valid = 0 <= block < old @options.block_count and contents.size == old @options.block_size
+
+  claim if succeeds {
+    @contents(block) == contents and @keeps_all_but(block, old self)
+  }
+
+  claim if fails { @keeps_all(old self) }
+
+  // A block that doesn't shrink, with its slot, is stored as it is.
+  claim if succeeds {
+    @store.cost_of_block(block) < contents.size or @store.stored(block) == contents
+  }
+
+  claim if succeeds { @store.cost_of_block(block) <= contents.size }
+
+  // An overwrite is only refused if it would take more room than the contents that it replaces.
+  claim if fails NoRoom(refusal) {
+    (old @store).cost_of_block(block) < refusal.needed_bytes <= contents.size
+  }
 
   claim if not is_valid { fails and identical(self, old self) }
   claim if is_valid and (old self).space().free_sectors > 0 { succeeds }
@@ -149,6 +198,10 @@ pub fn Volume.write(edit self, block: Int, contents: [u8]) fails NoSuchBlock | W
 
 // Sets a block to zeros, which take no space.
 pub fn Volume.discard(edit self, block: Int) fails NoSuchBlock {
+  claim fails == not 0 <= block < @options.block_count
+  claim if succeeds { @is_zeros(block) and @store.cost_of_block(block) == 0 }
+  claim @keeps_all_but(block, old self)
+
   @check_block(block)
   @store.remove(block)
 }
@@ -158,6 +211,7 @@ pub fn Volume.discard(edit self, block: Int) fails NoSuchBlock {
 // full.
 pub fn Volume.repack(edit self, max_sectors: Size = 1 << 32) -> Size {
   claim @space().free_sectors == (old self).space().free_sectors + result, result <= max_sectors
+  claim @keeps_all(old self)
 
   @store.repack(max_sectors)
 }
@@ -185,9 +239,14 @@ pub fn Volume.map_bytes(self) -> Size { @store.map.memory_bytes() }
 
 // `background` is the byte that `out` is filled with, if there is one.
 fn Volume.load(edit self, block: Size, edit out: [u8], background: u8?) {
-  proved require block < @options.block_count
+  proved require block < @options.block_count, out.size == @options.block_size
+  proved require background is none or out.all(byte => byte == background)
+  claim out == @contents(block), @keeps_all(old self), @is_one_read_after(old self)
 
+  spec stored = @store.stored(block)
+  prove contents_of(stored, out.size).size == out.size
   @store.get(block, (bytes, size) => {
+    prove bytes.slice(0, size) == stored
     if size == 0 {
       if background != 0 { out.fill(0) }
     } else if size == out.size {
@@ -202,6 +261,8 @@ fn Volume.load(edit self, block: Size, edit out: [u8], background: u8?) {
 
 // Comparing a block with itself, shifted by a byte, is much faster than a loop that can stop early.
 fn is_zeros(block: [u8]) -> Bool {
+  claim result == block.all(byte => byte == 0)
+
   block.is_empty() or (block[0] == 0 and block[1..] == block[..block.size - 1])
 }
 

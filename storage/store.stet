@@ -58,7 +58,11 @@ pub spec fn home_cost(home: Home?, sector_size: Int) -> Int {
 
 spec fn is_in(home: Home?, sector: Int) -> Bool { home is some(at) and at.sector == sector }
 
-// These three go by the map alone, and not by the ledger.
+// These go by the map alone, and not by the ledger.
+pub spec fn Store.cost_of_block(self, block: Int) -> Int {
+  home_cost(@map.homes().get(block) else none, @disk.sector_size)
+}
+
 pub spec fn Store.used_bytes(self) -> Int {
   @map.homes().sum(home => home_cost(home, @disk.sector_size))
 }
@@ -184,11 +188,8 @@ pub fn Store.put(edit self, block: Size, bytes: [u8]) -> Bool {
   proved require @is_valid(), block < @map.block_count, bytes.size > 0
   claim @is_valid(), @has_shape_of(old self)
   claim if (old self).ledger.free_count() > 0 { result }
-  claim if cost_of(bytes.size, sector_size)
-      <= home_cost((old self).map.homes()[block], sector_size) {
-    result
-  }
-
+  claim if cost_of(bytes.size, sector_size) <= (old self).cost_of_block(block) { result }
+  claim if result { @cost_of_block(block) == cost_of(bytes.size, sector_size) }
   claim @ledger.free_count() >= (old self).ledger.free_count() - 1
   claim if result { @is_best_fit(old self, block) }
   claim @keeps_all_but(block, old self)
