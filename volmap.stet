@@ -211,6 +211,7 @@ pub fn Volume.discard(edit self, block: Int) fails NoSuchBlock {
 // full.
 pub fn Volume.repack(edit self, max_sectors: Size = 1 << 32) -> Size {
   claim @space().free_sectors == (old self).space().free_sectors + result, result <= max_sectors
+  claim if result < max_sectors { @store.is_repacked() }
   claim @keeps_all(old self)
 
   @store.repack(max_sectors)

@@ -3,22 +3,38 @@
 
 part of store
 
+// At most one sector that's in use is less than half live, going by the map.
+pub spec fn Store.is_repacked(self) -> Bool {
+  every second in 0..@ledger.live.size {
+    every first in 0..second { not (@is_mostly_dead(first) and @is_mostly_dead(second)) }
+  }
+}
+
+spec fn Store.is_mostly_dead(self, sector: Int) -> Bool {
+  0 < 2 * load(@map.homes(), sector, @disk.sector_size) < @disk.sector_size
+}
+
 // Frees up to `limit` sectors that are more than half dead or unused, and returns how many.
 pub fn Store.repack(edit self, limit: Size) -> Size {
   proved require @is_valid()
   claim @is_valid(), @has_shape_of(old self), result <= limit, @keeps_all(old self)
   claim @ledger.free_count() == (old self).ledger.free_count() + result
+  claim if result < limit { @is_repacked() }
 
   for freed in 0..limit {
     invariant @is_valid(), @has_shape_of(old self), @keeps_all(old self)
     invariant @ledger.free_count() == (old self).ledger.free_count() + freed
 
+    proof @live_is_load()
     sector = @ledger.roomiest() else return freed
     if @ledger.room(sector) <= @ledger.live_bytes(sector) { return freed }
 
     // If a fragment of less than half a sector fits nowhere, no other sector is mostly dead.
     proof @sector_is_packed(sector)
-    if not @drain(sector) { return freed }
+    if not @drain(sector) {
+      proof @live_is_load()
+      return freed
+    }
   }
 
   limit
@@ -58,6 +74,9 @@ fn Store.drain(edit self, source: Size, request: Request? = none) -> Bool {
   claim @is_valid(), @has_shape_of(old self)
   claim @ledger.free_count() == (old self).ledger.free_count() + Int(not @ledger.is_in_use(source))
   claim if request is none { result == not @ledger.is_in_use(source) }
+  claim if request is none and not result {
+    @others_have_less_room(source, (old @ledger.live)[source])
+  }
 
   // Its bytes stay as they are while it's drained, even if the moves close it.
   proof @open_is_tracked()
@@ -78,6 +97,9 @@ fn Store.move_out(edit self, source: Size, request: Request?) -> Bool {
   claim @ledger.free_count() == (old self).ledger.free_count() + Int(not @ledger.is_in_use(source))
   claim if request is none { result == not @ledger.is_in_use(source) }
   claim if result and request is some(waiting) { @can_fit(waiting) }
+  claim if request is none and not result {
+    @others_have_less_room(source, (old @ledger.live)[source])
+  }
 
   proof @fragments_add_up(source)
   find_live(source, @disk, @ledger, @map, edit @leaving)
@@ -87,7 +109,18 @@ fn Store.move_out(edit self, source: Size, request: Request?) -> Bool {
   @leaving.sort_by(fragment => -fragment.size)
   prove @has_waiting(@leaving, source)
     and every fragment in @leaving { fragment.size < @disk.sector_size }
+  prove @is_emptied_by(@leaving, source)
+  spec var is_stuck = false
   for i in 0..@leaving.size {
+    invariant @ledger.live[source] <= (old @ledger.live)[source]
+    invariant if request is none {
+      if is_stuck {
+        @others_have_less_room(source, (old @ledger.live)[source])
+      } else {
+        @is_emptied_by(@leaving[i..], source)
+      }
+    }
+
     invariant @is_sound(), @has_shape_of(old self), @ledger.is_in_use(source)
     invariant @ledger.free_count() == (old self).ledger.free_count()
     invariant @has_waiting(@leaving[i..], source), @keeps_all(old self)
@@ -96,11 +129,16 @@ fn Store.move_out(edit self, source: Size, request: Request?) -> Bool {
     if block == request?.block { continue }  // Its room already counts toward the request.
     prove @leaving[i].is_at_home(source, @map.homes())
     proof @block_is_charged(block)
-    index = @open_for_move(@cost(size), source) else continue
+    index = @open_for_move(@cost(size), source) else {
+      spec is_stuck = true
+      continue
+    }
+
     if @move(@leaving[i], source, index) { return true }
     if request is some(waiting) and @has_room(waiting) { return true }
   }
 
+  proof @empty_is_free(source)
   false
 }
 
@@ -121,6 +159,10 @@ fn Store.move(edit self, fragment: Fragment, source: Size, index: Size) -> Bool 
     .with_item_at(fragment.block, Home { sector: target, size: fragment.size })
   claim result == not @ledger.is_in_use(source)
   claim @ledger.free_count() == (old self).ledger.free_count() + Int(result)
+  claim @ledger.live[source] == (old @ledger.live)[source] - cost
+  claim every other in 0..@ledger.live.size {
+    other == source or @ledger.room_in(other) <= (old @ledger).room_in(other)
+  }
 
   Fragment { block, start, size } = fragment
   prove [fragment][0].is_at_home(source, @map.homes())
@@ -142,6 +184,7 @@ fn Store.open_for_move(edit self, cost: Size, source: Size) -> Size? {
     @disk.sectors().get(source) == (old @disk).sectors()[source]
   }
 
+  claim if result is none { @others_have_less_room(source, cost) }
   claim if result is some(index) {
     index < @open.size
       and @open[index].number != source
@@ -151,4 +194,15 @@ fn Store.open_for_move(edit self, cost: Size, source: Size) -> Size? {
   if best_fit(@open, @ledger, cost, skipped: source) is some(index) { return index }
   sector = try @ledger.roomiest_except(source)
   if cost <= @ledger.room(sector) { @reopen(sector) } else { none }
+}
+
+spec fn Store.others_have_less_room(self, source: Size, bytes: Int) -> Bool {
+  every other in 0..@ledger.live.size { other == source or @ledger.room_in(other) < bytes }
+}
+
+// The source has no blocks but these.
+spec fn Store.is_emptied_by(self, fragments: [Fragment], source: Size) -> Bool {
+  every block, home in @map.homes() {
+    if is_in(home, source) { has_block(fragments, block) }
+  }
 }

@@ -184,6 +184,13 @@ pub proof fn Store.space_is_true(self) {
   }
 }
 
+proof fn Store.live_is_load(self) {
+  require @is_sound()
+  claim every sector, bytes in @ledger.live {
+    bytes == load(@map.homes(), sector, @disk.sector_size)
+  }
+}
+
 proof fn Store.empty_is_free(self, sector: Size) {
   require @is_sound(), sector < @ledger.live.size
   claim (@ledger.live[sector] == 0) == @is_empty(sector)

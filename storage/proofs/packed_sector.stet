@@ -431,6 +431,10 @@ pub proof fn live_are_stored(fragments: [Fragment], layout: Layout, number: Size
         == layout.stored(fragment.block)
   }
 
+  claim every block, location in layout.locations {
+    if location?.sector == number { has_block(fragments, block) }
+  }
+
   unfold are_live(fragments, layout.sectors[number], number, layout.locations)
 }
 
