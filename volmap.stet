@@ -3,7 +3,7 @@
 
 pub module
 
-import ./storage/disk { Disk }
+import ./storage/disk { Disk, add_one }
 import ./storage/run_coder
 import ./storage/store { Store }
 
@@ -128,6 +128,7 @@ pub fn Volume.new(options: Options) -> Volume {
 pub fn Volume.read(edit self, block: Int) -> List<u8> fails NoSuchBlock {
   claim @is_one_read_after(old self)
   claim never uses Disk.open_blank
+  claim never panics except [add_one]
   claim fails == not 0 <= block < @options.block_count
   claim if succeeds { result == @contents(block) }
   claim @keeps_all(old self)
@@ -143,6 +144,7 @@ pub fn Volume.read(edit self, block: Int) -> List<u8> fails NoSuchBlock {
 pub fn Volume.read_into(edit self, block: Int, edit out: [u8]) fails NoSuchBlock | WrongSize {
   claim @is_one_read_after(old self)
   claim never uses Disk.open_blank
+  claim never panics except [add_one]
   claim succeeds == (0 <= block < @options.block_count and out.size == @options.block_size)
   claim if succeeds { out == @contents(block) }
   claim @keeps_all(old self)
@@ -242,6 +244,7 @@ pub fn Volume.map_bytes(self) -> Size { @store.map.memory_bytes() }
 fn Volume.load(edit self, block: Size, edit out: [u8], background: u8?) {
   proved require block < @options.block_count, out.size == @options.block_size
   proved require background is none or out.all(byte => byte == background)
+  claim never panics except [add_one]
   claim out == @contents(block), @keeps_all(old self), @is_one_read_after(old self)
 
   spec stored = @store.stored(block)

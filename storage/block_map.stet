@@ -35,6 +35,14 @@ pub type BlockMap {
 }
   claim @locations.size == @block_count, @entries.size == @block_count
   claim @size_bits + @slot_bits <= @entry_bits
+  claim @block_count <= 1 << 32,
+    @block_count * @entry_bits + 64 <= 64 * @words.size,
+    @entry_bits > 0
+  claim 0 < @line_bits <= 10,
+    @slots_with_line <= 1 << 16,
+    @slot_bits <= 16,
+    @size_bits <= 17,
+    @entry_bits - @size_bits - @slot_bits <= 32
   claim every block, entry in @entries { is_entry(@words, @entry_bits, block, entry) }
   claim every block, entry in @entries {
     stands_for(entry, @locations[block], @size_bits, @slot_bits, @line_bits, @slots_with_line)
@@ -42,6 +50,10 @@ pub type BlockMap {
 
 // Makes an empty map, for locations whose fields are no greater than those of `largest`.
 pub fn BlockMap.new(block_count: Size, largest: Location) -> BlockMap {
+  proved require block_count <= 1 << 32,
+    largest.sector < 1 << 32,
+    largest.slot < 1 << 14,
+    0 < largest.size <= 1 << 16
   claim result.block_count == block_count
   claim every location in result.locations { location is none }
 
@@ -87,7 +99,9 @@ pub spec fn home_of(location: Location?) -> Home? {
 pub fn BlockMap.memory_bytes(self) -> Size { 8 * @words.size }
 
 pub inline fn BlockMap.get(self, block: Size) -> Location? {
-  claim if block < @block_count { result == @locations[block] }
+  require block < @block_count
+  claim never panics
+  claim result == @locations[block]
 
   entry = @entry(block)
   if entry == 0 { return none }
@@ -103,6 +117,10 @@ pub inline fn BlockMap.get(self, block: Size) -> Location? {
 // Returns the offset of the cache line that a stored block's bytes start in, if there was room to
 // record it.
 pub inline fn BlockMap.rough_offset(self, block: Size) -> Size? {
+  proved require block < @block_count
+  claim never panics
+  claim if result is some(offset) { offset < 1 << 16 }
+
   field = @slot_field(@entry(block))
   if field >> @line_bits >= @slots_with_line { return none }
   cache.line_size * (field & Int(low_bits(@line_bits)))
@@ -153,7 +171,9 @@ inline fn BlockMap.slot_field(self, entry: u64) -> Size {
 inline fn BlockMap.line_values(self) -> Size { (@slots_with_line << @line_bits) - @slots_with_line }
 
 inline fn BlockMap.entry(self, block: Size) -> u64 {
-  claim if block < @block_count { result == @entries[block] }
+  require block < @block_count
+  claim never panics
+  claim result == @entries[block], result >> @entry_bits == 0
 
   first_bit = block * @entry_bits
   (word, shift) = (first_bit / 64, first_bit % 64)
@@ -169,10 +189,7 @@ inline fn BlockMap.entry(self, block: Size) -> u64 {
     }
   }
 
-  proof if block < @block_count {
-    entry_is_unique(@words, @entry_bits, block, bits & low_bits(@entry_bits), @entries[block])
-  }
-
+  proof entry_is_unique(@words, @entry_bits, block, bits & low_bits(@entry_bits), @entries[block])
   bits & low_bits(@entry_bits)
 }
 

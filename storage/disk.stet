@@ -77,9 +77,10 @@ pub fn Disk.new(sector_count: Size, sector_size: Size) -> Disk {
 
 // Lends a sector's bytes to `visit`, which saves copying those that it doesn't need.
 pub fn Disk.read(edit self, sector: Size, visit: fn([u8])) {
+  proved require sector < @sectors().size
   claim @reads == old @reads + 1
 
-  @reads += 1
+  add_one(edit @reads)
   visit(@bytes_of(sector))
 }
 
@@ -92,7 +93,7 @@ pub fn Disk.write(edit self, sector: Size, contents: [u8]) {
 
   @make_usable(sector)
   @overwrite(Place { sector, offset: 0 }, contents)
-  @writes += 1
+  add_one(edit @writes)
 }
 
 // A sector can also be opened, and then used where it lies, as on a memory-mapped disk. That saves
@@ -100,14 +101,14 @@ pub fn Disk.write(edit self, sector: Size, contents: [u8]) {
 pub fn Disk.open(edit self, sector: Size) {
   claim @reads == old @reads + 1, @open_sectors == (old @open_sectors).with_key(sector)
 
-  @reads += 1
+  add_one(edit @reads)
   @open_sectors = proof_only(@open_sectors.with_key(sector))
 }
 
 pub fn Disk.close(edit self, sector: Size) {
   claim @writes == old @writes + 1, @open_sectors == (old @open_sectors).without(sector)
 
-  @writes += 1
+  add_one(edit @writes)
   @abandon(sector)
 }
 
@@ -130,14 +131,14 @@ pub fn Disk.abandon(edit self, sector: Size) {
 pub fn Disk.hold(edit self, sector: Size, is_open: Bool) {
   proved require is_open == @is_open(sector)
 
-  if not is_open { @reads += 1 }
+  if not is_open { add_one(edit @reads) }
   @held = proof_only(sector)
 }
 
 pub fn Disk.let_go(edit self) { @held = proof_only(none) }
 
 pub fn Disk.buffered(self, sector: Size) -> [u8] {
-  proved require @is_buffered(sector)
+  proved require @is_buffered(sector), sector < @sectors().size
 
   @bytes_of(sector)
 }
@@ -162,6 +163,9 @@ pub fn Disk.copy_between(edit self, from: Place, to: Place, size: Size) {
 
 // These two start to bring part of a sector into the processor's cache. They show nothing of it.
 pub fn Disk.prefetch(self, place: Place, size: Size) {
+  proved require place.sector < @sectors().size, place.offset + size <= 1 << 32
+  claim never panics
+
   start = @address(place)
   cache.prefetch(@bytes, start, start + size)
 }
@@ -171,7 +175,9 @@ pub fn Disk.prefetch_line(self, sector: Size, offset: Int) {
 }
 
 inline fn Disk.bytes_of(self, sector: Size) -> [u8] {
-  claim if sector < @sectors().size { result == @sectors()[sector] }
+  proved require sector < @sectors().size
+  claim never panics
+  claim result == @sectors()[sector]
 
   @bytes.chunk(sector, @sector_size)
 }
@@ -194,3 +200,6 @@ fn Disk.make_usable(edit self, sector: Size) {
 }
 
 fn Disk.address(self, place: Place) -> Size { place.sector * @sector_size + place.offset }
+
+// A count would overflow after 2^56 reads or writes, which is the one panic that claims allow.
+pub fn add_one(edit count: Size) { count += 1 }

@@ -124,7 +124,7 @@ pub fn Store.new(
   sector_size: Size,
   max_open: Size,
 ) -> Store {
-  proved require sector_size > 0
+  proved require block_count <= 1 << 32, 0 < sector_count <= 1 << 32, 0 < sector_size <= 1 << 16
   claim every block in 0..block_count { result.stored(block).is_empty() }
   claim result.is_valid(), result.max_open == max_open, result.map.block_count == block_count
   claim result.ledger.live.size == sector_count, result.disk.sector_size == sector_size
@@ -155,6 +155,7 @@ pub fn Store.get(edit self, block: Size, visit: fn([u8], Size)) {
   proved require @is_valid(), block < @map.block_count
 
   proof @block_is_stored(block)
+  proof @block_is_charged(block)
   location = @map.get(block) else return visit([], 0)
   Location { sector, slot, size } = location
   if @is_whole(size) { return @disk.read(sector, bytes => visit(bytes, size)) }
@@ -245,7 +246,7 @@ inline fn Store.prefetch_slot(self, sector: Size, slot: Size) {
 }
 
 fn Store.read_packed(edit self, number: Size, visit: fn([u8])) {
-  proved require @is_valid()
+  proved require @is_valid(), number < @disk.sectors().size
 
   proof @open_is_tracked()
   if @find_open(number) is not none {
@@ -287,10 +288,11 @@ fn Store.release(edit self, sector: Size, size: Size) -> Bool {
 
 // Whether there's room for a block's new bytes, counting what its old ones would give up.
 fn Store.has_room(self, request: Request) -> Bool {
-  claim if request.block < @map.block_count and @is_sound() { result == @can_fit(request) }
+  proved require @is_sound(), request.block < @map.block_count
+  claim result == @can_fit(request)
 
   Request { block, cost } = request
-  proof if request.block < @map.block_count and @is_sound() { @block_is_charged(block) }
+  proof @block_is_charged(block)
   if @ledger.free_sectors() > 0 or cost <= @ledger.most_room() { return true }
   @map.get(block) is some(own) and cost <= @ledger.room(own.sector) + @cost(own.size)
 }

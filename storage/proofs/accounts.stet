@@ -11,7 +11,8 @@ spec fn Store.is_sound_but_for(self, debtor: Int, debt: Int) -> Bool {
 
 spec fn Store.is_consistent(self, debtor: Int, debt: Int) -> Bool {
   @ledger.sector_size == @disk.sector_size
-    and @disk.sector_size > 0
+    and 0 < @disk.sector_size <= 1 << 16
+    and @ledger.live.size <= 1 << 32
     and @layout().is_valid()
     and are_wholes_unlisted(@map.homes(), @ledger)
     and is_accounted(@map.homes(), @ledger.live, @disk.sector_size, debtor, debt)

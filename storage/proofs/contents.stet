@@ -46,7 +46,8 @@ pub proof fn Store.block_is_stored(self, block: Size) {
     some(at) => at.sector < @disk.sectors().size
       and is_storable(at.size, @disk.sector_size)
       and @stored(block).size == at.size
-      and (at.size == @disk.sector_size or @layout().is_packed(at.sector))
+      and (at.size == @disk.sector_size
+        or @layout().is_packed(at.sector) and @layout().is_inside(at))
     none => @stored(block).is_empty()
   }
 

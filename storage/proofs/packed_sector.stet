@@ -170,12 +170,15 @@ pub proof fn layout_stays_valid(was: Layout, now: Layout, number: Int, open: [Op
   unfold now.is_valid()
 }
 
-// A fragment lies inside its sector.
+// A fragment lies inside its sector, before its slot.
+pub spec fn Layout.is_inside(self, at: Location) -> Bool {
+  start_in(@sector(at.sector), at.slot) + at.size <= slot_at(@sector_size, at.slot)
+}
+
 pub proof fn fragment_is_inside(layout: Layout, block: Size) {
   require layout.locations.get(block) is some(some(at)) and layout.is_packed(at.sector)
   claim layout.locations[block] is some(at)
-    and start_in(layout.sector(at.sector), at.slot) + at.size
-      <= slot_at(layout.sector_size, at.slot)
+    and layout.is_inside(at)
     and layout.stored(block).size == at.size
 }
 
