@@ -74,7 +74,8 @@ pub type Volume {
   claim @store.is_valid(), @store.map.block_count == @options.block_count
   claim @store.ledger.live.size == @options.sector_count
   claim @store.disk.sector_size == @options.block_size, @store.max_open == @options.open_sectors
-  claim @code.size == @store.max_fragment_size()
+  claim @code.size == @store.max_fragment_size(),
+    @edges.size == run_coder.edges_needed(@options.block_size)
   claim every block in 0..@options.block_count { @contents(block).size == @options.block_size }
 
 // What a block has in it, going by the map and the disk's bytes alone. Reads return this.
@@ -116,6 +117,8 @@ pub proof fn Volume.few_sectors_are_open(self) {
 
 // Makes a volume on a new disk. Every block starts as zeros.
 pub fn Volume.new(options: Options) -> Volume {
+  claim terminates
+  claim never panics
   claim result.options == options
   claim every block in 0..options.block_count { result.is_zeros(block) }
 
@@ -126,6 +129,7 @@ pub fn Volume.new(options: Options) -> Volume {
 }
 
 pub fn Volume.read(edit self, block: Int) -> List<u8> fails NoSuchBlock {
+  claim terminates
   claim @is_one_read_after(old self)
   claim never uses Disk.open_blank
   claim never panics except [add_one]
@@ -142,6 +146,7 @@ pub fn Volume.read(edit self, block: Int) -> List<u8> fails NoSuchBlock {
 
 // Does what `read` does, into a buffer of the block size.
 pub fn Volume.read_into(edit self, block: Int, edit out: [u8]) fails NoSuchBlock | WrongSize {
+  claim terminates
   claim @is_one_read_after(old self)
   claim never uses Disk.open_blank
   claim never panics except [add_one]
@@ -163,6 +168,8 @@ pub fn Volume.read_into(edit self, block: Int, edit out: [u8]) fails NoSuchBlock
 pub fn Volume.write(edit self, block: Int, contents: [u8]) fails NoSuchBlock | WrongSize | NoRoom {
   spec is_valid = 0 <= block < old @options.block_count and contents.size == old @options.block_size
 
+  claim terminates
+  claim never panics except [add_one]
   claim if succeeds {
     @contents(block) == contents and @keeps_all_but(block, old self)
   }
@@ -189,6 +196,7 @@ pub fn Volume.write(edit self, block: Int, contents: [u8]) fails NoSuchBlock | W
   @check_block(block)
   @check_size(contents.size)
   @store.map.prefetch(block)
+  proof @store.block_is_stored(block)
   size = run_coder.encode(contents, edit @code, edit @edges, () => @store.prefetch_for_put(block))
   if is_zeros(contents) { return @store.remove(block) }
 
@@ -200,6 +208,8 @@ pub fn Volume.write(edit self, block: Int, contents: [u8]) fails NoSuchBlock | W
 
 // Sets a block to zeros, which take no space.
 pub fn Volume.discard(edit self, block: Int) fails NoSuchBlock {
+  claim terminates
+  claim never panics
   claim fails == not 0 <= block < @options.block_count
   claim if succeeds { @is_zeros(block) and @store.cost_of_block(block) == 0 }
   claim @keeps_all_but(block, old self)
@@ -212,6 +222,8 @@ pub fn Volume.discard(edit self, block: Int) fails NoSuchBlock {
 // how many it freed. Unless it stops at `max_sectors`, it leaves at most one that's under half
 // full.
 pub fn Volume.repack(edit self, max_sectors: Size = 1 << 32) -> Size {
+  claim terminates
+  claim never panics except [add_one]
   claim @space().free_sectors == (old self).space().free_sectors + result, result <= max_sectors
   claim if result < max_sectors { @store.is_repacked() }
   claim @keeps_all(old self)
@@ -220,6 +232,7 @@ pub fn Volume.repack(edit self, max_sectors: Size = 1 << 32) -> Size {
 }
 
 pub fn Volume.space(self) -> Space {
+  claim never panics
   claim result.used_bytes == @store.used_bytes()
   claim result.used_bytes + result.free_bytes == @options.sector_count * @options.block_size
   claim result.free_sectors == @store.empty_sectors()

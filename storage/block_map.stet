@@ -30,6 +30,7 @@ pub type BlockMap {
   line_bits: Width,
   slots_with_line: Size,
 
+  pub readonly largest: ProofOnly<Location>,
   pub readonly locations: ProofOnly<List<Location?>>,
   entries: ProofOnly<List<u64>>,
 }
@@ -43,6 +44,12 @@ pub type BlockMap {
     @slot_bits <= 16,
     @size_bits <= 17,
     @entry_bits - @size_bits - @slot_bits <= 32
+  claim @largest.size >> @size_bits == 0,
+    @largest.sector >> (@entry_bits - @size_bits - @slot_bits) == 0
+  claim (@largest.size - 1) / cache.line_size < 1 << @line_bits,
+    @slots_with_line <= @largest.slot + 1
+  claim @largest.slot + (@slots_with_line << @line_bits) - @slots_with_line < 1 << @slot_bits
+  claim every location in @locations { location?.size != 0 }
   claim every block, entry in @entries { is_entry(@words, @entry_bits, block, entry) }
   claim every block, entry in @entries {
     stands_for(entry, @locations[block], @size_bits, @slot_bits, @line_bits, @slots_with_line)
@@ -54,7 +61,7 @@ pub fn BlockMap.new(block_count: Size, largest: Location) -> BlockMap {
     largest.sector < 1 << 32,
     largest.slot < 1 << 14,
     0 < largest.size <= 1 << 16
-  claim result.block_count == block_count
+  claim result.block_count == block_count, result.largest == largest
   claim every location in result.locations { location is none }
 
   size_bits = u64(largest.size).bit_width()
@@ -77,6 +84,7 @@ pub fn BlockMap.new(block_count: Size, largest: Location) -> BlockMap {
     entry_bits,
     line_bits,
     slots_with_line,
+    largest: proof_only(largest),
     locations: proof_only(blocks.map(_ => none)),
     entries: proof_only(blocks.map(_ => u64(0))),
   }
@@ -89,6 +97,13 @@ pub spec fn BlockMap.homes(self) -> [Home?] {
   claim every block, location in @locations { result[block] == home_of(location) }
 
   @locations.map(location => home_of(location))
+}
+
+pub spec fn BlockMap.has_bits_for(self, location: Location, offset: Int) -> Bool {
+  location.sector <= @largest.sector
+    and location.slot <= @largest.slot
+    and location.size <= @largest.size
+    and offset < @largest.size
 }
 
 pub spec fn home_of(location: Location?) -> Home? {
@@ -130,6 +145,8 @@ pub inline fn BlockMap.rough_offset(self, block: Size) -> Size? {
 pub fn BlockMap.set(edit self, block: Size, location: Location, offset: Size = 0) {
   require block < @block_count, location.size > 0, location.size >> @size_bits == 0
   require (offset / cache.line_size) >> @line_bits == 0
+  proved require @has_bits_for(location, offset)
+  claim never panics
   claim @locations == (old @locations).with_item_at(block, location)
   claim @homes() == (old self).homes().with_item_at(block, home_of(location))
 
@@ -149,6 +166,14 @@ pub fn BlockMap.set(edit self, block: Size, location: Location, offset: Size = 0
     @slot_bits,
     @size_bits,
   )
+  proof entry_fits(
+    u64(location.sector),
+    u64(field),
+    u64(location.size),
+    @slot_bits,
+    @size_bits,
+    @entry_bits,
+  )
   proof slot_reads_back(location.slot, offset / cache.line_size, @line_bits, @slots_with_line)
   @set_entry(block, entry, proof_only(location))
 }
@@ -157,6 +182,7 @@ pub fn BlockMap.prefetch(self, block: Size) { @words.prefetch(block * @entry_bit
 
 pub fn BlockMap.clear(edit self, block: Size) {
   require block < @block_count
+  claim never panics
   claim @locations == (old @locations).with_item_at(block, none)
   claim @homes() == (old self).homes().with_item_at(block, none)
 
@@ -195,8 +221,9 @@ inline fn BlockMap.entry(self, block: Size) -> u64 {
 
 fn BlockMap.set_entry(edit self, block: Size, entry: u64, location: ProofOnly<Location?>) {
   require entry >> @entry_bits == 0
-  proved require block < @block_count
+  proved require block < @block_count, location?.size != 0
   proved require stands_for(entry, location, @size_bits, @slot_bits, @line_bits, @slots_with_line)
+  claim never panics
   claim @locations == (old @locations).with_item_at(block, location)
 
   first_bit = block * @entry_bits

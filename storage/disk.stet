@@ -86,7 +86,7 @@ pub fn Disk.read(edit self, sector: Size, visit: fn([u8])) {
 
 pub fn Disk.write(edit self, sector: Size, contents: [u8]) {
   require contents.size == @sector_size
-  proved require @sector_size > 0
+  proved require 0 < @sector_size <= 1 << 16, sector < 1 << 32
   claim @sectors().size == max((old self).sectors().size, sector + 1),
     @sectors()[sector] == contents
   claim every other, bytes in (old self).sectors() { other == sector or @sectors()[other] == bytes }
@@ -114,7 +114,7 @@ pub fn Disk.close(edit self, sector: Size) {
 
 // Opens a sector without reading it, for a caller that has no use for what it holds.
 pub fn Disk.open_blank(edit self, sector: Size) {
-  proved require @sector_size > 0
+  proved require 0 < @sector_size <= 1 << 16, sector < 1 << 32
   claim sector < @sectors().size, (old self).sectors().is_prefix_of(@sectors())
 
   @make_usable(sector)
@@ -145,6 +145,7 @@ pub fn Disk.buffered(self, sector: Size) -> [u8] {
 
 pub inline fn Disk.write_at(edit self, place: Place, bytes: [u8]) {
   proved require @is_open(place.sector), place.sector < @sectors().size
+  proved require place.offset + bytes.size <= @sector_size
 
   @overwrite(place, bytes)
 }
@@ -154,6 +155,7 @@ pub fn Disk.copy_between(edit self, from: Place, to: Place, size: Size) {
   proved require @is_buffered(from.sector), @is_open(to.sector)
   proved require from.sector < @sectors().size, to.sector < @sectors().size
   spec bytes = (old self).sectors()[from.sector][from.offset..from.offset + size]
+  claim never panics
   claim is_overwritten((old self).sectors(), @sectors(), to, bytes)
 
   prove bytes == @bytes[@address(from)..@address(from) + size]
@@ -183,7 +185,8 @@ inline fn Disk.bytes_of(self, sector: Size) -> [u8] {
 }
 
 inline fn Disk.overwrite(edit self, place: Place, bytes: [u8]) {
-  proved require place.sector < @sectors().size
+  proved require place.sector < @sectors().size, place.offset + bytes.size <= @sector_size
+  claim never panics
   claim is_overwritten((old self).sectors(), @sectors(), place, bytes)
 
   @bytes.chunk(place.sector, @sector_size)[place.offset..place.offset + bytes.size].copy_from(bytes)
@@ -191,7 +194,8 @@ inline fn Disk.overwrite(edit self, place: Place, bytes: [u8]) {
 }
 
 fn Disk.make_usable(edit self, sector: Size) {
-  proved require @sector_size > 0
+  proved require 0 < @sector_size <= 1 << 16, sector < 1 << 32
+  claim never panics
   claim @sectors().size == max((old self).sectors().size, sector + 1)
   claim (old self).sectors().is_prefix_of(@sectors())
 

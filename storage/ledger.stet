@@ -24,6 +24,7 @@ pub type Ledger {
   // How many bytes of each sector are live.
   pub readonly live: ProofOnly<List<Size>>,
 }
+  claim @sector_count <= 1 << 32, @sector_size <= 1 << 16
   claim @live.size == @sector_count, @rooms.numbers.size == @sector_count
   claim @fineness.numbers.size == @sector_count, @never_used <= @sector_count
   claim every sector, bytes in @live {
@@ -79,6 +80,7 @@ pub spec fn Ledger.has_room(self, bytes: Int) -> Bool {
 pub spec fn Ledger.free_count(self) -> Int { @live.count(bytes => bytes == 0) }
 
 pub fn Ledger.new(sector_count: Size, sector_size: Size) -> Ledger {
+  proved require sector_size <= 1 << 16
   claim result.sector_size == sector_size, result.live.size == sector_count
   claim every bytes in result.live { bytes == 0 }
 
@@ -101,6 +103,8 @@ pub fn Ledger.free_sectors(self) -> Size {
 
 // These two are only for a sector that's in use.
 pub fn Ledger.room(self, sector: Size) -> Size {
+  require sector < @sector_count
+  claim never panics
   claim result == @room_in(sector)
 
   @rooms.get(sector)
@@ -153,7 +157,8 @@ pub fn Ledger.finest(self) -> Size? {
 }
 
 pub fn Ledger.note_largest(edit self, sector: Size, fragment_size: Size) {
-  proved require @is_in_use(sector)
+  proved require @is_in_use(sector), 0 < fragment_size <= @sector_size
+  claim never panics
   claim every other in 0..@live.size {
     other == sector or @has_fragments(other) == (old self).has_fragments(other)
   }
@@ -164,6 +169,7 @@ pub fn Ledger.note_largest(edit self, sector: Size, fragment_size: Size) {
 // Puts a free sector to use, if there is one, and charges its first bytes.
 pub fn Ledger.allocate(edit self, bytes: Size) -> Size? {
   require 0 < bytes <= @sector_size
+  claim never panics
   claim (result is none) == ((old self).free_count() == 0)
   claim match result {
     some(sector) => @is_charged(old self, sector, bytes)
@@ -173,6 +179,7 @@ pub fn Ledger.allocate(edit self, bytes: Size) -> Size? {
   }
 
   sector = try take_free(edit @freed, edit @never_used, @sector_count)
+  proof room_is_free(@live, @sector_size, sector)
   @rooms.set(sector, u16(@sector_size - bytes))
   @free_bytes -= bytes
   @live = proof_only(@live.with_item_at(sector, bytes))
@@ -180,10 +187,12 @@ pub fn Ledger.allocate(edit self, bytes: Size) -> Size? {
 }
 
 pub fn Ledger.charge(edit self, sector: Size, bytes: Size) {
-  require bytes <= @room(sector)
+  require sector < @sector_count, bytes <= @room(sector)
   proved require @is_in_use(sector)
+  claim never panics
   claim @is_charged(old self, sector, bytes), @free_count() == (old self).free_count()
 
+  proof room_is_free(@live, @sector_size, sector)
   @rooms.set(sector, u16(@room(sector) - bytes))
   @free_bytes -= bytes
   @live = proof_only(@live.with_item_at(sector, @live[sector] + bytes))
@@ -191,8 +200,9 @@ pub fn Ledger.charge(edit self, sector: Size, bytes: Size) {
 
 // Records that some bytes are dead, and returns whether that has freed their sector.
 pub fn Ledger.refund(edit self, sector: Size, bytes: Size) -> Bool {
-  require bytes <= @live_bytes(sector)
+  require sector < @sector_count, bytes <= @live_bytes(sector)
   proved require @is_in_use(sector)
+  claim never panics
   claim @is_charged(old self, sector, -bytes), result == not @is_in_use(sector)
   claim @free_count() == (old self).free_count() + Int(result)
 
@@ -212,9 +222,18 @@ pub fn Ledger.refund(edit self, sector: Size, bytes: Size) -> Bool {
 
 // It prefers a sector that has been used before, since the disk has no memory for the others yet.
 fn take_free(edit freed: List<u32>, edit never_used: Size, sector_count: Size) -> Size? {
+  proved require never_used <= sector_count
+
   if freed.pop() is some(sector) { return Int(sector) }
   if never_used == 0 { return none }
 
   never_used -= 1
   sector_count - 1 - never_used
+}
+
+proof fn room_is_free(live: [Size], sector_size: Size, sector: Size) {
+  require sector < live.size, every bytes in live { bytes <= sector_size }
+  claim sector_size - live[sector] <= live.size * sector_size - live.sum()
+
+  sum_bounds(live.with_item_at(sector, sector_size), bytes => bytes, 0, sector_size)
 }

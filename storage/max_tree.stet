@@ -21,12 +21,12 @@ pub type MaxTree {
   pub readonly greatest: u16 = 0,
   pub readonly numbers: ProofOnly<List<u16>>,
 }
-  claim @numbers.size == @size
+  claim @numbers.size == @size, @size <= 1 << 32
   claim is_tree_of(levels_of(@nodes, @level_starts, @greatest), @numbers, @leaf_count)
 
 // Makes a list of zeros.
 pub fn MaxTree.new(size: Size) -> MaxTree {
-  require size > 0
+  require 0 < size <= 1 << 32
   claim result.numbers.size == size and every number in result.numbers { number == 0 }
 
   leaf_count = 1 << u64(size - 1).bit_width()
@@ -55,6 +55,7 @@ pub fn MaxTree.new(size: Size) -> MaxTree {
 
 pub fn MaxTree.get(self, index: Size) -> u16 {
   require index < @size
+  claim never panics
   claim result == @numbers[index]
 
   @nodes[@leaf_of(index)]
@@ -64,6 +65,7 @@ pub fn MaxTree.prefetch(self, index: Size) { @nodes.prefetch(@leaf_of(index)) }
 
 pub simd fn MaxTree.set(edit self, index: Size, value: u16) {
   require index < @size
+  claim never panics
   claim @numbers == (old @numbers).with_item_at(index, value)
 
   var node = @leaf_of(index), greatest = value
@@ -91,6 +93,8 @@ pub simd fn MaxTree.set(edit self, index: Size, value: u16) {
 // Adds to a number. That's faster than `set`, since it needn't look at any others.
 pub fn MaxTree.increase(edit self, index: Size, amount: u16) {
   require index < @size
+  proved require @numbers[index] + amount <= u16.max_value()
+  claim never panics
   claim @numbers[index] == (old @numbers)[index] + amount
   claim @numbers == (old @numbers).with_item_at(index, @numbers[index])
 
@@ -126,6 +130,7 @@ pub fn MaxTree.increase(edit self, index: Size, amount: u16) {
 
 // Returns the index of a greatest number, or none if they're all 0.
 pub simd fn MaxTree.find_max(self) -> Size? {
+  claim never panics
   claim match result {
     some(index) => index < @numbers.size and @numbers[index] == @greatest and @greatest > 0
     none => @greatest == 0
@@ -137,6 +142,7 @@ pub simd fn MaxTree.find_max(self) -> Size? {
 // The same, as if the number at `skipped` were 0. Of equal ones, it prefers those that are near it.
 pub simd fn MaxTree.find_max_except(self, skipped: Size) -> Size? {
   require skipped < @size
+  claim never panics
   claim if result is some(index) {
     index < @numbers.size and index != skipped and @numbers[index] > 0
   }
@@ -176,6 +182,7 @@ pub simd fn MaxTree.find_max_except(self, skipped: Size) -> Size? {
 // Returns the index of the first leaf under a node that has the node's value.
 inline fn MaxTree.find_under(self, level: Size, top: Size, value: u16) -> Size {
   proved require level <= @level_starts.size, value > 0, @levels().at(level, top) == value
+  claim never panics
   claim result < @numbers.size and @numbers[result] == value
   claim ancestor(leaf_for(result, @size, @leaf_count), level) == top
 

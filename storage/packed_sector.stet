@@ -40,16 +40,19 @@ pub fn list_live(
 ) -> Bool {
   spec locations = map.locations
   proved require is_packed(sector, number, locations), live_bytes == load_from(locations, number, 0)
-  claim if result { are_at_home(fragments, number, map.homes()) }
-  claim if result { are_live(fragments, sector, number, locations) }
+  claim never panics
+  claim result, are_at_home(fragments, number, map.homes())
+  claim are_live(fragments, sector, number, locations), total_cost(fragments) == live_bytes
 
   fragments.clear()
   var found_bytes = 0, slot = 0
   while found_bytes < live_bytes and slot_offset(sector.size, slot) >= 0 {
     invariant fragments.size <= slot, are_listed(fragments, sector, number, locations, slot)
+    invariant found_bytes == total_cost(fragments)
     invariant found_bytes + load_from(locations, number, slot) == live_bytes
 
     proof load_of_one_slot(sector, number, locations, slot)
+    proof slot_is_in_use(sector, number, locations, slot)
     block = fragment_owner(sector, slot)
     if block >= map.block_count { return false }
     if map.get(block) is some(location) and location.sector == number and location.slot == slot {
@@ -60,7 +63,8 @@ pub fn list_live(
     slot += 1
   }
 
-  proof if found_bytes == live_bytes { listing_ends(fragments, sector, number, locations, slot) }
+  proof slot_is_in_use(sector, number, locations, slot)
+  proof listing_ends(fragments, sector, number, locations, slot)
   found_bytes == live_bytes
 }
 
@@ -70,6 +74,21 @@ pub type OpenSector {
   pub readonly largest_fragment: Size = 0,
   slot_count: Size = 0,
   fragments_end: Size = 0,
+}
+  claim @slot_count <= @fragments_end, @largest_fragment <= @fragments_end
+
+pub spec fn OpenSector.filled(self) -> Int { @fragments_end + slot_size * @slot_count }
+
+pub spec fn total_cost(fragments: [Fragment]) -> Int {
+  fragments.sum(fragment => fragment.size + slot_size)
+}
+
+// Whether the map has bits for any fragment in this sector.
+pub spec fn can_map(map: BlockMap, number: Int, sector_size: Int) -> Bool {
+  number <= map.largest.sector
+    and map.largest.slot == sector_size / (slot_size + 1)
+    and map.largest.size == sector_size
+    and sector_size <= 1 << 16
 }
 
 // Starts with no fragments.
@@ -91,7 +110,9 @@ pub fn OpenSector.append(
 ) -> Size {
   require size > 0, @can_append(disk.sector_size, size)
   proved require disk.is_open(@number), @number < disk.sectors().size
-  claim block < map.block_count, result == old @fragments_end
+  proved require block < map.block_count, can_map(map, @number, disk.sector_size)
+  claim never panics
+  claim result == old @fragments_end, @largest_fragment > 0
   claim is_appended(old self, self, (old disk).sectors(), disk.sectors(), block, size)
   claim map.locations == (old map.locations).with_item_at(block, Location {
     sector: @number,
@@ -114,10 +135,13 @@ pub fn OpenSector.append(
 // Slides the live fragments together over the dead ones, and points the map to their new slots.
 pub fn OpenSector.compact(edit self, edit disk: Disk, live: [Fragment], edit map: BlockMap) {
   proved require disk.is_open(@number), are_at_home(live, @number, map.homes())
+  proved require can_map(map, @number, disk.sector_size)
   spec first = layout_of(old disk, old map)
   proved require first.is_packed(@number),
     are_live(live, first.sector(@number), @number, first.locations)
+  claim never panics
   claim map.homes() == (old map).homes()
+  claim @filled() == total_cost(live)
   claim @describes(layout_of(disk, map)), layout_of(disk, map).changes_only(@number, first)
   claim every block, location in first.locations {
     if location?.sector == @number { layout_of(disk, map).stored(block) == first.stored(block) }
@@ -128,7 +152,7 @@ pub fn OpenSector.compact(edit self, edit disk: Disk, live: [Fragment], edit map
   proof compacting_starts(live, first, @number)
   for done, Fragment { block, start, size } in live {
     invariant map.homes() == (old map).homes()
-    invariant is_compacting(self, live, done, first, placed)
+    invariant is_compacting(self, live, done, first, placed), @filled() == total_cost(live[..done])
     invariant placed.sectors == disk.sectors(),
       placed.sector_size == disk.sector_size,
       @number < disk.sectors().size
@@ -146,6 +170,7 @@ pub fn OpenSector.compact(edit self, edit disk: Disk, live: [Fragment], edit map
     }
 
     spec (was, before) = (self, placed)
+    proof next_one_fits(self, live, done, first, placed)
     new_start = @append(edit disk, block, size, edit map)
     spec appended = Layout {
       ..before,

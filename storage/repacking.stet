@@ -17,6 +17,7 @@ spec fn Store.is_mostly_dead(self, sector: Int) -> Bool {
 // Frees up to `limit` sectors that are more than half dead or unused, and returns how many.
 pub fn Store.repack(edit self, limit: Size) -> Size {
   proved require @is_valid()
+  claim never panics except [add_one]
   claim @is_valid(), @has_shape_of(old self), result <= limit, @keeps_all(old self)
   claim @ledger.free_count() == (old self).ledger.free_count() + result
   claim if result < limit { @is_repacked() }
@@ -27,6 +28,7 @@ pub fn Store.repack(edit self, limit: Size) -> Size {
 
     proof @live_is_load()
     sector = @ledger.roomiest() else return freed
+    prove @ledger.is_in_use(sector)
     if @ledger.room(sector) <= @ledger.live_bytes(sector) { return freed }
 
     // If a fragment of less than half a sector fits nowhere, no other sector is mostly dead.
@@ -45,6 +47,7 @@ pub fn Store.repack(edit self, limit: Size) -> Size {
 fn Store.make_room(edit self, request: Request) -> Bool {
   proved require @is_valid(), request.block < @map.block_count
   proved require not @can_fit(request), request.cost <= @disk.sector_size
+  claim never panics except [add_one]
   claim @is_valid(), @has_shape_of(old self), @keeps_all(old self)
   claim @ledger.free_count() >= (old self).ledger.free_count()
   claim if result { @can_fit(request) }
@@ -68,6 +71,7 @@ fn Store.make_room(edit self, request: Request) -> Bool {
 // room for the request. Returns whether it got that far.
 fn Store.drain(edit self, source: Size, request: Request? = none) -> Bool {
   proved require @is_valid(), @ledger.is_in_use(source), @layout().is_packed(source)
+  claim never panics except [add_one]
   claim @keeps_all(old self)
   proved require request is none or request is some(waiting) and waiting.block < @map.block_count
   claim if result and request is some(waiting) { @can_fit(waiting) }
@@ -91,6 +95,7 @@ fn Store.move_out(edit self, source: Size, request: Request?) -> Bool {
     @ledger.is_in_use(source),
     @disk.held == source,
     @layout().is_packed(source)
+  claim never panics except [add_one]
   claim @keeps_all(old self)
   proved require request is none or request is some(waiting) and waiting.block < @map.block_count
   claim @is_sound(), @has_shape_of(old self)
@@ -153,6 +158,7 @@ fn Store.move(edit self, fragment: Fragment, source: Size, index: Size) -> Bool 
   proved require index < @open.size,
     @open[index].number != source,
     cost <= @ledger.room_in(@open[index].number)
+  claim never panics
   claim @is_sound(), @has_shape_of(old self), @keeps_all(old self)
   claim @layout().changes_only(target, (old self).layout())
   claim @map.homes() == (old self).map.homes()
@@ -177,7 +183,8 @@ fn Store.move(edit self, fragment: Fragment, source: Size, index: Size) -> Bool 
 // Returns the index of an open sector, other than `source`, that has enough room. It reopens one
 // if it has to.
 fn Store.open_for_move(edit self, cost: Size, source: Size) -> Size? {
-  proved require @is_sound(), cost > 0
+  proved require @is_sound(), cost > 0, source < @ledger.live.size
+  claim never panics except [add_one]
   claim @is_sound(), @has_shape_of(old self), @map.homes() == (old self).map.homes()
   claim @keeps_all(old self)
   claim if source < (old @disk).sectors().size {
@@ -191,6 +198,7 @@ fn Store.open_for_move(edit self, cost: Size, source: Size) -> Size? {
       and cost <= @ledger.room_in(@open[index].number)
   }
 
+  proof @open_is_tracked()
   if best_fit(@open, @ledger, cost, skipped: source) is some(index) { return index }
   sector = try @ledger.roomiest_except(source)
   if cost <= @ledger.room(sector) { @reopen(sector) } else { none }

@@ -77,22 +77,29 @@ spec fn Header.bytes(self, code: [u8]) -> [u8] {
 // Returns the scratch space that `encode` needs for blocks of this size.
 pub fn new_edges(block_size: Size) -> List<u16> { List.filled(edges_needed(block_size), u16(0)) }
 
-fn edges_needed(block_size: Size) -> Size { 2 * (block_size / min_run) + edges_at_once }
+pub fn edges_needed(block_size: Size) -> Size { 2 * (block_size / min_run) + edges_at_once }
 
 // Writes the block's code at the start of `out` and returns its size, or none if it doesn't fit.
 // It calls `meanwhile` once it has read the block, so that the caller can ask for what it needs
 // next.
 pub simd fn encode(block: [u8], edit out: [u8], edit edges: [u16], meanwhile: fn()) -> Size? {
   require block.size <= max_block_size, edges.size >= edges_needed(block.size)
-  claim if result is some(size) { size <= out.size and expand(out[..size]) == block }
 
   simd512.enable()
   run_count = find_runs(block, edit edges)
   meanwhile()
+  put_tokens(block, edges, run_count, edit out)
+}
+
+// The claims are here and not on `encode`, where they'd have to hold whatever `meanwhile` did.
+inline fn put_tokens(block: [u8], edges: [u16], run_count: Size, edit out: [u8]) -> Size? {
+  proved require block.size <= max_block_size, are_runs(block, edges, run_count)
+  claim never panics
+  claim if result is some(size) { size <= out.size and expand(out[..size]) == block }
 
   var at: Size = 0, written: Size = 0
   for run in 0..run_count {
-    invariant is_coded(out, written, block, at)
+    invariant is_coded(out, written, block, at), at == runs_end(edges, run)
 
     (start, end) = (Int(edges[2 * run]) - 2, Int(edges[2 * run + 1]) + 1)
     prove is_run(block, start, end)
@@ -239,7 +246,8 @@ inline fn copy_lanes(source: [u8], from: Size, edit target: [u8], to: Size) {
 // Lists two edges for each run that's worth coding, and returns how many runs there are. The edges
 // are the positions of a run's third byte and of its last.
 inline fn find_runs(block: [u8], edit edges: [u16]) -> Size {
-  proved require block.size <= max_block_size
+  proved require block.size <= max_block_size, edges.size >= edges_needed(block.size)
+  claim never panics
   claim are_runs(block, edges, result)
 
   var fetched = min(cache.lookahead, block.size)
@@ -288,8 +296,11 @@ inline fn put_edges(
   block: ProofOnly<List<u8>>,
 ) {
   spec total = count + mask.count_ones()
-  proved require block.size <= max_block_size
+  proved require block.size <= max_block_size,
+    position < block.size,
+    edges.size >= edges_needed(block.size)
   proved require are_edges(block, edges, count, position), marks_edges(mask, block, position, 0)
+  claim never panics
   claim are_edges(block, edges, total, position + lanes)
 
   var next = count, rest = mask
@@ -370,6 +381,7 @@ inline fn shift_in(mask: u64, previous: u64, count: Int) -> u64 {
 // These two return where the token ends, or none if it doesn't fit.
 inline fn put_literal(edit out: [u8], start: Size, literal: [u8]) -> Size? {
   proved require start <= out.size, literal.size <= max_block_size
+  claim never panics
   claim if result is some(end) { adds_token(old out, out, start, end, literal) }
 
   if literal.is_empty() { return start }
@@ -389,6 +401,7 @@ inline fn put_literal(edit out: [u8], start: Size, literal: [u8]) -> Size? {
 inline fn put_run(edit out: [u8], start: Size, byte: u8, length: Size) -> Size? {
   spec run = repeated_byte(byte, length)
   proved require length <= max_block_size
+  claim never panics
   claim if result is some(end) { adds_token(old out, out, start, end, run) }
 
   if length < 64 and start + 2 <= out.size {
@@ -412,6 +425,7 @@ inline fn put_run(edit out: [u8], start: Size, byte: u8, length: Size) -> Size? 
 // Returns where the header ends, or none if it and the body of its token don't fit.
 inline fn put_header(edit out: [u8], start: Size, header: Int, body_size: Size) -> Size? {
   proved require 0 <= header < 1 << (7 * max_header_size)
+  claim never panics
   claim if result is some(end) {
     start < end <= out.size - body_size
       and header_at(out, start) == Header { number: header, size: end - start }

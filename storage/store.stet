@@ -7,13 +7,13 @@ part repacking, proofs/accounts, proofs/contents, proofs/open_sectors
 
 import ./block_map { BlockMap, Home, Location }
 import ./cache
-import ./disk { Disk, Place, is_overwritten }
+import ./disk { Disk, Place, add_one, is_overwritten }
 import ./ledger { Ledger }
 import ./packed_sector {
-  Fragment, Layout, OpenSector, appending_harms_nothing, are_live, empty_sector_is_described,
-  filling_harms_nothing, fragment_is_inside, has_block, layout_of, layout_stays_valid,
-  live_are_stored, load_from, no_whole_is_packed, share_from, are_at_home, fragment_start,
-  list_live, slot_offset, slot_size,
+  Fragment, Layout, OpenSector, appending_harms_nothing, are_live, can_map, total_cost,
+  empty_sector_is_described, filling_harms_nothing, fragment_is_inside, has_block, layout_of,
+  layout_stays_valid, live_are_stored, load_from, no_whole_is_packed, share_from, are_at_home,
+  fragment_start, list_live, slot_offset, slot_size,
 }
 
 pub type Store {
@@ -124,7 +124,10 @@ pub fn Store.new(
   sector_size: Size,
   max_open: Size,
 ) -> Store {
-  proved require block_count <= 1 << 32, 0 < sector_count <= 1 << 32, 0 < sector_size <= 1 << 16
+  proved require block_count <= 1 << 32,
+    0 < sector_count <= 1 << 32,
+    0 < sector_size <= 1 << 16,
+    0 < max_open <= 1 << 32
   claim every block in 0..block_count { result.stored(block).is_empty() }
   claim result.is_valid(), result.max_open == max_open, result.map.block_count == block_count
   claim result.ledger.live.size == sector_count, result.disk.sector_size == sector_size
@@ -187,6 +190,7 @@ pub fn Store.put(edit self, block: Size, bytes: [u8]) -> Bool {
   require @is_whole(bytes.size) or 0 < bytes.size <= @max_fragment_size()
   spec sector_size = old @disk.sector_size
   proved require @is_valid(), block < @map.block_count, bytes.size > 0
+  claim never panics except [add_one]
   claim @is_valid(), @has_shape_of(old self)
   claim if (old self).ledger.free_count() > 0 { result }
   claim if cost_of(bytes.size, sector_size) <= (old self).cost_of_block(block) { result }
@@ -219,6 +223,7 @@ pub fn Store.put(edit self, block: Size, bytes: [u8]) -> Bool {
 
 pub fn Store.remove(edit self, block: Size) {
   proved require @is_valid(), block < @map.block_count
+  claim never panics
   claim @is_valid(), @has_shape_of(old self)
   claim @map.homes() == (old self).map.homes().with_item_at(block, none)
   claim @keeps_all_but(block, old self), @stored(block).is_empty()
@@ -260,7 +265,10 @@ fn Store.read_packed(edit self, number: Size, visit: fn([u8])) {
 // sector.
 fn Store.release(edit self, sector: Size, size: Size) -> Bool {
   spec cost = cost_of(size, old @disk.sector_size)
-  proved require @is_sound_but_for(sector, cost), @ledger.is_in_use(sector)
+  proved require @is_sound_but_for(sector, cost),
+    @ledger.is_in_use(sector),
+    cost <= @ledger.live[sector]
+  claim never panics
   claim @is_sound(), @has_shape_of(old self)
   claim @ledger.is_charged(old @ledger, sector, -cost), result == not @ledger.is_in_use(sector)
   claim @ledger.free_count() == (old self).ledger.free_count() + Int(result)
@@ -289,6 +297,7 @@ fn Store.release(edit self, sector: Size, size: Size) -> Bool {
 // Whether there's room for a block's new bytes, counting what its old ones would give up.
 fn Store.has_room(self, request: Request) -> Bool {
   proved require @is_sound(), request.block < @map.block_count
+  claim never panics
   claim result == @can_fit(request)
 
   Request { block, cost } = request
@@ -305,8 +314,9 @@ spec fn Store.can_fit(self, request: Request) -> Bool {
 }
 
 fn Store.put_whole(edit self, block: Size, bytes: [u8]) {
-  proved require @is_sound(), bytes.size == @disk.sector_size
+  proved require @is_sound(), bytes.size == @disk.sector_size, @ledger.free_count() > 0
   proved require block < @map.block_count, @map.homes()[block] is none
+  claim never panics except [add_one]
   claim @is_sound(), @has_shape_of(old self)
   claim @ledger.free_count() == (old self).ledger.free_count() - 1
   claim @map.homes()[block]?.size == bytes.size
@@ -324,7 +334,8 @@ fn Store.put_whole(edit self, block: Size, bytes: [u8]) {
 // Puts a free sector to use, if there is one, and charges it for bytes that are about to be put
 // there.
 fn Store.allocate(edit self, cost: Size) -> Size? {
-  proved require @is_sound()
+  proved require @is_sound(), 0 < cost <= @disk.sector_size
+  claim never panics
   claim @has_shape_of(old self), (result is none) == ((old self).ledger.free_count() == 0)
   claim match result {
     some(sector) => @is_sound_but_for(sector, cost)
@@ -354,6 +365,7 @@ fn Store.place_fragment(edit self, block: Size, size: Size) -> Place {
   proved require @is_sound(), 0 < size < @disk.sector_size - slot_size
   proved require block < @map.block_count, @map.homes()[block] is none
   proved require @ledger.has_room(size + slot_size)
+  claim never panics except [add_one]
   claim @is_sound(), @has_shape_of(old self)
   claim @ledger.free_count() >= (old self).ledger.free_count() - 1
   claim @disk.is_open(result.sector)
@@ -365,7 +377,12 @@ fn Store.place_fragment(edit self, block: Size, size: Size) -> Place {
 
   cost = @cost(size)
   proof @open_is_tracked()
+  prove every other in 0..@ledger.live.size { @room_for(block, other) == @ledger.room_in(other) }
   if best_fit(@open, @ledger, cost) is some(index) { return @append(index, block, size) }
+
+  prove every other in 0..@ledger.live.size {
+    not @disk.is_open(other) or @ledger.room_in(other) < cost
+  }
 
   // A free sector is preferred, since it needs no read.
   if @allocate(cost) is some(sector) {
@@ -385,8 +402,9 @@ fn Store.place_fragment(edit self, block: Size, size: Size) -> Place {
 fn Store.append(edit self, index: Size, block: Size, size: Size) -> Place {
   proved require @is_sound(), 0 < size < @disk.sector_size - slot_size
   proved require index < @open.size,
-    @ledger.is_in_use(@open[index].number),
+    size + slot_size <= @ledger.room_in(@open[index].number),
     block < @map.block_count
+  claim never panics
   claim @is_sound_but_owes((old self).map.homes()[block]), @has_shape_of(old self)
   claim result.sector == (old @open)[index].number
   claim @map.homes()
@@ -419,6 +437,8 @@ fn Store.add_slot(edit self, index: Size, block: Size, size: Size) -> Place {
     block < @map.block_count
   proved require 0 < size < @disk.sector_size - slot_size
   proved require @is_sound_but_for(@open[index].number, size + slot_size)
+  proved require @open[index].filled() + size + slot_size <= @disk.sector_size
+  claim never panics
   claim @is_sound_but_owes((old self).map.homes()[block]), @has_shape_of(old self)
   claim result.sector == (old @open)[index].number, @ledger.live == old @ledger.live
   claim @disk.is_open(result.sector)
@@ -450,9 +470,11 @@ fn Store.add_slot(edit self, index: Size, block: Size, size: Size) -> Place {
 fn Store.compact(edit self, index: Size) {
   proved require @is_consistent(0, 0), index < @open.size
   proved require @layout().is_packed(@open[index].number), @describes_all_but(@open[index].number)
+  claim never panics
   claim @keeps_all(old self), @layout().changes_only(@open[index].number, (old self).layout())
   claim @is_sound(), @has_shape_of(old self), @map.homes() == (old self).map.homes()
   claim @open.size == old @open.size, @open[index].number == (old @open)[index].number
+  claim @open[index].filled() == @ledger.live[@open[index].number]
 
   proof @open_is_tracked()
   proof @fragments_add_up(@open[index].number)
@@ -467,7 +489,9 @@ fn find_live(number: Size, disk: Disk, ledger: Ledger, map: BlockMap, edit found
   proved require disk.is_buffered(number), layout_of(disk, map).is_packed(number)
   proved require ledger.is_in_use(number),
     ledger.live[number] == load_from(map.locations, number, 0)
-  claim are_live(found, disk.sectors()[number], number, map.locations)
+  claim never panics
+  claim are_live(found, disk.sectors()[number], number, map.locations),
+    total_cost(found) == ledger.live[number]
   claim are_at_home(found, number, map.homes())
 
   if not list_live(disk.buffered(number), number, ledger.live_bytes(number), map, edit found) {
@@ -477,6 +501,8 @@ fn find_live(number: Size, disk: Disk, ledger: Ledger, map: BlockMap, edit found
 
 // Returns the index of the open sector with the least room that's enough, passing over `skipped`.
 fn best_fit(open: [OpenSector], ledger: Ledger, cost: Size, skipped: Size? = none) -> Size? {
+  proved require every sector in open { sector.number < ledger.live.size }
+  claim never panics
   claim (result is none) == open.all(sector => not can_take(sector, ledger, cost, skipped))
   claim if result is some(index) {
     index < open.size and can_take(open[index], ledger, cost, skipped) and every other in open {
@@ -506,6 +532,7 @@ spec fn can_take(sector: OpenSector, ledger: Ledger, cost: Int, skipped: Size?) 
 // place, so it works on a disk with no free sector.
 fn Store.reopen(edit self, number: Size) -> Size {
   proved require @is_sound(), @ledger.room_in(number) > 0, not is_listed(@open, number)
+  claim never panics except [add_one]
   claim @keeps_all(old self), @layout().changes_only(number, (old self).layout())
   claim @is_sound(), @has_shape_of(old self), @map.homes() == (old self).map.homes()
   claim result < @open.size and @open[result].number == number
@@ -523,13 +550,17 @@ fn Store.reopen(edit self, number: Size) -> Size {
 // Opens a sector with no fragments, and returns its index. If too many would be open, it closes the
 // fullest, which is the least likely to be of use.
 fn Store.open_empty(edit self, number: Size) -> Size {
-  proved require is_tracked(@open, @disk.open_sectors, @ledger.live), @open.size <= @max_open
+  proved require is_tracked(@open, @disk.open_sectors, @ledger.live),
+    @open.size <= @max_open,
+    0 < @max_open <= 1 << 32
   proved require @ledger.is_in_use(number), not is_listed(@open, number)
+  claim never panics except [add_one]
   claim is_tracked(@open, @disk.open_sectors.with_key(number), @ledger.live),
     @open.size <= @max_open
   claim result < @open.size and @open[result] == OpenSector.new(number)
   claim every i, sector in @open { i == result or (old @open).get(i) == sector }
 
+  proof @open_is_tracked()
   if @open.size < @max_open {
     @open.push(OpenSector.new(number))
     return @open.size - 1

@@ -18,6 +18,8 @@ spec fn Store.is_consistent(self, debtor: Int, debt: Int) -> Bool {
     and is_accounted(@map.homes(), @ledger.live, @disk.sector_size, debtor, debt)
     and is_tracked(@open, @disk.open_sectors, @ledger.live)
     and @open.size <= @max_open
+    and 0 < @max_open <= 1 << 32
+    and can_map(@map, @ledger.live.size - 1, @disk.sector_size)
 }
 
 // The ledger is still charging for a block's old bytes.

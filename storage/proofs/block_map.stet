@@ -155,3 +155,16 @@ proof fn slot_reads_back(slot: Size, line: Size, line_bits: Width, slots_with_li
 
   cases line_bits
 }
+
+proof fn entry_fits(
+  sector: u64,
+  field: u64,
+  size: u64,
+  slot_bits: Width,
+  size_bits: Width,
+  width: Width,
+) {
+  require size_bits + slot_bits <= width, field >> slot_bits == 0, size >> size_bits == 0
+  require sector >> (width - size_bits - slot_bits) == 0
+  claim ((((sector <<% slot_bits) | field) <<% size_bits) | size) >> width == 0 by bits
+}

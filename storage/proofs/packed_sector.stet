@@ -50,14 +50,21 @@ spec fn is_packed(sector: [u8], number: Int, locations: [Location?]) -> Bool {
   every block, location in locations {
     if location is some(at) and at.sector == number {
       end = start_in(sector, at.slot) + at.size
-      owner_in(sector, at.slot) == block and every other in locations {
-        if other is some(next) and next.sector == number {
-          end <= slot_at(sector.size, next.slot)
-            and (next.slot <= at.slot or end <= start_in(sector, next.slot))
+      has_owners(sector, at.slot, locations.size)
+        and owner_in(sector, at.slot) == block
+        and every other in locations {
+          if other is some(next) and next.sector == number {
+            end <= slot_at(sector.size, next.slot)
+              and (next.slot <= at.slot or end <= start_in(sector, next.slot))
+          }
         }
-      }
     }
   }
+}
+
+// The first `count` slots name real blocks, though those may since have moved.
+spec fn has_owners(sector: [u8], count: Int, block_count: Int) -> Bool {
+  every slot in 0..count { owner_in(sector, slot) < block_count }
 }
 
 pub spec fn Layout.is_packed(self, number: Int) -> Bool {
@@ -84,6 +91,7 @@ pub spec fn OpenSector.describes(self, layout: Layout) -> Bool {
 
   layout.is_packed(@number)
     and @fragments_end <= slot_at(layout.sector_size, @slot_count - 1)
+    and has_owners(layout.sector(@number), @slot_count, layout.locations.size)
     and every location in layout.locations {
       if location is some(at) and at.sector == @number {
         at.slot < @slot_count
@@ -364,6 +372,17 @@ proof fn load_of_one_slot(sector: [u8], number: Int, locations: [Location?], slo
   }
 }
 
+// While a fragment is still to be found, the slots haven't run out.
+proof fn slot_is_in_use(sector: [u8], number: Int, locations: [Location?], slot: Size) {
+  require is_packed(sector, number, locations)
+  claim if load_from(locations, number, slot) > 0 {
+    slot_at(sector.size, slot) >= 0 and owner_in(sector, slot) < locations.size
+  }
+
+  no_load_is_no_slot(locations, number, slot)
+  unfold is_packed(sector, number, locations)
+}
+
 // These are all of a sector's fragments below a slot, in order.
 spec fn are_listed(
   fragments: [Fragment],
@@ -484,6 +503,21 @@ spec fn is_compacting(
     and (every fragment in live[..done] {
       placed.stored(fragment.block) == first.stored(fragment.block)
     })
+}
+
+proof fn next_one_fits(
+  sector: OpenSector,
+  live: [Fragment],
+  done: Size,
+  first: Layout,
+  placed: Layout,
+) {
+  require is_compacting(sector, live, done, first, placed), done < live.size
+  claim sector.fragments_end <= live[done].start
+  claim live[done].start + live[done].size <= slot_at(first.sector_size, sector.slot_count)
+
+  unfold is_compacting(sector, live, done, first, placed)
+  unfold are_live(live, first.sector(sector.number), sector.number, first.locations)
 }
 
 proof fn one_more_is_compacted(

@@ -2,6 +2,24 @@
 
 part of run_coder
 
+// Decoding undoes coding, whatever was in the buffers, and whatever follows the code.
+pub fn reads_back(
+  block: [u8],
+  edit code: [u8],
+  edit edges: [u16],
+  edit decoded: [u8],
+  background: u8?,
+) -> Bool {
+  require block.size <= max_block_size,
+    edges.size >= edges_needed(block.size),
+    decoded.size == block.size
+  claim result
+
+  if background is some(byte) { decoded.fill(byte) }
+  size = encode(block, edit code, edit edges, () => {}) else return true
+  decode(code, size, edit decoded, background) and decoded == block
+}
+
 // The tokens from `at` on stand for the block's bytes from `filled` on.
 spec fn is_rest(code: [u8], at: Int, block: [u8], filled: Int) -> Bool {
   opaque
@@ -127,19 +145,39 @@ spec fn is_inside(block: [u8], at: Int) -> Bool {
   is_pair(block, at - 2) and is_pair(block, at - 1) and is_pair(block, at)
 }
 
+// The edges are those of runs that are worth coding, in order.
 spec fn are_runs(block: [u8], edges: [u16], run_count: Int) -> Bool {
   2 * run_count <= edges.size
-    and every run in 0..run_count { is_run(block, edges[2 * run] - 2, edges[2 * run + 1] + 1) }
+    and min_run * run_count <= runs_end(edges, run_count)
+    and every run in 0..run_count {
+      start = edges[2 * run] - 2
+      runs_end(edges, run) <= start and is_run(block, start, runs_end(edges, run + 1))
+    }
+}
+
+// Where the last of this many runs ends.
+spec fn runs_end(edges: [u16], run_count: Int) -> Int {
+  if 0 < 2 * run_count <= edges.size { edges[2 * run_count - 1] + 1 } else { 0 }
 }
 
 // The first `count` edges are those of runs, and an odd one starts a run that's still going at
 // `at`.
 spec fn are_edges(block: [u8], edges: [u16], count: Int, at: Int) -> Bool {
   opaque
+
+  claim if result { count <= 2 * (block.size / min_run) }
+
+  end = runs_end(edges, count / 2)
   0 <= count <= edges.size
     and are_runs(block, edges, count / 2)
+    and end <= min(at, block.size)
+    and not is_pair(block, end - 1)
     and (count % 2 == 1) == is_inside(block, at - 1)
-    and if count % 2 == 1 { is_run(block, edges[count - 1] - 2, at + 1) }
+    and if count % 2 == 1 {
+      end <= edges[count - 1] - 2
+        and edges[count - 1] < at
+        and is_run(block, edges[count - 1] - 2, at + 1)
+    }
 }
 
 // The list stays right over bytes that have no edge, whatever is written past its end.
@@ -188,6 +226,9 @@ spec fn is_listing(
   mask: u64,
 ) -> Bool {
   opaque
+
+  claim if result { listed <= 2 * (block.size / min_run) }
+
   0 <= from <= lanes
     and listed + mask.count_ones() == count
     and marks_edges(mask, block, position, from)
