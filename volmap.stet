@@ -100,10 +100,11 @@ spec fn Volume.is_zeros(self, block: Int) -> Bool {
   @contents(block) == repeated_byte(0, @options.block_size)
 }
 
-// A read looks at one closed sector at most. It leaves the disk as it was, apart from that count,
-// so it can't get around this by opening one.
+// The disk counts each look at a closed sector. A read can't get around that by opening one, which
+// counts too, except by `open_blank`.
 spec fn Volume.is_one_read_after(self, was: Volume) -> Bool {
-  @sector_reads() <= was.sector_reads() + 1
+  @store.disk.reads <= was.store.disk.reads + 1
+    and @sector_reads() <= was.sector_reads() + 1
     and @sector_writes() == was.sector_writes()
     and @store.disk.open_sectors == was.store.disk.open_sectors
 }
@@ -117,10 +118,10 @@ pub proof fn Volume.few_sectors_are_open(self) {
 
 // Makes a volume on a new disk. Every block starts as zeros.
 pub fn Volume.new(options: Options) -> Volume {
-  claim terminates
-  claim never panics
   claim result.options == options
   claim every block in 0..options.block_count { result.is_zeros(block) }
+  claim never panics
+  claim terminates
 
   Options { block_count, sector_count, block_size, open_sectors } = options
   store = Store.new(block_count, sector_count, block_size, open_sectors)
@@ -129,13 +130,12 @@ pub fn Volume.new(options: Options) -> Volume {
 }
 
 pub fn Volume.read(edit self, block: Int) -> List<u8> fails NoSuchBlock {
-  claim terminates
-  claim @is_one_read_after(old self)
-  claim never uses Disk.open_blank
-  claim never panics except [add_one]
   claim fails == not 0 <= block < @options.block_count
   claim if succeeds { result == @contents(block) }
-  claim @keeps_all(old self)
+  claim @is_one_read_after(old self), @keeps_all(old self), @space() == (old self).space()
+  claim never uses Disk.open_blank
+  claim never panics except [add_one]
+  claim terminates
 
   @check_block(block)
   @store.map.prefetch(block)
@@ -146,13 +146,12 @@ pub fn Volume.read(edit self, block: Int) -> List<u8> fails NoSuchBlock {
 
 // Does what `read` does, into a buffer of the block size.
 pub fn Volume.read_into(edit self, block: Int, edit out: [u8]) fails NoSuchBlock | WrongSize {
-  claim terminates
-  claim @is_one_read_after(old self)
-  claim never uses Disk.open_blank
-  claim never panics except [add_one]
   claim succeeds == (0 <= block < @options.block_count and out.size == @options.block_size)
   claim if succeeds { out == @contents(block) }
-  claim @keeps_all(old self)
+  claim @is_one_read_after(old self), @keeps_all(old self), @space() == (old self).space()
+  claim never uses Disk.open_blank
+  claim never panics except [add_one]
+  claim terminates
 
   @check_block(block)
   @check_size(out.size)
@@ -168,13 +167,13 @@ pub fn Volume.read_into(edit self, block: Int, edit out: [u8]) fails NoSuchBlock
 pub fn Volume.write(edit self, block: Int, contents: [u8]) fails NoSuchBlock | WrongSize | NoRoom {
   spec is_valid = 0 <= block < old @options.block_count and contents.size == old @options.block_size
 
-  claim terminates
-  claim never panics except [add_one]
+  // It replaces one block, or else every block keeps its contents.
   claim if succeeds {
     @contents(block) == contents and @keeps_all_but(block, old self)
   }
 
   claim if fails { @keeps_all(old self) }
+  claim if not is_valid { fails and identical(self, old self) }
 
   // A block that doesn't shrink, with its slot, is stored as it is.
   claim if succeeds {
@@ -182,16 +181,24 @@ pub fn Volume.write(edit self, block: Int, contents: [u8]) fails NoSuchBlock | W
   }
 
   claim if succeeds { @store.cost_of_block(block) <= contents.size }
+  claim if succeeds { @store.is_best_fit(old @store, block) }
 
-  // An overwrite is only refused if it would take more room than the contents that it replaces.
-  claim if fails NoRoom(refusal) {
-    (old @store).cost_of_block(block) < refusal.needed_bytes <= contents.size
-  }
-
-  claim if not is_valid { fails and identical(self, old self) }
+  // Each free sector is good for one write, and zeros need none.
   claim if is_valid and (old self).space().free_sectors > 0 { succeeds }
   claim @space().free_sectors >= (old self).space().free_sectors - 1
-  claim if succeeds { @store.is_best_fit(old @store, block) }
+  claim if is_valid and contents.all(byte => byte == 0) {
+    succeeds and @store.cost_of_block(block) == 0
+  }
+
+  // A valid write is only refused if it needs more room than the contents that it replaces.
+  claim if is_valid { succeeds or fails NoRoom(_) }
+  claim if fails NoRoom(refusal) {
+    (old @store).cost_of_block(block) < refusal.needed_bytes <= contents.size
+      and refusal.free_bytes == @space().free_bytes
+  }
+
+  claim never panics except [add_one]
+  claim terminates
 
   @check_block(block)
   @check_size(contents.size)
@@ -208,11 +215,11 @@ pub fn Volume.write(edit self, block: Int, contents: [u8]) fails NoSuchBlock | W
 
 // Sets a block to zeros, which take no space.
 pub fn Volume.discard(edit self, block: Int) fails NoSuchBlock {
-  claim terminates
-  claim never panics
   claim fails == not 0 <= block < @options.block_count
   claim if succeeds { @is_zeros(block) and @store.cost_of_block(block) == 0 }
-  claim @keeps_all_but(block, old self)
+  claim @keeps_all_but(block, old self), @space().free_sectors >= (old self).space().free_sectors
+  claim never panics
+  claim terminates
 
   @check_block(block)
   @store.remove(block)
@@ -222,20 +229,20 @@ pub fn Volume.discard(edit self, block: Int) fails NoSuchBlock {
 // how many it freed. Unless it stops at `max_sectors`, it leaves at most one that's under half
 // full.
 pub fn Volume.repack(edit self, max_sectors: Size = 1 << 32) -> Size {
-  claim terminates
-  claim never panics except [add_one]
   claim @space().free_sectors == (old self).space().free_sectors + result, result <= max_sectors
   claim if result < max_sectors { @store.is_repacked() }
   claim @keeps_all(old self)
+  claim never panics except [add_one]
+  claim terminates
 
   @store.repack(max_sectors)
 }
 
 pub fn Volume.space(self) -> Space {
-  claim never panics
   claim result.used_bytes == @store.used_bytes()
   claim result.used_bytes + result.free_bytes == @options.sector_count * @options.block_size
   claim result.free_sectors == @store.empty_sectors()
+  claim never panics
 
   proof @store.space_is_true()
   free_bytes = @store.ledger.free_bytes

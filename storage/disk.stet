@@ -130,6 +130,7 @@ pub fn Disk.abandon(edit self, sector: Size) {
 // it's open.
 pub fn Disk.hold(edit self, sector: Size, is_open: Bool) {
   proved require is_open == @is_open(sector)
+  claim @reads == old @reads + Int(not is_open), @held == sector
 
   if not is_open { add_one(edit @reads) }
   @held = proof_only(sector)
