@@ -75,7 +75,6 @@ pub fn BlockMap.new(block_count: Size, largest: Location) -> BlockMap {
   spare_values = (1 << slot_bits) - (largest.slot + 1)
   slots_with_line = min(spare_values / ((1 << line_bits) - 1), largest.slot + 1)
   spec blocks = range_list(0, block_count)
-  proof zero_has_no_bits()
   BlockMap {
     block_count,
     words,
@@ -206,14 +205,6 @@ inline fn BlockMap.entry(self, block: Size) -> u64 {
 
   // The second shift is in two steps, since it comes to 64 when the entry starts a word.
   bits = (@words[word] >> shift) | ((@words[word + 1] <<% 1) <<% (63 - shift))
-  prove is_entry(@words, @entry_bits, block, bits & low_bits(@entry_bits)) by {
-    prove every k in 0..64 {
-      has_bit(bits & low_bits(@entry_bits), k)
-        == (k < @entry_bits and bit_at(@words, first_bit + k))
-    } by {
-      bits_of_two_words(@words[word], @words[word + 1], shift, @entry_bits, k)
-    }
-  }
 
   proof entry_is_unique(@words, @entry_bits, block, bits & low_bits(@entry_bits), @entries[block])
   bits & low_bits(@entry_bits)

@@ -44,27 +44,6 @@ pub spec fn is_overwritten(was: [List<u8>], now: [List<u8>], place: Place, bytes
     )
 }
 
-proof fn only_one_sector_changes(was: [u8], now: [u8], size: Size, place: Place, bytes: [u8]) {
-  spec start = place.sector * size + place.offset
-
-  require place.sector < split(was, size).size,
-    place.offset + bytes.size <= size,
-    now.size == was.size
-  require every i in 0..now.size {
-    now[i] == if start <= i < start + bytes.size { bytes[i - start] } else { was[i] }
-  }
-
-  claim is_overwritten(split(was, size), split(now, size), place, bytes)
-
-  prove every other in 0..split(was, size).size {
-    other == place.sector or split(now, size)[other] == split(was, size)[other]
-  }
-
-  sector = split(was, size)[place.sector]
-  prove split(now, size)[place.sector]
-    == sector[..place.offset] + bytes + sector[place.offset + bytes.size..]
-}
-
 pub spec fn Disk.is_open(self, sector: Int) -> Bool { @open_sectors.has(sector) }
 pub spec fn Disk.is_buffered(self, sector: Size) -> Bool { @is_open(sector) or @held == sector }
 
@@ -159,9 +138,7 @@ pub fn Disk.copy_between(edit self, from: Place, to: Place, size: Size) {
   claim never panics
   claim is_overwritten((old self).sectors(), @sectors(), to, bytes)
 
-  prove bytes == @bytes[@address(from)..@address(from) + size]
   @bytes.copy_items(@address(from), @address(to), size)
-  proof only_one_sector_changes(old @bytes, @bytes, @sector_size, to, bytes)
 }
 
 // These two start to bring part of a sector into the processor's cache. They show nothing of it.
@@ -191,7 +168,6 @@ inline fn Disk.overwrite(edit self, place: Place, bytes: [u8]) {
   claim is_overwritten((old self).sectors(), @sectors(), place, bytes)
 
   @bytes.chunk(place.sector, @sector_size)[place.offset..place.offset + bytes.size].copy_from(bytes)
-  proof only_one_sector_changes(old @bytes, @bytes, @sector_size, place, bytes)
 }
 
 fn Disk.make_usable(edit self, sector: Size) {
@@ -201,7 +177,6 @@ fn Disk.make_usable(edit self, sector: Size) {
   claim (old self).sectors().is_prefix_of(@sectors())
 
   @bytes.grow_to((sector + 1) * @sector_size, 0)
-  prove every other, bytes in (old self).sectors() { @sectors().get(other) == bytes }
 }
 
 fn Disk.address(self, place: Place) -> Size { place.sector * @sector_size + place.offset }

@@ -234,6 +234,4 @@ fn take_free(edit freed: List<u32>, edit never_used: Size, sector_count: Size) -
 proof fn room_is_free(live: [Size], sector_size: Size, sector: Size) {
   require sector < live.size, every bytes in live { bytes <= sector_size }
   claim sector_size - live[sector] <= live.size * sector_size - live.sum()
-
-  sum_bounds(live.with_item_at(sector, sector_size), bytes => bytes, 0, sector_size)
 }

@@ -33,13 +33,6 @@ pub fn MaxTree.new(size: Size) -> MaxTree {
   var level_starts = List<Size>(), node_count: Size = 0, groups = leaf_count
   loop {
     decreases groups
-    invariant groups >= 1
-    invariant if level_starts.is_empty() {
-      groups == leaf_count and node_count == 0
-    } else {
-      is_stacked(level_starts, node_count, groups)
-        and leaf_count <= width(level_starts, node_count, 0)
-    }
 
     groups = groups.ceil_div(group_size)
     level_starts.push(node_count)
@@ -72,7 +65,7 @@ pub simd fn MaxTree.set(edit self, index: Size, value: u16) {
   spec (first, leaf) = (@levels(), node)
   spec var levels = first
   for level, start in @level_starts {
-    invariant levels == levels_of(@nodes, @level_starts, @greatest)
+    // Only this node is out of date.
     invariant is_mending(first, leaf, value, levels, level, node, greatest)
 
     others = greatest_except(group_of(@nodes, start, node), node % group_size)
@@ -104,17 +97,6 @@ pub fn MaxTree.increase(edit self, index: Size, amount: u16) {
   spec (first, leaf) = (@levels(), node)
   spec var levels = first
   for level, start in @level_starts {
-    invariant levels == levels_of(@nodes, @level_starts, @greatest)
-    invariant is_mending(
-      first,
-      leaf,
-      value,
-      levels,
-      level,
-      node,
-      max(levels.at(level, node), value),
-    )
-
     @nodes[start + node] = max(@nodes[start + node], value)
     spec was = levels
     spec levels = levels_of(@nodes, @level_starts, @greatest)
@@ -156,6 +138,8 @@ pub simd fn MaxTree.find_max_except(self, skipped: Size) -> Size? {
   spec (levels, leaf) = (@levels(), node)
   for level, start in @level_starts {
     invariant levels.has(level, node) and node == ancestor(leaf, level)
+
+    // `best` is the greatest of the other numbers under this node.
     invariant levels.bounds_others_under(level, leaf, best)
     invariant if best > 0 {
       best_level < level
@@ -191,7 +175,6 @@ inline fn MaxTree.find_under(self, level: Size, top: Size, value: u16) -> Size {
     invariant @levels().at(below, node) == value and ancestor(node, level - below) == top
 
     proof some_child_is_equal(@levels(), below, node)
-    proof group_has_nodes(@levels(), below, group_size * node)
     node *= group_size
     node += lanes_with(group_of(@nodes, start, node), value).trailing_zeros()
   }

@@ -52,7 +52,6 @@ pub fn list_live(
     invariant found_bytes + load_from(locations, number, slot) == live_bytes
 
     proof load_of_one_slot(sector, number, locations, slot)
-    proof slot_is_in_use(sector, number, locations, slot)
     block = fragment_owner(sector, slot)
     if block >= map.block_count { return false }
     if map.get(block) is some(location) and location.sector == number and location.slot == slot {
@@ -63,7 +62,6 @@ pub fn list_live(
     slot += 1
   }
 
-  proof slot_is_in_use(sector, number, locations, slot)
   proof listing_ends(fragments, sector, number, locations, slot)
   found_bytes == live_bytes
 }
@@ -149,9 +147,7 @@ pub fn OpenSector.compact(edit self, edit disk: Disk, live: [Fragment], edit map
 
   (@largest_fragment, @slot_count, @fragments_end) = (0, 0, 0)
   spec var placed = first.without(@number)
-  proof compacting_starts(live, first, @number)
   for done, Fragment { block, start, size } in live {
-    invariant map.homes() == (old map).homes()
     invariant is_compacting(self, live, done, first, placed), @filled() == total_cost(live[..done])
     invariant placed.sectors == disk.sectors(),
       placed.sector_size == disk.sector_size,
@@ -170,7 +166,6 @@ pub fn OpenSector.compact(edit self, edit disk: Disk, live: [Fragment], edit map
     }
 
     spec (was, before) = (self, placed)
-    proof next_one_fits(self, live, done, first, placed)
     new_start = @append(edit disk, block, size, edit map)
     spec appended = Layout {
       ..before,
@@ -190,9 +185,7 @@ pub fn OpenSector.compact(edit self, edit disk: Disk, live: [Fragment], edit map
     proof one_more_is_compacted(was, self, live, done, first, before, appended, placed)
   }
 
-  prove placed.locations == map.locations by {
-    unfold are_live(live, first.sector(@number), @number, first.locations)
-  }
+  prove placed.locations == map.locations
 
   proof compacting_ends(self, live, first, placed)
 }

@@ -23,12 +23,8 @@ pub fn Store.repack(edit self, limit: Size) -> Size {
   claim if result < limit { @is_repacked() }
 
   for freed in 0..limit {
-    invariant @is_valid(), @has_shape_of(old self), @keeps_all(old self)
-    invariant @ledger.free_count() == (old self).ledger.free_count() + freed
-
     proof @live_is_load()
     sector = @ledger.roomiest() else return freed
-    prove @ledger.is_in_use(sector)
     if @ledger.room(sector) <= @ledger.live_bytes(sector) { return freed }
 
     // If a fragment of less than half a sector fits nowhere, no other sector is mostly dead.
@@ -114,10 +110,8 @@ fn Store.move_out(edit self, source: Size, request: Request?) -> Bool {
   @leaving.sort_by(fragment => -fragment.size)
   prove @has_waiting(@leaving, source)
     and every fragment in @leaving { fragment.size < @disk.sector_size }
-  prove @is_emptied_by(@leaving, source)
   spec var is_stuck = false
   for i in 0..@leaving.size {
-    invariant @ledger.live[source] <= (old @ledger.live)[source]
     invariant if request is none {
       if is_stuck {
         @others_have_less_room(source, (old @ledger.live)[source])
@@ -127,13 +121,11 @@ fn Store.move_out(edit self, source: Size, request: Request?) -> Bool {
     }
 
     invariant @is_sound(), @has_shape_of(old self), @ledger.is_in_use(source)
-    invariant @ledger.free_count() == (old self).ledger.free_count()
     invariant @has_waiting(@leaving[i..], source), @keeps_all(old self)
 
     Fragment { block, size, .. } = @leaving[i]
     if block == request?.block { continue }  // Its room already counts toward the request.
     prove @leaving[i].is_at_home(source, @map.homes())
-    proof @block_is_charged(block)
     index = @open_for_move(@cost(size), source) else {
       spec is_stuck = true
       continue
@@ -198,7 +190,6 @@ fn Store.open_for_move(edit self, cost: Size, source: Size) -> Size? {
       and cost <= @ledger.room_in(@open[index].number)
   }
 
-  proof @open_is_tracked()
   if best_fit(@open, @ledger, cost, skipped: source) is some(index) { return index }
   sector = try @ledger.roomiest_except(source)
   if cost <= @ledger.room(sector) { @reopen(sector) } else { none }

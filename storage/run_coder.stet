@@ -99,10 +99,10 @@ inline fn put_tokens(block: [u8], edges: [u16], run_count: Size, edit out: [u8])
 
   var at: Size = 0, written: Size = 0
   for run in 0..run_count {
-    invariant is_coded(out, written, block, at), at == runs_end(edges, run)
+    // What's been written past `written` is no part of the code.
+    invariant is_coded(out, written, block, at)
 
     (start, end) = (Int(edges[2 * run]) - 2, Int(edges[2 * run + 1]) + 1)
-    prove is_run(block, start, end)
     spec before_literal = out
     spec literal_start = written
     length = start - at
@@ -121,7 +121,6 @@ inline fn put_tokens(block: [u8], edges: [u16], run_count: Size, edit out: [u8])
     proof code_grows(before_literal, out, literal_start, written, block, at, start)
     spec (before_run, run_start) = (out, written)
     written = try put_run(edit out, written, block[start], end - start)
-    prove block[start..end] == repeated_byte(block[start], end - start)
     proof code_grows(before_run, out, run_start, written, block, start, end)
     at = end
   }
@@ -154,7 +153,6 @@ pub simd fn decode(bytes: [u8], size: Size, edit block: [u8], background: u8? = 
   spec is_valid = expand(code) is not none
     and wanted.size == block.size
     and (background is none or block.all(byte => byte == background))
-  prove if is_valid { is_rest(code, 0, wanted, 0) } by { prove code[0..] == code }
 
   var at: Size = 0, filled: Size = 0, fetched = cache.lookahead
   while at < size {
@@ -197,7 +195,6 @@ pub simd fn decode(bytes: [u8], size: Size, edit block: [u8], background: u8? = 
       if header % 2 == 0 or header >= 2 * short_run { break }
 
       proof if is_valid { next_token(code, at, wanted, filled) }
-      prove if is_valid { header_at(code, at) == Header { number: header, size: 1 } }
       edit part = block[filled..filled + short_run]
       for k in 0..short_run { part[k] = byte }
       (at, filled) = (at + 2, filled + header / 2)
@@ -255,8 +252,9 @@ inline fn find_runs(block: [u8], edit edges: [u16]) -> Size {
 
   var at: Size = 0, count: Size = 0, previous_pairs: u64 = 0, previous_inside: u64 = 0
   while at < block.size {
-    invariant is_carry(block, at, previous_pairs, previous_inside)
-      and are_edges(block, edges, count, at)
+    // The edges are those of real runs, and the masks carry a run over from the lanes before.
+    invariant are_edges(block, edges, count, at),
+      is_carry(block, at, previous_pairs, previous_inside)
 
     fetched = cache.prefetch_next(block, fetched, block.size - 1)
 
@@ -274,9 +272,7 @@ inline fn find_runs(block: [u8], edit edges: [u16]) -> Size {
     if pairs != u64.max_value() { continue }
     while at + 2 * lanes < block.size and is_all(block[at + 1..at + 1 + 2 * lanes], block[at]) {
       invariant is_inside(block, at - 1) and are_edges(block, edges, count, at)
-      invariant is_carry(block, at, previous_pairs, previous_inside)
 
-      prove is_run(block, at, at + 1 + 2 * lanes)
       proof edges_stay(block, edges, edges, count, at, at + 2 * lanes)
       fetched = cache.prefetch_next(block, fetched, block.size - 1)
       at += 2 * lanes
@@ -312,7 +308,6 @@ inline fn put_edges(
     edit batch = edges[next..next + edges_at_once]
     for k in 0..edges_at_once {
       invariant 0 <= listed <= next + k and (rest == 0 or listed == next + k)
-      invariant is_listing(block, edges, listed, total, position, from, rest)
 
       spec was = edges
       batch[k] = u16.wrap(position + rest.trailing_zeros())  // Only one that isn't real can wrap.
@@ -350,12 +345,7 @@ inline fn equal_pairs(block: [u8], at: Size) -> u64 {
   }
 
   var pairs: u64 = 0
-  for k in 0..block.size - at - 1 {
-    invariant every j in 0..lanes { has_bit(pairs, j) == (j < k and is_pair(block, at + j)) }
-
-    proof set_bit_if(pairs, k, is_pair(block, at + k))
-    pairs |= u64(block[at + k] == block[at + k + 1]) << k
-  }
+  for k in 0..block.size - at - 1 { pairs |= u64(block[at + k] == block[at + k + 1]) << k }
 
   pairs
 }
@@ -388,13 +378,6 @@ inline fn put_literal(edit out: [u8], start: Size, literal: [u8]) -> Size? {
 
   body = try put_header(edit out, start, 2 * literal.size, literal.size)
   out[body..body + literal.size].copy_from(literal)
-  proof token_is_added(
-    old out,
-    out,
-    start,
-    Header { number: 2 * literal.size, size: body - start },
-    literal,
-  )
   body + literal.size
 }
 
@@ -406,19 +389,11 @@ inline fn put_run(edit out: [u8], start: Size, byte: u8, length: Size) -> Size? 
 
   if length < 64 and start + 2 <= out.size {
     (out[start], out[start + 1]) = (u8(2 * length + 1), byte)
-    proof token_is_added(old out, out, start, Header { number: 2 * length + 1, size: 1 }, run)
     return start + 2
   }
 
   body = try put_header(edit out, start, 2 * length + 1, 1)
   out[body] = byte
-  proof token_is_added(
-    old out,
-    out,
-    start,
-    Header { number: 2 * length + 1, size: body - start },
-    run,
-  )
   body + 1
 }
 

@@ -206,9 +206,7 @@ pub fn Store.put(edit self, block: Size, bytes: [u8]) -> Bool {
 
   // Nothing can fail from here on, so the old bytes can give up their room first.
   prove @can_fit(request)
-  proof @block_is_charged(block)
   @remove(block)
-  prove @ledger.has_room(request.cost)
   if @is_whole(bytes.size) {
     @put_whole(block, bytes)
   } else {
@@ -237,7 +235,6 @@ pub fn Store.remove(edit self, block: Size) {
     none => identical(self, old self)
   }
 
-  proof @open_is_tracked()
   location = @map.get(block) else return
   proof @block_is_charged(block)
   proof moving_swaps_the_debt(@map.homes(), @ledger.live, @disk.sector_size, block, none)
@@ -377,7 +374,6 @@ fn Store.place_fragment(edit self, block: Size, size: Size) -> Place {
 
   cost = @cost(size)
   proof @open_is_tracked()
-  prove every other in 0..@ledger.live.size { @room_for(block, other) == @ledger.room_in(other) }
   if best_fit(@open, @ledger, cost) is some(index) { return @append(index, block, size) }
 
   prove every other in 0..@ledger.live.size {
@@ -390,7 +386,6 @@ fn Store.place_fragment(edit self, block: Size, size: Size) -> Place {
     @disk.open_blank(sector)
     proof layout_stays_valid((old self).layout(), @layout(), sector, @open)
     proof empty_sector_is_described(@layout(), sector)
-    prove @keeps_all(old self)
     return @add_slot(index, block, size)
   }
 
@@ -560,7 +555,6 @@ fn Store.open_empty(edit self, number: Size) -> Size {
   claim result < @open.size and @open[result] == OpenSector.new(number)
   claim every i, sector in @open { i == result or (old @open).get(i) == sector }
 
-  proof @open_is_tracked()
   if @open.size < @max_open {
     @open.push(OpenSector.new(number))
     return @open.size - 1

@@ -59,14 +59,6 @@ spec fn share(home: Home?, sector: Int, sector_size: Int) -> Int {
   if home is some(at) and at.sector == sector { cost_of(at.size, sector_size) } else { 0 }
 }
 
-proof fn load_changes(homes: [Home?], block: Size, home: Home?, sector: Int, sector_size: Int) {
-  require block < homes.size
-  claim load(homes.with_item_at(block, home), sector, sector_size)
-    == load(homes, sector, sector_size)
-      - share(homes[block], sector, sector_size)
-      + share(home, sector, sector_size)
-}
-
 proof fn load_has_each_share(homes: [Home?], block: Size, sector: Int, sector_size: Int) {
   require block < homes.size
   claim share(homes[block], sector, sector_size) <= load(homes, sector, sector_size)
@@ -135,17 +127,6 @@ proof fn moving_swaps_the_debt(
     home_sector(homes[block]),
     home_cost(homes[block], sector_size),
   )
-
-  now = homes.with_item_at(block, home)
-  unfold is_accounted(homes, live, sector_size, home_sector(home), home_cost(home, sector_size))
-  prove every sector in 0..live.size {
-    load(now, sector, sector_size)
-      == load(homes, sector, sector_size)
-        - share(homes[block], sector, sector_size)
-        + share(home, sector, sector_size)
-  } by {
-    load_changes(homes, block, home, sector, sector_size)
-  }
 }
 
 spec fn home_sector(home: Home?) -> Int {
@@ -155,8 +136,6 @@ spec fn home_sector(home: Home?) -> Int {
 proof fn nothing_is_charged(homes: [Home?], live: [Size], sector_size: Int) {
   require (every home in homes { home is none }), every bytes in live { bytes == 0 }
   claim is_accounted(homes, live, sector_size, 0, 0)
-
-  prove every sector in 0..live.size { load(homes, sector, sector_size) == 0 }
 }
 
 proof fn Store.block_is_charged(self, block: Size) {
@@ -177,13 +156,8 @@ pub proof fn Store.space_is_true(self) {
   claim @ledger.free_count() == @empty_sectors()
 
   (homes, live, sector_size) = (@map.homes(), @ledger.live, @disk.sector_size)
-  unfold is_accounted(homes, live, sector_size, 0, 0)
   prove every sector in 0..live.size { (live[sector] == 0) == @is_empty(sector) } by {
     @empty_is_free(sector)
-  }
-
-  prove every n in 0..live.size + 1 {
-    live[..n].count(bytes => bytes == 0) == range_list(0, n).count(sector => @is_empty(sector))
   }
 }
 
@@ -198,7 +172,6 @@ proof fn Store.empty_is_free(self, sector: Size) {
   require @is_sound(), sector < @ledger.live.size
   claim (@ledger.live[sector] == 0) == @is_empty(sector)
 
-  unfold is_accounted(@map.homes(), @ledger.live, @disk.sector_size, 0, 0)
   no_load_is_no_block(@map.homes(), sector, @disk.sector_size)
 }
 

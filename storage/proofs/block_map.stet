@@ -17,35 +17,6 @@ spec fn is_entry(words: [u64], width: Width, block: Int, entry: u64) -> Bool {
 proof fn entry_is_unique(words: [u64], width: Width, block: Int, a: u64, b: u64) {
   require is_entry(words, width, block, a), is_entry(words, width, block, b)
   claim a == b
-
-  same_bits(a, b)
-}
-
-proof fn same_bits(a: u64, b: u64) {
-  require every k in 0..64 { has_bit(a, k) == has_bit(b, k) }
-  claim a == b by bits
-}
-
-proof fn bits_of_two_words(low: u64, high: u64, shift: Width, width: Width, k: Width) {
-  claim has_bit(((low >> shift) | ((high <<% 1) <<% (63 - shift))) & low_bits(width), k)
-    == (k < width
-      and if shift + k < 64 {
-        has_bit(low, shift + k)
-      } else {
-        has_bit(high, shift + k - 64)
-      }) by bits
-}
-
-proof fn bits_of_a_change(word: u64, was: u64, now: u64, shift: Width, k: Width) {
-  claim has_bit(word ^ ((was ^ now) <<% shift), k)
-    == (has_bit(word, k) != (has_bit(was, k - shift) != has_bit(now, k - shift))) by bits
-  claim has_bit(word ^ (((was ^ now) >> 1) >> (63 - shift)), k)
-    == (has_bit(word, k) != (has_bit(was, k + 64 - shift) != has_bit(now, k + 64 - shift))) by bits
-}
-
-proof fn no_high_bits(entry: u64, width: Width) {
-  require entry >> width == 0
-  claim every k in 0..64 { k < width or not has_bit(entry, k) } by bits
 }
 
 // `now` is `was` with new bits in one entry.
@@ -72,11 +43,6 @@ proof fn other_entry_stays(
   require is_replaced(was, now, block * width, width, entry), other != block
   require is_entry(was, width, other, kept)
   claim is_entry(now, width, other, kept)
-
-  prove other * width + width <= block * width or block * width + width <= other * width
-
-  unfold is_entry(was, width, other, kept)
-  unfold is_entry(now, width, other, kept)
 }
 
 proof fn fields_read_back(sector: u64, field: u64, size: u64, slot_bits: Width, size_bits: Width) {
@@ -106,19 +72,6 @@ proof fn change_replaces_entry(
 
   claim is_replaced(was, now, block * width, width, entry)
   claim is_entry(now, width, block, entry)
-
-  no_high_bits(entry, width)
-  unfold is_entry(was, width, block, before)
-  first_bit = block * width
-  prove every position in 0..64 * now.size {
-    bit_at(now, position)
-      == (bit_at(was, position)
-        != (has_bit(before, position - first_bit) != has_bit(entry, position - first_bit)))
-  } by {
-    bits_of_a_change(was[position / 64], before, entry, shift, position % 64)
-  }
-
-  prove is_replaced(was, now, first_bit, width, entry)
 }
 
 // Whether an entry records this location.

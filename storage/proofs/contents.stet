@@ -36,7 +36,6 @@ proof fn Store.sector_is_packed(self, sector: Size) {
   @empty_is_free(sector)
   if @map.homes().find_where(home => is_in(home, sector)) is some(block) {
     @block_is_charged(block)
-    @block_is_stored(block)
   }
 }
 
@@ -52,7 +51,6 @@ pub proof fn Store.block_is_stored(self, block: Size) {
   }
 
   @block_is_charged(block)
-  unfold @layout().is_valid()
   if @map.locations[block] is some(at) and at.size != @disk.sector_size {
     fragment_is_inside(@layout(), block)
   }
@@ -65,10 +63,6 @@ proof fn Store.fragments_add_up(self, sector: Size) {
 
   (homes, locations, sector_size) = (@map.homes(), @map.locations, @disk.sector_size)
   no_whole_is_packed(@layout(), sector)
-  prove every n in 0..homes.size + 1 {
-    homes[..n].sum(home => share(home, sector, sector_size))
-      == locations[..n].sum(location => share_from(location, sector, 0))
-  }
 
   prove load(homes, sector, sector_size) == load_from(locations, sector, 0)
 }
@@ -94,14 +88,11 @@ proof fn Store.is_filled_safely(
   claim @layout().changes_only(place.sector, was.layout())
 
   was.open_is_tracked()
-  prove place.sector < @ledger.live.size by {
-    unfold is_accounted(@map.homes(), @ledger.live, @disk.sector_size, debtor, debt)
-  }
+  prove place.sector < @ledger.live.size
 
   if @open.first_where(open => open.number == place.sector) is some(sector) {
     filling_harms_nothing(sector, was.layout(), @layout(), block, place.offset, bytes)
     layout_stays_valid(was.layout(), @layout(), place.sector, @open)
-    unfold is_tracked(@open, @disk.open_sectors, @ledger.live)
   }
 }
 

@@ -113,46 +113,11 @@ spec fn is_changed(was: Levels, now: Levels, level: Int, node: Int, value: Int) 
     }
 }
 
-proof fn write_changes_one_node(was: Levels, now: Levels, level: Int, node: Int, value: u16) {
-  require is_laid_out(was.starts, was.nodes.size), was.has(level, node), now.starts == was.starts
-  require if level == was.starts.size {
-    now.nodes == was.nodes and now.top == value
-  } else {
-    now.nodes == was.nodes.with_item_at(was.starts[level] + node, value) and now.top == was.top
-  }
-
-  claim is_changed(was, now, level, node, value)
-}
-
 // Once the stale node is mended, only its parent can be wrong.
 proof fn mending_moves_up(was: Levels, now: Levels, level: Int, node: Int, value: Int) {
   require is_changed(was, now, level, node, value), was.is_right_but_for(level, node)
   require level == 0 or was.is_greatest(level - 1, node, value)
   claim now.is_right_but_for(level + 1, node / group_size)
-
-  prove every below in 0..was.starts.size {
-    every group in 0..width(was.starts, was.nodes.size, below + 1) {
-      if below != level or group != node / group_size {
-        now.is_greatest(below, group, now.at(below + 1, group))
-      }
-    }
-  } by {
-    if below != level or group != node / group_size {
-      same_group_same_greatest(was, now, below, group, now.at(below + 1, group))
-    }
-  }
-}
-
-proof fn same_group_same_greatest(was: Levels, now: Levels, level: Int, group: Int, value: Int) {
-  require was.is_greatest(level, group, value)
-  require every child in group_size * group..group_size * (group + 1) {
-    now.at(level, child) == was.at(level, child)
-  }
-
-  claim now.is_greatest(level, group, value)
-
-  unfold was.is_greatest(level, group, value)
-  unfold now.is_greatest(level, group, value)
 }
 
 // A group's greatest number is that of one node, or else the greatest of the others.
@@ -161,8 +126,6 @@ proof fn greatest_of_group(levels: Levels, level: Int, node: Int, others: u16) {
   require levels.has(level, node)
   require is_greatest_except(levels.group(level, node), node % group_size, others)
   claim levels.is_greatest(level, node / group_size, max(levels.at(level, node), others))
-
-  group_has_nodes(levels, level, node)
 }
 
 spec fn Levels.group(self, level: Int, node: Int) -> [u16] {
@@ -197,11 +160,7 @@ proof fn some_child_is_equal(levels: Levels, level: Int, node: Int) {
     levels.group(level, group_size * node)[lane] == levels.at(level + 1, node)
   }
 
-  prove levels.has(level + 1, node)
   prove levels.is_greatest(level, node, levels.at(level + 1, node))
-  prove levels.has(level, group_size * node)
-
-  group_has_nodes(levels, level, group_size * node)
 }
 
 // A leaf of `first` is being set, from the bottom up. This node is next, and has to get `greatest`.
@@ -245,9 +204,7 @@ proof fn set_mends_a_level(
   require is_greatest_except(was.group(level, node), node % group_size, others)
   claim is_mending(first, leaf, value, now, level + 1, node / group_size, max(greatest, others))
 
-  write_changes_one_node(was, now, level, node, greatest)
   mending_moves_up(was, now, level, node, greatest)
-  prove now.group(level, node) == was.group(level, node).with_item_at(node % group_size, greatest)
   greatest_of_group(now, level, node, others)
 }
 
@@ -280,24 +237,8 @@ proof fn increase_mends_a_level(
   )
 
   greatest = max(was.nodes[place], value)
-  prove was.at(level, node) == was.nodes[place]
-  write_changes_one_node(was, now, level, node, greatest)
   mending_moves_up(was, now, level, node, greatest)
   prove was.is_greatest(level, parent, was.at(level + 1, parent))
-  raising_a_node(was, now, level, node, value)
-}
-
-proof fn raising_a_node(was: Levels, now: Levels, level: Int, node: Int, value: Int) {
-  spec parent = node / group_size
-
-  require is_changed(was, now, level, node, max(was.at(level, node), value))
-  require was.is_greatest(level, parent, was.at(level + 1, parent))
-
-  claim now.is_greatest(level, parent, max(was.at(level + 1, parent), value))
-
-  unfold was.is_greatest(level, parent, was.at(level + 1, parent))
-  unfold now.is_greatest(level, parent, max(was.at(level + 1, parent), value))
-  prove now.at(level, node) == max(was.at(level, node), value)
 }
 
 proof fn mending_ends(
@@ -319,11 +260,7 @@ proof fn mending_ends(
 
   claim is_tree_of(now, numbers.with_item_at(index, value), leaf_count)
 
-  unfold is_tree_of(first, numbers, leaf_count)
-  write_changes_one_node(was, now, was.starts.size, node, now.top)
   mending_moves_up(was, now, was.starts.size, node, now.top)
-  prove now.is_right()
-  prove now.holds(numbers.with_item_at(index, value), leaf_count)
 }
 
 proof fn zeros_are_a_tree(levels: Levels, numbers: [u16], leaf_count: Int) {
@@ -332,17 +269,6 @@ proof fn zeros_are_a_tree(levels: Levels, numbers: [u16], leaf_count: Int) {
   require 0 < numbers.size <= leaf_count < 2 * numbers.size
   require leaf_count <= width(levels.starts, levels.nodes.size, 0)
   claim is_tree_of(levels, numbers, leaf_count)
-
-  prove every node in levels.nodes { node == 0 }
-  prove every level in 0..levels.starts.size {
-    every group in 0..width(levels.starts, levels.nodes.size, level + 1) {
-      levels.is_greatest(level, group, 0)
-    }
-  } by {
-    prove levels.at(level, group_size * group) == 0
-  }
-
-  prove levels.is_right()
 }
 
 // The node that's this many levels above another.
@@ -360,17 +286,12 @@ proof fn ancestor_is_a_bound(levels: Levels, leaf: Int, level: Int) {
   claim levels.has(level, ancestor(leaf, level))
   claim levels.at(0, leaf) <= levels.at(level, ancestor(leaf, level))
 
-  if level > 0 {
-    ancestor_is_a_bound(levels, leaf, level - 1)
-    node = ancestor(leaf, level)
-    prove levels.is_greatest(level - 1, node, levels.at(level, node))
-  }
+  if level > 0 { ancestor_is_a_bound(levels, leaf, level - 1) }
 }
 
 pub proof fn MaxTree.greatest_is_a_bound(self) {
   claim every number in @numbers { number <= @greatest }
 
-  unfold is_tree_of(@levels(), @numbers, @leaf_count)
   prove every index in 0..@size { @numbers[index] <= @greatest } by {
     ancestor_is_a_bound(@levels(), leaf_for(index, @size, @leaf_count), @level_starts.size)
   }
@@ -392,7 +313,6 @@ proof fn siblings_bound_others(levels: Levels, level: Int, leaf: Int, best: Int,
 
   claim levels.bounds_others_under(level + 1, leaf, max(best, others))
 
-  group_has_nodes(levels, level, node)
   prove every other in 0..width(levels.starts, levels.nodes.size, 0) {
     if other != leaf and ancestor(other, level + 1) == ancestor(leaf, level + 1) {
       levels.at(0, other) <= max(best, others)
@@ -409,8 +329,6 @@ proof fn MaxTree.others_are_bounded(self, skipped: Size, bound: Int) {
 
   claim every index, number in @numbers { index == skipped or number <= bound }
 
-  unfold is_tree_of(@levels(), @numbers, @leaf_count)
-  ancestor_is_a_bound(@levels(), leaf, @level_starts.size)
   prove every index in 0..@size { index == skipped or @numbers[index] <= bound } by {
     ancestor_is_a_bound(@levels(), leaf_for(index, @size, @leaf_count), @level_starts.size)
   }

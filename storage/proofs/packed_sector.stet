@@ -127,23 +127,6 @@ pub spec fn Layout.is_placed(self, block: Int, place: Place, size: Int) -> Bool 
     and start_in(@sector(at.sector), at.slot) == place.offset
 }
 
-proof fn other_sector_stays_packed(was: Layout, now: Layout, number: Int, other: Int) {
-  require now.changes_only(number, was), other != number, was.is_packed(other)
-  claim now.is_packed(other)
-
-  unfold is_packed(was.sectors[other], other, was.locations)
-  unfold is_packed(now.sectors[other], other, now.locations)
-}
-
-proof fn other_sector_stays_described(was: Layout, now: Layout, number: Int, other: OpenSector) {
-  require now.changes_only(number, was), other.number != number, other.describes(was)
-  claim other.describes(now)
-
-  other_sector_stays_packed(was, now, number, other.number)
-  unfold other.describes(was)
-  unfold other.describes(now)
-}
-
 // A change that leaves one sector in order leaves them all in order.
 pub proof fn layout_stays_valid(was: Layout, now: Layout, number: Int, open: [OpenSector]) {
   require was.is_valid(), now.changes_only(number, was)
@@ -156,26 +139,11 @@ pub proof fn layout_stays_valid(was: Layout, now: Layout, number: Int, open: [Op
   claim now.is_valid()
   claim every other in open {
     if other.number != number and other.describes(was) { other.describes(now) }
-  } by {
-    if other.number != number and other.describes(was) {
-      other_sector_stays_described(was, now, number, other)
-    }
   }
 
   claim every block, location in now.locations {
     if location is some(at) and at.sector != number { now.stored(block) == was.stored(block) }
   }
-
-  unfold was.is_valid()
-  prove every other in 0..was.sectors.size {
-    if other != number and was.is_packed(other) { now.is_packed(other) }
-  } by {
-    if other != number and was.is_packed(other) {
-      other_sector_stays_packed(was, now, number, other)
-    }
-  }
-
-  unfold now.is_valid()
 }
 
 // A fragment lies inside its sector, before its slot.
@@ -195,30 +163,20 @@ pub proof fn no_whole_is_packed(layout: Layout, number: Size) {
   claim every location in layout.locations {
     if location is some(at) and at.sector == number { at.size < layout.sector_size }
   }
-
-  unfold is_packed(layout.sectors[number], number, layout.locations)
 }
 
 pub proof fn empty_sector_is_described(layout: Layout, number: Size) {
   require number < layout.sectors.size, layout.sectors[number].size == layout.sector_size
   require every location in layout.locations { location?.sector != number }
   claim OpenSector.new(number).describes(layout)
-
-  prove is_packed(layout.sectors[number], number, layout.locations)
 }
 
 proof fn slots_stay(was: [u8], now: [u8], count: Int) {
   require now.size == was.size
   require every i in max(slot_at(was.size, count - 1), 0)..was.size { now[i] == was[i] }
-  claim every slot in 0..count { owner_in(now, slot) == owner_in(was, slot) } by {
-    unfold owner_in(now, slot)
-    unfold owner_in(was, slot)
-  }
+  claim every slot in 0..count { owner_in(now, slot) == owner_in(was, slot) }
 
-  claim every slot in 0..count { start_in(now, slot) == start_in(was, slot) } by {
-    unfold start_in(now, slot)
-    unfold start_in(was, slot)
-  }
+  claim every slot in 0..count { start_in(now, slot) == start_in(was, slot) }
 }
 
 // `now` is `was` with one more slot, and `after` is `before` with that slot written.
@@ -265,21 +223,6 @@ pub proof fn appending_harms_nothing(
     after.changes_only(was.number, before),
     after.keeps_all_but(block, before)
   claim after.is_placed(block, Place { sector: was.number, offset: was.fragments_end }, size)
-
-  number = was.number
-  (from, to) = (before.sectors[number], after.sectors[number])
-  unfold was.describes(before)
-  slots_stay(from, to, was.slot_count)
-  prove is_packed(to, number, after.locations) by {
-    unfold is_packed(from, number, before.locations)
-    unfold is_packed(to, number, after.locations)
-  }
-
-  prove every location in before.locations {
-    if location is some(at) and at.sector == number { fragment_in(to, at) == fragment_in(from, at) }
-  }
-
-  unfold now.describes(after)
 }
 
 pub proof fn filling_harms_nothing(
@@ -301,23 +244,7 @@ pub proof fn filling_harms_nothing(
   claim after.keeps_all_but(block, before), after.stored(block) == bytes
 
   (from, to) = (before.sectors[number], after.sectors[number])
-  unfold sector.describes(before)
-  unfold is_packed(from, number, before.locations)
   slots_stay(from, to, sector.slot_count)
-  prove is_packed(to, number, after.locations) by { unfold is_packed(to, number, after.locations) }
-  prove every other, location in before.locations {
-    if other != block and location is some(at) and at.sector == number {
-      start_in(from, at.slot) + at.size <= offset or offset + bytes.size <= start_in(from, at.slot)
-    }
-  }
-
-  prove every other, location in before.locations {
-    if other != block and location is some(at) and at.sector == number {
-      fragment_in(to, at) == fragment_in(from, at)
-    }
-  }
-
-  unfold sector.describes(after)
 }
 
 // What a sector's fragments take with their slots, from one slot on.
@@ -337,11 +264,6 @@ pub spec fn share_from(location: Location?, number: Int, slot: Int) -> Int {
   }
 }
 
-proof fn no_load_is_no_slot(locations: [Location?], number: Int, slot: Int) {
-  claim (load_from(locations, number, slot) == 0)
-    == locations.all(location => share_from(location, number, slot) == 0)
-}
-
 // Only a slot's owner can be in it.
 proof fn load_of_one_slot(sector: [u8], number: Int, locations: [Location?], slot: Size) {
   require is_packed(sector, number, locations)
@@ -354,33 +276,6 @@ proof fn load_of_one_slot(sector: [u8], number: Int, locations: [Location?], slo
       block == owner_in(sector, slot)
     }
   }
-
-  unfold is_packed(sector, number, locations)
-  if 0 <= owner_in(sector, slot) < locations.size {
-    sum_differs_at(
-      locations,
-      owner_in(sector, slot),
-      location => share_from(location, number, slot),
-      location => share_from(location, number, slot + 1),
-    )
-  } else {
-    sum_same(
-      locations,
-      location => share_from(location, number, slot),
-      location => share_from(location, number, slot + 1),
-    )
-  }
-}
-
-// While a fragment is still to be found, the slots haven't run out.
-proof fn slot_is_in_use(sector: [u8], number: Int, locations: [Location?], slot: Size) {
-  require is_packed(sector, number, locations)
-  claim if load_from(locations, number, slot) > 0 {
-    slot_at(sector.size, slot) >= 0 and owner_in(sector, slot) < locations.size
-  }
-
-  no_load_is_no_slot(locations, number, slot)
-  unfold is_packed(sector, number, locations)
 }
 
 // These are all of a sector's fragments below a slot, in order.
@@ -456,8 +351,6 @@ pub proof fn live_are_stored(fragments: [Fragment], layout: Layout, number: Size
   claim every block, location in layout.locations {
     if location?.sector == number { has_block(fragments, block) }
   }
-
-  unfold are_live(fragments, layout.sectors[number], number, layout.locations)
 }
 
 proof fn listing_ends(
@@ -471,11 +364,6 @@ proof fn listing_ends(
     are_listed(fragments, sector, number, locations, slot)
   require load_from(locations, number, slot) == 0
   claim are_live(fragments, sector, number, locations)
-
-  no_load_is_no_slot(locations, number, slot)
-  unfold is_packed(sector, number, locations)
-  if fragments.last() is some(last) { prove slot_of(last, locations) >= fragments.size - 1 }
-  unfold are_live(fragments, sector, number, locations)
 }
 
 // The first `done` live fragments of `first` have been moved. `placed` is the layout now, without
@@ -503,21 +391,6 @@ spec fn is_compacting(
     and (every fragment in live[..done] {
       placed.stored(fragment.block) == first.stored(fragment.block)
     })
-}
-
-proof fn next_one_fits(
-  sector: OpenSector,
-  live: [Fragment],
-  done: Size,
-  first: Layout,
-  placed: Layout,
-) {
-  require is_compacting(sector, live, done, first, placed), done < live.size
-  claim sector.fragments_end <= live[done].start
-  claim live[done].start + live[done].size <= slot_at(first.sector_size, sector.slot_count)
-
-  unfold is_compacting(sector, live, done, first, placed)
-  unfold are_live(live, first.sector(sector.number), sector.number, first.locations)
 }
 
 proof fn one_more_is_compacted(
@@ -551,19 +424,10 @@ proof fn one_more_is_compacted(
 
   claim is_compacting(now, live, done + 1, first, after)
 
-  unfold is_compacting(was, live, done, first, before)
-  unfold are_live(live, first.sector(number), number, first.locations)
   bytes = appended.sector(number)[start..start + size]
   prove bytes == first.sector(number)[start..start + size]
-  prove bytes == first.stored(block)
   appending_harms_nothing(was, now, before, appended, block, size)
   filling_harms_nothing(now, appended, after, block, was.fragments_end, bytes)
-  prove after.changes_only(number, first)
-  prove every fragment in live[..done + 1] {
-    after.stored(fragment.block) == first.stored(fragment.block)
-  }
-
-  unfold is_compacting(now, live, done + 1, first, after)
 }
 
 // The layout as if a sector had no blocks.
@@ -578,13 +442,6 @@ spec fn Layout.without(self, number: Int) -> Layout {
   }
 }
 
-proof fn compacting_starts(live: [Fragment], first: Layout, number: Size) {
-  require first.is_packed(number), are_live(live, first.sector(number), number, first.locations)
-  claim is_compacting(OpenSector.new(number), live, 0, first, first.without(number))
-
-  empty_sector_is_described(first.without(number), number)
-}
-
 proof fn compacting_ends(sector: OpenSector, live: [Fragment], first: Layout, last: Layout) {
   require is_compacting(sector, live, live.size, first, last)
   require every block, location in first.locations {
@@ -595,7 +452,4 @@ proof fn compacting_ends(sector: OpenSector, live: [Fragment], first: Layout, la
   claim every block, location in first.locations {
     if location?.sector == sector.number { last.stored(block) == first.stored(block) }
   }
-
-  unfold is_compacting(sector, live, live.size, first, last)
-  unfold are_live(live, first.sector(sector.number), sector.number, first.locations)
 }

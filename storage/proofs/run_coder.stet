@@ -49,16 +49,6 @@ proof fn next_token(code: [u8], at: Int, block: [u8], filled: Int) {
   claim header_at(code, at) is some(header)
     and is_token(code, at, header, block, filled)
     and is_rest(code, at + header.token_size(), block, filled + header.length())
-
-  unfold is_rest(code, at, block, filled)
-  unfold expand(code[at..])
-  prove header_at(code[at..], 0) == header_at(code, at)
-  if header_at(code, at) is some(header) {
-    end = at + header.token_size()
-    prove code[at..][header.token_size()..] == code[end..]
-    prove block[filled..][..header.length()] == header.bytes(code[at..])
-    prove expand(code[end..]) == block[filled + header.length()..]
-  }
 }
 
 // The block is right as far as `filled`, and no token has strayed over `lanes` bytes past that.
@@ -76,16 +66,9 @@ proof fn codes_join(first: [u8], second: [u8], start: [u8], rest: [u8]) {
   decreases first.size
   claim expand(first + second) == start + rest
 
-  unfold expand(first)
   if header_at(first, 0) is some(header) {
     size = header.token_size()
-    prove header_at(first + second, 0) == header
-    prove (first + second)[size..] == first[size..] + second
-    prove header.bytes(first + second) == header.bytes(first)
     codes_join(first[size..], second, expand(first[size..]) else [], rest)
-    unfold expand(first + second)
-  } else {
-    prove first + second == second
   }
 }
 
@@ -102,12 +85,6 @@ proof fn token_is_added(was: [u8], now: [u8], start: Size, header: Header, bytes
   require is_token(now, start, header, bytes, 0), header.length() == bytes.size
   require was.size == now.size, every i in 0..start { now[i] == was[i] }
   claim adds_token(was, now, start, start + header.token_size(), bytes)
-
-  token = now[start..start + header.token_size()]
-  prove header_at(token, 0) == header
-  prove header.bytes(token) == bytes
-  prove expand(token[header.token_size()..]) == []
-  unfold expand(token)
 }
 
 // The first `written` bytes of `out` are the code of the first `at` of the block.
@@ -128,9 +105,7 @@ proof fn code_grows(
   require adds_token(was, now, start, end, block[from..to])
   claim is_coded(now, end, block, to)
 
-  unfold adds_token(was, now, start, end, block[from..to])
   codes_join(now[..start], now[start..end], block[..from], block[from..to])
-  prove now[..start] + now[start..end] == now[..end]
 }
 
 spec fn is_run(block: [u8], start: Int, end: Int) -> Bool {
@@ -187,9 +162,8 @@ proof fn edges_stay(block: [u8], was: [u16], now: [u16], count: Int, from: Int, 
   require now.size == was.size, every i in 0..min(count, was.size) { now[i] == was[i] }
   claim are_edges(block, now, count, to)
 
-  unfold are_edges(block, was, count, from)
-  unfold are_edges(block, now, count, to)
   prove every at in from..to + 1 { is_inside(block, at - 1) == is_inside(block, from - 1) }
+
   if count % 2 == 1 {
     prove every at in from..to + 1 { block[at] == block[from] }
   }
@@ -200,11 +174,6 @@ proof fn edge_is_added(block: [u8], edges: [u16], count: Size, at: Size) {
   require is_inside(block, at) != is_inside(block, at - 1)
   require count < edges.size, edges[count] == at % max_block_size
   claim are_edges(block, edges, count + 1, at + 1)
-
-  unfold are_edges(block, edges, count, at)
-  unfold are_edges(block, edges, count + 1, at + 1)
-  prove edges[count] == at
-  cases count % 2
 }
 
 // The mask has a bit for each edge in the lanes at `position`, from the lane `from` on.
@@ -259,16 +228,9 @@ proof fn first_edge_is_listed(
   }
 
   unfold is_listing(block, was, listed, count, position, from, mask)
-  if mask == 0 {
-    edges_stay(block, was, now, listed, position + from, position + from)
-  } else {
+  if mask == 0 {} else {
     prove lane == masks.first_set_bit(mask)
     one_bit_is_cleared(mask)
-    prove every at in position + from..position + lane {
-      is_inside(block, at) == is_inside(block, at - 1)
-    } by {
-      prove not has_bit(mask, at - position)
-    }
 
     edges_stay(block, was, now, listed, position + from, position + lane)
     edge_is_added(block, now, listed, position + lane)
@@ -291,13 +253,6 @@ proof fn listing_ends(
 ) {
   require is_listing(block, edges, listed, count, position, from, 0)
   claim are_edges(block, edges, count, position + lanes)
-
-  unfold is_listing(block, edges, listed, count, position, from, 0)
-  prove every at in position + from..position + lanes {
-    is_inside(block, at) == is_inside(block, at - 1)
-  } by {
-    prove not has_bit(0, at - position)
-  }
 
   edges_stay(block, edges, edges, listed, position + from, position + lanes)
 }
@@ -323,17 +278,4 @@ proof fn changes_are_edges(
   claim marks_edges(inside ^ shift_in(inside, previous_inside, 1), block, at, 0)
   claim is_carry(block, at + lanes, pairs, inside)
   claim if pairs == u64.max_value() { is_inside(block, at + lanes - 1) }
-
-  prove every k in 0..lanes {
-    has_bit(inside, k)
-      == (has_bit(pairs, k)
-        and has_bit(shift_in(pairs, previous_pairs, 1), k)
-        and has_bit(shift_in(pairs, previous_pairs, 2), k))
-  } by bits
-
-  prove every k in 0..lanes { has_bit(inside, k) == is_inside(block, at + k) }
-  shifted = shift_in(inside, previous_inside, 1)
-  prove every k in 0..lanes {
-    has_bit(inside ^ shifted, k) == (has_bit(inside, k) != has_bit(shifted, k))
-  } by bits
 }
