@@ -30,10 +30,12 @@ pub type BlockMap {
   line_bits: Width,
   slots_with_line: Size,
 
+  // For claims: what it was made for, each block's location, and each entry as a number.
   pub readonly largest: ProofOnly<Location>,
   pub readonly locations: ProofOnly<List<Location?>>,
   entries: ProofOnly<List<u64>>,
 }
+  // The fields are wide enough for `largest`, and the words hold the locations.
   claim @locations.size == @block_count, @entries.size == @block_count
   claim @size_bits + @slot_bits <= @entry_bits
   claim @block_count <= 1 << 32,

@@ -19,6 +19,8 @@ pub type MaxTree {
   nodes: List<u16>,
   level_starts: List<Size>,
   pub readonly greatest: u16 = 0,
+
+  // The list itself, for claims.
   pub readonly numbers: ProofOnly<List<u16>>,
 }
   claim @numbers.size == @size, @size <= 1 << 32

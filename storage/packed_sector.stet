@@ -146,6 +146,8 @@ pub fn OpenSector.compact(edit self, edit disk: Disk, live: [Fragment], edit map
   }
 
   (@largest_fragment, @slot_count, @fragments_end) = (0, 0, 0)
+
+  // The layout without the fragments that are still to move. Each pass appends one to it.
   spec var placed = first.without(@number)
   for done, Fragment { block, start, size } in live {
     invariant is_compacting(self, live, done, first, placed), @filled() == total_cost(live[..done])

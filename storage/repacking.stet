@@ -3,17 +3,6 @@
 
 part of store
 
-// At most one sector that's in use is less than half live, going by the map.
-pub spec fn Store.is_repacked(self) -> Bool {
-  every second in 0..@ledger.live.size {
-    every first in 0..second { not (@is_mostly_dead(first) and @is_mostly_dead(second)) }
-  }
-}
-
-spec fn Store.is_mostly_dead(self, sector: Int) -> Bool {
-  0 < 2 * load(@map.homes(), sector, @disk.sector_size) < @disk.sector_size
-}
-
 // Frees up to `limit` sectors that are more than half dead or unused, and returns how many.
 pub fn Store.repack(edit self, limit: Size) -> Size {
   proved require @is_valid()
@@ -67,9 +56,9 @@ fn Store.make_room(edit self, request: Request) -> Bool {
 // room for the request. Returns whether it got that far.
 fn Store.drain(edit self, source: Size, request: Request? = none) -> Bool {
   proved require @is_valid(), @ledger.is_in_use(source), @layout().is_packed(source)
+  proved require request is none or request is some(waiting) and waiting.block < @map.block_count
   claim never panics except [add_one]
   claim @keeps_all(old self)
-  proved require request is none or request is some(waiting) and waiting.block < @map.block_count
   claim if result and request is some(waiting) { @can_fit(waiting) }
   claim @is_valid(), @has_shape_of(old self)
   claim @ledger.free_count() == (old self).ledger.free_count() + Int(not @ledger.is_in_use(source))
@@ -86,14 +75,15 @@ fn Store.drain(edit self, source: Size, request: Request? = none) -> Bool {
   is_done
 }
 
+// Does the work of `drain`, while the disk holds the source.
 fn Store.move_out(edit self, source: Size, request: Request?) -> Bool {
   proved require @is_sound(),
     @ledger.is_in_use(source),
     @disk.held == source,
     @layout().is_packed(source)
+  proved require request is none or request is some(waiting) and waiting.block < @map.block_count
   claim never panics except [add_one]
   claim @keeps_all(old self)
-  proved require request is none or request is some(waiting) and waiting.block < @map.block_count
   claim @is_sound(), @has_shape_of(old self)
   claim @ledger.free_count() == (old self).ledger.free_count() + Int(not @ledger.is_in_use(source))
   claim if request is none { result == not @ledger.is_in_use(source) }
@@ -193,15 +183,4 @@ fn Store.open_for_move(edit self, cost: Size, source: Size) -> Size? {
   if best_fit(@open, @ledger, cost, skipped: source) is some(index) { return index }
   sector = try @ledger.roomiest_except(source)
   if cost <= @ledger.room(sector) { @reopen(sector) } else { none }
-}
-
-spec fn Store.others_have_less_room(self, source: Size, bytes: Int) -> Bool {
-  every other in 0..@ledger.live.size { other == source or @ledger.room_in(other) < bytes }
-}
-
-// The source has no blocks but these.
-spec fn Store.is_emptied_by(self, fragments: [Fragment], source: Size) -> Bool {
-  every block, home in @map.homes() {
-    if is_in(home, source) { has_block(fragments, block) }
-  }
 }

@@ -283,7 +283,7 @@ inline fn find_runs(block: [u8], edit edges: [u16]) -> Size {
 }
 
 // Writes the position of each of a mask's bits, given that of its first. It writes a fixed number
-// at once, and the next call overwrites any that aren't real.
+// at once, and the next call overwrites any that aren't real. Only the proof uses `block`.
 inline fn put_edges(
   edit edges: [u16],
   count: Size,

@@ -3,17 +3,14 @@
 // Bytes of a sector's size get a sector to themselves. Anything smaller is a fragment, and is
 // packed with others into one of a few open sectors, which count as written when they're closed.
 
-part repacking, proofs/accounts, proofs/contents, proofs/open_sectors
+part repacking, terms, proofs/accounts, proofs/contents, proofs/open_sectors
 
 import ./block_map { BlockMap, Home, Location }
 import ./cache
 import ./disk { Disk, Place, add_one, is_overwritten }
 import ./ledger { Ledger }
 import ./packed_sector {
-  Fragment, Layout, OpenSector, appending_harms_nothing, are_live, can_map, total_cost,
-  empty_sector_is_described, filling_harms_nothing, fragment_is_inside, has_block, layout_of,
-  layout_stays_valid, live_are_stored, load_from, no_whole_is_packed, share_from, are_at_home,
-  fragment_start, list_live, slot_offset, slot_size,
+  Fragment, Layout, OpenSector, fragment_start, list_live, slot_offset, slot_size,
 }
 
 pub type Store {
@@ -30,93 +27,6 @@ pub type Store {
 
 // A block that's about to be written, and the room that its new bytes need.
 data Request { block: Size, cost: Size }
-
-// The helpers break this halfway through a change, so it can't be a claim on the type.
-pub spec fn Store.is_valid(self) -> Bool { @is_sound() and @disk.held is none }
-
-// The bytes on the disk that a block's entry in the map points to, which are empty if it has none.
-pub spec fn Store.stored(self, block: Int) -> [u8] { @layout().stored(block) }
-
-pub spec fn Store.keeps_all_but(self, block: Int, was: Store) -> Bool {
-  @layout().keeps_all_but(block, was.layout())
-}
-
-pub spec fn Store.keeps_all(self, was: Store) -> Bool { @layout().keeps_all(was.layout()) }
-
-// Bytes are stored whole, or as a fragment that takes less than a sector with its slot.
-pub spec fn is_storable(size: Int, sector_size: Int) -> Bool {
-  size > 0 and (size == sector_size or size + slot_size < sector_size)
-}
-
-pub spec fn cost_of(size: Int, sector_size: Int) -> Int {
-  if size == sector_size { size } else { size + slot_size }
-}
-
-pub spec fn home_cost(home: Home?, sector_size: Int) -> Int {
-  if home is some(at) { cost_of(at.size, sector_size) } else { 0 }
-}
-
-spec fn is_in(home: Home?, sector: Int) -> Bool { home is some(at) and at.sector == sector }
-
-// These go by the map alone, and not by the ledger.
-pub spec fn Store.cost_of_block(self, block: Int) -> Int {
-  home_cost(@map.homes().get(block) else none, @disk.sector_size)
-}
-
-pub spec fn Store.used_bytes(self) -> Int {
-  @map.homes().sum(home => home_cost(home, @disk.sector_size))
-}
-
-spec fn Store.is_empty(self, sector: Int) -> Bool {
-  @map.homes().all(home => not is_in(home, sector))
-}
-
-pub spec fn Store.empty_sectors(self) -> Int {
-  range_list(0, @ledger.live.size).count(sector => @is_empty(sector))
-}
-
-pub spec fn Store.open_count(self) -> Int {
-  range_list(0, @ledger.live.size).count(sector => @disk.is_open(sector))
-}
-
-// Whether a block has gone to the tightest of the open sectors that had room for it. If room had to
-// be made first, none had, and then no sector that's open now would have been tighter.
-pub spec fn Store.is_best_fit(self, was: Store, block: Size) -> Bool {
-  some(some(Home { sector, size })) = @map.homes().get(block) else return true
-  cost = cost_of(size, @disk.sector_size)
-  @is_tightest(sector, cost) and every other in 0..was.ledger.live.size {
-    if was.competes(other, block, cost) {
-      was.competes(sector, block, cost)
-        and was.room_for(block, sector) <= was.room_for(block, other)
-    }
-  }
-}
-
-spec fn Store.is_tightest(self, sector: Int, cost: Int) -> Bool {
-  every other in 0..@ledger.live.size {
-    if other != sector and @disk.is_open(other) and cost <= @ledger.room_in(other) {
-      @ledger.room_in(sector) + cost <= @ledger.room_in(other)
-    }
-  }
-}
-
-// A sector that has only the block's old bytes doesn't compete, since the write frees it.
-spec fn Store.competes(self, sector: Int, block: Size, cost: Int) -> Bool {
-  @disk.is_open(sector) and cost <= @room_for(block, sector) < @disk.sector_size
-}
-
-// A sector's room, with what the block's old bytes would give up.
-spec fn Store.room_for(self, block: Size, sector: Int) -> Int {
-  @ledger.room_in(sector) + share(@map.homes().get(block) else none, sector, @disk.sector_size)
-}
-
-// What no call changes.
-pub spec fn Store.has_shape_of(self, was: Store) -> Bool {
-  @map.block_count == was.map.block_count
-    and @ledger.live.size == was.ledger.live.size
-    and @disk.sector_size == was.disk.sector_size
-    and @max_open == was.max_open
-}
 
 pub fn Store.new(
   block_count: Size,
@@ -275,14 +185,7 @@ fn Store.release(edit self, sector: Size, size: Size) -> Bool {
 
   proof @open_is_tracked()
   is_freed = @ledger.refund(sector, @cost(size))
-  proof refunding_pays_the_debt(
-    @map.homes(),
-    old @ledger.live,
-    @ledger.live,
-    @disk.sector_size,
-    sector,
-    cost,
-  )
+  proof refunding_pays_the_debt(@map.homes(), old @ledger, @ledger, sector, cost)
   if is_freed and @find_open(sector) is some(index) {
     @open.swap_remove(index)
     @disk.abandon(sector)
@@ -301,13 +204,6 @@ fn Store.has_room(self, request: Request) -> Bool {
   proof @block_is_charged(block)
   if @ledger.free_sectors() > 0 or cost <= @ledger.most_room() { return true }
   @map.get(block) is some(own) and cost <= @ledger.room(own.sector) + @cost(own.size)
-}
-
-spec fn Store.can_fit(self, request: Request) -> Bool {
-  @ledger.has_room(request.cost)
-    or request.cost == 0
-    or (@map.homes().get(request.block) is some(some(own))
-      and request.cost <= @ledger.room_in(own.sector) + cost_of(own.size, @disk.sector_size))
 }
 
 fn Store.put_whole(edit self, block: Size, bytes: [u8]) {
@@ -346,14 +242,7 @@ fn Store.allocate(edit self, cost: Size) -> Size? {
 
   sector = try @ledger.allocate(cost)
   proof { (old self).free_sector_is_empty(sector) }
-  proof charging_makes_a_debt(
-    @map.homes(),
-    old @ledger.live,
-    @ledger.live,
-    @disk.sector_size,
-    sector,
-    cost,
-  )
+  proof charging_makes_a_debt(@map.homes(), old @ledger, @ledger, sector, cost)
   sector
 }
 
@@ -415,14 +304,7 @@ fn Store.append(edit self, index: Size, block: Size, size: Size) -> Place {
   number = @open[index].number
   if not @open[index].can_append(@disk.sector_size, size) { @compact(index) }
   @ledger.charge(number, @cost(size))
-  proof charging_makes_a_debt(
-    @map.homes(),
-    old @ledger.live,
-    @ledger.live,
-    @disk.sector_size,
-    number,
-    size + slot_size,
-  )
+  proof charging_makes_a_debt(@map.homes(), old @ledger, @ledger, number, size + slot_size)
   @add_slot(index, block, size)
 }
 

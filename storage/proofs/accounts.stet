@@ -5,10 +5,12 @@ part of store
 // This holds between the steps of a call too, when a sector may be held.
 spec fn Store.is_sound(self) -> Bool { @is_sound_but_for(0, 0) }
 
+// The same, with a debt as in `is_accounted`.
 spec fn Store.is_sound_but_for(self, debtor: Int, debt: Int) -> Bool {
   @is_consistent(debtor, debt) and every sector in @open { sector.describes(@layout()) }
 }
 
+// All that but the open sectors' own records, one of which is wrong while its sector is reopened.
 spec fn Store.is_consistent(self, debtor: Int, debt: Int) -> Bool {
   @ledger.sector_size == @disk.sector_size
     and 0 < @disk.sector_size <= 1 << 16
@@ -82,32 +84,21 @@ proof fn home_is_charged(
   if homes[block] is some(home) { load_has_each_share(homes, block, home.sector, sector_size) }
 }
 
-proof fn charging_makes_a_debt(
-  homes: [Home?],
-  live: [Size],
-  now: [Size],
-  sector_size: Int,
-  sector: Size,
-  cost: Size,
-) {
-  require is_accounted(homes, live, sector_size, 0, 0), sector < live.size, now.size == live.size
-  require now == live.with_item_at(sector, now[sector]), now[sector] == live[sector] + cost
-  claim is_accounted(homes, now, sector_size, sector, cost)
+proof fn charging_makes_a_debt(homes: [Home?], was: Ledger, now: Ledger, sector: Size, cost: Size) {
+  require is_accounted(homes, was.live, was.sector_size, 0, 0), now.is_charged(was, sector, cost)
+  claim is_accounted(homes, now.live, now.sector_size, sector, cost)
 }
 
 proof fn refunding_pays_the_debt(
   homes: [Home?],
-  live: [Size],
-  now: [Size],
-  sector_size: Int,
+  was: Ledger,
+  now: Ledger,
   sector: Size,
   cost: Size,
 ) {
-  require is_accounted(homes, live, sector_size, sector, cost),
-    sector < live.size,
-    now.size == live.size
-  require now == live.with_item_at(sector, now[sector]), now[sector] == live[sector] - cost
-  claim is_accounted(homes, now, sector_size, 0, 0)
+  require is_accounted(homes, was.live, was.sector_size, sector, cost),
+    now.is_charged(was, sector, -cost)
+  claim is_accounted(homes, now.live, now.sector_size, 0, 0)
 }
 
 // A block takes up the debt in its new home, and leaves one in its old home.

@@ -2,6 +2,12 @@
 
 part of store
 
+import ../packed_sector {
+  appending_harms_nothing, are_at_home, are_live, can_map, empty_sector_is_described,
+  filling_harms_nothing, fragment_is_inside, has_block, layout_of, layout_stays_valid,
+  live_are_stored, load_from, no_whole_is_packed, share_from, total_cost,
+}
+
 spec fn Store.layout(self) -> Layout { layout_of(@disk, @map) }
 
 // The ledger never offers a whole block's sector as one to drain, since it has no slots to read.
@@ -26,7 +32,7 @@ proof fn Store.free_sector_is_empty(self, sector: Size) {
   }
 }
 
-// A sector that's in use has a block, which would leave no room if it were whole.
+// A sector that's in use has a block, which isn't whole if there's room or a fragment on record.
 proof fn Store.sector_is_packed(self, sector: Size) {
   require @is_sound(),
     @ledger.is_in_use(sector),
