@@ -41,7 +41,7 @@ pub type BlockMap {
   claim @block_count <= 1 << 32,
     @block_count * @entry_bits + 64 <= 64 * @words.size,
     @entry_bits > 0
-  claim 0 < @line_bits <= 10,
+  claim 0 < @line_bits <= 11,
     @slots_with_line <= 1 << 16,
     @slot_bits <= 16,
     @size_bits <= 17,
@@ -62,7 +62,7 @@ pub fn BlockMap.new(block_count: Size, largest: Location) -> BlockMap {
   proved require block_count <= 1 << 32,
     largest.sector < 1 << 32,
     largest.slot < 1 << 14,
-    0 < largest.size <= 1 << 16
+    0 < largest.size < 1 << 17
   claim result.block_count == block_count, result.largest == largest
   claim every location in result.locations { location is none }
 
@@ -135,7 +135,7 @@ pub inline fn BlockMap.get(self, block: Size) -> Location? {
 pub inline fn BlockMap.rough_offset(self, block: Size) -> Size? {
   proved require block < @block_count
   claim never panics
-  claim if result is some(offset) { offset < 1 << 16 }
+  claim if result is some(offset) { offset < 1 << 17 }
 
   field = @slot_field(@entry(block))
   if field >> @line_bits >= @slots_with_line { return none }

@@ -124,8 +124,8 @@ pub fn Disk.buffered(self, sector: Size) -> [u8] {
 }
 
 pub inline fn Disk.write_at(edit self, place: Place, bytes: [u8]) {
+  require place.offset + bytes.size <= @sector_size
   proved require @is_open(place.sector), place.sector < @sectors().size
-  proved require place.offset + bytes.size <= @sector_size
 
   @overwrite(place, bytes)
 }

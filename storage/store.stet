@@ -121,6 +121,7 @@ pub fn Store.put(edit self, block: Size, bytes: [u8]) -> Bool {
     @put_whole(block, bytes)
   } else {
     place = @place_fragment(block, bytes.size)
+    prove place.offset + bytes.size <= @disk.sector_size
     spec placed = self
     @disk.write_at(place, bytes)
     proof @is_filled_safely(placed, block, place, bytes, 0, 0)
