@@ -118,6 +118,20 @@ test "a code that's cut off, or is for another size, is refused" {
     and not decode_all([0x89, 0x80, 0x80, 0, 'a'], edit block)
 }
 
+test "so is one that ends in the middle of a block, though the right tokens follow it" {
+  block = concat(["ab-----cd=====", without_runs(300)])
+  code = plain_encode(block)
+  var decoded = List.filled(block.size, u8(0))
+  for size in 0..code.size { expect not decode(code, size, edit decoded) }
+  expect decode(code, code.size, edit decoded) and decoded == block
+}
+
+test "the round trip that's proved is made with a code that fits" {
+  block = concat(["ab", " ".repeat(200), "cd"])
+  var code = List.filled(block.size, u8(0)), edges = new_edges(block.size), decoded = copy code
+  expect reads_back(block, edit code, edit edges, edit decoded, ' ') and decoded == block
+}
+
 test "a damaged code is decoded or refused as the plain version does it" (seed: u32) {
   var rng = random.new(seed), block = List<u8>()
   for _ in 0..rng.below(12) {

@@ -86,6 +86,13 @@ fn Pair.repack(edit self) {
   expect (in_use - 1) * @volume.options.block_size <= 2 * space.used_bytes
 }
 
+// A repack that stops early has to stop at the same sector, and leave the rest for later.
+fn Pair.repack_some(edit self, limit: Size) {
+  before = @volume.space().free_sectors
+  freed = @volume.repack(limit)
+  expect freed == @plain.repack(limit) and @volume.space().free_sectors == before + freed
+}
+
 fn Pair.expect_agreement(edit self) {
   for block, contents in @blocks {
     (reads, writes) = (@volume.sector_reads(), @volume.sector_writes())
@@ -131,7 +138,7 @@ type Few = Int where 1 <= it <= 5
 type Block = Int where 0 <= it < 12
 type Percent = Int where 0 <= it <= 100
 type SmallSize = Int where 1 <= it <= 200
-type Step = write(Block, Percent) | discard(Block) | repack
+type Step = write(Block, Percent) | discard(Block) | repack | repack_some(Few)
 
 test "any steps agree with the list" (
   sector_count: Few,
@@ -148,6 +155,7 @@ test "any steps agree with the list" (
       }
       :discard(block) => pair.discard(block)
       :repack => pair.repack()
+      :repack_some(count) => pair.repack_some(count - 1)
     }
 
     pair.expect_agreement()
@@ -188,6 +196,7 @@ test "and one on a disk of many sectors" (seed: u32) {
     match rng.below(50) {
       0 | 1 => pair.discard(block)
       2 => pair.repack()
+      10 => pair.repack_some(rng.below(3))
       3..=9 => pair.write(block, padded_text(edit rng, 64, 8 * rng.below(9)))
       else => pair.write(block, padded_text(edit rng, 64, 8 * rng.below(4)))
     }
