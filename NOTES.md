@@ -3,7 +3,7 @@
 ## Open questions
 - **Should the coder also shrink repeated phrases?** SPEC.md speaks of "repeated text", but asks for "a simple run coder". It codes runs of one byte, so padding, indents and ruled lines shrink, and a sentence that appears twice doesn't.
 - **Should a volume outlive its program?** SPEC.md has a simulated disk, and says nothing of restarts or disk faults. So the disk and the map are in memory, the disk never fails, and a volume can't be saved or reopened.
-- **Must the simulated disk copy whole sectors?** SPEC.md only counts sector reads. So the disk lends a sector's bytes where they lie, and counts the reads and writes that a volume with a buffer for each open sector would make. A real disk would need those buffers.
+- **Must the simulated disk copy whole sectors?** SPEC.md only counts sector reads. So the disk lends a sector's bytes where they lie, and counts the reads and writes that a volume with a buffer for each open sector, and one for the sector that it's draining, would make. A real disk would need those buffers.
 
 ## Rules that must always hold
 1. I read back exactly what I last wrote to a block, whatever has been overwritten or repacked since.

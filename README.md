@@ -54,16 +54,25 @@ Build a benchmark with `stet build FILE -o tmp/bench`, and run that. These times
 - **bench/odd_loads.stet** times loads of other kinds, such as tiny volumes, noise and an overfull disk.
 
 ## What's proved
-- A read adds at most one to `sector_reads()`, and is refused only for a wrong block number or buffer size. That every read of a closed sector is counted is only tested.
-- A write with a wrong block number or size fails and changes nothing. No other write is refused while `free_sectors` is above 0.
-- The search of the open sectors finds one whenever one has enough room, and picks the tightest. That a write uses its answer, and that the room on record is right, are only tested.
-- No bytes can make the run decoder panic.
+These hold for all options, contents and orders of calls, and are proved of the tuned code that ships. The claims are on the calls in volmap.stet, and their reasons are in storage/proofs/.
 
-Apart from the last, these are about calls that return. The volume's other indexes and sums are checked at run time, where only a bug in the package could trip them.
+- **A block reads back as it was last written,** or as zeros if it's new or discarded. Reading, repacking and writing other blocks don't change it. That includes decoding undoing coding, whatever was in the buffer and whatever padding a read guessed.
+- **A write that fails leaves every block as it was.** With a wrong block number or size, it changes nothing at all.
+- **A read looks at one closed sector at most.** The disk counts each such look, and a read adds at most one to the count. Code that takes a sector's bytes in any other way has to prove that the sector is open, or is the one being drained. A read opens no sector, and at most `open_sectors` are ever open.
+- **A block that doesn't shrink is stored as it is.** Each block either takes less than a sector with its slot, or has its own bytes in one sector.
+- **`space()` is true.** `used_bytes` is what the blocks in the map and their slots add up to, `free_bytes` is the rest of the disk, and `free_sectors` is the number that have no block.
+- **A valid write is refused only with `NoRoom`,** when no sector is free and its `needed_bytes` are more than the block takes now. A write uses up at most one free sector, and zeros always fit.
+- **A written fragment goes to the open sector that it fits most tightly,** counting the room that its old contents give up. A sector that held nothing else is freed, and doesn't compete.
+- **Repacking adds exactly as many free sectors as it returns.** Unless it stops at its limit, it leaves at most one sector in use that's less than half live.
+- **Making a volume, reading, writing, discarding and repacking always end, and never panic,** unless the count of sector reads or writes passes 2^56. A read is refused only for a wrong block number or buffer size. No bytes can make the run decoder panic.
+
+The proofs don't cover running out of memory, or speed. They take storage/disk.stet as the whole of the disk, so a new method there that lent bytes without counting them or asking for that proof wouldn't be noticed. A prefetch is a hint to the processor that returns nothing, and isn't counted as a look.
 
 ## What's only tested
-- Blocks read back as they were written, through overwrites, refused writes and repacking, and `space()` is exact. Generated steps compare a volume with a plain list of blocks, and its accounts with its map.
-- An overwrite that doesn't grow succeeds, and a block that doesn't shrink is stored as it is.
-- A full repack leaves at most one sector in use that's less than half live, and never fewer free ones.
-- A plain version of the store predicts every refusal, the number of free sectors, and the counts of sector reads and writes.
-- The coder and the decoder agree with plain versions, even on damaged codes, and decoding undoes coding.
+- **How much a block shrinks.** The code is proved to stand for the block, but not to have every run in it. That it's the one described above, and so what `needed_bytes` is, is compared with a plain coder.
+- **How hard a write tries.** When no sector is free, a plain version of the store predicts which writes that grow are refused.
+- **Which sectors are used and kept open.** The same plain version predicts the number of free sectors, through best fit for the fragments that are moved, and the exact counts of sector reads and writes.
+- **Damaged codes,** which a volume never has, are decoded or refused as a plain decoder does it.
+- **The map's size.**
+
+The tests also run volumes beside a plain list of blocks, and test/bench.stet checks every block of a full-sized one.
