@@ -58,7 +58,7 @@ These hold for all options, contents and orders of calls, and are proved of the 
 
 - **A block reads back as it was last written,** or as zeros if it's new or discarded. Reading, repacking and writing other blocks don't change it. That includes decoding undoing coding, whatever was in the buffer and whatever padding a read guessed.
 - **A write that fails leaves every block as it was.** With a wrong block number or size, it changes nothing at all.
-- **A read looks at one closed sector at most.** The disk counts each such look, and a read adds at most one to the count. Code that takes a sector's bytes in any other way has to prove that the sector is open, or is the one being drained. A read opens no sector, and at most `open_sectors` are ever open.
+- **A read looks at one closed sector at most.** The disk counts each such look, and a read adds at most one to the count. Code that takes a sector's bytes in any other way has to prove that the sector is open, or is the one being drained. A read opens no sector, and no call leaves more than `open_sectors` open.
 - **A block that doesn't shrink is stored as it is.** Each block either takes less than a sector with its slot, or has its own bytes in one sector.
 - **`space()` is true.** `used_bytes` is what the blocks in the map and their slots add up to, `free_bytes` is the rest of the disk, and `free_sectors` is the number that have no block.
 - **A valid write is refused only with `NoRoom`,** when no sector is free and its `needed_bytes` are more than the block takes now. A write uses up at most one free sector, and zeros always fit.

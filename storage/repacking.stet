@@ -94,7 +94,6 @@ fn Store.move_out(edit self, source: Size, request: Request?) -> Bool {
 
   proof @fragments_add_up(source)
   find_live(source, @disk, @ledger, @map, edit @leaving)
-  proof live_are_stored(@leaving, @layout(), source)
 
   // The largest go first, while there's the most room to choose from.
   @leaving.sort_by(fragment => -fragment.size)

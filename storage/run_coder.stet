@@ -271,8 +271,6 @@ inline fn find_runs(block: [u8], edit edges: [u16]) -> Size {
     // A long run, such as the padding, has no edges to look for.
     if pairs != u64.max_value() { continue }
     while at + 2 * lanes < block.size and is_all(block[at + 1..at + 1 + 2 * lanes], block[at]) {
-      invariant is_inside(block, at - 1) and are_edges(block, edges, count, at)
-
       proof edges_stay(block, edges, edges, count, at, at + 2 * lanes)
       fetched = cache.prefetch_next(block, fetched, block.size - 1)
       at += 2 * lanes

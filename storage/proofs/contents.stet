@@ -4,8 +4,8 @@ part of store
 
 import ../packed_sector {
   appending_harms_nothing, are_at_home, are_live, can_map, empty_sector_is_described,
-  filling_harms_nothing, fragment_is_inside, has_block, layout_of, layout_stays_valid,
-  live_are_stored, load_from, no_whole_is_packed, share_from, total_cost,
+  filling_harms_nothing, fragment_is_inside, has_block, layout_of, layout_stays_valid, load_from,
+  no_whole_is_packed, share_from, total_cost,
 }
 
 spec fn Store.layout(self) -> Layout { layout_of(@disk, @map) }

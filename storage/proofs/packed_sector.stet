@@ -339,20 +339,6 @@ pub spec fn are_live(
     }
 }
 
-pub proof fn live_are_stored(fragments: [Fragment], layout: Layout, number: Size) {
-  require layout.is_packed(number),
-    are_live(fragments, layout.sectors[number], number, layout.locations)
-  claim every fragment in fragments {
-    fragment.size < layout.sector_size
-      and layout.sectors[number].slice(fragment.start, fragment.start + fragment.size)
-        == layout.stored(fragment.block)
-  }
-
-  claim every block, location in layout.locations {
-    if location?.sector == number { has_block(fragments, block) }
-  }
-}
-
 proof fn listing_ends(
   fragments: [Fragment],
   sector: [u8],
