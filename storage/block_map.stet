@@ -115,7 +115,7 @@ pub spec fn home_of(location: Location?) -> Home? {
 pub fn BlockMap.memory_bytes(self) -> Size { 8 * @words.size }
 
 pub inline fn BlockMap.get(self, block: Size) -> Location? {
-  require block < @block_count
+  proved require block < @block_count
   claim never panics
   claim result == @locations[block]
 
@@ -182,7 +182,7 @@ pub fn BlockMap.set(edit self, block: Size, location: Location, offset: Size = 0
 pub fn BlockMap.prefetch(self, block: Size) { @words.prefetch(block * @entry_bits / 64) }
 
 pub fn BlockMap.clear(edit self, block: Size) {
-  require block < @block_count
+  proved require block < @block_count
   claim never panics
   claim @locations == (old @locations).with_item_at(block, none)
   claim @homes() == (old self).homes().with_item_at(block, none)
@@ -198,7 +198,7 @@ inline fn BlockMap.slot_field(self, entry: u64) -> Size {
 inline fn BlockMap.line_values(self) -> Size { (@slots_with_line << @line_bits) - @slots_with_line }
 
 inline fn BlockMap.entry(self, block: Size) -> u64 {
-  require block < @block_count
+  proved require block < @block_count
   claim never panics
   claim result == @entries[block], result >> @entry_bits == 0
 

@@ -130,7 +130,7 @@ pub inline fn Disk.write_at(edit self, place: Place, bytes: [u8]) {
   @overwrite(place, bytes)
 }
 
-pub fn Disk.copy_between(edit self, from: Place, to: Place, size: Size) {
+pub inline fn Disk.copy_between(edit self, from: Place, to: Place, size: Size) {
   require from.offset + size <= @sector_size, to.offset + size <= @sector_size
   proved require @is_buffered(from.sector), @is_open(to.sector)
   proved require from.sector < @sectors().size, to.sector < @sectors().size

@@ -103,14 +103,18 @@ pub fn Ledger.free_sectors(self) -> Size {
 
 // These two are only for a sector that's in use.
 pub fn Ledger.room(self, sector: Size) -> Size {
-  require sector < @sector_count
+  proved require sector < @sector_count
   claim never panics
   claim result == @room_in(sector)
 
   @rooms.get(sector)
 }
 
-pub fn Ledger.live_bytes(self, sector: Size) -> Size { @sector_size - @room(sector) }
+pub fn Ledger.live_bytes(self, sector: Size) -> Size {
+  proved require sector < @sector_count
+
+  @sector_size - @room(sector)
+}
 
 pub fn Ledger.prefetch(self, sector: Size) {
   @rooms.prefetch(sector)
@@ -137,6 +141,7 @@ pub fn Ledger.roomiest(self) -> Size? {
 }
 
 pub fn Ledger.roomiest_except(self, sector: Size) -> Size? {
+  proved require sector < @live.size
   claim @is_roomiest(result, sector)
 
   @rooms.find_max_except(sector)
@@ -187,8 +192,7 @@ pub fn Ledger.allocate(edit self, bytes: Size) -> Size? {
 }
 
 pub fn Ledger.charge(edit self, sector: Size, bytes: Size) {
-  require sector < @sector_count, bytes <= @room(sector)
-  proved require @is_in_use(sector)
+  proved require @is_in_use(sector), bytes <= @room_in(sector)
   claim never panics
   claim @is_charged(old self, sector, bytes), @free_count() == (old self).free_count()
 
@@ -200,8 +204,7 @@ pub fn Ledger.charge(edit self, sector: Size, bytes: Size) {
 
 // Records that some bytes are dead, and returns whether that has freed their sector.
 pub fn Ledger.refund(edit self, sector: Size, bytes: Size) -> Bool {
-  require sector < @sector_count, bytes <= @live_bytes(sector)
-  proved require @is_in_use(sector)
+  proved require @is_in_use(sector), bytes <= @live[sector]
   claim never panics
   claim @is_charged(old self, sector, -bytes), result == not @is_in_use(sector)
   claim @free_count() == (old self).free_count() + Int(result)

@@ -49,7 +49,7 @@ pub fn MaxTree.new(size: Size) -> MaxTree {
 }
 
 pub fn MaxTree.get(self, index: Size) -> u16 {
-  require index < @size
+  proved require index < @size
   claim never panics
   claim result == @numbers[index]
 
@@ -59,7 +59,7 @@ pub fn MaxTree.get(self, index: Size) -> u16 {
 pub fn MaxTree.prefetch(self, index: Size) { @nodes.prefetch(@leaf_of(index)) }
 
 pub simd fn MaxTree.set(edit self, index: Size, value: u16) {
-  require index < @size
+  proved require index < @size
   claim never panics
   claim @numbers == (old @numbers).with_item_at(index, value)
 
@@ -87,7 +87,7 @@ pub simd fn MaxTree.set(edit self, index: Size, value: u16) {
 
 // Adds to a number. That's faster than `set`, since it needn't look at any others.
 pub fn MaxTree.increase(edit self, index: Size, amount: u16) {
-  require index < @size
+  proved require index < @size
   proved require @numbers[index] + amount <= u16.max_value()
   claim never panics
   claim @numbers[index] == (old @numbers)[index] + amount
@@ -125,7 +125,7 @@ pub simd fn MaxTree.find_max(self) -> Size? {
 
 // The same, as if the number at `skipped` were 0. Of equal ones, it prefers those that are near it.
 pub simd fn MaxTree.find_max_except(self, skipped: Size) -> Size? {
-  require skipped < @size
+  proved require skipped < @size
   claim never panics
   claim if result is some(index) {
     index < @numbers.size and index != skipped and @numbers[index] > 0

@@ -99,7 +99,7 @@ pub fn OpenSector.can_append(self, sector_size: Size, size: Size) -> Bool {
 
 // Gives the next slot to a block, and points the map to it. Returns where the caller has to put the
 // fragment.
-pub fn OpenSector.append(
+pub inline fn OpenSector.append(
   edit self,
   edit disk: Disk,
   block: Size,
@@ -121,8 +121,10 @@ pub fn OpenSector.append(
   claim map.homes() == (old map).homes().with_item_at(block, Home { sector: @number, size })
 
   (start, at) = (@fragments_end, slot_offset(disk.sector_size, @slot_count))
-  disk.write_at(Place { sector: @number, offset: at }, u32(block).le_bytes())
-  disk.write_at(Place { sector: @number, offset: at + 4 }, u16(start).le_bytes())
+  var slot = [u8(0); slot_size]
+  slot.store_le32(0, u32(block))
+  slot.store_le16(4, u16(start))
+  disk.write_at(Place { sector: @number, offset: at }, slot)
   map.set(block, Location { sector: @number, slot: @slot_count, size }, start)
   @slot_count += 1
   @fragments_end += size

@@ -90,6 +90,8 @@ pub fn Store.get(edit self, block: Size, visit: fn([u8], Size)) {
 
 // Asks for the memory that replacing a block's bytes will need.
 pub fn Store.prefetch_for_put(self, block: Size) {
+  proved require block < @map.block_count
+
   location = @map.get(block) else return
   @ledger.prefetch(location.sector)
   @prefetch_slot(location.sector, 0)  // The sector may be the next to be reopened.
