@@ -1,5 +1,7 @@
 // How much memory a volume takes, which no claim covers.
 
+import random
+import tasks
 import volmap { Options, Volume }
 
 test "a disk can be larger than memory, while little is on it" {
@@ -8,4 +10,46 @@ test "a disk can be larger than memory, while little is on it" {
   volume.write(7, page)
   expect volume.read(7) == page
   expect volume.space().free_sectors == (1 << 24) - 1
+}
+
+// Returns a number from 1 to 2^bits, with each width about as likely as any other.
+fn up_to_bits(edit rng: random.Rng, bits: Size) -> Size {
+  rng.between(1, 1 << rng.between(0, bits))
+}
+
+// Makes every kind of call, on no more than the first `used` blocks.
+fn churn(edit volume: Volume, used: Size, seed: u32) {
+  var rng = random.new(seed)
+  noise = rng.bytes(volume.options.block_size)
+  for _ in 0..4 {
+    for block in 0..used {
+      var contents = copy noise
+      if rng.below(2) == 0 { contents[rng.below(noise.size)..].fill(' ') }
+      volume.write(block, contents)
+      expect volume.read(block) == contents
+    }
+
+    volume.discard(rng.below(used))
+    _ = volume.repack()
+  }
+}
+
+test "memory follows what's stored, and not the disk's size" (seed: u32) {
+  var rng = random.new(seed)
+  options = Options {
+    block_count: up_to_bits(edit rng, 20),
+    sector_count: up_to_bits(edit rng, 20),
+    block_size: up_to_bits(edit rng, 16),
+    open_sectors: up_to_bits(edit rng, 32),
+  }
+
+  // A block takes at most a sector, and a list that grows may have room for as much again.
+  used = min(rng.between(1, 50), min(options.block_count, options.sector_count))
+  stored = 2 * used * options.block_size
+  records = 8 * options.block_count + 9 * options.sector_count
+  scratch = 8 * options.block_size + (64 << 10)
+  tasks.isolated(limits: tasks.Limits { memory: stored + records + scratch }, () => {
+    var volume = Volume.new(options)
+    churn(edit volume, used, seed)
+  })
 }
