@@ -29,7 +29,7 @@ fn main() {
 | `space()` | Returns `used_bytes`, `free_bytes` and `free_sectors`. |
 | `sector_reads()`, `sector_writes()`, `map_bytes()` | Say how much the disk has been used, and how large the map is. |
 
-A block number outside the volume fails with `NoSuchBlock`, and contents or a buffer of another size with `WrongSize`. The disk and the map are in memory, and last only as long as the Volume.
+A block number outside the volume fails with `NoSuchBlock`, and contents or a buffer of another size with `WrongSize`. The disk and the map are in memory, and last only as long as the Volume. A new volume asks for its map and up to 9 bytes for each sector. A sector's own bytes take memory from when it's first used, and keep it when it's freed. So a disk can be larger than memory, but the program ends if the sectors that it has used outgrow that.
 
 ## The demo
 `stet run demo/main.stet` posts 1,000 listings, sells most of them, repacks, and then fills the disk.
@@ -49,7 +49,7 @@ A block number outside the volume fails with `NoSuchBlock`, and contents or a bu
 ## Speed
 Build a benchmark with `stet build FILE -o tmp/bench`, and run that. These times are from one core of a shared x86-64 server, and vary by a fifth or more from run to run.
 
-- **bench/ads_site.stet** writes 500,000 listing pages, and then makes 10 million random calls, of which 70% are reads. That took about 8 s on a disk that's 60% full, and 9 s on one that's 90% full. The peak was 978 MB, of which 965 MB is the simulated disk. A sector takes memory from when it's first used.
+- **bench/ads_site.stet** writes 500,000 listing pages, and then makes 10 million random calls, of which 70% are reads. That took about 8 s on a disk that's 60% full, and 9 s on one that's 90% full. The peak was 978 MB, of which 965 MB is the simulated disk.
 - **test/bench.stet** stores 1 GiB of pages that shrink to a fifth. A write took about 0.9 µs and a random read 0.5 µs, and the map had 40 bits for each block. A smaller disk was 99% full at its first refusal. Overwrites kept it 97% full, and took about 1.5 µs each.
 - **bench/odd_loads.stet** times loads of other kinds, such as tiny volumes, noise and an overfull disk.
 

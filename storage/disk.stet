@@ -47,12 +47,7 @@ pub spec fn is_overwritten(was: [List<u8>], now: [List<u8>], place: Place, bytes
 pub spec fn Disk.is_open(self, sector: Int) -> Bool { @open_sectors.has(sector) }
 pub spec fn Disk.is_buffered(self, sector: Size) -> Bool { @is_open(sector) or @held == sector }
 
-pub fn Disk.new(sector_count: Size, sector_size: Size) -> Disk {
-  // Reserved memory gets huge pages, which a list of zeros doesn't. They make random reads faster.
-  var bytes = List<u8>()
-  bytes.reserve(sector_count * sector_size)
-  Disk { bytes, sector_size }
-}
+pub fn Disk.new(sector_size: Size) -> Disk { Disk { bytes: [], sector_size } }
 
 // Lends a sector's bytes to `visit`, which saves copying those that it doesn't need.
 pub fn Disk.read(edit self, sector: Size, visit: fn([u8])) {

@@ -2,7 +2,7 @@ type Bench { sector: OpenSector, disk: Disk, map: BlockMap }
 
 fn Bench.new(size: Size) -> Bench {
   map = BlockMap.new(10, Location { sector: 3, slot: 7, size: 32 })
-  var disk = Disk.new(4, size)
+  var disk = Disk.new(size)
   disk.open_blank(3)
   Bench { sector: OpenSector.new(3), disk, map }
 }

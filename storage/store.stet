@@ -44,7 +44,7 @@ pub fn Store.new(
 
   slot = sector_size / (slot_size + 1)
   store = Store {
-    disk: Disk.new(sector_count, sector_size),
+    disk: Disk.new(sector_size),
     map: BlockMap.new(block_count, Location { sector: sector_count - 1, slot, size: sector_size }),
     ledger: Ledger.new(sector_count, sector_size),
     max_open,
