@@ -61,7 +61,7 @@ These hold for all options, contents and orders of calls, and are proved of the 
 - **A read looks at one closed sector at most.** The disk counts each such look, and a read adds at most one to the count. Code that takes a sector's bytes in any other way has to prove that the sector is open, or is the one being drained. A read opens no sector, and no call leaves more than `open_sectors` open.
 - **A block that doesn't shrink is stored as it is.** Each block either takes less than a sector with its slot, or has its own bytes in one sector.
 - **`space()` is true.** `used_bytes` is what the blocks in the map and their slots add up to, `free_bytes` is the rest of the disk, and `free_sectors` is the number that have no block.
-- **A valid write is refused only with `NoRoom`,** when no sector is free and its `needed_bytes` are more than the block takes now. A write uses up at most one free sector, and zeros always fit.
+- **A valid write is refused only with `NoRoom`,** when no sector had room for its `needed_bytes`, and none has after its moves. Dead bytes and the block's old contents count as room. A write uses up at most one free sector, and zeros always fit.
 - **A written fragment goes to the open sector that it fits most tightly,** counting the room that its old contents give up. A sector that held nothing else is freed, and doesn't compete.
 - **Repacking adds exactly as many free sectors as it returns.** Unless it stops at its limit, it leaves at most one sector in use that's less than half live.
 - **Making a volume, reading, writing, discarding and repacking always end, and never panic,** unless the count of sector reads or writes passes 2^56. A read is refused only for a wrong block number or buffer size. No bytes can make the run decoder panic.
@@ -70,7 +70,7 @@ The proofs don't cover running out of memory, or speed. They take storage/disk.s
 
 ## What's only tested
 - **How much a block shrinks.** The code is proved to stand for the block, but not to have every run in it. That it's the one described above, and so what `needed_bytes` is, is compared with a plain coder.
-- **How hard a write tries.** When no sector is free, a plain version of the store predicts which writes that grow are refused.
+- **How hard a write tries.** When no sector has room, a plain version of the store predicts whether moving fragments makes enough.
 - **Which sectors are used and kept open.** The same plain version predicts the number of free sectors, through best fit for the fragments that are moved, and the exact counts of sector reads and writes.
 - **Damaged codes,** which a volume never has, are decoded or refused as a plain decoder does it.
 - **The map's size.**

@@ -197,6 +197,12 @@ pub fn Volume.write(edit self, block: Int, contents: [u8]) fails NoSuchBlock | W
       and refusal.free_bytes == @space().free_bytes
   }
 
+  // Nor is it refused if some sector had that room, or has it now that fragments have moved.
+  claim if fails NoRoom(refusal) {
+    (old @store).is_too_full_for(block, refusal.needed_bytes)
+      and @store.is_too_full_for(block, refusal.needed_bytes)
+  }
+
   claim never panics except [add_one]
   claim terminates
 

@@ -35,7 +35,7 @@ fn Store.make_room(edit self, request: Request) -> Bool {
   claim never panics except [add_one]
   claim @is_valid(), @has_shape_of(old self), @keeps_all(old self)
   claim @ledger.free_count() >= (old self).ledger.free_count()
-  claim if result { @can_fit(request) }
+  claim result == @can_fit(request)
 
   own_cost = if @map.get(request.block) is some(own) { @cost(own.size) } else { 0 }
   if @ledger.free_bytes + own_cost < request.cost { return false }
@@ -56,10 +56,13 @@ fn Store.make_room(edit self, request: Request) -> Bool {
 // room for the request. Returns whether it got that far.
 fn Store.drain(edit self, source: Size, request: Request? = none) -> Bool {
   proved require @is_valid(), @ledger.is_in_use(source), @layout().is_packed(source)
-  proved require request is none or request is some(waiting) and waiting.block < @map.block_count
+  proved require if request is some(waiting) {
+    waiting.block < @map.block_count and not @can_fit(waiting)
+  }
+
   claim never panics except [add_one]
   claim @keeps_all(old self)
-  claim if result and request is some(waiting) { @can_fit(waiting) }
+  claim if request is some(waiting) { result == @can_fit(waiting) }
   claim @is_valid(), @has_shape_of(old self)
   claim @ledger.free_count() == (old self).ledger.free_count() + Int(not @ledger.is_in_use(source))
   claim if request is none { result == not @ledger.is_in_use(source) }
@@ -81,13 +84,16 @@ fn Store.move_out(edit self, source: Size, request: Request?) -> Bool {
     @ledger.is_in_use(source),
     @disk.held == source,
     @layout().is_packed(source)
-  proved require request is none or request is some(waiting) and waiting.block < @map.block_count
+  proved require if request is some(waiting) {
+    waiting.block < @map.block_count and not @can_fit(waiting)
+  }
+
   claim never panics except [add_one]
   claim @keeps_all(old self)
   claim @is_sound(), @has_shape_of(old self)
   claim @ledger.free_count() == (old self).ledger.free_count() + Int(not @ledger.is_in_use(source))
   claim if request is none { result == not @ledger.is_in_use(source) }
-  claim if result and request is some(waiting) { @can_fit(waiting) }
+  claim if request is some(waiting) { result == @can_fit(waiting) }
   claim if request is none and not result {
     @others_have_less_room(source, (old @ledger.live)[source])
   }
@@ -111,6 +117,7 @@ fn Store.move_out(edit self, source: Size, request: Request?) -> Bool {
 
     invariant @is_sound(), @has_shape_of(old self), @ledger.is_in_use(source)
     invariant @has_waiting(@leaving[i..], source), @keeps_all(old self)
+    invariant if request is some(waiting) { not @can_fit(waiting) }
 
     Fragment { block, size, .. } = @leaving[i]
     if block == request?.block { continue }  // Its room already counts toward the request.

@@ -100,21 +100,28 @@ pub fn Store.prefetch_for_put(self, block: Size) {
 // Replaces a block's bytes. If there's no room, it returns false, and the block keeps its old ones.
 pub fn Store.put(edit self, block: Size, bytes: [u8]) -> Bool {
   require @is_whole(bytes.size) or 0 < bytes.size <= @max_fragment_size()
-  spec sector_size = old @disk.sector_size
+  spec cost = cost_of(bytes.size, old @disk.sector_size)
   proved require @is_valid(), block < @map.block_count, bytes.size > 0
   claim never panics except [add_one]
   claim @is_valid(), @has_shape_of(old self)
   claim if (old self).ledger.free_count() > 0 { result }
-  claim if cost_of(bytes.size, sector_size) <= (old self).cost_of_block(block) { result }
-  claim if result { @cost_of_block(block) == cost_of(bytes.size, sector_size) }
+  claim if cost <= (old self).cost_of_block(block) { result }
+  claim if result { @cost_of_block(block) == cost }
   claim @ledger.free_count() >= (old self).ledger.free_count() - 1
   claim if result { @is_best_fit(old self, block) }
   claim @keeps_all_but(block, old self)
   claim @stored(block) == if result { bytes } else { (old self).stored(block) }
+  claim if not result {
+    (old self).is_too_full_for(block, cost) and @is_too_full_for(block, cost)
+  }
 
   proof @block_is_charged(block)
   request = Request { block, cost: @cost(bytes.size) }
-  if not @has_room(request) and not @make_room(request) { return false }
+  proof @no_fit_is_too_full(request)
+  if not @has_room(request) and not @make_room(request) {
+    proof @no_fit_is_too_full(request)
+    return false
+  }
 
   // Nothing can fail from here on, so the old bytes can give up their room first.
   prove @can_fit(request)

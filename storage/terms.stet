@@ -97,6 +97,14 @@ spec fn Store.can_fit(self, request: Request) -> Bool {
       and request.cost <= @ledger.room_in(own.sector) + cost_of(own.size, @disk.sector_size))
 }
 
+// No sector could take this many bytes in place of a block's old ones, going by the map.
+pub spec fn Store.is_too_full_for(self, block: Int, cost: Int) -> Bool {
+  (homes, size) = (@map.homes(), @disk.sector_size)
+  every sector in 0..@ledger.live.size {
+    load(homes, sector, size) - share(homes.get(block) else none, sector, size) + cost > size
+  }
+}
+
 // At most one sector that's in use is less than half live, going by the map.
 pub spec fn Store.is_repacked(self) -> Bool {
   every second in 0..@ledger.live.size {
