@@ -100,8 +100,8 @@ spec fn Volume.is_zeros(self, block: Int) -> Bool {
   @contents(block) == repeated_byte(0, @options.block_size)
 }
 
-// The disk counts each look at a closed sector. A read can't get around that by opening one, which
-// counts too, except by `open_blank`.
+// The disk counts each look at a closed sector. This misses `open_blank`, and a look at a copy of
+// the disk, so a read also claims which of the disk's methods it calls.
 spec fn Volume.is_one_read_after(self, was: Volume) -> Bool {
   @store.disk.reads <= was.store.disk.reads + 1
     and @sector_reads() <= was.sector_reads() + 1
@@ -133,7 +133,10 @@ pub fn Volume.read(edit self, block: Int) -> List<u8> fails NoSuchBlock {
   claim fails == not 0 <= block < @options.block_count
   claim if succeeds { result == @contents(block) }
   claim @is_one_read_after(old self), @keeps_all(old self), @space() == (old self).space()
+  claim Disk.read.calls.size <= 1
+  claim never uses Disk.open
   claim never uses Disk.open_blank
+  claim never uses Disk.hold
   claim never panics except [add_one]
   claim terminates
 
@@ -149,7 +152,10 @@ pub fn Volume.read_into(edit self, block: Int, edit out: [u8]) fails NoSuchBlock
   claim succeeds == (0 <= block < @options.block_count and out.size == @options.block_size)
   claim if succeeds { out == @contents(block) }
   claim @is_one_read_after(old self), @keeps_all(old self), @space() == (old self).space()
+  claim Disk.read.calls.size <= 1
+  claim never uses Disk.open
   claim never uses Disk.open_blank
+  claim never uses Disk.hold
   claim never panics except [add_one]
   claim terminates
 
