@@ -44,7 +44,7 @@ A block number outside the volume fails with `NoSuchBlock`, and contents or a bu
 - **A fragment** is a block's code. Each run of four or more equal bytes becomes a header and one byte, and the bytes between runs are kept, after a header of their own. A header takes 1 byte for a length under 64, 2 under 8,192, and otherwise 3. The fragment's slot takes 6 more. If all that wouldn't be less than a sector, the block is stored as it is.
 - **Open sectors** are filled where they lie, as on a memory-mapped disk, and a fragment goes to the one that it fits most tightly. If it fits none, a free sector is opened, or else the one with the most room is reopened without its dead fragments. If too many would be open, the fullest is closed. Reopening a sector counts as one read, and closing one as one write.
 - **Free space** is exact. `free_bytes` is all that the current contents and their slots don't take, so it includes what overwrites have left dead. `free_sectors` are wholly empty, and at least that many more writes will succeed.
-- **When no sector has room,** a write moves fragments out of up to three likely sectors before it gives up, so you needn't repack first. It can fail with bytes still free, since a block can't span sectors and the search doesn't try every arrangement. An overwrite that takes no more room than the old contents always succeeds.
+- **When no sector has room,** a write moves fragments out of up to three likely sectors before it gives up, so repacking first seldom helps. It can fail with bytes still free, since a block can't span sectors and the search doesn't try every arrangement. Its moves stay, so a second try now and then succeeds. An overwrite that takes no more room than the old contents always succeeds.
 
 ## Speed
 Build a benchmark with `stet build FILE -o tmp/bench`, and run that. These times are from one core of a shared x86-64 server, and vary by a fifth or more from run to run.
@@ -69,10 +69,10 @@ These hold for all options, contents and orders of calls, and are proved of the 
 The proofs don't cover running out of memory, or speed. They take storage/disk.stet as the whole of the disk, so a new method there that lent bytes without counting them or asking for that proof wouldn't be noticed. A prefetch is a hint to the processor that returns nothing, and isn't counted as a look.
 
 ## What's only tested
-- **How much a block shrinks.** The code is proved to stand for the block, but not to have every run in it. That it's the one described above, and so what `needed_bytes` is, is compared with a plain coder.
+- **How much a block shrinks.** The code is proved to stand for the block, but not to be any shorter than it. That it's the one described above, and so what `needed_bytes` is, is compared with a plain coder.
 - **How hard a write tries.** When no sector has room, a plain version of the store predicts whether moving fragments makes enough.
 - **Which sectors are used and kept open.** The same plain version predicts the number of free sectors, through best fit for the fragments that are moved, and the exact counts of sector reads and writes.
 - **Damaged codes,** which a volume never has, are decoded or refused as a plain decoder does it.
-- **The map's size.**
+- **Memory.** That's the map's size, and that the rest follows what's stored and not the disk's size.
 
 The tests also run volumes beside a plain list of blocks, and test/bench.stet checks every block of a full-sized one.

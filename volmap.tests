@@ -274,6 +274,24 @@ test "a write that moves fragments and still fails loses nothing" {
   volume.expect_pages([15, 45, 60, 50, 20])
 }
 
+// These two show where the search for room stops, which is an open question in NOTES.md.
+test "a refused write's moves can let a second try succeed" {
+  var volume = volume_of([[15, 60], [30, 50], [50]])
+  expect volume.write(0, noise(0)) fails NoRoom { needed_bytes: 100, free_bytes: 95 }
+  volume.write(0, noise(0))
+  expect volume.read(0) == noise(0)
+}
+
+test "a repack that frees nothing can still make way for a write" {
+  var volume = volume_of([[20, 25], [40, 40], [60, 20]])
+  var repacked = copy volume
+  expect volume.write(0, noise(0)) fails NoRoom { needed_bytes: 100, free_bytes: 95 }
+
+  expect repacked.repack() == 0
+  repacked.write(0, noise(0))
+  expect repacked.read(0) == noise(0)
+}
+
 test "a sector has enough slots to be filled with the smallest fragments" {
   (size, cost) = each((63, 8), (512, 9), (4096, 9))
   block_count = size / cost
