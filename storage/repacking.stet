@@ -40,11 +40,9 @@ fn Store.make_room(edit self, request: Request) -> Bool {
   own_cost = if @map.get(request.block) is some(own) { @cost(own.size) } else { 0 }
   if @ledger.free_bytes + own_cost < request.cost { return false }
 
-  proof @block_is_stored(request.block)
   proof if @ledger.roomiest() is some(sector) { @sector_is_packed(sector) }
   if @ledger.roomiest() is some(sector) and @drain(sector, request) { return true }
   proof @block_is_charged(request.block)
-  proof @block_is_stored(request.block)
   if @map.get(request.block) is some(own) and @drain(own.sector, request) { return true }
 
   // The gaps may all be too small for those sectors' fragments, and still take smaller ones.
@@ -117,6 +115,8 @@ fn Store.move_out(edit self, source: Size, request: Request?) -> Bool {
 
     invariant @is_sound(), @has_shape_of(old self), @ledger.is_in_use(source)
     invariant @has_waiting(@leaving[i..], source), @keeps_all(old self)
+
+    // It stops as soon as there's room, so there's none if it gets to the end.
     invariant if request is some(waiting) { not @can_fit(waiting) }
 
     Fragment { block, size, .. } = @leaving[i]

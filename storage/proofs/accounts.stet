@@ -162,8 +162,6 @@ proof fn Store.live_is_load(self) {
 proof fn Store.no_fit_is_too_full(self, request: Request) {
   require @is_sound(), request.block < @map.block_count
   claim @can_fit(request) or @is_too_full_for(request.block, request.cost)
-
-  @live_is_load()
 }
 
 proof fn Store.empty_is_free(self, sector: Size) {
