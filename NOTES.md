@@ -1,10 +1,7 @@
 # Notes
 
 ## Open questions
-- **Should the coder also shrink repeated phrases?** SPEC.md speaks of "repeated text", but asks for "a simple run coder". It codes runs of one byte, so padding, indents and ruled lines shrink, and a sentence that appears twice doesn't.
-- **How hard should a write look for room?** SPEC.md doesn't say. It drains up to three sectors, which bounds its work. So on small, overfull disks with random writes, about 1 refusal in 400 would succeed if it were tried again at once, and a few in a million would have if a repack had come first. Looking further would refuse fewer writes, but make each refusal slower.
-- **Should a volume outlive its program?** SPEC.md has a simulated disk, and says nothing of restarts or disk faults. So the disk and the map are in memory, the disk never fails, and a volume can't be saved or reopened.
-- **Must the simulated disk copy whole sectors?** SPEC.md only counts sector reads. So the disk lends a sector's bytes where they lie, and counts the reads and writes that a volume with a buffer for each open sector, and one for the sector that it's draining, would make. A real disk would need those buffers.
+- **Should opening refuse a volume that's too large for the machine?** An image of 80 bytes, true or forged, can stand for 2^32 empty blocks, whose map takes up to 32 GiB. The ticket gives no limit, so opening asks for that as `Volume.new` does, and the program ends if it isn't there. A caller who doesn't trust an image can look at its options first, and give smaller counts.
 
 ## Rules that must always hold
 1. I read back exactly what I last wrote to a block, whatever has been overwritten or repacked since.
@@ -14,6 +11,10 @@
 5. The free space that I'm shown is true: overwritten contents don't count as used, and no sector is ever lost.
 6. Repacking gives back the sectors that are mostly dead, and never leaves me with fewer free ones.
 7. A fragment goes to the open sector that it fits most tightly.
+8. A saved volume always opens again at its own size, with every block as it was, however full its disk.
+9. No bytes make opening panic, and any volume that it gives me keeps every rule that a new one does.
+10. Nothing that I overwrote or discarded is in an image.
+11. Later releases open today's images.
 
 ## Other rules
 - Writing a block of zeros is the same as discarding it, so it succeeds on a full disk.
@@ -21,4 +22,10 @@
 - A sector is free as soon as its last live fragment dies, with no need to repack.
 - Repacking treats bytes that were never filled as dead too. It may move some of a sector's fragments and still be unable to free it.
 - A write that has to make room may read and write a sector for each fragment that it moves, even if it's then refused. With tiny fragments that can be hundreds.
-- A volume has from 1 to 2^32 blocks, and as many sectors. An option out of its range is the caller's bug, and panics.
+- A volume has from 1 to 2^32 blocks, and as many sectors. An option out of its range is the caller's bug, and panics. So is such a count that's given for opening an image.
+- An opened volume has no open sectors, so at first each block that isn't zeros takes a sector read. Its sectors may be in another order, so later writes may be placed differently than in the saved one.
+- Saving doesn't count a read for an open sector, and leaves it open. A save that fails keeps the reads that it has counted.
+- An image keeps which blocks share a sector, and in what order. That can depend on the sizes of earlier contents, but on nothing else about them.
+- Damage outranks the other refusals. So an image is read to its end before it's refused for its version, or for counts that are too small.
+- An image is damaged if it stores a block in any way but the one that a write would, even if that stands for the right bytes.
+- Empty pieces of an image are passed over.

@@ -274,7 +274,7 @@ test "a write that moves fragments and still fails loses nothing" {
   volume.expect_pages([15, 45, 60, 50, 20])
 }
 
-// These two show where the search for room stops, which is an open question in NOTES.md.
+// These two show where the search for room stops.
 test "a refused write's moves can let a second try succeed" {
   var volume = volume_of([[15, 60], [30, 50], [50]])
   expect volume.write(0, noise(0)) fails NoRoom { needed_bytes: 100, free_bytes: 95 }
