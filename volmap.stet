@@ -3,6 +3,8 @@
 
 pub module
 
+part image
+
 import ./storage/disk { Disk, add_one }
 import ./storage/run_coder
 import ./storage/store { Store }

@@ -1,0 +1,74 @@
+// What an image's first bytes tell, and which of them are refused.
+
+import volmap { Damaged, ImageInfo, Options, UnknownVersion }
+import ./plain_image { PlainImage, header_numbers, with_checksums }
+
+const options = Options { block_count: 100, sector_count: 50, block_size: 512, open_sectors: 3 }
+
+fn sample() -> PlainImage { PlainImage { numbers: header_numbers(options, 3, 40) } }
+
+test "a header gives the options and the least counts" {
+  expect ImageInfo.read(sample().bytes())
+    == ImageInfo { options, least_sector_count: 3, least_block_count: 40 }
+}
+
+test "each least count is at least 1" {
+  expect ImageInfo.read(PlainImage { numbers: header_numbers(options, 0, 0) }.bytes())
+    == ImageInfo { options, least_sector_count: 1, least_block_count: 1 }
+}
+
+test "a header can give the largest options" {
+  most = 1 << 32
+  largest = Options {
+    block_count: most,
+    sector_count: most,
+    block_size: 1 << 16,
+    open_sectors: most,
+  }
+
+  expect ImageInfo.read(PlainImage { numbers: header_numbers(largest, most, most) }.bytes())
+    == ImageInfo { options: largest, least_sector_count: most, least_block_count: most }
+}
+
+test "a header that's cut short or has a byte changed is damaged" {
+  image = sample().bytes()
+  for at in 0..76 {
+    expect ImageInfo.read(image[..at]) fails Damaged {}
+    for change in 1..256 {
+      var changed = copy image
+      changed[at] ^= u8(change)
+      expect ImageInfo.read(changed) fails Damaged {}
+    }
+  }
+}
+
+test "so is a forged one with a number out of its range" {
+  (index, limit) = each((0, 1 << 32), (1, 1 << 32), (2, 1 << 16), (3, 1 << 32), (4, 50), (5, 100))
+  var forged = sample()
+  forged.numbers[index] = each(u64(limit + 1), u64(1) << 63, u64.max_value())
+  expect ImageInfo.read(forged.bytes()) fails Damaged {}
+}
+
+test "or with an option of 0" {
+  var forged = PlainImage { numbers: header_numbers(options, 0, 0) }
+  forged.numbers[each(0..4)] = 0
+  expect ImageInfo.read(forged.bytes()) fails Damaged {}
+}
+
+test "or with another magic" {
+  var forged = sample().bytes()
+  forged[each(0..8)] ^= 1
+  expect ImageInfo.read(with_checksums(forged)) fails Damaged {}
+}
+
+test "a header of an unknown version has its own refusal, whatever its numbers are" {
+  unknown = each(u64(0), 2, u64.max_value())
+  image = PlainImage { version: unknown, numbers: [0, 0, 0, 0, 9, 9] }.bytes()
+  expect ImageInfo.read(image) fails UnknownVersion { version: unknown }
+}
+
+test "each refusal of an image says what's wrong" {
+  expect "{Damaged {}}" == "the image is damaged, or isn't an image of a volume"
+  expect "{UnknownVersion { version: 2 }}"
+    == "the image has format version 2, and this release only opens version 1"
+}

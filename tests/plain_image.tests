@@ -1,0 +1,41 @@
+// The image format, written from README.md alone. It can spell images that no volume would save.
+
+import crc
+import volmap { Options }
+
+pub data Record { starts_sector: u8, block: Int, stored: List<u8> }
+
+pub data PlainImage {
+  version: u64 = 1,
+
+  // The header's last six numbers.
+  numbers: List<u64>,
+  records: List<Record> = [],
+}
+
+pub fn header_numbers(options: Options, sectors_in_use: Int, blocks_end: Int) -> List<u64> {
+  Options { block_count, sector_count, block_size, open_sectors } = options
+  [block_count, sector_count, block_size, open_sectors, sectors_in_use, blocks_end].map(n => u64(n))
+}
+
+pub fn PlainImage.bytes(self) -> List<u8> {
+  var body = List<u8>()
+  for record in @records {
+    body.push(record.starts_sector)
+    body.put_le32(u32(record.block))
+    body.put_le16(u16(record.stored.size - 1))
+    body.extend(record.stored)
+  }
+
+  var image = copy "volmap\r\n".bytes
+  for number in [@version, u64(body.size)].list() + @numbers { image.put_le64(number) }
+  with_checksums(image + [0, 0, 0, 0] + body + [0, 0, 0, 0])
+}
+
+// Makes both of an image's checksums right, as a forger would.
+pub fn with_checksums(take image: List<u8>) -> List<u8> {
+  end = image.size - 4
+  image.store_le32(72, crc.crc32(0, image[..72]))
+  image.store_le32(end, crc.crc32(0, image[..72] + image[76..end]))
+  image
+}
