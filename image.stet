@@ -3,6 +3,7 @@
 part of volmap
 
 import crc
+import ./storage/record
 
 // What an image says of itself in its first bytes.
 pub data ImageInfo {
@@ -33,6 +34,37 @@ const checksum_size = 4
 // The magic, eight numbers of 8 bytes, and a checksum.
 const header_size = 76
 
+// Records are handed over once there are this many bytes of them.
+const piece_size = 1 << 16
+
+// Passes the volume's image to `add`, in pieces of at most 1 MiB. If `add` fails, so does this, and
+// the volume is unharmed.
+pub fn Volume.save<E>(edit self, add: fn([u8]) fails E) fails E {
+  header = @header()
+  start = header.encode()
+  add(start)
+
+  var checksum = header_checksum(start), records = List<u8>(), is_saved = List<Bool>()
+  for block in 0..header.blocks_end {
+    sector = @store.map.get(block)?.sector else continue
+    is_saved.grow_to(sector + 1, false)
+    if is_saved[sector] { continue }
+
+    is_saved[sector] = true
+    @store.save_sector_of(block, edit records)
+    if records.size >= piece_size { hand_over(edit records, edit checksum, add) }
+  }
+
+  if not records.is_empty() { hand_over(edit records, edit checksum, add) }
+  add(checksum.le_bytes())
+}
+
+fn hand_over<E>(edit records: List<u8>, edit checksum: u32, add: fn([u8]) fails E) fails E {
+  add(records)
+  checksum = crc.crc32(checksum, records)
+  records.clear()
+}
+
 // Reads an image's first 256 bytes, or all of a shorter one. It doesn't vouch for the rest.
 pub fn ImageInfo.read(start: [u8]) -> ImageInfo fails Damaged | UnknownVersion {
   Header.decode(start).info()
@@ -48,12 +80,45 @@ data Header {
   blocks_end: Size,
 } where sectors_in_use <= options.sector_count, blocks_end <= options.block_count
 
+// It goes by the map and the ledger, and reads no sector.
+fn Volume.header(self) -> Header {
+  var body_size: u64 = 0, blocks_end: Size = 0
+  for block in 0..@options.block_count {
+    location = @store.map.get(block) else continue
+    body_size += u64(record.head_size + location.size)
+    blocks_end = block + 1
+  }
+
+  sectors_in_use = @options.sector_count - @space().free_sectors
+  Header { body_size, options: @options, sectors_in_use, blocks_end }
+}
+
 fn Header.info(self) -> ImageInfo {
   ImageInfo {
     options: @options,
     least_sector_count: max(@sectors_in_use, 1),
     least_block_count: max(@blocks_end, 1),
   }
+}
+
+fn Header.encode(self) -> List<u8> {
+  Options { block_count, sector_count, block_size, open_sectors } = @options
+  var bytes = copy magic.bytes
+  bytes.put_le64(image_version)
+  bytes.put_le64(@body_size)
+  for number in [
+    block_count,
+    sector_count,
+    block_size,
+    open_sectors,
+    @sectors_in_use,
+    @blocks_end,
+  ] {
+    bytes.put_le64(u64(number))
+  }
+
+  bytes.put_le32(header_checksum(bytes))
+  bytes
 }
 
 fn Header.decode(bytes: [u8]) -> Header fails Damaged | UnknownVersion {
@@ -78,11 +143,14 @@ fn Header.decode(bytes: [u8]) -> Header fails Damaged | UnknownVersion {
 
 // The header has a checksum of its own, so that a damaged count never sizes a volume.
 fn starts_with_header(bytes: [u8]) -> Bool {
-  end = header_size - checksum_size
   bytes.size >= header_size
     and bytes.starts_with(magic)
-    and bytes.load_le32(end) == crc.crc32(0, bytes[..end])
+    and bytes.load_le32(header_size - checksum_size) == header_checksum(bytes)
 }
+
+// The image's last checksum carries on from this one. If it took in this one's own bytes too, it
+// would come out the same for any header.
+fn header_checksum(header: [u8]) -> u32 { crc.crc32(0, header[..header_size - checksum_size]) }
 
 fn number_at(bytes: [u8], at: Size, least: Size, most: Size) -> Size fails Damaged {
   number = bytes.load_le64(at)

@@ -1,7 +1,7 @@
 // The image format, written from README.md alone. It can spell images that no volume would save.
 
 import crc
-import volmap { Options }
+import volmap { Options, Volume }
 
 pub data Record { starts_sector: u8, block: Int, stored: List<u8> }
 
@@ -37,5 +37,33 @@ pub fn with_checksums(take image: List<u8>) -> List<u8> {
   end = image.size - 4
   image.store_le32(72, crc.crc32(0, image[..72]))
   image.store_le32(end, crc.crc32(0, image[..72] + image[76..end]))
+  image
+}
+
+// Takes apart an image that's intact.
+pub fn PlainImage.parse(image: [u8]) -> PlainImage {
+  var plain = PlainImage { numbers: image[24..72].load_le64s(number => number) }, at = 76
+  while at < image.size - 4 {
+    end = at + 7 + image.load_le16(at + 5) + 1
+    stored = image[at + 7..end]
+    plain.records.push(Record { starts_sector: image[at], block: image.load_le32(at + 1), stored })
+    at = end
+  }
+
+  expect plain.bytes() == image
+  plain
+}
+
+// Saves a volume, and checks what every save promises of its pieces and of the volume's figures.
+pub fn image_of(edit volume: Volume) -> List<u8> {
+  (space, reads, writes) = (volume.space(), volume.sector_reads(), volume.sector_writes())
+  var image = List<u8>()
+  volume.save(piece => {
+    expect 0 < piece.size <= 1 << 20
+    image.extend(piece)
+  })
+
+  expect volume.space() == space and volume.sector_writes() == writes
+  expect volume.sector_reads() <= reads + volume.options.sector_count - space.free_sectors
   image
 }
