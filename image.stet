@@ -1,4 +1,4 @@
-// Saves a volume as an image, and opens it again. README.md gives the format.
+// Saves a volume as an image, and reads an image's header. README.md gives the format.
 
 part of volmap
 
@@ -122,7 +122,7 @@ fn Header.encode(self) -> List<u8> {
 }
 
 fn Header.decode(bytes: [u8]) -> Header fails Damaged | UnknownVersion {
-  if not starts_with_header(bytes) { fail Damaged {} }
+  body_size = body_size_in(bytes)
   version = bytes.load_le64(8)
   if version != image_version { fail UnknownVersion { version } }
 
@@ -134,18 +134,21 @@ fn Header.decode(bytes: [u8]) -> Header fails Damaged | UnknownVersion {
   }
 
   Header {
-    body_size: bytes.load_le64(16),
+    body_size,
     options,
     sectors_in_use: number_at(bytes, 56, 0, options.sector_count),
     blocks_end: number_at(bytes, 64, 0, options.block_count),
   }
 }
 
+// Checks the parts of a header that every version has, and returns the size that it gives the body.
 // The header has a checksum of its own, so that a damaged count never sizes a volume.
-fn starts_with_header(bytes: [u8]) -> Bool {
-  bytes.size >= header_size
+fn body_size_in(bytes: [u8]) -> u64 fails Damaged {
+  is_intact = bytes.size >= header_size
     and bytes.starts_with(magic)
     and bytes.load_le32(header_size - checksum_size) == header_checksum(bytes)
+  if not is_intact { fail Damaged {} }
+  bytes.load_le64(16)
 }
 
 // The image's last checksum carries on from this one. If it took in this one's own bytes too, it

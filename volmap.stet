@@ -3,7 +3,7 @@
 
 pub module
 
-part image
+part image, opening
 
 import ./storage/disk { Disk, add_one }
 import ./storage/run_coder

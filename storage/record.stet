@@ -13,3 +13,14 @@ pub fn put(edit out: List<u8>, starts_sector: Bool, block: Size, stored: [u8]) {
   out.put_le16(u16(stored.size - 1))
   out.extend(stored)
 }
+
+pub data Head { starts_sector: Bool, block: Size, size: Size }
+
+pub fn read_head(bytes: [u8; head_size]) -> Head? {
+  if bytes[0] > 1 { return none }
+  Head {
+    starts_sector: bytes[0] == 1,
+    block: bytes.load_le32(1),
+    size: Int(bytes.load_le16(5)) + 1,
+  }
+}

@@ -67,3 +67,8 @@ pub fn image_of(edit volume: Volume) -> List<u8> {
   expect volume.sector_reads() <= reads + volume.options.sector_count - space.free_sectors
   image
 }
+
+pub fn opened(image: [u8], piece_size: Size = 1000) -> Volume {
+  var pieces = image.chunks(piece_size)
+  Volume.open(() => copy try pieces.next())
+}

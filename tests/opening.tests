@@ -1,0 +1,110 @@
+import codec
+import volmap { Damaged, NoRoom, Options, UnknownVersion, Volume }
+import ./plain_image { PlainImage, image_of, opened }
+import ./samples {
+  full_of_noise, noise, one_listing, padded, space, text_of, tightly_packed, zeros,
+}
+
+fn listing_image() -> List<u8> {
+  var volume = one_listing()
+  image_of(edit volume)
+}
+
+test "an image opens from pieces of any size" {
+  var volume = opened(listing_image(), each(1, 2, 7, 76, 77, 1000))
+  expect volume.options == one_listing().options
+  expect volume.sector_reads() == 0 and volume.sector_writes() == 0
+  expect volume.space() == space(30, 409_570, 99)
+  expect volume.read(7) == padded("Bicycle, hardly used") and volume.read(8) == zeros()
+  expect volume.sector_reads() == 1
+}
+
+test "empty pieces are passed over, and the source isn't asked again after its end" {
+  image = listing_image()
+  var pieces: List<List<u8>?> = [none, [], image[50..], [], [], image[..50], []]
+  volume = Volume.open(() => pieces.pop() else panic("the source has ended"))
+  expect pieces.is_empty() and volume.space().used_bytes == 30
+}
+
+test "a disk that's full to its last byte opens again" {
+  var saved = tightly_packed(), volume = opened(image_of(edit saved))
+  expect volume.space() == space(8192, 0, 0)
+  for block, size in [989, 1989, 2085, 3085] { expect volume.read(block) == text_of(size) }
+  expect volume.write(4, noise()) fails NoRoom { .. }
+  volume.write(0, text_of(989, seed: 1))
+  expect volume.read(0) == text_of(989, seed: 1) and volume.read(3) == text_of(3085)
+}
+
+test "so does one that's full of blocks that don't shrink" {
+  var saved = full_of_noise(), volume = opened(image_of(edit saved), 1 << 20)
+  expect volume.sector_reads() == 0 and volume.sector_writes() == 0
+  expect volume.space() == space(2_457_600, 0, 0)
+  for block in 0..600 { expect volume.read(block) == noise() }
+}
+
+data Unplugged { at: Int }
+
+test "a failure to supply a piece comes back" {
+  image = listing_image()
+  for failing in 0..=image.size {
+    var at = 0
+    expect Volume.open(() => {
+      if at == failing { fail Unplugged { at } }
+      at += 1
+      copy image[at - 1..at]
+    }) fails Unplugged { at: failing }
+  }
+}
+
+test "an image that's cut short or has bytes added is damaged, and so is noise" {
+  (image, piece_size) = (listing_image(), each(1, 1000))
+  for size in 0..image.size { expect opened(image[..size], piece_size) fails Damaged {} }
+  expect opened(image + [0], piece_size) fails Damaged {}
+  expect opened(image + image, piece_size) fails Damaged {}
+  expect opened(noise(), piece_size) fails Damaged {}
+}
+
+test "so is one with any byte changed to any other value" {
+  var image = listing_image()
+  for at in 0..image.size {
+    for change in 1..256 {
+      image[at] ^= u8(change)
+      expect opened(image) fails Damaged {}
+      image[at] ^= u8(change)
+    }
+  }
+}
+
+test "so is one image's header on another's body" {
+  image = listing_image()
+  var other = PlainImage.parse(image)
+  other.numbers[0] += 1
+  expect opened(other.bytes()).options.block_count == 1001
+  expect opened(other.bytes()[..76] + image[76..]) fails Damaged {}
+}
+
+test "an unknown version has its own refusal, but only if the image is intact" {
+  var volume = tightly_packed()
+  var image = PlainImage { ..PlainImage.parse(image_of(edit volume)), version: 2 }.bytes()
+  expect opened(image) fails UnknownVersion { version: 2 }
+  expect opened(image[..each(76, 5000, image.size - 1)]) fails Damaged {}
+  expect opened(image + [0]) fails Damaged {}
+  image[5000] ^= 1
+  expect opened(image) fails Damaged {}
+}
+
+// Later releases have to open this, so it must never be changed to suit them.
+const version_1_image = [
+  "766f6c6d61700d0a0100000000000000440000000000000006000000000000000300000000000000",
+  "20000000000000000200000000000000020000000000000005000000000000009ad2130f01040000",
+  "00060008536f66613920000100000007000a536f6c642e372001020000001f00412062696379636c",
+  "652c20686172646c7920757365642e2043616c6c206d652e24c8934d",
+]
+
+test "an image of version 1 opens" {
+  var volume = opened(codec.from_hex(version_1_image.join("")) else panic("it's hex"))
+  expect volume.options
+    == Options { block_count: 6, sector_count: 3, block_size: 32, open_sectors: 2 }
+  expect volume.space() == space(59, 37, 1) and volume.read(2) == "A bicycle, hardly used. Call me."
+  expect volume.read(1) == "Sold.".pad_end(32) and volume.read(4) == "Sofa".pad_end(32)
+}
