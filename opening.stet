@@ -4,10 +4,23 @@ part of volmap
 
 import ./storage/piece_reader { PieceReader }
 
+// The counts that were given are too small for an image, which would open with these.
+pub data TooSmall { least_sector_count: Count, least_block_count: Count }
+
+TooSmall is Shown {
+  fn text(self) -> Text {
+    sectors = @least_sector_count.with_noun("sector", "sectors")
+    "the image needs at least {sectors} and {@least_block_count.with_noun("block", "blocks")}"
+  }
+}
+
 // Makes a volume from an image. `source` returns the image's next piece, or none at its end. If it
-// fails, so does this.
-pub fn Volume.open<E>(source: fn() -> List<u8>? fails E) -> Volume
-    fails E | Damaged | UnknownVersion {
+// fails, so does this. A count that isn't given is the saved one.
+pub fn Volume.open<E>(
+  source: fn() -> List<u8>? fails E,
+  sector_count: Count? = none,
+  block_count: Count? = none,
+) -> Volume fails E | Damaged | UnknownVersion | TooSmall {
   var pieces = PieceReader.new(), start = [u8(0); header_size]
   if not pieces.read(edit start, source) { fail Damaged {} }
 
@@ -17,7 +30,19 @@ pub fn Volume.open<E>(source: fn() -> List<u8>? fails E) -> Volume
     fail refusal
   }
 
-  var volume = Volume.new(header.options)
+  ImageInfo { options: saved, least_sector_count, least_block_count } = header.info()
+  options = Options {
+    ..saved,
+    sector_count: sector_count else saved.sector_count,
+    block_count: block_count else saved.block_count,
+  }
+
+  if options.sector_count < least_sector_count or options.block_count < least_block_count {
+    body.expect_intact(source)  // No counts would do for a damaged image.
+    fail TooSmall { least_sector_count, least_block_count }
+  }
+
+  var volume = Volume.new(options)
   volume.restore_all(header, edit body, source)
   body.expect_intact(source)
   volume

@@ -1,7 +1,7 @@
 // The image format, written from README.md alone. It can spell images that no volume would save.
 
 import crc
-import volmap { Options, Volume }
+import volmap { Count, Options, Volume }
 
 pub data Record { starts_sector: u8, block: Int, stored: List<u8> }
 
@@ -68,7 +68,12 @@ pub fn image_of(edit volume: Volume) -> List<u8> {
   image
 }
 
-pub fn opened(image: [u8], piece_size: Size = 1000) -> Volume {
+pub fn opened(
+  image: [u8],
+  piece_size: Size = 1000,
+  sector_count: Count? = none,
+  block_count: Count? = none,
+) -> Volume {
   var pieces = image.chunks(piece_size)
-  Volume.open(() => copy try pieces.next())
+  Volume.open(() => copy try pieces.next(), sector_count, block_count)
 }
