@@ -1,7 +1,8 @@
 // Runs a volume beside a plain list of blocks and a plain store, through its public calls alone.
 
 import random
-import volmap { NoRoom, Options, Volume }
+import volmap { ImageInfo, NoRoom, Options, TooSmall, Volume }
+import ./plain_image { PlainImage, image_of, opened }
 import ./plain_store { PlainStore }
 
 // What a block should cost, worked out from the format that README.md gives.
@@ -93,6 +94,51 @@ fn Pair.repack_some(edit self, limit: Size) {
   expect freed == @plain.repack(limit) and @volume.space().free_sectors == before + freed
 }
 
+// The image has to have the same size as a record of each block, so nothing else can be in it.
+fn Pair.save(edit self) -> List<u8> {
+  image = image_of(edit @volume)
+  expect PlainImage.parse(image).sectors() == @plain.save()
+
+  stored = @costs.filter(cost => cost > 0)
+  whole_count = stored.count(cost => cost == @volume.options.block_size)
+  expect image.size == 80 + stored.sum() + stored.size + 6 * whole_count
+  expect image.size <= @volume.space().used_bytes + 16 * stored.size + 256
+  image
+}
+
+// Saves the volume, and carries on with one that's opened from its image, unless that's refused.
+fn Pair.reopen(edit self, sector_count: Size, block_count: Size) {
+  image = @save()
+  info = ImageInfo {
+    options: @volume.options,
+    least_sector_count: max(@volume.options.sector_count - @plain.free.size, 1),
+    least_block_count: (@costs.find_last_where(cost => cost > 0) else 0) + 1,
+  }
+
+  expect ImageInfo.read(image.first_items(256)) == info
+  fits = sector_count >= info.least_sector_count and block_count >= info.least_block_count
+  volume = opened(image, image.size % 97 + 1, sector_count, block_count) catch TooSmall(refusal) {
+    expect not fits and refusal.least_sector_count == info.least_sector_count
+    expect refusal.least_block_count == info.least_block_count
+    return
+  }
+
+  expect fits and volume.options == Options { ..info.options, sector_count, block_count }
+  self = Pair.opened(volume, image, @blocks.first_items(block_count))
+}
+
+// Pairs a volume with the image that it was opened from, and the blocks that it should start with.
+fn Pair.opened(take volume: Volume, image: [u8], blocks: [List<u8>]) -> Pair {
+  var pair = Pair { ..Pair.new(volume.options), volume }
+  for block, contents in blocks {
+    (pair.blocks[block], pair.costs[block]) = (contents, plain_cost(contents))
+  }
+
+  pair.plain.restore(PlainImage.parse(image).sectors(), pair.costs)
+  pair.expect_agreement()
+  pair
+}
+
 fn Pair.expect_agreement(edit self) {
   for block, contents in @blocks {
     (reads, writes) = (@volume.sector_reads(), @volume.sector_writes())
@@ -138,7 +184,7 @@ type Few = Int where 1 <= it <= 5
 type Block = Int where 0 <= it < 12
 type Percent = Int where 0 <= it <= 100
 type SmallSize = Int where 1 <= it <= 200
-type Step = write(Block, Percent) | discard(Block) | repack | repack_some(Few)
+type Step = write(Block, Percent) | discard(Block) | repack | repack_some(Few) | save | reopen(Few)
 
 test "any steps agree with the list" (
   sector_count: Few,
@@ -156,6 +202,8 @@ test "any steps agree with the list" (
       :discard(block) => pair.discard(block)
       :repack => pair.repack()
       :repack_some(count) => pair.repack_some(count - 1)
+      :save => _ = pair.save()
+      :reopen(count) => pair.reopen(count, 12)
     }
 
     pair.expect_agreement()
@@ -216,4 +264,32 @@ test "blocks of the largest size" {
 
   pair.write(2, List.filled(65_536, u8(7)))
   pair.expect_agreement()
+  pair.reopen(2, 4)
+}
+
+test "an overfull disk is saved and opened again and again, at its own size and others" (
+  seed: u32,
+) {
+  var rng = random.new(seed)
+  (block_size, open_sectors) = (rng.between(1, rng.between(1, 300)), rng.between(1, 5))
+  var pair = Pair.new(Options { block_count: 40, sector_count: 8, block_size, open_sectors })
+  for _ in 0..12 {
+    Options { sector_count, block_count, .. } = pair.volume.options
+    for _ in 0..40 {
+      text = padded_text(edit rng, block_size, rng.below(rng.between(1, block_size + 1)))
+      pair.write(rng.below(block_count), text)
+    }
+
+    if rng.below(2) == 0 {
+      pair.reopen(sector_count, block_count)
+    } else {
+      for block in block_count - rng.below(3)..block_count { pair.discard(block) }
+      pair.reopen(max(sector_count + rng.between(-1, 1), 1), block_count + rng.between(-3, 2))
+    }
+
+    if rng.below(4) == 0 { pair.repack() }
+    pair.expect_agreement()
+  }
+
+  pair.expect_free_sectors_are_real(edit rng)
 }

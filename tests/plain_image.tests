@@ -54,6 +54,17 @@ pub fn PlainImage.parse(image: [u8]) -> PlainImage {
   plain
 }
 
+// Returns the blocks of each sector.
+pub fn PlainImage.sectors(self) -> List<List<Size>> {
+  var sectors = List<List<Size>>()
+  for record in @records {
+    if record.starts_sector == 1 { sectors.push([]) }
+    sectors[sectors.size - 1].push(record.block)
+  }
+
+  sectors
+}
+
 // Saves a volume, and checks what every save promises of its pieces and of the volume's figures.
 pub fn image_of(edit volume: Volume) -> List<u8> {
   (space, reads, writes) = (volume.space(), volume.sector_reads(), volume.sector_writes())

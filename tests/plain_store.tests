@@ -75,6 +75,24 @@ pub fn PlainStore.repack(edit self, limit: Size) -> Size {
   limit
 }
 
+// Returns the blocks of each sector that's in use, with the sectors in the order of their lowest.
+pub fn PlainStore.save(edit self) -> List<List<Size>> {
+  in_use = @sectors.map(sector => sector.blocks).filter(blocks => not blocks.is_empty())
+  @reads += in_use.size - @open.size
+  in_use.sorted_by(blocks => blocks.min() else 0)
+}
+
+// Fills a new store with sectors of these blocks, and leaves them closed.
+pub fn PlainStore.restore(edit self, sectors: [List<Size>], costs: [Int]) {
+  for blocks in sectors {
+    sector = @allocate() else panic("no sector is free")
+    for block in blocks {
+      @costs[block] = costs[block]
+      if costs[block] == @sector_size { @add(block, sector) } else { @append(block, sector) }
+    }
+  }
+}
+
 fn PlainStore.room(self, sector: Size) -> Size {
   @sector_size - @sectors[sector].blocks.sum(block => @costs[block])
 }

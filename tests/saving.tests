@@ -1,4 +1,5 @@
-import volmap { ImageInfo, Options, Volume }
+import random
+import volmap { ImageInfo, NoRoom, Options, Volume }
 import ./plain_image { PlainImage, Record, header_numbers, image_of }
 import ./samples {
   full_of_noise, mostly_discarded, noise, one_listing, padded, space, tightly_packed,
@@ -43,6 +44,29 @@ test "nothing that was overwritten or discarded is in an image" {
   expect image.contains("Sofa") and image.contains("Sold.")
   expect not image.contains("555-0142") and not image.contains("the key")
   expect image == image_after_a_sale("Call 555-0199", "Ask for the dog")
+}
+
+// Makes the same calls whatever the secret is, and then replaces or discards each block that has
+// it.
+fn image_after_keeping(secret: u8, seed: u32) -> List<u8> {
+  var volume = Volume.new(Options { block_count: 20, sector_count: 6, block_size: 64 })
+  var rng = random.new(seed)
+  for _ in 0..100 {
+    (text_size, first) = (rng.between(1, 64), if rng.below(2) == 0 { secret } else { 'a' })
+    contents = List.filled_by(64, i => if i < text_size { first + u8(i % 2) } else { ' ' })
+    volume.write(rng.below(20), contents) catch NoRoom(_) { _ = volume.repack() }
+  }
+
+  for block in 0..20 {
+    if volume.read(block)[0] != secret { continue }
+    if block % 2 == 0 { volume.discard(block) } else { volume.write(block, "-".repeat(64)) }
+  }
+
+  image_of(edit volume)
+}
+
+test "whatever was moved or repacked, an image owes nothing to dead contents" (seed: u32) {
+  expect image_after_keeping('x', seed) == image_after_keeping('0', seed)
 }
 
 test "an empty volume has a small image, however large it is" {
