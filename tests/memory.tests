@@ -2,7 +2,9 @@
 
 import random
 import tasks
-import volmap { Options, Volume }
+import volmap { Damaged, Options, Volume }
+import ./plain_image { PlainImage, image_of, opened }
+import ./samples { full_of_noise, one_listing, padded }
 
 test "a disk can be larger than memory, while little is on it" {
   var volume = Volume.new(Options { block_count: 1000, sector_count: 1 << 24, block_size: 1 << 16 })
@@ -51,5 +53,49 @@ test "memory follows what's stored, and not the disk's size" (seed: u32) {
   tasks.isolated(limits: tasks.Limits { memory: stored + records + scratch }, () => {
     var volume = Volume.new(options)
     churn(edit volume, used, seed)
+  })
+}
+
+test "saving doesn't hold the image" {
+  volume = full_of_noise()
+  tasks.isolated(limits: tasks.Limits { memory: 600 * 4096 * 9 / 8 + (400 << 10) }, () => {
+    var saved = copy volume, size = 0
+    saved.save(piece => { size += piece.size })
+    expect size > 600 * 4096
+  })
+}
+
+// The new disk is about as large as the image, and there's no room for both.
+test "nor does opening" {
+  var volume = full_of_noise()
+  image = image_of(edit volume)
+  tasks.isolated(limits: tasks.Limits { memory: image.size * 3 / 2 }, () => {
+    expect opened(image).space().free_sectors == 0
+  })
+}
+
+test "no changed byte makes opening ask for more memory than the true image does" {
+  var volume = one_listing()
+  image = image_of(edit volume)
+  tasks.isolated(limits: tasks.Limits { memory: 64 << 10 }, () => {
+    expect opened(image).space().used_bytes == 30
+    for at in 0..image.size {
+      var changed = copy image
+      changed[at] ^= 0x7f
+      expect opened(changed) fails Damaged {}
+    }
+  })
+}
+
+test "nor does damage that gives each fragment a sector of its own" {
+  var volume = Volume.new(Options { block_count: 400, sector_count: 400 })
+  for block in 0..400 { volume.write(block, padded("")) }
+  image = image_of(edit volume)
+  var spread = PlainImage.parse(image)
+  for edit record in spread.records { record.starts_sector = 1 }
+  damaged = spread.bytes()[..image.size - 4] + image.last_items(4)
+  tasks.isolated(limits: tasks.Limits { memory: 64 << 10 }, () => {
+    expect opened(image).space().free_sectors == 399
+    expect opened(damaged) fails Damaged {}
   })
 }

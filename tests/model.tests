@@ -1,8 +1,8 @@
 // Runs a volume beside a plain list of blocks and a plain store, through its public calls alone.
 
 import random
-import volmap { ImageInfo, NoRoom, Options, TooSmall, Volume }
-import ./plain_image { PlainImage, image_of, opened }
+import volmap { Damaged, ImageInfo, NoRoom, Options, TooSmall, Volume }
+import ./plain_image { PlainImage, image_of, opened, with_checksums }
 import ./plain_store { PlainStore }
 
 // What a block should cost, worked out from the format that README.md gives.
@@ -292,4 +292,47 @@ test "an overfull disk is saved and opened again and again, at its own size and 
   }
 
   pair.expect_free_sectors_are_real(edit rng)
+}
+
+// It leaves the version alone, and the high bytes of the header's numbers, which would only ask for
+// a larger volume than the plain store can follow.
+fn forge(edit rng: random.Rng, take image: List<u8>) -> List<u8> {
+  for _ in 0..rng.between(1, 3) {
+    at = if rng.below(4) == 0 { 8 * rng.between(2, 8) } else { rng.between(76, image.size - 1) }
+    image[at] =
+      u8.wrap(if rng.below(2) == 0 { rng.below(256) } else { image[at] + rng.between(-2, 2) })
+  }
+
+  with_checksums(image)
+}
+
+test "a forged image is refused, or gives a volume that's like any other" (seed: u32) {
+  var rng = random.new(seed), accepted = 0
+  var saved =
+    Pair.new(Options { block_count: 12, sector_count: 4, block_size: 48, open_sectors: 2 })
+  for block in 0..12 {
+    saved.write(block, padded_text(edit rng, 48, rng.below(rng.between(1, 49))))
+  }
+
+  true_image = saved.save()
+
+  for _ in 0..100 {
+    image = forge(edit rng, true_image)
+    volume = opened(image) catch Damaged(_) { continue }
+    Options { block_count, block_size, .. } = volume.options
+    var reader = copy volume
+    var pair = Pair.opened(volume, image, List.filled_by(block_count, block => reader.read(block)))
+    for _ in 0..10 {
+      pair.write(
+        rng.below(block_count),
+        padded_text(edit rng, block_size, rng.below(block_size + 1)),
+      )
+    }
+
+    pair.repack()
+    pair.expect_free_sectors_are_real(edit rng)
+    accepted += 1
+  }
+
+  expect accepted > 0
 }
