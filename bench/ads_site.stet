@@ -22,7 +22,7 @@ const words = [
 ]
 
 // One page in a hundred is noise, one in ten is a stub, and the rest are indented markup and text.
-fn sample_page(edit rng: random.Rng) -> List<u8> {
+pub fn sample_page(edit rng: random.Rng) -> List<u8> {
   kind = rng.below(100)
   if kind == 0 { return rng.bytes(page_size) }
   if kind <= 10 {
@@ -44,7 +44,7 @@ fn sample_page(edit rng: random.Rng) -> List<u8> {
 }
 
 // Returns what the samples take on a disk, on average.
-fn mean_cost(samples: [List<u8>]) -> Size {
+pub fn mean_cost(samples: [List<u8>]) -> Size {
   var volume = Volume.new(Options { block_count: 1, sector_count: 1 }), total = 0
   for sample in samples {
     volume.write(0, sample) catch _ { panic("one page fits in one sector") }

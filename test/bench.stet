@@ -49,6 +49,15 @@ fn Site.check(edit self) {
   }
 }
 
+// Saves the volume, and carries on with one that's opened from its image.
+fn Site.reopen(edit self) {
+  var pieces = Deque<List<u8>>()
+  space = @volume.space()
+  @volume.save(piece => pieces.push_back(copy piece))
+  @volume = Volume.open(() => pieces.pop_front())
+  if @volume.space() != space { panic("the opened volume has other space figures") }
+}
+
 // Prints the time and the disk's traffic for each of the operations that `work` says it did.
 fn Site.time<E>(edit self, name: Str, work: fn(edit Site) -> Int fails E) {
   (reads, writes, start) = (@volume.sector_reads(), @volume.sector_writes(), Clock.monotonic())
@@ -101,5 +110,7 @@ fn main() {
   site.time("write until refused", fill)
   stored = site.written.count(sample => sample is not none)
   site.time("overwrite on that disk", (edit it) => overwrite(edit it, stored))
+  site.check()
+  site.reopen()
   site.check()
 }
