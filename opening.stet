@@ -21,6 +21,8 @@ pub fn Volume.open<E>(
   sector_count: Count? = none,
   block_count: Count? = none,
 ) -> Volume fails E | Damaged | UnknownVersion | TooSmall {
+  claim if succeeds { result.sector_reads() == 0 and result.sector_writes() == 0 }
+
   var pieces = PieceReader.new(), start = [u8(0); header_size]
   if not pieces.read(edit start, source) { fail Damaged {} }
 
@@ -54,6 +56,8 @@ fn Volume.restore_all<E>(
   edit body: Body,
   source: fn() -> List<u8>? fails E,
 ) fails E | Damaged {
+  proved require header.blocks_end <= @options.block_count
+
   var head_bytes = [u8(0); record.head_size], stored = List.filled(@options.block_size, u8(0))
   var contents = copy stored, sectors_in_use: Size = 0, blocks_end: Size = 0
   while body.unread > 0 {
@@ -76,6 +80,12 @@ fn Volume.restore_all<E>(
 // Adds a record's block, whose bytes are at the start of `bytes`. Returns false unless those are
 // just what a write would have stored, and fit. `contents` is scratch space.
 fn Volume.restore(edit self, head: record.Head, bytes: [u8], edit contents: [u8]) -> Bool {
+  proved require head.block < @options.block_count, 0 < head.size <= bytes.size
+  proved require bytes.size == @options.block_size, contents.size == @options.block_size
+  claim never panics
+  claim @keeps_all_but(head.block, old self)
+  claim if result { @contents(head.block) == contents }
+
   if head.size == contents.size {
     contents.copy_from(bytes)
   } else if not run_coder.decode(bytes, head.size, edit contents) {

@@ -3,7 +3,7 @@
 
 pub module
 
-part image, opening
+part image, opening, proofs/image
 
 import ./storage/disk { Disk, add_one }
 import ./storage/run_coder

@@ -129,7 +129,7 @@ proof fn nothing_is_charged(homes: [Home?], live: [Size], sector_size: Int) {
   claim is_accounted(homes, live, sector_size, 0, 0)
 }
 
-proof fn Store.block_is_charged(self, block: Size) {
+pub proof fn Store.block_is_charged(self, block: Size) {
   require @is_sound(), block < @map.block_count
   claim @map.homes()[block] is none
     or (@map.homes()[block] is some(Home { sector, size })
