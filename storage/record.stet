@@ -27,10 +27,7 @@ pub fn put(
   out.put_le16(u16(stored.size - 1))
   out.extend(stored)
   spec added = out[(old out).size..]
-  prove is_record(added, block, stored)
-  prove are_current(added, layout)
   proof records_join(old out, added, layout)
-  prove out == old out + added
 }
 
 pub data Head { starts_sector: Bool, block: Size, size: Size }

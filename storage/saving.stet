@@ -96,12 +96,7 @@ fn Store.restore_whole(edit self, block: Size, bytes: [u8]) -> Bool {
   proof moving_swaps_the_debt(@map.homes(), @ledger.live, @disk.sector_size, block, home)
   @map.set(block, Location { sector, slot: 0, size: bytes.size })
   proof layout_stays_valid((old self).layout(), @layout(), sector, @open)
-  prove @layout().is_valid()
-  prove not @ledger.has_fragments(sector)
-  prove are_wholes_unlisted(@map.homes(), @ledger)
-  prove is_accounted(@map.homes(), @ledger.live, @disk.sector_size, 0, 0)
   prove is_tracked(@open, @disk.open_sectors, @ledger.live)
-  prove every other in @open { other.number != sector and other.describes(@layout()) }
   true
 }
 

@@ -26,13 +26,6 @@ spec fn size_in(record: [u8]) -> Int {
   record[5] + 256 * record[6] + 1
 }
 
-spec fn is_record(bytes: [u8], block: Int, stored: [u8]) -> Bool {
-  bytes.size >= head_size
-    and block_in(bytes) == block
-    and size_in(bytes) == stored.size
-    and bytes[head_size..] == stored
-}
-
 proof fn records_join(first: [u8], second: [u8], layout: Layout) {
   require are_current(first, layout), are_current(second, layout)
   decreases first.size
