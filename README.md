@@ -28,8 +28,81 @@ fn main() {
 | `repack(max_sectors)` | Frees sectors that are less than half live, and returns how many. The limit is optional. |
 | `space()` | Returns `used_bytes`, `free_bytes` and `free_sectors`. |
 | `sector_reads()`, `sector_writes()`, `map_bytes()` | Say how much the disk has been used, and how large the map is. |
+| `save(add)` | Passes the volume's image to your function, in pieces of at most 1 MiB. |
+| `Volume.open(source, sector_count, block_count)` | Makes a volume from an image, whose pieces your function returns, and then none. Each count is optional. |
+| `ImageInfo.read(start)` | Returns `options`, `least_sector_count` and `least_block_count`, given an image's first 256 bytes. |
 
-A block number outside the volume fails with `NoSuchBlock`, and contents or a buffer of another size with `WrongSize`. The disk and the map are in memory, and last only as long as the Volume. A new volume asks for its map and up to 9 bytes for each sector. A sector's own bytes take memory from when it's first used, and keep it when it's freed. So a disk can be larger than memory, but the program ends if the sectors that it has used outgrow that.
+A block number outside the volume fails with `NoSuchBlock`, and contents or a buffer of another size with `WrongSize`. The disk and the map are in memory, so a volume outlives its program only as an image. A new volume asks for its map and up to 9 bytes for each sector. A sector's own bytes take memory from when it's first used, and keep it when it's freed. So a disk can be larger than memory, but the program ends if the sectors that it has used outgrow that.
+
+## Saving and opening
+The package touches no files. This program, which is demo/keep.stet, keeps its volume in one, and posts one more listing each time that it's run.
+
+```stet
+import io
+import local/volmap { Options, Volume }
+
+const path: Path = "listings.image"
+
+fn load() -> Volume {
+  // Only a missing file means a new site. Any other failure ends the run, and the file is kept.
+  file = io.open(path) catch io.Error { reason: :missing, .. } {
+    return Volume.new(Options { block_count: 1000, sector_count: 100 })
+  }
+
+  var at: Size = 0
+  Volume.open(() => file.next_at(edit at))
+}
+
+fn main() {
+  var volume = load(), block = 0
+  while volume.read(block)[0] != 0 { block += 1 }
+  volume.write(block, "Bicycle, hardly used".pad_end(4096))
+
+  // After a failure or a power cut, the file has the old image or the new one, and never a part.
+  io.save_with(path, add => volume.save(add))
+  Console.print("Posted listing {block}")
+}
+```
+
+Two runs at once would each save over the other, so take `io.lock` first if that can happen.
+
+- **Saving** works on a full disk, and changes no block. It reads each closed sector in use once, and writes none. The image has nothing that was overwritten or discarded.
+- **Opening** gives the same blocks and space figures, with counts of 0 reads and 0 writes. To resize, write `Volume.open(source, sector_count: 200, block_count: 5000)`. Blocks that shared a sector still do, so the used bytes and the number of sectors in use stay as they were. Repack before you save if you want that number to be smaller.
+- **If your function fails,** either call fails with your own failure. Neither holds the whole image.
+
+| Opening fails with | When |
+|-|-|
+| `Damaged` | The bytes aren't an image, or are one that was cut short, added to or changed, or that no volume could have saved. |
+| `UnknownVersion { version }` | The image is intact, but has a format that this release doesn't know. |
+| `TooSmall { least_sector_count, least_block_count }` | The image is intact, but a count that you gave is less than one of these. |
+
+`ImageInfo.read` fails with the first two, going by the header alone. A checksum doesn't stop a forger, who can ask for a volume too large for your memory, and so end your program. If you don't trust an image, look at its options first, or give both counts.
+
+### The format
+Numbers are unsigned and little-endian. An image is a header of 76 bytes, a body, and a checksum of 4. Both checksums are CRC-32, as in gzip.
+
+| Offset | Bytes | Header's field |
+|-:|-:|-|
+| 0 | 8 | `volmap`, CR and LF |
+| 8 | 8 | The format's version, which is 1 |
+| 16 | 8 | The size of the body |
+| 24 | 8 each | `block_count`, `sector_count`, `block_size` and `open_sectors` |
+| 56 | 8 | How many sectors are in use |
+| 64 | 8 | One more than the number of the last block that isn't zeros, or 0 if there's none |
+| 72 | 4 | The checksum of the 72 bytes before it |
+
+The last checksum is of those 72 bytes and then the body, so it leaves out the first checksum. Later versions may only change the meaning of bytes 24 to 71 and of the body. That's how an intact one can be told from a damaged one.
+
+The body has a record for each block that isn't zeros. A sector's blocks are next to each other, and the sectors are saved in the order of their lowest blocks.
+
+| Bytes | Record's field |
+|-:|-|
+| 1 | 1 if the block is the first of its sector, or 0 if it shares the sector of the one before |
+| 4 | The block's number |
+| 2 | One less than the size of the next field |
+| That size | The block as it is, if the size is `block_size`, and otherwise its code |
+
+A code is a series of tokens, each of which starts with a number in LEB128. `2 * n` is followed by n bytes of the block, and `2 * n + 1` by one byte that's repeated n times. "How it uses space" says which runs and blocks are coded, and no other choice is accepted. So an image's size is the used bytes, plus 1 for each fragment, 7 for each block that's stored as it is, and 80.
 
 ## The demo
 `stet run demo/main.stet` posts 1,000 listings, sells most of them, repacks, and then fills the disk.
@@ -50,11 +123,12 @@ A block number outside the volume fails with `NoSuchBlock`, and contents or a bu
 Build a benchmark with `stet build FILE -o tmp/bench`, and run that. These times are from one core of a shared x86-64 server, and vary by a fifth or more from run to run.
 
 - **bench/ads_site.stet** writes 500,000 listing pages, and then makes 10 million random calls, of which 70% are reads. That took about 8 s on a disk that's 60% full, and 9 s on one that's 90% full. The peak was 978 MB, of which 965 MB is the simulated disk.
+- **bench/images.stet** saves 500,000 of those pages, from a disk that's 90% full, as an image of 595 MB. Saving took about 0.13 s, or 0.4 s to a file with its sync. Opening took about 0.35 s, from a file that the system had cached. The peak was 658 MB, which is one volume's.
 - **test/bench.stet** stores 1 GiB of pages that shrink to a fifth. A write took about 0.9 µs and a random read 0.5 µs, and the map had 40 bits for each block. A smaller disk was 99% full at its first refusal. Overwrites kept it 97% full, and took about 1.5 µs each.
 - **bench/odd_loads.stet** times loads of other kinds, such as tiny volumes, noise and an overfull disk.
 
 ## What's proved
-These hold for all options, contents and orders of calls, and are proved of the tuned code that ships. The claims are on the calls in volmap.stet, and their reasons are in storage/proofs/.
+These hold for all options, contents and orders of calls, and are proved of the tuned code that ships. The claims are on the calls in volmap.stet, image.stet and opening.stet, and in proofs/image.stet. Their reasons are in storage/proofs/.
 
 - **A block reads back as it was last written,** or as zeros if it's new or discarded. Reading, repacking and writing other blocks don't change it. That includes decoding undoing coding, whatever was in the buffer and whatever padding a read guessed.
 - **A write that fails leaves every block as it was.** With a wrong block number or size, it changes nothing at all.
@@ -65,14 +139,19 @@ These hold for all options, contents and orders of calls, and are proved of the 
 - **A written fragment goes to the open sector that it fits most tightly,** counting the room that its old contents give up. A sector that held nothing else is freed, and doesn't compete.
 - **Repacking adds exactly as many free sectors as it returns.** Unless it stops at its limit, it leaves at most one sector in use that's less than half live.
 - **Making a volume, reading, writing, discarding and repacking always end, and never panic,** unless the count of sector reads or writes passes 2^56. A read is refused only for a wrong block number or buffer size. No bytes can make the run decoder panic.
+- **No bytes make opening or `ImageInfo.read` panic,** in pieces of any size, and all of these rules hold of any volume that opening returns. Its counts of reads and writes are 0.
+- **Saving changes no block and no space figure,** even if it fails. It counts no write, and no more reads than there are sectors in use. It ends, and panics only if the count of reads passes 2^56.
+- **An image's body has nothing that was overwritten or discarded.** Each piece of it has at most 1 MiB, and is nothing but records, each with the bytes that its block has now. That no block is left out is only tested.
 
-The proofs don't cover running out of memory, or speed. They take storage/disk.stet as the whole of the disk, so a new method there that lent bytes without counting them or asking for that proof wouldn't be noticed. A prefetch is a hint to the processor that returns nothing, and isn't counted as a look.
+The proofs don't cover running out of memory, speed, or what the functions that you pass do. They take storage/disk.stet as the whole of the disk, so a new method there that lent bytes without counting them or asking for that proof wouldn't be noticed. A prefetch is a hint to the processor that returns nothing, and isn't counted as a look.
 
 ## What's only tested
 - **How much a block shrinks.** The code is proved to stand for the block, but not to be any shorter than it. That it's the one described above, and so what `needed_bytes` is, is compared with a plain coder.
 - **How hard a write tries.** When no sector has room, a plain version of the store predicts whether moving fragments makes enough.
 - **Which sectors are used and kept open.** The same plain version predicts the number of free sectors, through best fit for the fragments that are moved, and the exact counts of sector reads and writes.
+- **That an image opens again,** with the same options, blocks and space figures, or is refused with the right least counts. Overfull volumes are saved, resized and used further beside the plain store. A plain version of the format checks each image's bytes and size, and one image of version 1 is kept as it is.
+- **That damage is refused.** A small image is cut at every length, and has every byte changed to every value. Forged ones have to be refused, or else cost what the plain coder says and behave as the plain store does.
 - **Damaged codes,** which a volume never has, are decoded or refused as a plain decoder does it.
-- **Memory.** That's the map's size, and that the rest follows what's stored and not the disk's size.
+- **Memory.** That's the map's size, and that the rest follows what's stored and not the disk's size. Saving, opening and damaged images are run under limits too.
 
-The tests also run volumes beside a plain list of blocks, and test/bench.stet checks every block of a full-sized one.
+The tests also run volumes beside a plain list of blocks, and test/bench.stet checks every block of a full-sized one, and again once it has been saved and opened.
