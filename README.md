@@ -123,7 +123,7 @@ A code is a series of tokens, each of which starts with a number in LEB128. `2 *
 Build a benchmark with `stet build FILE -o tmp/bench`, and run that. These times are from one core of a shared x86-64 server, and vary by a fifth or more from run to run.
 
 - **bench/ads_site.stet** writes 500,000 listing pages, and then makes 10 million random calls, of which 70% are reads. That took about 8 s on a disk that's 60% full, and 9 s on one that's 90% full. The peak was 978 MB, of which 965 MB is the simulated disk.
-- **bench/images.stet** saves 500,000 of those pages, from a disk that's 90% full, as an image of 595 MB. Saving took about 0.13 s, or 0.4 s to a file with its sync. Opening took about 0.35 s, from a file that the system had cached. The peak was 658 MB, which is one volume's.
+- **bench/images.stet** saves 500,000 of those pages, from a disk that's 90% full, as an image of 595 MB. Saving took about 0.13 s, or 0.4 s to a file with its sync. Opening took about 0.35 s, from a file that the system had cached. The peak was 658 MB, which is one volume's. Saving walks the map, which took 10 s for a volume of 2^32 blocks.
 - **test/bench.stet** stores 1 GiB of pages that shrink to a fifth. A write took about 0.9 µs and a random read 0.5 µs, and the map had 40 bits for each block. A smaller disk was 99% full at its first refusal. Overwrites kept it 97% full, and took about 1.5 µs each.
 - **bench/odd_loads.stet** times loads of other kinds, such as tiny volumes, noise and an overfull disk.
 
@@ -141,7 +141,7 @@ These hold for all options, contents and orders of calls, and are proved of the 
 - **Making a volume, reading, writing, discarding and repacking always end, and never panic,** unless the count of sector reads or writes passes 2^56. A read is refused only for a wrong block number or buffer size. No bytes can make the run decoder panic.
 - **No bytes make opening or `ImageInfo.read` panic,** in pieces of any size, and all of these rules hold of any volume that opening returns. Its counts of reads and writes are 0.
 - **Saving changes no block and no space figure,** even if it fails. It counts no write, and no more reads than there are sectors in use. It ends, and panics only if the count of reads passes 2^56.
-- **An image's body has nothing that was overwritten or discarded.** Each piece of it has at most 1 MiB, and is nothing but records, each with the bytes that its block has now. That no block is left out is only tested.
+- **An image's body has nothing that was overwritten or discarded.** Each piece of it has at most 1 MiB, and is nothing but records, each with the bytes that its block has now. That no block is left out, and that nothing but the header and the checksum goes with the body, is only tested.
 
 The proofs don't cover running out of memory, speed, or what the functions that you pass do. They take storage/disk.stet as the whole of the disk, so a new method there that lent bytes without counting them or asking for that proof wouldn't be noticed. A prefetch is a hint to the processor that returns nothing, and isn't counted as a look.
 

@@ -75,6 +75,7 @@ pub fn Volume.save<E>(edit self, add: fn([u8]) fails E) fails E {
   add(checksum.le_bytes())
 }
 
+// Records must only leave through here, since the claim on `save` sees no other call of `add`.
 fn hand_over<E>(edit records: List<u8>, edit checksum: u32, add: fn([u8]) fails E) fails E {
   add(records)
   checksum = crc.crc32(checksum, records)
