@@ -130,7 +130,7 @@ fn Header.encode(self) -> List<u8> {
   claim never panics
   claim result.size == header_size
 
-  Options { block_count, sector_count, block_size, open_sectors } = @options
+  Options { block_count, sector_count, block_size, open_sectors, .. } = @options
   var bytes = copy magic.bytes
   bytes.put_le64(image_version)
   bytes.put_le64(@body_size)

@@ -15,6 +15,8 @@ pub type Count = Int where 1 <= it <= 1 << 32
 // An offset in a sector has 16 bits.
 pub type BlockSize = Int where 1 <= it <= 1 << 16
 
+pub type FillLimit = Int where 1 <= it <= 100
+
 pub data Options {
   // There can be more blocks than sectors, since most blocks take only part of one.
   block_count: Count,
@@ -26,7 +28,18 @@ pub data Options {
   // How many sectors compete for new fragments. More of them pack tighter, but each is looked at
   // by every read and write.
   open_sectors: Count = 8,
+
+  // New listings may fill this percentage of the disk, which leaves the rest for edits. A new
+  // listing is a write of anything but zeros to a block that's zeros.
+  fill_limit: FillLimit = no_limit,
 }
+
+const no_limit = 100
+
+fn Options.has_limit(self) -> Bool { @fill_limit != no_limit }
+
+// The most used bytes that a new listing may leave.
+fn Options.allowance(self) -> Size { @sector_count * @block_size * @fill_limit / 100 }
 
 pub data Space {
   // What the blocks' current contents take on the disk, with their slots.
@@ -36,12 +49,13 @@ pub data Space {
   // so the part of this that's scattered in small gaps is only of use to small fragments.
   free_bytes: Size,
 
-  // Sectors with nothing live in them. At least this many more writes will succeed.
+  // Sectors with nothing live in them. At least this many more writes will find room.
   free_sectors: Size,
 }
 
 pub data NoSuchBlock { block: Int, block_count: Size }
 pub data WrongSize { size: Size, block_size: Size }
+pub data OverLimit { needed_bytes: Size, left_bytes: Size }
 pub data NoRoom { needed_bytes: Size, free_bytes: Size }
 
 NoSuchBlock is Shown {
@@ -50,6 +64,12 @@ NoSuchBlock is Shown {
 
 WrongSize is Shown {
   fn text(self) -> Text { "a block has {@block_size} bytes, and not {@size}" }
+}
+
+OverLimit is Shown {
+  fn text(self) -> Text {
+    "a new listing needs {@needed_bytes} bytes, and the fill limit leaves {@left_bytes}"
+  }
 }
 
 NoRoom is Shown {
@@ -125,7 +145,7 @@ pub fn Volume.new(options: Options) -> Volume {
   claim never panics
   claim terminates
 
-  Options { block_count, sector_count, block_size, open_sectors } = options
+  Options { block_count, sector_count, block_size, open_sectors, .. } = options
   store = Store.new(block_count, sector_count, block_size, open_sectors)
   code = List.filled(store.max_fragment_size(), u8(0))
   Volume { options, store, code, edges: run_coder.new_edges(block_size) }
@@ -172,7 +192,8 @@ pub fn Volume.read_into(edit self, block: Int, edit out: [u8]) fails NoSuchBlock
 
 // Replaces a block's contents, and moves other fragments if that's needed to make room. If it
 // fails, every block reads as it did before.
-pub fn Volume.write(edit self, block: Int, contents: [u8]) fails NoSuchBlock | WrongSize | NoRoom {
+pub fn Volume.write(edit self, block: Int, contents: [u8])
+    fails NoSuchBlock | WrongSize | OverLimit | NoRoom {
   spec is_valid = 0 <= block < old @options.block_count and contents.size == old @options.block_size
 
   // It replaces one block, or else every block keeps its contents.
@@ -222,6 +243,10 @@ pub fn Volume.write(edit self, block: Int, contents: [u8]) fails NoSuchBlock | W
   if is_zeros(contents) { return @store.remove(block) }
 
   stored = if size is some(end) { @code[..end] } else { contents }
+  if @options.has_limit() and @store.map.get(block) is none {
+    @check_allowance(@store.cost(stored.size))
+  }
+
   if not @store.put(block, stored) {
     fail NoRoom { needed_bytes: @store.cost(stored.size), free_bytes: @store.ledger.free_bytes }
   }
@@ -311,4 +336,9 @@ fn Volume.check_block(self, block: Int) {
 
 fn Volume.check_size(self, size: Size) {
   if size != @options.block_size { fail WrongSize { size, block_size: @options.block_size } }
+}
+
+fn Volume.check_allowance(self, needed_bytes: Size) {
+  left_bytes = max(@options.allowance() - @space().used_bytes, 0)  // Edits may have passed it.
+  if needed_bytes > left_bytes { fail OverLimit { needed_bytes, left_bytes } }
 }

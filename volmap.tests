@@ -94,6 +94,8 @@ test "contents or a buffer of the wrong size are refused" {
 test "each failure says what went wrong" {
   expect "{NoSuchBlock { block: 9, block_count: 4 }}" == "there's no block 9 in a volume of 4"
   expect "{WrongSize { size: 3, block_size: 512 }}" == "a block has 512 bytes, and not 3"
+  expect "{OverLimit { needed_bytes: 70, left_bytes: 20 }}"
+    == "a new listing needs 70 bytes, and the fill limit leaves 20"
   expect "{NoRoom { needed_bytes: 70, free_bytes: 90 }}"
     == "no sector has room for 70 bytes (90 are free on the whole disk)"
 }

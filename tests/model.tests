@@ -39,7 +39,7 @@ type Pair {
 }
 
 fn Pair.new(options: Options) -> Pair {
-  Options { block_count, sector_count, block_size, open_sectors } = options
+  Options { block_count, sector_count, block_size, open_sectors, .. } = options
   Pair {
     volume: Volume.new(options),
     plain: PlainStore.new(block_count, sector_count, block_size, open_sectors),

@@ -14,7 +14,7 @@ pub data PlainImage {
 }
 
 pub fn header_numbers(options: Options, sectors_in_use: Int, blocks_end: Int) -> List<u64> {
-  Options { block_count, sector_count, block_size, open_sectors } = options
+  Options { block_count, sector_count, block_size, open_sectors, .. } = options
   [block_count, sector_count, block_size, open_sectors, sectors_in_use, blocks_end].map(n => u64(n))
 }
 

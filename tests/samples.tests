@@ -1,4 +1,4 @@
-// The blocks and volumes that the tests of images share.
+// The blocks and volumes that the tests of images and of the fill limit share.
 
 import volmap { Options, Space, Volume }
 
@@ -45,4 +45,8 @@ pub fn full_of_noise() -> Volume {
   var volume = Volume.new(Options { block_count: 600, sector_count: 600 })
   for block in 0..600 { volume.write(block, noise()) }
   volume
+}
+
+pub fn limited(sector_count: Int, fill_limit: Int) -> Volume {
+  Volume.new(Options { block_count: 20, sector_count, fill_limit })
 }

@@ -1,0 +1,66 @@
+// Which writes the fill limit refuses.
+
+import sim
+import tasks
+import volmap { NoRoom, NoSuchBlock, Options, OverLimit, Volume, WrongSize }
+import ./samples { limited, noise, space, text_of, zeros }
+
+test "a new listing is refused at the limit, and changes nothing" {
+  var volume = limited(sector_count: 10, fill_limit: 50)
+  for block in 0..5 { volume.write(block, noise()) }
+  expect volume.space() == space(20_480, 20_480, 5)
+
+  counts = (volume.sector_reads(), volume.sector_writes())
+  expect volume.write(5, text_of(89)) fails OverLimit { needed_bytes: 100, left_bytes: 0 }
+  expect (volume.sector_reads(), volume.sector_writes()) == counts
+  expect volume.space() == space(20_480, 20_480, 5) and volume.read(5) == zeros()
+
+  volume.write(5, zeros())
+  expect volume.write(20, noise()) fails NoSuchBlock { .. }
+  expect volume.write(5, noise()[..4095]) fails WrongSize { .. }
+}
+
+test "the allowance is rounded down, and can be used to its last byte" {
+  var volume = limited(sector_count: 1, fill_limit: 30)
+  expect volume.write(0, text_of(1218)) fails OverLimit { needed_bytes: 1229, left_bytes: 1228 }
+  volume.write(0, text_of(1217))
+  expect volume.space() == space(1228, 2868, 0)
+}
+
+test "an edit may pass the allowance, but a block that's zeros again is a new listing" {
+  var volume = limited(sector_count: 1, fill_limit: 30)
+  volume.write(0, text_of(1217))
+  volume.write(0, text_of(2989))
+  expect volume.space() == space(3000, 1096, 0)
+  expect volume.write(1, text_of(89)) fails OverLimit { needed_bytes: 100, left_bytes: 0 }
+
+  if each(true, false) { volume.discard(0) } else { volume.write(0, zeros()) }
+  expect volume.write(0, text_of(2989)) fails OverLimit { needed_bytes: 3000, left_bytes: 1228 }
+}
+
+test "the limit ranks before lack of room" {
+  var volume = limited(sector_count: 2, fill_limit: 90)
+  for block in 0..2 { volume.write(block, text_of(2089)) }
+  expect volume.write(2, text_of(2089)) fails NoRoom { needed_bytes: 2100, free_bytes: 3992 }
+  expect volume.write(2, noise()) fails OverLimit { needed_bytes: 4096, left_bytes: 3172 }
+}
+
+test "with no limit, even a listing that's more than the free bytes lacks only room" {
+  var volume = Volume.new(Options { block_count: 20, sector_count: 2 })
+  expect volume.options.fill_limit == 100
+  for block in 0..2 { volume.write(block, text_of(2089)) }
+  expect volume.write(2, text_of(2089)) fails NoRoom { needed_bytes: 2100, free_bytes: 3992 }
+  expect volume.write(2, noise()) fails NoRoom { needed_bytes: 4096, free_bytes: 3992 }
+}
+
+test "a tiny disk can have no allowance at all" {
+  var volume =
+    Volume.new(Options { block_count: 1, sector_count: 1, block_size: 1, fill_limit: 99 })
+  expect volume.write(0, "a") fails OverLimit { needed_bytes: 1, left_bytes: 0 }
+}
+
+test "a limit that's out of range panics, as any such option does" {
+  fill_limit = each(-1, 0, 101)
+  sim.allow_panics(1)
+  expect tasks.isolated(() => limited(1, fill_limit).options) fails tasks.StopReport { .. }
+}
