@@ -23,15 +23,14 @@ Damaged is Shown {
 
 UnknownVersion is Shown {
   fn text(self) -> Text {
-    "the image has format version {@version}, and this release only opens version {image_version}"
+    "the image has format version {@version}, and this release only opens versions 1 and 2"
   }
 }
 
 const magic = "volmap\r\n"
-const image_version = 1
 const checksum_size = 4
 
-// The magic, eight numbers of 8 bytes, and a checksum.
+// The magic, the version, the body's size, 48 bytes that depend on the version, and a checksum.
 const header_size = 76
 
 // Records are handed over once there are this many bytes of them.
@@ -97,6 +96,9 @@ data Header {
 
   // One more than the last block that isn't zeros, or 0 if there's none.
   blocks_end: Size,
+
+  // It's only saved with a fill limit, which is all that needs it.
+  used_bytes: Size?,
 } where sectors_in_use <= options.sector_count, blocks_end <= options.block_count
 
 // It goes by the map and the ledger, and reads no sector.
@@ -115,7 +117,8 @@ fn Volume.header(self) -> Header {
   }
 
   sectors_in_use = @options.sector_count - @space().free_sectors
-  Header { body_size, options: @options, sectors_in_use, blocks_end }
+  used_bytes: Size? = if @options.has_limit() { @space().used_bytes } else { none }
+  Header { body_size, options: @options, sectors_in_use, blocks_end, used_bytes }
 }
 
 fn Header.info(self) -> ImageInfo {
@@ -126,13 +129,21 @@ fn Header.info(self) -> ImageInfo {
   }
 }
 
+// How many bytes each of the six numbers after the body's size takes. Version 2 narrows them, to
+// make room for the fill limit and the used bytes.
+fn number_width(version: u64) -> Size {
+  if version == 1 { 8 } else { 6 }
+}
+
+// A volume with no limit is saved as version 1, which an older release can open too.
 fn Header.encode(self) -> List<u8> {
   claim never panics
   claim result.size == header_size
 
-  Options { block_count, sector_count, block_size, open_sectors, .. } = @options
+  Options { block_count, sector_count, block_size, open_sectors, fill_limit } = @options
+  version: u64 = if @used_bytes is none { 1 } else { 2 }
   var bytes = copy magic.bytes
-  bytes.put_le64(image_version)
+  bytes.put_le64(version)
   bytes.put_le64(@body_size)
   for number in [
     block_count,
@@ -142,7 +153,12 @@ fn Header.encode(self) -> List<u8> {
     @sectors_in_use,
     @blocks_end,
   ] {
-    bytes.put_le64(u64(number))
+    bytes.extend(u64(number).le_bytes()[..number_width(version)])
+  }
+
+  if @used_bytes is some(used_bytes) {
+    bytes.put_le32(u32(fill_limit))
+    bytes.put_le64(u64(used_bytes))
   }
 
   bytes.put_le32(header_checksum(bytes))
@@ -152,20 +168,25 @@ fn Header.encode(self) -> List<u8> {
 fn Header.decode(bytes: [u8]) -> Header fails Damaged | UnknownVersion {
   body_size = body_size_in(bytes)
   version = bytes.load_le64(8)
-  if version != image_version { fail UnknownVersion { version } }
+  if not 1 <= version <= 2 { fail UnknownVersion { version } }
 
+  width = number_width(version)
   options = Options {
-    block_count: number_at(bytes, 24, 1, 1 << 32),
-    sector_count: number_at(bytes, 32, 1, 1 << 32),
-    block_size: number_at(bytes, 40, 1, 1 << 16),
-    open_sectors: number_at(bytes, 48, 1, 1 << 32),
+    block_count: number_at(bytes, 24, width, 1, 1 << 32),
+    sector_count: number_at(bytes, 24 + width, width, 1, 1 << 32),
+    block_size: number_at(bytes, 24 + 2 * width, width, 1, 1 << 16),
+    open_sectors: number_at(bytes, 24 + 3 * width, width, 1, 1 << 32),
+    fill_limit: if version == 1 { no_limit } else { number_at(bytes, 60, 4, 1, no_limit - 1) },
   }
 
+  sectors_in_use = number_at(bytes, 24 + 4 * width, width, 0, options.sector_count)
+  most_used = sectors_in_use * options.block_size
   Header {
     body_size,
     options,
-    sectors_in_use: number_at(bytes, 56, 0, options.sector_count),
-    blocks_end: number_at(bytes, 64, 0, options.block_count),
+    sectors_in_use,
+    blocks_end: number_at(bytes, 24 + 5 * width, width, 0, options.block_count),
+    used_bytes: if version == 1 { none } else { number_at(bytes, 64, 8, 0, most_used) },
   }
 }
 
@@ -183,8 +204,8 @@ fn body_size_in(bytes: [u8]) -> u64 fails Damaged {
 // would come out the same for any header.
 fn header_checksum(header: [u8]) -> u32 { crc.crc32(0, header[..header_size - checksum_size]) }
 
-fn number_at(bytes: [u8], at: Size, least: Size, most: Size) -> Size fails Damaged {
-  number = bytes.load_le64(at)
+fn number_at(bytes: [u8], at: Size, width: Size, least: Size, most: Size) -> Size fails Damaged {
+  number = bytes.load_le64(at) & (u64.max_value() >> (64 - 8 * width))
   if not least <= number <= most { fail Damaged {} }
   Int(number)
 }

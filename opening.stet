@@ -74,6 +74,7 @@ fn Volume.restore_all<E>(
   }
 
   if sectors_in_use < header.sectors_in_use or blocks_end < header.blocks_end { fail Damaged {} }
+  if header.used_bytes is some(saved) and saved != @space().used_bytes { fail Damaged {} }
   @store.end_restored_sector()
 }
 

@@ -85,6 +85,11 @@ test "so does the size that it gives the body" {
   expect opened(with_checksums(image)) fails Damaged {}
 }
 
+test "and so do the used bytes that go with a fill limit" {
+  expect opened(sound().with_limit(50, 64).bytes()).space().used_bytes == 64
+  expect_refused(sound().with_limit(50, each(0, 63, 65, 96)))
+}
+
 test "a block can't be outside the volume" {
   var image = sound()
   image.records[0].block = each(10, (1 << 32) - 1)

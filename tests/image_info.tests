@@ -31,7 +31,7 @@ test "a header can give the largest options" {
 }
 
 test "a header that's cut short or has a byte changed is damaged" {
-  image = sample().bytes()
+  image = each(sample(), sample().with_limit(50, 700)).bytes()
   for at in 0..76 {
     expect ImageInfo.read(image[..at]) fails Damaged {}
     for change in 1..256 {
@@ -55,6 +55,13 @@ test "or with an option of 0" {
   expect ImageInfo.read(forged.bytes()) fails Damaged {}
 }
 
+test "or with a fill limit that isn't one, or more used bytes than its sectors in use can have" {
+  expect ImageInfo.read(sample().with_limit(99, 1536).bytes()).options.fill_limit == 99
+  (fill_limit, used_bytes) =
+    each<(u64, u64)>((0, 700), (100, 700), (101, 700), (306, 700), (50, 1537), (50, 1 << 63))
+  expect ImageInfo.read(sample().with_limit(fill_limit, used_bytes).bytes()) fails Damaged {}
+}
+
 test "or with another magic" {
   var forged = sample().bytes()
   forged[each(0..8)] ^= 1
@@ -62,13 +69,13 @@ test "or with another magic" {
 }
 
 test "a header of an unknown version has its own refusal, whatever its numbers are" {
-  unknown = each(u64(0), 2, u64.max_value())
+  unknown = each(u64(0), 3, u64.max_value())
   image = PlainImage { version: unknown, numbers: [0, 0, 0, 0, 9, 9] }.bytes()
   expect ImageInfo.read(image) fails UnknownVersion { version: unknown }
 }
 
 test "each refusal of an image says what's wrong" {
   expect "{Damaged {}}" == "the image is damaged, or isn't an image of a volume"
-  expect "{UnknownVersion { version: 2 }}"
-    == "the image has format version 2, and this release only opens version 1"
+  expect "{UnknownVersion { version: 3 }}"
+    == "the image has format version 3, and this release only opens versions 1 and 2"
 }

@@ -1,12 +1,12 @@
 import codec
-import volmap { Damaged, NoRoom, Options, UnknownVersion, Volume }
+import volmap { Damaged, ImageInfo, NoRoom, Options, UnknownVersion, Volume }
 import ./plain_image { PlainImage, image_of, opened }
 import ./samples {
   full_of_noise, noise, one_listing, padded, space, text_of, tightly_packed, zeros,
 }
 
-fn listing_image() -> List<u8> {
-  var volume = one_listing()
+fn listing_image(fill_limit: Int = 100) -> List<u8> {
+  var volume = one_listing(fill_limit)
   image_of(edit volume)
 }
 
@@ -17,6 +17,13 @@ test "an image opens from pieces of any size" {
   expect volume.space() == space(30, 409_570, 99)
   expect volume.read(7) == padded("Bicycle, hardly used") and volume.read(8) == zeros()
   expect volume.sector_reads() == 1
+}
+
+test "the fill limit is saved with the other options" {
+  fill_limit = each(1, 87, 99, 100)
+  (image, options) = (listing_image(fill_limit), one_listing(fill_limit).options)
+  expect ImageInfo.read(image).options == options and opened(image).options == options
+  expect PlainImage.parse(image).version == if fill_limit == 100 { 1 } else { 2 }
 }
 
 test "empty pieces are passed over, and the source isn't asked again after its end" {
@@ -57,7 +64,7 @@ test "a failure to supply a piece comes back" {
 }
 
 test "an image that's cut short or has bytes added is damaged, and so is noise" {
-  (image, piece_size) = (listing_image(), each(1, 1000))
+  (image, piece_size) = (listing_image(each(100, 87)), each(1, 1000))
   for size in 0..image.size { expect opened(image[..size], piece_size) fails Damaged {} }
   expect opened(image + [0], piece_size) fails Damaged {}
   expect opened(image + image, piece_size) fails Damaged {}
@@ -65,7 +72,7 @@ test "an image that's cut short or has bytes added is damaged, and so is noise" 
 }
 
 test "so is one with any byte changed to any other value" {
-  var image = listing_image()
+  var image = listing_image(each(100, 87))
   for at in 0..image.size {
     for change in 1..256 {
       image[at] ^= u8(change)
@@ -85,8 +92,8 @@ test "so is one image's header on another's body" {
 
 test "an unknown version has its own refusal, but only if the image is intact" {
   var volume = tightly_packed()
-  var image = PlainImage { ..PlainImage.parse(image_of(edit volume)), version: 2 }.bytes()
-  expect opened(image) fails UnknownVersion { version: 2 }
+  var image = PlainImage { ..PlainImage.parse(image_of(edit volume)), version: 3 }.bytes()
+  expect opened(image) fails UnknownVersion { version: 3 }
   expect opened(image[..each(76, 5000, image.size - 1)]) fails Damaged {}
   expect opened(image + [0]) fails Damaged {}
   image[5000] ^= 1
@@ -105,6 +112,22 @@ test "an image of version 1 opens" {
   var volume = opened(codec.from_hex(version_1_image.join("")) else panic("it's hex"))
   expect volume.options
     == Options { block_count: 6, sector_count: 3, block_size: 32, open_sectors: 2 }
+  expect volume.space() == space(59, 37, 1) and volume.read(2) == "A bicycle, hardly used. Call me."
+  expect volume.read(1) == "Sold.".pad_end(32) and volume.read(4) == "Sofa".pad_end(32)
+}
+
+// Nor must this, which is of the same volume with a fill limit.
+const version_2_image = [
+  "766f6c6d61700d0a0200000000000000440000000000000006000000000003000000000020000000",
+  "0000020000000000020000000000050000000000570000003b00000000000000ecf6c4b701040000",
+  "00060008536f66613920000100000007000a536f6c642e372001020000001f00412062696379636c",
+  "652c20686172646c7920757365642e2043616c6c206d652e822700d2",
+]
+
+test "so does one of version 2" {
+  var volume = opened(codec.from_hex(version_2_image.join("")) else panic("it's hex"))
+  expect volume.options
+    == Options { block_count: 6, sector_count: 3, block_size: 32, open_sectors: 2, fill_limit: 87 }
   expect volume.space() == space(59, 37, 1) and volume.read(2) == "A bicycle, hardly used. Call me."
   expect volume.read(1) == "Sold.".pad_end(32) and volume.read(4) == "Sofa".pad_end(32)
 }

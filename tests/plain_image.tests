@@ -8,7 +8,7 @@ pub data Record { starts_sector: u8, block: Int, stored: List<u8> }
 pub data PlainImage {
   version: u64 = 1,
 
-  // The header's last six numbers.
+  // The header's numbers after the body's size. Version 2 has eight, and any other has six.
   numbers: List<u64>,
   records: List<Record> = [],
 }
@@ -16,6 +16,15 @@ pub data PlainImage {
 pub fn header_numbers(options: Options, sectors_in_use: Int, blocks_end: Int) -> List<u64> {
   Options { block_count, sector_count, block_size, open_sectors, .. } = options
   [block_count, sector_count, block_size, open_sectors, sectors_in_use, blocks_end].map(n => u64(n))
+}
+
+fn widths(version: u64) -> List<Size> {
+  if version == 2 { [6, 6, 6, 6, 6, 6, 4, 8] } else { [8, 8, 8, 8, 8, 8] }
+}
+
+// Turns an image of version 1 into one of version 2.
+pub fn PlainImage.with_limit(self, fill_limit: u64, used_bytes: u64) -> PlainImage {
+  PlainImage { ..self, version: 2, numbers: @numbers + [fill_limit, used_bytes] }
 }
 
 pub fn PlainImage.bytes(self) -> List<u8> {
@@ -28,7 +37,8 @@ pub fn PlainImage.bytes(self) -> List<u8> {
   }
 
   var image = copy "volmap\r\n".bytes
-  for number in [@version, u64(body.size)].list() + @numbers { image.put_le64(number) }
+  for number in [@version, u64(body.size)] { image.put_le64(number) }
+  for i, width in widths(@version) { image.extend(@numbers[i].le_bytes()[..width]) }
   with_checksums(image + [0, 0, 0, 0] + body + [0, 0, 0, 0])
 }
 
@@ -42,7 +52,13 @@ pub fn with_checksums(take image: List<u8>) -> List<u8> {
 
 // Takes apart an image that's intact.
 pub fn PlainImage.parse(image: [u8]) -> PlainImage {
-  var plain = PlainImage { numbers: image[24..72].load_le64s(number => number) }, at = 76
+  var plain = PlainImage { version: image.load_le64(8), numbers: [] }, at = 24
+  for width in widths(plain.version) {
+    plain.numbers.push(concat([image[at..at + width], [0; 8]]).load_le64(0))
+    at += width
+  }
+
+  at = 76
   while at < image.size - 4 {
     end = at + 7 + image.load_le16(at + 5) + 1
     stored = image[at + 7..end]

@@ -15,8 +15,8 @@ pub fn space(used_bytes: Size, free_bytes: Size, free_sectors: Size) -> Space {
   Space { used_bytes, free_bytes, free_sectors }
 }
 
-pub fn one_listing() -> Volume {
-  var volume = Volume.new(Options { block_count: 1000, sector_count: 100 })
+pub fn one_listing(fill_limit: Int = 100) -> Volume {
+  var volume = Volume.new(Options { block_count: 1000, sector_count: 100, fill_limit })
   volume.write(7, padded("Bicycle, hardly used"))
   volume
 }
