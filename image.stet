@@ -9,7 +9,8 @@ import ./storage/record
 pub data ImageInfo {
   options: Options,
 
-  // The smallest disk and the fewest blocks that it can be opened with.
+  // It can be opened with these counts, or any that are larger. Its own sector count does too, even
+  // if edits have passed the allowance, and so made the least one greater.
   least_sector_count: Count,
   least_block_count: Count,
 }
@@ -121,10 +122,23 @@ fn Volume.header(self) -> Header {
   Header { body_size, options: @options, sectors_in_use, blocks_end, used_bytes }
 }
 
+// The fewest sectors that hold the blocks and have the allowance for them. That can be more than a
+// disk may have, and then only the saved count opens.
+fn Header.sectors_needed(self) -> Size {
+  used_bytes = @used_bytes else return max(@sectors_in_use, 1)
+  for_allowance = (100 * used_bytes).ceil_div(@options.block_size * @options.fill_limit)
+  max(max(@sectors_in_use, 1), for_allowance)
+}
+
+// A volume always opens at its own size, even if edits have taken it past its allowance.
+fn Header.fits_on(self, sector_count: Count) -> Bool {
+  sector_count == @options.sector_count or sector_count >= @sectors_needed()
+}
+
 fn Header.info(self) -> ImageInfo {
   ImageInfo {
     options: @options,
-    least_sector_count: max(@sectors_in_use, 1),
+    least_sector_count: Count.of(@sectors_needed()) else @options.sector_count,
     least_block_count: max(@blocks_end, 1),
   }
 }

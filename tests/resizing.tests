@@ -1,8 +1,8 @@
 // Opening an image with other counts than it was saved with.
 
-import volmap { Damaged, NoSuchBlock, Options, TooSmall, Volume }
+import volmap { Count, Damaged, ImageInfo, NoSuchBlock, Options, OverLimit, TooSmall, Volume }
 import ./plain_image { PlainImage, header_numbers, image_of, opened }
-import ./samples { mostly_discarded, noise, space, tightly_packed, zeros }
+import ./samples { limited, mostly_discarded, noise, space, text_of, tightly_packed, zeros }
 
 test "a full disk can grow, and added blocks are zeros" {
   var saved = tightly_packed()
@@ -53,4 +53,57 @@ test "a volume that's too large for this machine can be opened smaller" {
   largest = Options { block_count: 1 << 32, sector_count: 1 << 32, block_size: 1 << 16 }
   image = PlainImage { numbers: header_numbers(largest, 0, 0) }.bytes()
   expect opened(image, sector_count: 1, block_count: 1).space() == space(0, 1 << 16, 1)
+}
+
+test "the fill limit applies to the new disk, whose allowance has to cover the used bytes" {
+  var saved = limited(sector_count: 10, fill_limit: 50)
+  for block in 0..3 { saved.write(block, noise()) }
+  image = image_of(edit saved)
+  expect ImageInfo.read(image[..256])
+    == ImageInfo { options: saved.options, least_sector_count: 6, least_block_count: 3 }
+  expect opened(image, sector_count: 5) fails TooSmall {
+    least_sector_count: 6,
+    least_block_count: 3,
+  }
+
+  var volume = opened(image, sector_count: 6)
+  expect volume.space() == space(12_288, 12_288, 3)
+  expect volume.write(3, noise()) fails OverLimit { needed_bytes: 4096, left_bytes: 0 }
+
+  volume = opened(image, sector_count: 8)
+  volume.write(3, noise())
+  expect volume.write(4, noise()) fails OverLimit { needed_bytes: 4096, left_bytes: 0 }
+}
+
+test "the least sector count goes by an allowance that's rounded down" {
+  (size, least) = each((1217, 1), (1218, 2))
+  var saved = limited(sector_count: 10, fill_limit: 30)
+  saved.write(0, text_of(size))
+  expect ImageInfo.read(image_of(edit saved)).least_sector_count == least
+}
+
+test "a volume that edits took past its allowance opens on its own disk, or on one with enough" {
+  var saved = limited(sector_count: 1, fill_limit: 30)
+  for size in [1217, 2989] { saved.write(0, text_of(size)) }
+  image = image_of(edit saved)
+  expect opened(image, sector_count: 2) fails TooSmall {
+    least_sector_count: 3,
+    least_block_count: 1,
+  }
+
+  var volume =
+    opened(image, sector_count: each<Count?>(none, 1, 3), block_count: each<Count?>(none, 2))
+  expect volume.space().used_bytes == 3000 and volume.read(0) == text_of(2989)
+  expect volume.write(1, text_of(989)) fails OverLimit { .. }
+  volume.write(0, noise())
+}
+
+test "if no disk has the allowance, the least sector count is the saved one" {
+  options = Options { block_count: 1 << 26, sector_count: 1 << 31, block_size: 100 }
+  header = PlainImage { numbers: header_numbers(options, 1 << 26, 1 << 26) }
+  expect ImageInfo.read(header.with_limit(1, 1 << 32).bytes()).least_sector_count == 1 << 32
+
+  image = header.with_limit(1, (1 << 32) + 1).bytes()
+  expect ImageInfo.read(image).least_sector_count == 1 << 31
+  expect opened(image, sector_count: 1 << 32) fails TooSmall { .. }
 }
