@@ -1,7 +1,7 @@
 // Runs a volume beside a plain list of blocks and a plain store, through its public calls alone.
 
 import random
-import volmap { Damaged, ImageInfo, NoRoom, Options, TooSmall, Volume }
+import volmap { Damaged, FillLimit, ImageInfo, NoRoom, Options, OverLimit, TooSmall, Volume }
 import ./plain_image { PlainImage, image_of, opened, with_checksums }
 import ./plain_store { PlainStore }
 
@@ -30,6 +30,10 @@ fn header_cost(length: Int) -> Int {
   if length < 64 { 1 } else if length < 8192 { 2 } else { 3 }
 }
 
+fn plain_allowance(options: Options, sector_count: Int) -> Int {
+  (options.fill_limit * sector_count * options.block_size).floor_div(100)
+}
+
 type Pair {
   volume: Volume,
   plain: PlainStore,
@@ -51,6 +55,15 @@ fn Pair.new(options: Options) -> Pair {
 fn Pair.write(edit self, block: Int, contents: [u8]) {
   cost = plain_cost(contents)
   before = @volume.space()
+  allowance = plain_allowance(@volume.options, @volume.options.sector_count)
+  is_new = @blocks[block].all(byte => byte == 0) and contents.any(byte => byte != 0)
+  if @volume.options.fill_limit < 100 and is_new and @costs.sum() + cost > allowance {
+    left_bytes = max(allowance - @costs.sum(), 0)
+    expect @volume.write(block, contents) fails OverLimit(refusal)
+      and refusal == OverLimit { needed_bytes: cost, left_bytes }
+    return
+  }
+
   has_room = @plain.put(block, cost)
   @volume.write(block, contents) catch NoRoom(refusal) {
     expect not has_room
@@ -109,14 +122,20 @@ fn Pair.save(edit self) -> List<u8> {
 // Saves the volume, and carries on with one that's opened from its image, unless that's refused.
 fn Pair.reopen(edit self, sector_count: Size, block_count: Size) {
   image = @save()
+  var least_sector_count = max(@volume.options.sector_count - @plain.free.size, 1)
+  while plain_allowance(@volume.options, least_sector_count) < @costs.sum() {
+    least_sector_count += 1
+  }
+
   info = ImageInfo {
     options: @volume.options,
-    least_sector_count: max(@volume.options.sector_count - @plain.free.size, 1),
+    least_sector_count,
     least_block_count: (@costs.find_last_where(cost => cost > 0) else 0) + 1,
   }
 
   expect ImageInfo.read(image.first_items(256)) == info
-  fits = sector_count >= info.least_sector_count and block_count >= info.least_block_count
+  fits = (sector_count >= info.least_sector_count or sector_count == info.options.sector_count)
+    and block_count >= info.least_block_count
   volume = opened(image, image.size % 97 + 1, sector_count, block_count) catch TooSmall(refusal) {
     expect not fits and refusal.least_sector_count == info.least_sector_count
     expect refusal.least_block_count == info.least_block_count
@@ -190,9 +209,12 @@ test "any steps agree with the list" (
   sector_count: Few,
   open_sectors: Few,
   block_size: SmallSize,
+  limit: FillLimit,
   steps: List<Step>,
 ) {
-  var pair = Pair.new(Options { block_count: 12, sector_count, block_size, open_sectors })
+  fill_limit = each(100, limit)
+  var pair =
+    Pair.new(Options { block_count: 12, sector_count, block_size, open_sectors, fill_limit })
   var rng = random.new(1)
   for step in steps {
     match step {
@@ -269,10 +291,13 @@ test "blocks of the largest size" {
 
 test "an overfull disk is saved and opened again and again, at its own size and others" (
   seed: u32,
+  limit: FillLimit,
 ) {
   var rng = random.new(seed)
   (block_size, open_sectors) = (rng.between(1, rng.between(1, 300)), rng.between(1, 5))
-  var pair = Pair.new(Options { block_count: 40, sector_count: 8, block_size, open_sectors })
+  fill_limit = each(100, limit)
+  var pair =
+    Pair.new(Options { block_count: 40, sector_count: 8, block_size, open_sectors, fill_limit })
   for _ in 0..12 {
     Options { sector_count, block_count, .. } = pair.volume.options
     for _ in 0..40 {
@@ -297,8 +322,19 @@ test "an overfull disk is saved and opened again and again, at its own size and 
 // It leaves the version alone, and the high bytes of the header's numbers, which would only ask for
 // a larger volume than the plain store can follow.
 fn forge(edit rng: random.Rng, take image: List<u8>) -> List<u8> {
+  numbers: List<Size> = if image[8] == 1 {
+    [16, 24, 32, 40, 48, 56, 64]
+  } else {
+    [16, 24, 30, 36, 42, 48, 54, 60, 64]
+  }
+
   for _ in 0..rng.between(1, 3) {
-    at = if rng.below(4) == 0 { 8 * rng.between(2, 8) } else { rng.between(76, image.size - 1) }
+    at = if rng.below(4) == 0 {
+      numbers[rng.below(numbers.size)]
+    } else {
+      rng.between(76, image.size - 1)
+    }
+
     image[at] =
       u8.wrap(if rng.below(2) == 0 { rng.below(256) } else { image[at] + rng.between(-2, 2) })
   }
@@ -308,8 +344,8 @@ fn forge(edit rng: random.Rng, take image: List<u8>) -> List<u8> {
 
 test "a forged image is refused, or gives a volume that's like any other" (seed: u32) {
   var rng = random.new(seed), accepted = 0
-  var saved =
-    Pair.new(Options { block_count: 12, sector_count: 4, block_size: 48, open_sectors: 2 })
+  options = Options { block_count: 12, sector_count: 4, block_size: 48, open_sectors: 2 }
+  var saved = Pair.new(Options { ..options, fill_limit: each(100, 87) })
   for block in 0..12 {
     saved.write(block, padded_text(edit rng, 48, rng.below(rng.between(1, 49))))
   }
