@@ -100,7 +100,10 @@ data Header {
 
   // It's only saved with a fill limit, which is all that needs it.
   used_bytes: Size?,
-} where sectors_in_use <= options.sector_count, blocks_end <= options.block_count
+}
+  where sectors_in_use <= options.sector_count,
+    blocks_end <= options.block_count,
+    (used_bytes else 0) <= options.sector_count * options.block_size
 
 // It goes by the map and the ledger, and reads no sector.
 fn Volume.header(self) -> Header {
@@ -132,10 +135,20 @@ fn Header.sectors_needed(self) -> Size {
 
 // A volume always opens at its own size, even if edits have taken it past its allowance.
 fn Header.fits_on(self, sector_count: Count) -> Bool {
+  spec allowance = sector_count * @options.block_size * @options.fill_limit / 100
+  claim never panics
+  claim if sector_count == @options.sector_count {
+    result
+  } else {
+    result == (@sectors_in_use <= sector_count and (@used_bytes else 0) <= allowance)
+  }
+
   sector_count == @options.sector_count or sector_count >= @sectors_needed()
 }
 
 fn Header.info(self) -> ImageInfo {
+  claim @fits_on(result.least_sector_count)
+
   ImageInfo {
     options: @options,
     least_sector_count: Count.of(@sectors_needed()) else @options.sector_count,

@@ -100,6 +100,11 @@ pub type Volume {
     @edges.size == run_coder.edges_needed(@options.block_size)
   claim every block in 0..@options.block_count { @contents(block).size == @options.block_size }
 
+  // Zeros are never stored, so the map alone tells a new listing from an edit.
+  claim every block in 0..@options.block_count {
+    @is_zeros(block) == @store.stored(block).is_empty()
+  }
+
 // What a block has in it, going by the map and the disk's bytes alone. Reads return this.
 spec fn Volume.contents(self, block: Int) -> [u8] {
   contents_of(@store.stored(block), @options.block_size)
@@ -195,6 +200,9 @@ pub fn Volume.read_into(edit self, block: Int, edit out: [u8]) fails NoSuchBlock
 pub fn Volume.write(edit self, block: Int, contents: [u8])
     fails NoSuchBlock | WrongSize | OverLimit | NoRoom {
   spec is_valid = 0 <= block < old @options.block_count and contents.size == old @options.block_size
+  spec is_new_listing =
+    is_valid and (old self).is_zeros(block) and not contents.all(byte => byte == 0)
+  spec disk_bytes = old @options.sector_count * old @options.block_size
 
   // It replaces one block, or else every block keeps its contents.
   claim if succeeds {
@@ -212,15 +220,29 @@ pub fn Volume.write(edit self, block: Int, contents: [u8])
   claim if succeeds { @store.cost_of_block(block) <= contents.size }
   claim if succeeds { @store.is_best_fit(old @store, block) }
 
-  // Each free sector is good for one write, and zeros need none.
-  claim if is_valid and (old self).space().free_sectors > 0 { succeeds }
+  // A new listing never fills the disk past the limit.
+  claim if is_new_listing and succeeds {
+    100 * @space().used_bytes <= @options.fill_limit * disk_bytes
+  }
+
+  // The limit only refuses a new listing that needs more than is left, and that changes nothing.
+  claim if fails OverLimit(refusal) {
+    is_new_listing
+      and @options.fill_limit < 100
+      and refusal.left_bytes == max(disk_bytes * @options.fill_limit / 100 - @space().used_bytes, 0)
+      and refusal.left_bytes < refusal.needed_bytes <= contents.size
+      and identical(@store, old @store)
+  }
+
+  // Each free sector has room for one write, and zeros need none.
+  claim if is_valid and (old self).space().free_sectors > 0 { succeeds or fails OverLimit(_) }
   claim @space().free_sectors >= (old self).space().free_sectors - 1
   claim if is_valid and contents.all(byte => byte == 0) {
     succeeds and @store.cost_of_block(block) == 0
   }
 
-  // A valid write is only refused if it needs more room than the contents that it replaces.
-  claim if is_valid { succeeds or fails NoRoom(_) }
+  // Otherwise a valid write is only refused if it needs more room than the contents it replaces.
+  claim if is_valid { succeeds or fails OverLimit(_) or fails NoRoom(_) }
   claim if fails NoRoom(refusal) {
     (old @store).cost_of_block(block) < refusal.needed_bytes <= contents.size
       and refusal.free_bytes == @space().free_bytes
@@ -250,6 +272,8 @@ pub fn Volume.write(edit self, block: Int, contents: [u8])
   if not @store.put(block, stored) {
     fail NoRoom { needed_bytes: @store.cost(stored.size), free_bytes: @store.ledger.free_bytes }
   }
+
+  proof @store.only_its_cost_changes(block, old @store)
 }
 
 // Sets a block to zeros, which take no space.

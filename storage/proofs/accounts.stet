@@ -152,6 +152,33 @@ pub proof fn Store.space_is_true(self) {
   }
 }
 
+// The other blocks cost what they did, wherever they've been moved.
+pub proof fn Store.only_its_cost_changes(self, block: Size, was: Store) {
+  require @is_valid(), was.is_valid(), @has_shape_of(was), block < @map.block_count
+  require @keeps_all_but(block, was)
+  claim @used_bytes() - @cost_of_block(block) == was.used_bytes() - was.cost_of_block(block)
+
+  (homes, old_homes, size) = (@map.homes(), was.map.homes(), @disk.sector_size)
+  prove every other in 0..homes.size {
+    other == block or home_cost(homes[other], size) == home_cost(old_homes[other], size)
+  } by {
+    @block_is_stored(other)
+    was.block_is_stored(other)
+  }
+
+  costs_add_up_alike(homes, old_homes.with_item_at(block, homes[block]), size)
+}
+
+proof fn costs_add_up_alike(homes: [Home?], others: [Home?], sector_size: Int) {
+  require homes.size == others.size
+  require every block, home in homes {
+    home_cost(home, sector_size) == home_cost(others[block], sector_size)
+  }
+
+  claim homes.sum(home => home_cost(home, sector_size))
+    == others.sum(home => home_cost(home, sector_size))
+}
+
 proof fn Store.live_is_load(self) {
   require @is_sound()
   claim every sector, bytes in @ledger.live {
