@@ -165,18 +165,6 @@ pub proof fn Store.only_its_cost_changes(self, block: Size, was: Store) {
     @block_is_stored(other)
     was.block_is_stored(other)
   }
-
-  costs_add_up_alike(homes, old_homes.with_item_at(block, homes[block]), size)
-}
-
-proof fn costs_add_up_alike(homes: [Home?], others: [Home?], sector_size: Int) {
-  require homes.size == others.size
-  require every block, home in homes {
-    home_cost(home, sector_size) == home_cost(others[block], sector_size)
-  }
-
-  claim homes.sum(home => home_cost(home, sector_size))
-    == others.sum(home => home_cost(home, sector_size))
 }
 
 proof fn Store.live_is_load(self) {
