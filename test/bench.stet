@@ -3,7 +3,7 @@
 // at full size. Its times only mean something in an optimized build.
 
 import random
-import volmap { NoRoom, Options, Volume }
+import volmap { NoRoom, Options, OverLimit, Volume }
 
 const page_size = 4096
 const block_count = 1 << 18
@@ -27,10 +27,10 @@ fn sample_page(edit rng: random.Rng) -> List<u8> {
 // `written` says which sample each block holds.
 type Site { volume: Volume, rng: random.Rng, samples: List<List<u8>>, written: List<u16?> }
 
-fn Site.new(sector_count: Size) -> Site {
+fn Site.new(sector_count: Size, fill_limit: Int = 100) -> Site {
   var rng = random.new(1)
   samples = List.filled_by(sample_count, _ => sample_page(edit rng))
-  volume = Volume.new(Options { block_count, sector_count })
+  volume = Volume.new(Options { block_count, sector_count, fill_limit })
   Site { volume, rng, samples, written: List.filled(block_count, none) }
 }
 
@@ -97,6 +97,23 @@ fn read_at_random(edit site: Site) -> Int {
   block_count
 }
 
+// Fills a disk to a limit of 87 with new listings, and then edits them.
+fn fill_to_limit() {
+  var site = Site.new(40_000, fill_limit: 87), stored = 0, refused = 0
+  while (site.write(stored) catch OverLimit(_) { false }) { stored += 1 }
+
+  left_bytes = 40_000 * page_size * 87 / 100 - site.volume.space().used_bytes
+  if not 0 <= left_bytes < page_size { panic("new listings didn't stop at the allowance") }
+
+  for _ in 0..block_count {
+    if not site.write(site.rng.below(stored)) { refused += 1 }
+  }
+
+  Console.print("at a fill limit of 87, {refused} of {block_count} edits were refused")
+  site.reopen()
+  site.check()
+}
+
 fn main() {
   var site = Site.new(80_000)
   site.time("first write", fill)
@@ -113,4 +130,6 @@ fn main() {
   site.check()
   site.reopen()
   site.check()
+
+  fill_to_limit()
 }
