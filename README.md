@@ -21,8 +21,8 @@ fn main() {
 
 | Call | What it does |
 |-|-|
-| `Volume.new(options)` | Makes a volume of `block_count` blocks, all zeros, on a disk of `sector_count` sectors. Both have `block_size` bytes (4,096 by default, and up to 65,536). `open_sectors` is 8 by default. |
-| `write(block, contents)` | Replaces a whole block. If it fails with `NoRoom`, every block reads as it did before. |
+| `Volume.new(options)` | Makes a volume of `block_count` blocks, all zeros, on a disk of `sector_count` sectors. Both have `block_size` bytes (4,096 by default, and up to 65,536). `open_sectors` is 8 by default, and `fill_limit` is 100. |
+| `write(block, contents)` | Replaces a whole block. If it fails with `OverLimit` or `NoRoom`, every block reads as it did before. |
 | `read(block)`, `read_into(block, edit out)` | Returns a block, or copies it into your buffer. |
 | `discard(block)` | Sets a block to zeros, which take no space. |
 | `repack(max_sectors)` | Frees sectors that are less than half live, and returns how many. The limit is optional. |
@@ -33,6 +33,14 @@ fn main() {
 | `ImageInfo.read(start)` | Returns `options`, `least_sector_count` and `least_block_count`, given an image's first 256 bytes. |
 
 A block number outside the volume fails with `NoSuchBlock`, and contents or a buffer of another size with `WrongSize`. The disk and the map are in memory, so a volume outlives its program only as an image. A new volume asks for its map and up to 9 bytes for each sector. A sector's own bytes take memory from when it's first used, and keep it when it's freed. So a disk can be larger than memory, but the program ends if the sectors that it has used outgrow that.
+
+## The fill limit
+To keep room for edits, give a `fill_limit`, as in `Options { block_count: 1000, sector_count: 100, fill_limit: 87 }`. It's a whole percentage from 1 to 100, and 100 means no limit. The *allowance* is that percentage of the disk's bytes, rounded down.
+
+- **A new listing** is a write of anything but zeros to a block that's now zeros. If it would leave more used bytes than the allowance, it fails with `OverLimit { needed_bytes, left_bytes }`, where `left_bytes` is what's left of the allowance, or 0. That changes nothing, and reads and writes no sector. It ranks after `NoSuchBlock` and `WrongSize`, and before `NoRoom`, which a listing within the allowance can still get.
+- **Edits and discards** are never refused by the limit, so edits may pass the allowance.
+- **An image keeps the limit,** and the opened volume applies it to the disk that it has then. A sector count whose allowance is less than the used bytes is too small, and `least_sector_count` allows for that.
+- **The saved sector count always opens.** If edits have passed the allowance, `least_sector_count` is above the saved count, and the counts between the two are refused.
 
 ## Saving and opening
 The package touches no files. This program, which is demo/keep.stet, keeps its volume in one, and posts one more listing each time that it's run.
@@ -74,7 +82,7 @@ Two runs at once would each save over the other, so take `io.lock` first if that
 |-|-|
 | `Damaged` | The bytes aren't an image, or are one that was cut short, added to or changed, or that no volume could have saved. |
 | `UnknownVersion { version }` | The image is intact, but has a format that this release doesn't know. |
-| `TooSmall { least_sector_count, least_block_count }` | The image is intact, but a count that you gave is less than one of these. |
+| `TooSmall { least_sector_count, least_block_count }` | The image is intact, but a count that you gave is less than one of these, and isn't the saved one. |
 
 `ImageInfo.read` fails with the first two, going by the header alone. A checksum doesn't stop a forger, who can ask for a volume too large for your memory, and so end your program. If you don't trust an image, look at its options first, or give both counts.
 
@@ -84,14 +92,22 @@ Numbers are unsigned and little-endian. An image is a header of 76 bytes, a body
 | Offset | Bytes | Header's field |
 |-:|-:|-|
 | 0 | 8 | `volmap`, CR and LF |
-| 8 | 8 | The format's version, which is 1 |
+| 8 | 8 | The format's version, which is 1 for a volume with no fill limit |
 | 16 | 8 | The size of the body |
 | 24 | 8 each | `block_count`, `sector_count`, `block_size` and `open_sectors` |
 | 56 | 8 | How many sectors are in use |
 | 64 | 8 | One more than the number of the last block that isn't zeros, or 0 if there's none |
 | 72 | 4 | The checksum of the 72 bytes before it |
 
-The last checksum is of those 72 bytes and then the body, so it leaves out the first checksum. Later versions may only change the meaning of bytes 24 to 71 and of the body. That's how an intact one can be told from a damaged one.
+A volume with a fill limit is saved as version 2, which differs only in bytes 24 to 71.
+
+| Offset | Bytes | Version 2's field |
+|-:|-:|-|
+| 24 | 6 each | The six numbers that version 1 has there, in the same order |
+| 60 | 4 | `fill_limit`, from 1 to 99 |
+| 64 | 8 | The used bytes |
+
+The last checksum is of the first 72 bytes and then the body, so it leaves out the first checksum. Later versions may only change the meaning of bytes 24 to 71 and of the body. That's how an intact one can be told from a damaged one.
 
 The body has a record for each block that isn't zeros. A sector's blocks are next to each other, and the sectors are saved in the order of their lowest blocks.
 
@@ -135,7 +151,9 @@ These hold for all options, contents and orders of calls, and are proved of the 
 - **A read looks at one closed sector at most.** The disk counts each such look, and a read adds at most one to the count. Code that takes a sector's bytes in any other way has to prove that the sector is open, or is the one being drained. A read opens no sector, and no call leaves more than `open_sectors` open.
 - **A block that doesn't shrink is stored as it is.** Each block either takes less than a sector with its slot, or has its own bytes in one sector.
 - **`space()` is true.** `used_bytes` is what the blocks in the map and their slots add up to, `free_bytes` is the rest of the disk, and `free_sectors` is the number that have no block.
-- **A valid write is refused only with `NoRoom`,** when no sector had room for its `needed_bytes`, and none has after its moves. Dead bytes and the block's old contents count as room. A write uses up at most one free sector, and zeros always fit.
+- **A new listing never takes the used bytes past the allowance.**
+- **The limit never refuses an edit, a discard or zeros,** and a limit of 100 refuses nothing. `OverLimit` gives what's truly left of the allowance, which is less than its `needed_bytes`. It leaves the map, the disk and the counts of reads and writes as they were.
+- **Otherwise a valid write is refused only with `NoRoom`,** when no sector had room for its `needed_bytes`, and none has after its moves. Dead bytes and the block's old contents count as room. A write uses up at most one free sector, and zeros always fit.
 - **A written fragment goes to the open sector that it fits most tightly,** counting the room that its old contents give up. A sector that held nothing else is freed, and doesn't compete.
 - **Repacking adds exactly as many free sectors as it returns.** Unless it stops at its limit, it leaves at most one sector in use that's less than half live.
 - **Making a volume, reading, writing, discarding and repacking always end, and never panic,** unless the count of sector reads or writes passes 2^56. A read is refused only for a wrong block number or buffer size. No bytes can make the run decoder panic.
@@ -147,11 +165,12 @@ The proofs don't cover running out of memory, speed, or what the functions that 
 
 ## What's only tested
 - **How much a block shrinks.** The code is proved to stand for the block, but not to be any shorter than it. That it's the one described above, and so what `needed_bytes` is, is compared with a plain coder.
+- **That the limit takes every new listing that's within the allowance, and ranks before `NoRoom`.** The first rests on `needed_bytes` being right. A plain version of the rule predicts each refusal and its figures.
 - **How hard a write tries.** When no sector has room, a plain version of the store predicts whether moving fragments makes enough.
 - **Which sectors are used and kept open.** The same plain version predicts the number of free sectors, through best fit for the fragments that are moved, and the exact counts of sector reads and writes.
-- **That an image opens again,** with the same options, blocks and space figures, or is refused with the right least counts. Overfull volumes are saved, resized and used further beside the plain store. A plain version of the format checks each image's bytes and size, and one image of version 1 is kept as it is.
+- **That an image opens again,** with the same options, blocks and space figures, or is refused with the right least counts. Overfull volumes, with and without a fill limit, are saved, resized and used further beside the plain store. A plain version of the format checks each image's bytes and size, and one image of each version is kept as it is.
 - **That damage is refused.** A small image is cut at every length, and has every byte changed to every value. Forged ones have to be refused, or else cost what the plain coder says and behave as the plain store does.
 - **Damaged codes,** which a volume never has, are decoded or refused as a plain decoder does it.
 - **Memory.** That's the map's size, and that the rest follows what's stored and not the disk's size. Saving, opening and damaged images are run under limits too.
 
-The tests also run volumes beside a plain list of blocks, and test/bench.stet checks every block of a full-sized one, and again once it has been saved and opened.
+The tests also run volumes beside a plain list of blocks, and test/bench.stet checks every block of a full-sized one, and again once it has been saved and opened. It also fills one to a limit of 87, where none of 262,144 edits was then refused.
