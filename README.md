@@ -132,7 +132,7 @@ A code is a series of tokens, each of which starts with a number in LEB128. `2 *
 ## How it uses space
 - **A fragment** is a block's code. Each run of four or more equal bytes becomes a header and one byte, and the bytes between runs are kept, after a header of their own. A header takes 1 byte for a length under 64, 2 under 8,192, and otherwise 3. The fragment's slot takes 6 more. If all that wouldn't be less than a sector, the block is stored as it is.
 - **Open sectors** are filled where they lie, as on a memory-mapped disk, and a fragment goes to the one that it fits most tightly. If it fits none, a free sector is opened, or else the one with the most room is reopened without its dead fragments. If too many would be open, the fullest is closed. Reopening a sector counts as one read, and closing one as one write.
-- **Free space** is exact. `free_bytes` is all that the current contents and their slots don't take, so it includes what overwrites have left dead. `free_sectors` are wholly empty, and at least that many more writes will succeed.
+- **Free space** is exact. `free_bytes` is all that the current contents and their slots don't take, so it includes what overwrites have left dead. `free_sectors` are wholly empty, and at least that many more writes will find room, though the fill limit may refuse a new listing.
 - **When no sector has room,** a write moves fragments out of up to three likely sectors before it gives up, so repacking first seldom helps. It can fail with bytes still free, since a block can't span sectors and the search doesn't try every arrangement. Its moves stay, so a second try now and then succeeds. An overwrite that takes no more room than the old contents always succeeds.
 
 ## Speed
