@@ -84,7 +84,7 @@ Two runs at once would each save over the other, so take `io.lock` first if that
 | `UnknownVersion { version }` | The image is intact, but has a format that this release doesn't know. |
 | `TooSmall { least_sector_count, least_block_count }` | The image is intact, but a count that you gave is less than one of these, and isn't the saved one. |
 
-`ImageInfo.read` fails with the first two, going by the header alone. A checksum doesn't stop a forger, who can ask for a volume too large for your memory, and so end your program. If you don't trust an image, look at its options first, or give both counts.
+`ImageInfo.read` fails with the first two, going by the header alone. A checksum doesn't stop a forger, who can ask for a volume too large for your memory, and so end your program. If you don't trust an image, check its options with `ImageInfo.read` first. Giving both counts isn't enough, since the image still sets `block_size` and `open_sectors`.
 
 ### The format
 Numbers are unsigned and little-endian. An image is a header of 76 bytes, a body, and a checksum of 4. Both checksums are CRC-32, as in gzip.
@@ -144,24 +144,31 @@ Build a benchmark with `stet build FILE -o tmp/bench`, and run that. These times
 - **bench/odd_loads.stet** times loads of other kinds, such as tiny volumes, noise and an overfull disk.
 
 ## What's proved
-These hold for all options, contents and orders of calls, and are proved of the tuned code that ships. The claims are on the calls in volmap.stet, image.stet and opening.stet, and in proofs/image.stet. Their reasons are in storage/proofs/.
+These hold for all contents and orders of calls, and are proved of the code that ships. An option or a count outside its range, such as a `fill_limit` of 0, panics before the call starts, so check any that come from outside.
 
-- **A block reads back as it was last written,** or as zeros if it's new or discarded. Reading, repacking and writing other blocks don't change it. That includes decoding undoing coding, whatever was in the buffer and whatever padding a read guessed.
+- **A block reads back as it was last written,** or as zeros if it's new or discarded. Reading, repacking and writing other blocks don't change it.
 - **A write that fails leaves every block as it was.** With a wrong block number or size, it changes nothing at all.
-- **A read looks at one closed sector at most.** The disk counts each such look, and a read adds at most one to the count. Code that takes a sector's bytes in any other way has to prove that the sector is open, or is the one being drained. A read opens no sector, and no call leaves more than `open_sectors` open.
-- **A block that doesn't shrink is stored as it is.** Each block either takes less than a sector with its slot, or has its own bytes in one sector.
-- **`space()` is true.** `used_bytes` is what the blocks in the map and their slots add up to, `free_bytes` is the rest of the disk, and `free_sectors` is the number that have no block.
+- **Reading a block takes at most one sector read.** An open sector is looked at without one, and no call leaves more than `open_sectors` open.
+- **A block that doesn't shrink is stored as it is,** so no block costs more than one sector.
+- **`space()` is true.** `used_bytes` is what the current blocks and their slots add up to, `free_bytes` is the rest of the disk, and `free_sectors` is the number that have no block.
 - **A new listing never takes the used bytes past the allowance.**
-- **The limit never refuses an edit, a discard or zeros,** and a limit of 100 refuses nothing. `OverLimit` gives what's truly left of the allowance, which is less than its `needed_bytes`. It leaves the map, the disk and the counts of reads and writes as they were.
-- **Otherwise a valid write is refused only with `NoRoom`,** when no sector had room for its `needed_bytes`, and none has after its moves. Dead bytes and the block's old contents count as room. A write uses up at most one free sector, and zeros always fit.
-- **A written fragment goes to the open sector that it fits most tightly,** counting the room that its old contents give up. A sector that held nothing else is freed, and doesn't compete.
-- **Repacking adds exactly as many free sectors as it returns.** Unless it stops at its limit, it leaves at most one sector in use that's less than half live.
-- **Making a volume, reading, writing, discarding and repacking always end, and never panic,** unless the count of sector reads or writes passes 2^56. A read is refused only for a wrong block number or buffer size. No bytes can make the run decoder panic.
-- **No bytes make opening or `ImageInfo.read` panic,** in pieces of any size, and all of these rules hold of any volume that opening returns. Its counts of reads and writes are 0.
-- **Saving changes no block and no space figure,** even if it fails. It counts no write, and no more reads than there are sectors in use. It ends, and panics only if the count of reads passes 2^56.
-- **An image's body has nothing that was overwritten or discarded.** Each piece of it has at most 1 MiB, and is nothing but records, each with the bytes that its block has now. That no block is left out, and that nothing but the header and the checksum goes with the body, is only tested.
+- **The limit never refuses an edit, a discard or zeros,** and a limit of 100 refuses nothing. `OverLimit` gives what's truly left of the allowance, which is less than its `needed_bytes`. It changes no block, sector or count.
+- **A write gets `NoRoom` only if no sector has room for its `needed_bytes`,** either before or after it has moved other fragments. Dead bytes and the block's old contents count as room. A write uses up at most one free sector, and zeros always fit.
+- **The fragment that you write goes to the open sector that it fits most tightly,** counting the room that the block's old contents give up. A sector that held nothing else is freed instead.
+- **Repacking adds exactly as many free sectors as it returns.** Unless it stops at `max_sectors`, it leaves at most one sector in use that's less than half live.
+- **A read is refused only for a wrong block number or size.** A write is refused only for those, the limit or lack of room.
+- **Making a volume, reading, writing, discarding, repacking and saving always end, and never panic,** unless the count of sector reads or writes passes 2^56.
+- **No bytes make opening or `ImageInfo.read` panic,** in pieces of any size. A volume that opens keeps all of these rules from then on, and starts with 0 reads and 0 writes.
+- **Saving changes no block and no space figure,** even if it fails. It counts no write, and no more reads than there are sectors in use.
+- **An image's records have nothing that was overwritten or discarded,** and are gathered in pieces of at most 1 MiB. That your function gets just those pieces, the header and the checksum is only tested.
 
-The proofs don't cover running out of memory, speed, or what the functions that you pass do. They take storage/disk.stet as the whole of the disk, so a new method there that lent bytes without counting them or asking for that proof wouldn't be noticed. A prefetch is a hint to the processor that returns nothing, and isn't counted as a look.
+The proofs leave out three things that you rely on.
+
+- **That saving and opening give you your volume back.** It's only tested that an image has every block, that it opens, and that the blocks and the fill limit are then the saved ones.
+- **That blocks shrink.** How many bytes a block needs is only tested. So the proofs don't rule out refusing a write that should have fitted the disk or the allowance.
+- **Memory, speed, and what the functions that you pass do.** A forged image can still end your program by asking for too much memory.
+
+The claims are on the calls in volmap.stet, image.stet and opening.stet, and in proofs/image.stet. Their reasons are in storage/proofs/. They trust storage/disk.stet to count each read of a closed sector, so a new method there that didn't would go unnoticed. A prefetch, which is only a hint to the processor, isn't counted.
 
 ## What's only tested
 - **How much a block shrinks.** The code is proved to stand for the block, but not to be any shorter than it. That it's the one described above, and so what `needed_bytes` is, is compared with a plain coder.
