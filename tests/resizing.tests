@@ -82,20 +82,46 @@ test "the least sector count goes by an allowance that's rounded down" {
   expect ImageInfo.read(image_of(edit saved)).least_sector_count == least
 }
 
-test "a volume that edits took past its allowance opens on its own disk, or on one with enough" {
+test "a volume that edits took past its allowance opens on its own disk, or any larger one" {
   var saved = limited(sector_count: 1, fill_limit: 30)
   for size in [1217, 2989] { saved.write(0, text_of(size)) }
   image = image_of(edit saved)
-  expect opened(image, sector_count: 2) fails TooSmall {
-    least_sector_count: 3,
-    least_block_count: 1,
-  }
+  expect ImageInfo.read(image).least_sector_count == 1
+
+  var grown = opened(image, sector_count: 2)
+  expect grown.space() == space(3000, 5192, 1)
+  expect grown.write(1, text_of(89)) fails OverLimit { needed_bytes: 100, left_bytes: 0 }
+  grown.write(0, noise())
 
   var volume =
-    opened(image, sector_count: each<Count?>(none, 1, 3), block_count: each<Count?>(none, 2))
+    opened(image, sector_count: each<Count?>(none, 1, 2, 3), block_count: each<Count?>(none, 2))
   expect volume.space().used_bytes == 3000 and volume.read(0) == text_of(2989)
   expect volume.write(1, text_of(989)) fails OverLimit { .. }
   volume.write(0, noise())
+}
+
+// Returns the image of 100 sectors with a limit of 80, where edits have given each listing a
+// sector.
+fn edited_to_noise(listings: Size) -> List<u8> {
+  var volume = Volume.new(Options { block_count: 100, sector_count: 100, fill_limit: 80 })
+  for contents in [text_of(89), noise()] {
+    for block in 0..listings { volume.write(block, contents) }
+  }
+
+  image_of(edit volume)
+}
+
+test "such a volume can't shrink, though it has free sectors" {
+  image = edited_to_noise(90)
+  expect ImageInfo.read(image) is ImageInfo { least_sector_count: 100, least_block_count: 90, .. }
+  expect opened(image, sector_count: 99) fails TooSmall {
+    least_sector_count: 100,
+    least_block_count: 90,
+  }
+
+  expect opened(image, sector_count: 101).space() == space(368_640, 45_056, 11)
+  expect opened(image, sector_count: 112).space() == space(368_640, 90_112, 22)
+  expect ImageInfo.read(edited_to_noise(40)).least_sector_count == 50
 }
 
 test "if no disk has the allowance, the least sector count is the saved one" {
