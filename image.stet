@@ -147,7 +147,11 @@ fn Header.fits_on(self, sector_count: Count) -> Bool {
 }
 
 fn Header.info(self) -> ImageInfo {
-  claim @fits_on(result.least_sector_count)
+  claim every count: Count { @fits_on(count) == (count >= result.least_sector_count) }
+
+  // No disk is too small if it's as large as the one that the volume was saved from.
+  claim result.least_sector_count <= @options.sector_count
+  claim result.least_block_count <= @options.block_count
 
   ImageInfo {
     options: @options,

@@ -129,13 +129,12 @@ fn Pair.reopen(edit self, sector_count: Size, block_count: Size) {
 
   info = ImageInfo {
     options: @volume.options,
-    least_sector_count,
+    least_sector_count: min(least_sector_count, @volume.options.sector_count),
     least_block_count: (@costs.find_last_where(cost => cost > 0) else 0) + 1,
   }
 
   expect ImageInfo.read(image.first_items(256)) == info
-  fits = (sector_count >= info.least_sector_count or sector_count == info.options.sector_count)
-    and block_count >= info.least_block_count
+  fits = sector_count >= info.least_sector_count and block_count >= info.least_block_count
   volume = opened(image, image.size % 97 + 1, sector_count, block_count) catch TooSmall(refusal) {
     expect not fits and refusal.least_sector_count == info.least_sector_count
     expect refusal.least_block_count == info.least_block_count
