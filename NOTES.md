@@ -1,8 +1,5 @@
 # Notes
 
-## Open questions
-- **Which sector counts should open a volume that edits have taken past its allowance?** The ticket refuses any count whose allowance is less than the used bytes, which would include the volume's own, and rule 8 says that its own always opens. Rule 8 wins there, and the ticket everywhere else. So the ticket's case 3, with 3,000 bytes on 1 sector and a limit of 30, opens with 1 sector, is refused with 2, and opens with 3 or more. Its least sector count is given as 3, so that every count from the least up opens. Should a count above its own always open too? The least would then be 1.
-
 ## Rules that must always hold
 1. I read back exactly what I last wrote to a block, whatever has been overwritten or repacked since.
 2. Reading a block takes at most one sector read.
@@ -11,7 +8,7 @@
 5. The free space that I'm shown is true: overwritten contents don't count as used, and no sector is ever lost.
 6. Repacking gives back the sectors that are mostly dead, and never leaves me with fewer free ones.
 7. A fragment goes to the open sector that it fits most tightly.
-8. A saved volume always opens again at its own size, with every block as it was, however full its disk.
+8. A saved volume opens on a disk of its own size or any larger one, with every block as it was, however full it is.
 9. No bytes make opening panic, and any volume that it gives me keeps every rule that a new one does.
 10. Nothing that I overwrote or discarded is in an image.
 11. Later releases open today's images.
@@ -31,5 +28,4 @@
 - Damage outranks the other refusals. So an image is read to its end before it's refused for its version, or for counts that are too small.
 - An image is damaged if it stores a block in any way but the one that a write would, even if that stands for the right bytes.
 - Empty pieces of an image are passed over.
-- The saved sector count is never too small, whether it's given or left out, and whatever the block count is. If not even 2^32 sectors would have the allowance for the used bytes, it's the only count that opens, and is given as the least.
 - An image from before there were fill limits opens with a limit of 100. A volume with that limit is still saved in that format, so the release before this one can open it.

@@ -39,8 +39,8 @@ To keep room for edits, give a `fill_limit`, as in `Options { block_count: 1000,
 
 - **A new listing** is a write of anything but zeros to a block that's now zeros. If it would leave more used bytes than the allowance, it fails with `OverLimit { needed_bytes, left_bytes }`, where `left_bytes` is what's left of the allowance, or 0. That changes nothing, and reads and writes no sector. It ranks after `NoSuchBlock` and `WrongSize`, and before `NoRoom`, which a listing within the allowance can still get.
 - **Edits and discards** are never refused by the limit, so edits may pass the allowance.
-- **An image keeps the limit,** and the opened volume applies it to the disk that it has then. A sector count whose allowance is less than the used bytes is too small, and `least_sector_count` allows for that.
-- **The saved sector count always opens.** If edits have passed the allowance, `least_sector_count` is above the saved count, and the counts between the two are refused.
+- **An image keeps the limit,** and the opened volume applies it to the disk that it has then.
+- **A volume opens on a disk of its own size or any larger one,** even if edits have passed the allowance. A smaller disk has to have the sectors in use, and an allowance that covers the used bytes. `least_sector_count` is the smallest count that opens.
 
 ## Saving and opening
 The package touches no files. This program, which is demo/keep.stet, keeps its volume in one, and posts one more listing each time that it's run.
@@ -82,7 +82,7 @@ Two runs at once would each save over the other, so take `io.lock` first if that
 |-|-|
 | `Damaged` | The bytes aren't an image, or are one that was cut short, added to or changed, or that no volume could have saved. |
 | `UnknownVersion { version }` | The image is intact, but has a format that this release doesn't know. |
-| `TooSmall { least_sector_count, least_block_count }` | The image is intact, but a count that you gave is less than one of these, and isn't the saved one. |
+| `TooSmall { least_sector_count, least_block_count }` | The image is intact, but a count that you gave is less than one of these. Neither is ever above the saved count. |
 
 `ImageInfo.read` fails with the first two, going by the header alone. A checksum doesn't stop a forger, who can ask for a volume too large for your memory, and so end your program. If you don't trust an image, check its options with `ImageInfo.read` first. Giving both counts isn't enough, since the image still sets `block_size` and `open_sectors`.
 

@@ -9,8 +9,7 @@ import ./storage/record
 pub data ImageInfo {
   options: Options,
 
-  // It can be opened with these counts, or any that are larger. Its own sector count does too, even
-  // if edits have passed the allowance, and so made the least one greater.
+  // It can be opened with these counts, or any that are larger. They're never above the saved ones.
   least_sector_count: Count,
   least_block_count: Count,
 }
@@ -125,28 +124,22 @@ fn Volume.header(self) -> Header {
   Header { body_size, options: @options, sectors_in_use, blocks_end, used_bytes }
 }
 
-// The fewest sectors that hold the blocks and have the allowance for them. That can be more than a
-// disk may have, and then only the saved count opens.
+// The fewest sectors that hold the blocks and have the allowance for them. That can be more than
+// the volume has, since edits may pass the allowance.
 fn Header.sectors_needed(self) -> Size {
   used_bytes = @used_bytes else return max(@sectors_in_use, 1)
   for_allowance = (100 * used_bytes).ceil_div(@options.block_size * @options.fill_limit)
   max(max(@sectors_in_use, 1), for_allowance)
 }
 
-// A volume always opens at its own size, even if edits have taken it past its allowance.
-fn Header.fits_on(self, sector_count: Count) -> Bool {
-  spec allowance = sector_count * @options.block_size * @options.fill_limit / 100
-  claim never panics
-  claim if sector_count == @options.sector_count {
-    result
-  } else {
-    result == (@sectors_in_use <= sector_count and (@used_bytes else 0) <= allowance)
-  }
-
-  sector_count == @options.sector_count or sector_count >= @sectors_needed()
+spec fn Header.fits_on(self, sector_count: Int) -> Bool {
+  allowance = sector_count * @options.block_size * @options.fill_limit / 100
+  sector_count >= @options.sector_count
+    or (@sectors_in_use <= sector_count and (@used_bytes else 0) <= allowance)
 }
 
 fn Header.info(self) -> ImageInfo {
+  claim never panics
   claim every count: Count { @fits_on(count) == (count >= result.least_sector_count) }
 
   // No disk is too small if it's as large as the one that the volume was saved from.
@@ -155,7 +148,7 @@ fn Header.info(self) -> ImageInfo {
 
   ImageInfo {
     options: @options,
-    least_sector_count: Count.of(@sectors_needed()) else @options.sector_count,
+    least_sector_count: min(@sectors_needed(), @options.sector_count),
     least_block_count: max(@blocks_end, 1),
   }
 }

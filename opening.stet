@@ -39,7 +39,7 @@ pub fn Volume.open<E>(
     block_count: block_count else saved.block_count,
   }
 
-  if not header.fits_on(options.sector_count) or options.block_count < least_block_count {
+  if options.sector_count < least_sector_count or options.block_count < least_block_count {
     body.expect_intact(source)  // No counts would do for a damaged image.
     fail TooSmall { least_sector_count, least_block_count }
   }

@@ -124,12 +124,10 @@ test "such a volume can't shrink, though it has free sectors" {
   expect ImageInfo.read(edited_to_noise(40)).least_sector_count == 50
 }
 
-test "if no disk has the allowance, the least sector count is the saved one" {
+test "the least sector count is the saved one, even if no disk has the allowance" {
   options = Options { block_count: 1 << 26, sector_count: 1 << 31, block_size: 100 }
   header = PlainImage { numbers: header_numbers(options, 1 << 26, 1 << 26) }
-  expect ImageInfo.read(header.with_limit(1, 1 << 32).bytes()).least_sector_count == 1 << 32
-
-  image = header.with_limit(1, (1 << 32) + 1).bytes()
+  image = header.with_limit(1, each<u64>(1 << 32, (1 << 32) + 1)).bytes()
   expect ImageInfo.read(image).least_sector_count == 1 << 31
-  expect opened(image, sector_count: 1 << 32) fails TooSmall { .. }
+  expect opened(image, sector_count: (1 << 31) - 1) fails TooSmall { .. }
 }
