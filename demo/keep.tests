@@ -1,5 +1,6 @@
 import sim
 import system { FakeDisk, FakeLog, FakeStdout }
+import tasks
 
 with Fs, Disk, FileInfo, FileControl = FakeDisk.new(), Log = FakeLog.new()
 
@@ -25,4 +26,16 @@ test "a run that fails or crashes loses no listing" {
   Disk.restart(Sim.below(9))
   var volume = load()
   expect volume.read(0) == "Bicycle, hardly used".pad_end(4096)
+}
+
+test "runs at once each post a listing of their own, from the very first" {
+  printed = simulate(only: [], () => tasks.map([0; 4], _ => run()))
+  for block in 0..4 { expect printed.has("Posted listing {block}\n") }
+}
+
+test "whatever fails among them, what was posted is kept, and the next run starts" {
+  printed = simulate(() => tasks.map([0; 3], _ => sim.with_crashes(() => run())))
+  Disk.restart(Sim.below(9))
+  posted = printed.filter_map(line => line) + [run() else panic("the site is locked out")]
+  expect Set.of(posted).size == posted.size
 }
