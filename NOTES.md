@@ -14,6 +14,7 @@
 11. Later releases open today's images.
 12. A new listing never takes the used bytes past the allowance.
 13. The limit never refuses an edit or a discard.
+14. README.md's example that keeps a volume in a file is safe to copy, with runs at once, from the very first.
 
 ## Other rules
 - Writing a block of zeros is the same as discarding it, so it succeeds on a full disk.

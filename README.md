@@ -62,6 +62,9 @@ fn load() -> Volume {
 }
 
 fn main() {
+  // Runs take turns, from before they load until they've saved. Never lock the image itself.
+  _lock = io.lock("listings.lock")
+
   var volume = load(), block = 0
   while volume.read(block)[0] != 0 { block += 1 }
   volume.write(block, "Bicycle, hardly used".pad_end(4096))
@@ -72,7 +75,7 @@ fn main() {
 }
 ```
 
-Two runs at once would each save over the other, so take `io.lock` first if that can happen.
+It's safe with runs at once, from the very first. Without the lock, each would save over the others. The lock needs a file of its own, which stays empty and shouldn't be removed while a run is going. Locking the image would create an empty one, which opens as `Damaged`, and each save would replace the file that was locked.
 
 - **Saving** works on a full disk, and changes no block. It reads each closed sector in use once, and writes none. The image has nothing that was overwritten or discarded.
 - **Opening** gives the same blocks and space figures, with counts of 0 reads and 0 writes. To resize, write `Volume.open(source, sector_count: 200, block_count: 5000)`. Blocks that shared a sector still do, so the used bytes and the number of sectors in use stay as they were. Repack before you save if you want that number to be smaller.

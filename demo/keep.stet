@@ -16,6 +16,9 @@ fn load() -> Volume {
 }
 
 fn main() {
+  // Runs take turns, from before they load until they've saved. Never lock the image itself.
+  _lock = io.lock("listings.lock")
+
   var volume = load(), block = 0
   while volume.read(block)[0] != 0 { block += 1 }
   volume.write(block, "Bicycle, hardly used".pad_end(4096))
