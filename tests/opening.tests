@@ -2,7 +2,7 @@ import codec
 import volmap { Damaged, ImageInfo, NoRoom, Options, UnknownVersion, Volume }
 import ./plain_image { PlainImage, image_of, opened }
 import ./samples {
-  full_of_noise, noise, one_listing, padded, space, text_of, tightly_packed, zeros,
+  full_of_noise, limited, noise, one_listing, padded, space, text_of, tightly_packed, zeros,
 }
 
 fn listing_image(fill_limit: Int = 100) -> List<u8> {
@@ -31,6 +31,52 @@ test "empty pieces are passed over, and the source isn't asked again after its e
   var pieces: List<List<u8>?> = [none, [], image[50..], [], [], image[..50], []]
   volume = Volume.open(() => pieces.pop() else panic("the source has ended"))
   expect pieces.is_empty() and volume.space().used_bytes == 30
+}
+
+fn short_image() -> List<u8> {
+  var volume = limited(sector_count: 2, fill_limit: 100)
+  volume.write(0, text_of(89))
+  image_of(edit volume)
+}
+
+fn empties(count: Size) -> List<List<u8>> { List.filled(count, List<u8>()) }
+
+// The source gives these pieces, and then empty ones for ever. `asked` counts its calls.
+fn opened_without_end(pieces: [List<u8>], edit asked: Size) -> Volume {
+  Volume.open(() => {
+    asked += 1
+    if asked > pieces.size + 100_000 { panic("opening doesn't end") }
+    pieces.get(asked - 1) else []
+  })
+}
+
+test "a source may mark its end with empty pieces" {
+  var image = short_image(), asked: Size = 0
+  expect opened_without_end([image], edit asked).space() == space(100, 8092, 1)
+
+  asked = 0
+  pieces = each<List<List<u8>>>([image[..image.size - 1]], [])
+  expect opened_without_end(pieces, edit asked) fails Damaged {}
+}
+
+test "999 empty pieces in a row are passed over, each time" {
+  var image = short_image(), asked: Size = 0
+  pieces = image.flat_map(byte => empties(999) + [[byte]])
+  expect opened_without_end(pieces, edit asked).read(0) == text_of(89)
+
+  asked = 0
+  expect opened_without_end([image] + empties(999) + [[0]], edit asked) fails Damaged {}
+}
+
+test "1,000 are the end, after which the source isn't asked again" {
+  var image = short_image(), asked: Size = 0
+  expect opened_without_end([image] + empties(1000) + [[0]], edit asked).read(0) == text_of(89)
+  expect asked == 1001
+
+  asked = 0
+  pieces = [copy image[..80]] + empties(1000) + [image[80..]]
+  expect opened_without_end(pieces, edit asked) fails Damaged {}
+  expect asked == 1001
 }
 
 test "a disk that's full to its last byte opens again" {
