@@ -5,11 +5,19 @@
 
 part of volmap
 
-// Opening never panics, whatever the bytes are and however they're cut into pieces.
-internal fn opens(take pieces: List<List<u8>>, sector_count: Count?, block_count: Count?) -> Bool {
+// Opening ends without a panic, whatever the bytes are and however they're cut into pieces. After
+// those, the source gives none for ever, or else empty pieces.
+internal fn opens(
+  take pieces: List<List<u8>>,
+  ends_with_none: Bool,
+  sector_count: Count?,
+  block_count: Count?,
+) -> Bool {
   claim never panics
+  claim terminates
 
-  _ = Volume.open(() => pieces.pop(), sector_count, block_count) catch _ { return false }
+  end: List<u8>? = if ends_with_none { none } else { List<u8>() }
+  _ = Volume.open(() => pieces.pop() else end, sector_count, block_count) catch _ { return false }
   true
 }
 
