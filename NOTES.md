@@ -15,6 +15,7 @@
 12. A new listing never takes the used bytes past the allowance.
 13. The limit never refuses an edit or a discard.
 14. README.md's example that keeps a volume in a file is safe to copy, with runs at once, from the very first.
+15. Opening ends once my source has no more bytes to give.
 
 ## Other rules
 - Writing a block of zeros is the same as discarding it, so it succeeds on a full disk.
@@ -28,5 +29,4 @@
 - An image keeps which blocks share a sector, and in what order. That can depend on the sizes of earlier contents, but on nothing else about them.
 - Damage outranks the other refusals. So an image is read to its end before it's refused for its version, or for counts that are too small.
 - An image is damaged if it stores a block in any way but the one that a write would, even if that stands for the right bytes.
-- Empty pieces of an image are passed over.
 - An image from before there were fill limits opens with a limit of 100. A volume with that limit is still saved in that format, so the release before this one can open it.

@@ -79,6 +79,7 @@ It's safe with runs at once, from the very first. Without the lock, each would s
 
 - **Saving** works on a full disk, and changes no block. It reads each closed sector in use once, and writes none. The image has nothing that was overwritten or discarded.
 - **Opening** gives the same blocks and space figures, with counts of 0 reads and 0 writes. To resize, write `Volume.open(source, sector_count: 200, block_count: 5000)`. Blocks that shared a sector still do, so the used bytes and the number of sectors in use stay as they were. Repack before you save if you want that number to be smaller.
+- **An image ends** when your source returns none, or 1,000 empty pieces in a row. The source isn't asked again after that. Fewer empty pieces are passed over, so a source that has to wait for its bytes should wait, and not return empty ones meanwhile.
 - **If your function fails,** either call fails with your own failure. Neither holds the whole image.
 
 | Opening fails with | When |
@@ -162,6 +163,7 @@ These hold for all contents and orders of calls, and are proved of the code that
 - **A read is refused only for a wrong block number or size.** A write is refused only for those, the limit or lack of room.
 - **Making a volume, reading, writing, discarding, repacking and saving always end, and never panic,** unless the count of sector reads or writes passes 2^56.
 - **No bytes make opening or `ImageInfo.read` panic,** in pieces of any size. A volume that opens keeps all of these rules from then on, and starts with 0 reads and 0 writes.
+- **Opening ends once your source has no more bytes to give,** whether it then returns none or empty pieces. That the end comes at just 1,000 of those is only tested.
 - **Saving changes no block and no space figure,** even if it fails. It counts no write, and no more reads than there are sectors in use.
 - **An image's records have nothing that was overwritten or discarded,** and are gathered in pieces of at most 1 MiB. That your function gets just those pieces, the header and the checksum is only tested.
 

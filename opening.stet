@@ -14,8 +14,9 @@ TooSmall is Shown {
   }
 }
 
-// Makes a volume from an image. `source` returns the image's next piece, or none at its end. If it
-// fails, so does this. A count that isn't given is the saved one.
+// Makes a volume from an image. `source` returns the image's next piece, or none at its end, and
+// 1,000 empty pieces in a row count as the end too. If it fails, so does this. A count that isn't
+// given is the saved one.
 pub fn Volume.open<E>(
   source: fn() -> List<u8>? fails E,
   sector_count: Count? = none,

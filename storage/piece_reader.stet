@@ -1,17 +1,25 @@
 // Reads a stream that comes in pieces of any size. It keeps only the latest piece, and copies no
 // more of that than it's asked for. Each call has to be given the same source.
 
+// A source ends with none, or with this many empty pieces in a row. Fewer are passed over.
+const empty_pieces_at_end = 1000
+
 pub type PieceReader { piece: List<u8>, at: Size } where at <= piece.size
 
 pub fn PieceReader.new() -> PieceReader { PieceReader { piece: [], at: 0 } }
 
+// Once this has returned true, the reader mustn't be used again, or it would ask the source for
+// more.
 pub fn PieceReader.is_at_end<E>(edit self, source: fn() -> List<u8>? fails E) -> Bool fails E {
-  while @at == @piece.size {
-    self = PieceReader.new()  // The last piece's memory is given back before the next is made.
+  if @at < @piece.size { return false }
+
+  self = PieceReader.new()  // The last piece's memory is given back before the next is made.
+  for _ in 0..empty_pieces_at_end {
     @piece = source() else return true
+    if not @piece.is_empty() { return false }
   }
 
-  false
+  true
 }
 
 // Fills `out`, or returns false if the stream ends first.
