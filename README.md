@@ -35,12 +35,23 @@ fn main() {
 A block number outside the volume fails with `NoSuchBlock`, and contents or a buffer of another size with `WrongSize`. The disk and the map are in memory, so a volume outlives its program only as an image. A new volume asks for its map and up to 9 bytes for each sector. A sector's own bytes take memory from when it's first used, and keep it when it's freed. So a disk can be larger than memory, but the program ends if the sectors that it has used outgrow that.
 
 ## The fill limit
-To keep room for edits, give a `fill_limit`, as in `Options { block_count: 1000, sector_count: 100, fill_limit: 87 }`. It's a whole percentage from 1 to 100, and 100 means no limit. The *allowance* is that percentage of the disk's bytes, rounded down.
+To stop taking new listings before the disk is full, give a `fill_limit`, as in `Options { block_count: 1000, sector_count: 100, fill_limit: 87 }`. It's a whole percentage from 1 to 100, and 100 means no limit. The *allowance* is that percentage of the disk's bytes, rounded down.
 
 - **A new listing** is a write of anything but zeros to a block that's now zeros. If it would leave more used bytes than the allowance, it fails with `OverLimit { needed_bytes, left_bytes }`, where `left_bytes` is what's left of the allowance, or 0. That changes nothing, and reads and writes no sector. It ranks after `NoSuchBlock` and `WrongSize`, and before `NoRoom`, which a listing within the allowance can still get.
 - **Edits and discards** are never refused by the limit, so edits may pass the allowance.
 - **An image keeps the limit,** and the opened volume applies it to the disk that it has then.
 - **A volume opens on a disk of its own size or any larger one,** even if edits have passed the allowance. A smaller disk has to have the sectors in use, and an allowance that covers the used bytes. `least_sector_count` is the smallest count that opens.
+
+### Choosing a limit
+**The limit counts only bytes, so it may keep no room for edits.** It holds no sector back, and a block can't span sectors. With 100 sectors and a limit of 87, texts of 1,400 bytes go two to a sector, and 200 of them take every sector at 69% full. The limit never acts, and all 200 edits to texts of 2,700 then get `NoRoom`.
+
+For large pages, choose the limit by how many listings it lets in.
+
+1. Find the fewest bytes that a page takes, and the most that one will take after any edit. That's `used_bytes` for a volume with just that page. Those texts take 1,411 and 2,711.
+2. Work out how many of the largest fit in a sector, rounding down. Here that's 1.
+3. Set the limit to at most 100 × that number × the fewest bytes ÷ `block_size`, rounded down. Here that's 34, which lets in 98 listings. If the texts only grew to 2,000 bytes, two would fit, and it would be 68.
+
+Every listing could then grow to the largest size, so no edit between those sizes is refused. If the answer is under 1, no limit can promise that. The rule allows for the worst case, and pages of mixed sizes can usually have a much higher limit, since small ones fill the gaps. Try one on your own pages and edits, and be ready for `NoRoom`.
 
 ## Saving and opening
 The package touches no files. This program, which is demo/keep.stet, keeps its volume in one, and posts one more listing each time that it's run.
@@ -178,6 +189,7 @@ The claims are on the calls in volmap.stet, image.stet and opening.stet, and in 
 ## What's only tested
 - **How much a block shrinks.** The code is proved to stand for the block, but not to be any shorter than it. That it's the one described above, and so what `needed_bytes` is, is compared with a plain coder.
 - **That the limit takes every new listing that's within the allowance, and ranks before `NoRoom`.** The first rests on `needed_bytes` being right. A plain version of the rule predicts each refusal and its figures.
+- **The advice on choosing a limit,** with the example above and with pages of drawn sizes.
 - **How hard a write tries.** When no sector has room, a plain version of the store predicts whether moving fragments makes enough.
 - **Which sectors are used and kept open.** The same plain version predicts the number of free sectors, through best fit for the fragments that are moved, and the exact counts of sector reads and writes.
 - **That an image opens again,** with the same options, blocks and space figures, or is refused with the right least counts. Overfull volumes, with and without a fill limit, are saved, resized and used further beside the plain store. A plain version of the format checks each image's bytes and size, and one image of each version is kept as it is.

@@ -29,8 +29,9 @@ pub data Options {
   // by every read and write.
   open_sectors: Count = 8,
 
-  // New listings may fill this percentage of the disk, which leaves the rest for edits. A new
-  // listing is a write of anything but zeros to a block that's zeros.
+  // New listings may fill this percentage of the disk's bytes. A new listing is a write of anything
+  // but zeros to a block that's zeros. The rest may be in gaps that are too small for an edit, so
+  // see README.md on choosing a limit.
   fill_limit: FillLimit = no_limit,
 }
 

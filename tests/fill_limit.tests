@@ -1,5 +1,6 @@
 // Which writes the fill limit refuses.
 
+import random
 import sim
 import tasks
 import volmap { NoRoom, NoSuchBlock, Options, OverLimit, Volume, WrongSize }
@@ -63,4 +64,46 @@ test "a limit that's out of range panics, as any such option does" {
   fill_limit = each(-1, 0, 101)
   sim.allow_panics(1)
   expect tasks.isolated(() => limited(1, fill_limit).options) fails tasks.StopReport { .. }
+}
+
+test "the limit counts only bytes, so large pages can take every sector before it acts" {
+  var volume = Volume.new(Options { block_count: 201, sector_count: 100, fill_limit: 87 })
+  for block in 0..200 { volume.write(block, text_of(1400)) }
+  expect volume.space() == space(282_200, 127_400, 0)
+  expect volume.write(200, text_of(1400)) fails NoRoom { .. }
+  for block in 0..200 {
+    expect volume.write(block, text_of(2700)) fails NoRoom { .. }
+  }
+}
+
+// The limit that README.md gives for pages that take from `smallest` to `largest` bytes.
+fn advised_limit(smallest: Size, largest: Size) -> Int { 100 * (4096 / largest) * smallest / 4096 }
+
+test "the limit that's advised for those pages lets every one of them be edited" {
+  expect advised_limit(1411, 2711) == 34 and advised_limit(1411, 2011) == 68
+  var volume = Volume.new(Options { block_count: 201, sector_count: 100, fill_limit: 34 })
+  for block in 0..98 { volume.write(block, text_of(1400)) }
+  expect volume.write(98, text_of(1400)) fails OverLimit { .. }
+  for block in 0..98 { volume.write(block, text_of(2700)) }
+}
+
+test "so does the one for pages of any sizes" (seed: u32) {
+  var rng = random.new(seed)
+  smallest = rng.between(200, 3000)
+  largest = rng.between(smallest, rng.between(smallest, 4000))
+  fill_limit = advised_limit(smallest, largest)
+  var volume = Volume.new(Options { block_count: 200, sector_count: 8, fill_limit })
+
+  // The smallest pages let the most listings in.
+  var listings = 0
+  loop {
+    volume.write(listings, text_of(smallest - 11)) catch OverLimit(_) { break }
+    listings += 1
+  }
+
+  for block in 0..listings {
+    volume.write(block, text_of(rng.between(smallest, largest) - 11))
+  }
+
+  for block in 0..listings { volume.write(block, text_of(largest - 11)) }
 }
