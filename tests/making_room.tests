@@ -1,0 +1,66 @@
+// Writes that have room once one other block's fragment has moved.
+
+import volmap { NoRoom, Options, Volume }
+import ./plain_image { image_of, opened }
+import ./samples { space, text_of, zeros }
+
+// Writes texts of these sizes to the first blocks, and then discards those of the `gone` sizes.
+fn volume_with(options: Options, sizes: [Int], gone: [Int]) -> Volume {
+  var volume = Volume.new(options)
+  for block, size in sizes { volume.write(block, text_of(size, block)) }
+  for block, size in sizes {
+    if gone.has(size) { volume.discard(block) }
+  }
+
+  volume
+}
+
+fn three_sectors(gone: [Int]) -> Volume {
+  sizes = [1979, 1979, 105, 2139, 1935, 1989, 189, 1885]
+  volume_with(Options { block_count: 20, sector_count: 3 }, sizes, gone)
+}
+
+fn expect_only_change(edit volume: Volume, take was: Volume, block: Size, contents: [u8]) {
+  for other in 0..volume.options.block_count {
+    expect volume.read(other) == if other == block { contents } else { was.read(other) }
+  }
+}
+
+fn expect_write(edit volume: Volume, block: Size, contents: [u8]) {
+  was = copy volume
+  volume.write(block, contents)
+  expect_only_change(edit volume, was, block, contents)
+}
+
+test "a new listing gets the room that one move makes, to its last byte" {
+  var volume = three_sectors([105, 1935, 1885])
+  expect volume.space() == space(8330, 3958, 0)
+  (size, after) = each((1989, space(10_330, 1958, 0)), (2085, space(10_426, 1862, 0)))
+  expect_write(edit volume, 8, text_of(size))
+  expect volume.space() == after
+}
+
+test "a byte more is refused" {
+  was = three_sectors([105, 1935, 1885])
+  var volume = copy was
+  (size, needed_bytes) = each((2086, 2097), (2096, 2107))
+  expect volume.write(8, text_of(size)) fails NoRoom(refusal)
+    and refusal == NoRoom { needed_bytes, free_bytes: 3958 }
+  expect_only_change(edit volume, was, 8, zeros())
+}
+
+test "an edit gets that room too, even on a volume that has just been opened" {
+  var volume = three_sectors([1935, 1885])
+  if each(false, true) { volume = opened(image_of(edit volume)) }
+  expect_write(edit volume, 2, text_of(1989))
+  expect volume.space() == space(10_330, 1958, 0)
+}
+
+test "so does a listing on a disk that's 54% full" {
+  var sizes: List<Int> = [1979, 1979, 105, 2139, 1935]
+  for _ in 0..998 { sizes.extend([1989, 189, 1885]) }
+  options = Options { block_count: 3000, sector_count: 1000 }
+  var volume = volume_with(options, sizes, [105, 1935, 1885])
+  expect_write(edit volume, 2999, text_of(1989))
+  expect volume.space() == space(2_203_730, 1_892_270, 0)
+}
