@@ -255,6 +255,9 @@ pub fn Volume.write(edit self, block: Int, contents: [u8])
       and @store.is_too_full_for(block, refusal.needed_bytes)
   }
 
+  // Nor if moving any one fragment would have made that room.
+  claim if fails NoRoom(refusal) { (old @store).no_move_makes_room(block, refusal.needed_bytes) }
+
   claim never panics except [add_one]
   claim terminates
 

@@ -115,6 +115,8 @@ pub fn Store.put(edit self, block: Size, bytes: [u8]) -> Bool {
     (old self).is_too_full_for(block, cost) and @is_too_full_for(block, cost)
   }
 
+  claim if not result { (old self).no_move_makes_room(block, cost) }
+
   proof @block_is_charged(block)
   request = Request { block, cost: @cost(bytes.size) }
   proof @no_fit_is_too_full(request)

@@ -105,6 +105,21 @@ pub spec fn Store.is_too_full_for(self, block: Int, cost: Int) -> Bool {
   }
 }
 
+// Nor could any once another block's fragment had moved out of it, to a sector with room for that.
+// The block's old bytes count as room for its new ones, but not for the fragment.
+pub spec fn Store.no_move_makes_room(self, block: Int, cost: Int) -> Bool {
+  (homes, size) = (@map.homes(), @disk.sector_size)
+  every other, home in homes {
+    if other != block and home is some(at) {
+      moved = cost_of(at.size, size)
+      kept = load(homes, at.sector, size) - share(homes.get(block) else none, at.sector, size) - moved
+      kept + cost > size or every target in 0..@ledger.live.size {
+        target == at.sector or load(homes, target, size) + moved > size
+      }
+    }
+  }
+}
+
 // At most one sector that's in use is less than half live, going by the map.
 pub spec fn Store.is_repacked(self) -> Bool {
   every second in 0..@ledger.live.size {

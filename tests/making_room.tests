@@ -1,7 +1,8 @@
 // Writes that have room once one other block's fragment has moved.
 
+import random
 import volmap { NoRoom, Options, Volume }
-import ./plain_image { image_of, opened }
+import ./plain_image { PlainImage, image_of, opened }
 import ./samples { space, text_of, zeros }
 
 // Writes texts of these sizes to the first blocks, and then discards those of the `gone` sizes.
@@ -63,4 +64,46 @@ test "so does a listing on a disk that's 54% full" {
   var volume = volume_with(options, sizes, [105, 1935, 1885])
   expect_write(edit volume, 2999, text_of(1989))
   expect volume.space() == space(2_203_730, 1_892_270, 0)
+}
+
+// Tries every move, on the disk that the volume's image shows. It knows nothing of the search.
+fn one_move_would_do(take volume: Volume, block: Size, needed_bytes: Size) -> Bool {
+  size = volume.options.block_size
+  image = PlainImage.parse(image_of(edit volume))
+  costs = Map.of(image.records, record => (record.block, min(record.stored.size + 6, size)))
+  sectors = image.sectors()
+  rooms = sectors.map(blocks => size - blocks.sum(other => costs[other]))
+  for source, blocks in sectors {
+    room = rooms[source] + if blocks.has(block) { costs[block] } else { 0 }
+    for moved in blocks {
+      if moved == block or room + costs[moved] < needed_bytes { continue }
+      for target in 0..rooms.size {
+        if target != source and costs[moved] <= rooms[target] { return true }
+      }
+    }
+  }
+
+  false
+}
+
+// Some runs have only a few sizes, so that there are ties and exact fits.
+test "no write is refused if any one move would make room" (seed: u32) {
+  var rng = random.new(seed)
+  (sector_count, open_sectors) = (rng.between(2, 40), rng.between(1, 4))
+  block_count = 4 * sector_count
+  var volume = Volume.new(Options { block_count, sector_count, block_size: 128, open_sectors })
+  sizes = List.filled_by(rng.between(2, 40), _ => rng.between(1, 128))
+  for _ in 0..400 {
+    block = rng.below(block_count)
+    if rng.below(10) == 0 {
+      volume.discard(block)
+      continue
+    }
+
+    was = copy volume
+    page = rng.bytes(sizes[rng.below(sizes.size)]) + [u8(' '); 128]
+    volume.write(block, page[..128]) catch NoRoom(refusal) {
+      expect not one_move_would_do(was, block, refusal.needed_bytes)
+    }
+  }
 }
