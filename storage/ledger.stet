@@ -4,7 +4,7 @@
 import ./max_tree { MaxTree }
 
 pub type Ledger {
-  sector_count: Size,
+  pub readonly sector_count: Size,
   pub readonly sector_size: Size,
 
   // The free sectors are those listed, and this many at the disk's end that were never used.

@@ -27,8 +27,8 @@ pub fn Store.repack(edit self, limit: Size) -> Size {
   limit
 }
 
-// Tries to gather enough room in one sector. The best arrangement is a bin-packing problem, so it
-// only drains the sectors that are likeliest to do, which also bounds the work of one write.
+// Tries to gather enough room in one sector. The best arrangement is a bin-packing problem, so if
+// no single move would do, it only drains the sectors that are likeliest to.
 fn Store.make_room(edit self, request: Request) -> Bool {
   proved require @is_valid(), request.block < @map.block_count
   proved require not @can_fit(request), request.cost <= @disk.sector_size
@@ -39,6 +39,9 @@ fn Store.make_room(edit self, request: Request) -> Bool {
 
   own_cost = if @map.get(request.block) is some(own) { @cost(own.size) } else { 0 }
   if @ledger.free_bytes + own_cost < request.cost { return false }
+
+  // This comes first, since a drain that fails may use up the room that the one move needs.
+  if @move_one(request) { return true }
 
   proof if @ledger.roomiest() is some(sector) { @sector_is_packed(sector) }
   if @ledger.roomiest() is some(sector) and @drain(sector, request) { return true }

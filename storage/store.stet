@@ -3,7 +3,7 @@
 // Bytes of a sector's size get a sector to themselves. Anything smaller is a fragment, and is
 // packed with others into one of a few open sectors, which count as written when they're closed.
 
-part repacking, saving, terms, proofs/accounts, proofs/contents, proofs/open_sectors
+part one_move, repacking, saving, terms, proofs/accounts, proofs/contents, proofs/open_sectors
 
 import ./block_map { BlockMap, Home, Location }
 import ./cache

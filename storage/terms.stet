@@ -112,7 +112,8 @@ pub spec fn Store.no_move_makes_room(self, block: Int, cost: Int) -> Bool {
   every other, home in homes {
     if other != block and home is some(at) {
       moved = cost_of(at.size, size)
-      kept = load(homes, at.sector, size) - share(homes.get(block) else none, at.sector, size) - moved
+      kept =
+        load(homes, at.sector, size) - share(homes.get(block) else none, at.sector, size) - moved
       kept + cost > size or every target in 0..@ledger.live.size {
         target == at.sector or load(homes, target, size) + moved > size
       }

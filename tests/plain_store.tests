@@ -107,9 +107,45 @@ fn PlainStore.has_room(self, request: Request) -> Bool {
 fn PlainStore.make_room(edit self, request: Request) -> Bool {
   free_bytes = @sectors.size * @sector_size - @costs.sum()
   if free_bytes + @costs[request.block] < request.cost { return false }
+  if @move_one(request) { return true }
   if @rooms.find_max() is some(sector) and @drain(sector, request) { return true }
   if @homes[request.block] is some(sector) and @drain(sector, request) { return true }
   @fineness.find_max() is some(sector) and @drain(sector, request)
+}
+
+// The block's own sector is tried first, and then every sector in order.
+fn PlainStore.move_one(edit self, request: Request) -> Bool {
+  Request { block, cost } = request
+  most_room = @most_room(none)
+  if @homes[block] is some(own) and cost <= @room(own) + @costs[block] + most_room {
+    if @move_one_from(own, request) { return true }
+  }
+
+  for sector in 0..@sectors.size {
+    if cost <= @room(sector) + most_room and @move_one_from(sector, request) { return true }
+  }
+
+  false
+}
+
+fn PlainStore.move_one_from(edit self, source: Size, request: Request) -> Bool {
+  if not @open.has(source) { @reads += 1 }
+  others = @sectors[source].blocks.filter(block => block != request.block)
+  kept = others.sum(block => @costs[block])
+  movable = @most_room(source)
+  for block in others.sorted_by(block => @costs[block]) {
+    if @costs[block] > movable or kept - @costs[block] + request.cost > @sector_size { continue }
+    @append(block, @open_for_move(@costs[block], source) else panic("no sector has room"))
+    @release(block, source)
+    return true
+  }
+
+  false
+}
+
+fn PlainStore.most_room(self, skipped: Size?) -> Size {
+  found = if skipped is some(sector) { @rooms.find_max_except(sector) } else { @rooms.find_max() }
+  @room(found else return 0)
 }
 
 fn PlainStore.drain(edit self, source: Size, request: Request?) -> Bool {
