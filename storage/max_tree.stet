@@ -1,4 +1,5 @@
-// A fixed list of numbers that can say where its greatest one is, in logarithmic time.
+// A fixed list of numbers that can say where its greatest one is, or the next that's great enough,
+// in logarithmic time.
 //
 // The numbers are the leaves of a tree, and each node above them has the greatest of a group of 32
 // in the level below. A group is the size of a cache line, and is searched with vectors.
@@ -165,6 +166,50 @@ pub simd fn MaxTree.find_max_except(self, skipped: Size) -> Size? {
   @find_under(best_level, best_node - lane + nearest_other(holders, lane), best)
 }
 
+// Returns the first index from `from` on whose number is at least `least`, or else the list's size.
+pub fn MaxTree.skip_less(self, from: Size, least: Size) -> Size {
+  proved require from <= @size
+  claim never panics
+  claim from <= result <= @size, result == @size or @numbers[result] >= least
+  claim every index in from..result { @numbers[index] < least }
+
+  if from == @size or least > @greatest { return @size }
+
+  // The leaves start with this index's, and those of the indexes before it come last.
+  first = @leaf_count - @size
+  if from < first and @find_leaf(@leaf_of(from), u16(least)) is some(leaf) {
+    return @index_of(leaf)
+  }
+
+  leaf = @find_leaf(@leaf_of(max(from, first)), u16(least)) else return @size
+  if @index_of(leaf) < first { @size } else { @index_of(leaf) }
+}
+
+// Returns the first leaf from `from` on whose number is at least `least`.
+simd fn MaxTree.find_leaf(self, from: Size, least: u16) -> Size? {
+  if @nodes[from] >= least { return from }
+
+  var node = from
+  for level, start in @level_starts {
+    lane = node % group_size
+    later = first_lane(group_of(@nodes, start, node), lane + 1, least)
+    if later < group_size { return @find_leaf_under(level, node - lane + later, least) }
+    node /= group_size
+  }
+
+  none
+}
+
+inline fn MaxTree.find_leaf_under(self, level: Size, top: Size, least: u16) -> Size {
+  var node = top
+  for start in reverse @level_starts[..level] {
+    node *= group_size
+    node += first_lane(group_of(@nodes, start, node), 0, least)
+  }
+
+  node
+}
+
 // Returns the index of the first leaf under a node that has the node's value.
 inline fn MaxTree.find_under(self, level: Size, top: Size, value: u16) -> Size {
   proved require level <= @level_starts.size, value > 0, @levels().at(level, top) == value
@@ -218,6 +263,15 @@ inline fn lanes_with(group: [u16], value: u16) -> u32 {
   claim every k in 0..group_size { has_bit32(result, k) == (group[k] == value) }
 
   masks.bitmask_x32(k => group[k] == value)
+}
+
+// Returns the first lane from `from` on that has at least `least`, or else the group's size.
+inline fn first_lane(group: [u16], from: Size, least: u16) -> Size {
+  require group.size == group_size, from <= group_size
+  claim from <= result <= group_size, result == group_size or group[result] >= least
+  claim every k in from..result { group[k] < least }
+
+  masks.bitmask_x32(k => u16(k) >= u16(from) and group[k] >= least).trailing_zeros()
 }
 
 // Returns another lane of the mask, which is the first in the smallest aligned span around this one

@@ -45,3 +45,19 @@ test "at every depth, it settles ties as the binary tree does" (seed: u32) {
     }
   }
 }
+
+test "at every depth, it skips just the numbers that are too small" (seed: u32) {
+  var rng = random.new(seed)
+  size = [1, 2, 31, 32, 33, 1023, 1024, 1025, rng.between(1, 3000), 33_000][rng.below(10)]
+  var tree = MaxTree.new(size), model = List.filled(size, u16(0))
+  for _ in 0..30 {
+    (index, value) = (rng.below(size), u16(21_845 * rng.below(4)))
+    tree.set(index, value)
+    model[index] = value
+    least = u16(21_845 * rng.between(1, 3))
+    for from in [0, index, index + 1, rng.below(size), size] {
+      skipped = model[from..].find_where(number => number >= least) else { size - from }
+      expect tree.skip_less(from, least) == from + skipped
+    }
+  }
+}
