@@ -154,6 +154,9 @@ pub spec fn Ledger.is_roomiest(self, found: Size?, skipped: Size?) -> Bool {
   }
 }
 
+// Returns the first sector from `from` on that has this much room, or else the number of sectors.
+pub fn Ledger.next_with_room(self, from: Size, bytes: Int) -> Size { @rooms.skip_less(from, bytes) }
+
 // Returns the sector whose largest fragment is the smallest, or none if no sector has fragments.
 pub fn Ledger.finest(self) -> Size? {
   claim if result is some(sector) { @is_in_use(sector) and @has_fragments(sector) }

@@ -167,12 +167,13 @@ pub simd fn MaxTree.find_max_except(self, skipped: Size) -> Size? {
 }
 
 // Returns the first index from `from` on whose number is at least `least`, or else the list's size.
-pub fn MaxTree.skip_less(self, from: Size, least: Size) -> Size {
+pub fn MaxTree.skip_less(self, from: Size, least: Int) -> Size {
   proved require from <= @size
   claim never panics
   claim from <= result <= @size, result == @size or @numbers[result] >= least
   claim every index in from..result { @numbers[index] < least }
 
+  if least <= 0 { return from }
   if from == @size or least > @greatest { return @size }
 
   // The leaves start with this index's, and those of the indexes before it come last.

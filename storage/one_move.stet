@@ -11,8 +11,22 @@ fn Store.move_one(edit self, request: Request) -> Bool {
     if @move_one_from(own.sector, request) { return true }
   }
 
-  for sector in 0..@ledger.sector_count {
-    if least_room <= @ledger.room(sector) and @move_one_from(sector, request) { return true }
+  // Always starting at one end would use up the moves there, and make each search longer.
+  start = @ledger.roomiest() else return false
+  @move_one_among(start, @ledger.sector_count, request) or @move_one_among(0, start, request)
+}
+
+// Tries each sector in `from..to` that neither its room nor its note rules out.
+fn Store.move_one_among(edit self, from: Size, to: Size, request: Request) -> Bool {
+  movable = @ledger.most_room()
+  var sector = from
+  while sector < to {
+    roomy = @ledger.next_with_room(sector, request.cost - movable)
+    sector = @leads.next(roomy, request.cost, movable)
+    if sector == roomy and sector < to {
+      if @move_one_from(sector, request) { return true }
+      sector += 1
+    }
   }
 
   false
@@ -29,6 +43,8 @@ fn Store.move_one_from(edit self, source: Size, request: Request) -> Bool {
   if chosen is some(fragment) {
     index = @open_for_move(@cost(fragment.size), source) else panic("another sector has room")
     _ = @move(fragment, source, index)
+  } else {
+    @leads.note(source, @ledger.room(source), @leaving, movable)
   }
 
   @disk.let_go()

@@ -8,6 +8,7 @@ part one_move, repacking, saving, terms, proofs/accounts, proofs/contents, proof
 import ./block_map { BlockMap, Home, Location }
 import ./cache
 import ./disk { Disk, Place, add_one, is_overwritten }
+import ./leads { Leads }
 import ./ledger { Ledger }
 import ./packed_sector {
   Fragment, Layout, OpenSector, fragment_start, list_live, slot_offset, slot_size,
@@ -17,6 +18,7 @@ pub type Store {
   pub readonly disk: Disk,
   pub readonly map: BlockMap,
   pub readonly ledger: Ledger,
+  leads: Leads,
   open: List<OpenSector> = [],
   pub readonly max_open: Size,
 
@@ -47,6 +49,7 @@ pub fn Store.new(
     disk: Disk.new(sector_size),
     map: BlockMap.new(block_count, Location { sector: sector_count - 1, slot, size: sector_size }),
     ledger: Ledger.new(sector_count, sector_size),
+    leads: Leads.new(sector_count),
     max_open,
   }
 
@@ -196,6 +199,7 @@ fn Store.release(edit self, sector: Size, size: Size) -> Bool {
   }
 
   proof @open_is_tracked()
+  @leads.forget(sector)
   is_freed = @ledger.refund(sector, @cost(size))
   proof refunding_pays_the_debt(@map.homes(), old @ledger, @ledger, sector, cost)
   if is_freed and @find_open(sector) is some(index) {
@@ -353,6 +357,7 @@ fn Store.add_slot(edit self, index: Size, block: Size, size: Size) -> Place {
   proof layout_stays_valid((old self).layout(), layout_of(@disk, @map), sector.number, old @open)
   proof no_whole_is_packed(layout_of(@disk, @map), sector.number)
   @ledger.note_largest(sector.number, sector.largest_fragment)
+  @leads.forget(sector.number)
   Place { sector: sector.number, offset }
 }
 

@@ -66,6 +66,38 @@ test "so does a listing on a disk that's 54% full" {
   expect volume.space() == space(2_203_730, 1_892_270, 0)
 }
 
+// Each sector has 1,274 bytes of room, which is too little for any of the fragments.
+fn crowded(sector_count: Size) -> Volume {
+  options = Options { block_count: 2 * sector_count + 1, sector_count }
+  volume_with(options, List.filled(2 * sector_count, 1400), [])
+}
+
+test "refusals don't read a sector again until it changes, whatever their sizes are" {
+  var volume = crowded(1000)
+  expect volume.write(2000, text_of(1400)) fails NoRoom { .. }
+  expect volume.sector_reads() <= 1000 + 2
+
+  // Each round changes one sector, which some later refusal reads, and its drains read two.
+  var refusal_reads = 0
+  for round in 0..100 {
+    volume.write(20 * round, text_of(1400 + round))
+    reads = volume.sector_reads()
+    expect volume.write(2000, text_of(1300 + 997 * round % 2700)) fails NoRoom { .. }
+    refusal_reads += volume.sector_reads() - reads
+    expect refusal_reads <= 3 * (round + 1)
+  }
+}
+
+test "a sector that was ruled out is tried again once another has room for its fragment" {
+  var volume = crowded(40)
+  expect volume.write(80, text_of(1400)) fails NoRoom { .. }
+
+  // The two fragments of this one's sector then leave 1,411 bytes, and neither fits elsewhere.
+  block = each(0, 40, 78)
+  for shrunk, size in [1331, 1332] { volume.write(block + shrunk, text_of(size)) }
+  expect_write(edit volume, 80, text_of(2674))
+}
+
 // Tries every move, on the disk that the volume's image shows. It knows nothing of the search.
 fn one_move_would_do(take volume: Volume, block: Size, needed_bytes: Size) -> Bool {
   size = volume.options.block_size

@@ -2,7 +2,7 @@
 
 import random
 import tasks
-import volmap { Damaged, Options, Volume }
+import volmap { Damaged, NoRoom, Options, Volume }
 import ./plain_image { PlainImage, image_of, opened }
 import ./samples { full_of_noise, one_listing, padded }
 
@@ -53,6 +53,20 @@ test "memory follows what's stored, and not the disk's size" (seed: u32) {
   tasks.isolated(limits: tasks.Limits { memory: stored + records + scratch }, () => {
     var volume = Volume.new(options)
     churn(edit volume, used, seed)
+  })
+}
+
+test "the notes of a search for room take up to 9 more bytes for each sector" {
+  sector_count = (1 << 14) + 1
+  var full = Volume.new(Options { block_count: sector_count + 1, sector_count, block_size: 32 })
+  page = "Bicycle, used".pad_end(32).into_bytes()
+  for block in 0..sector_count { full.write(block, page) }
+
+  memory = full.map_bytes() + (32 + 9 + 9) * sector_count + (64 << 10)
+  tasks.isolated(limits: tasks.Limits { memory }, () => {
+    var volume = copy full
+    expect volume.write(sector_count, "abcdefg".pad_end(32)) fails NoRoom { .. }
+    expect volume.sector_reads() > sector_count / 2
   })
 }
 

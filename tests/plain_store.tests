@@ -10,6 +10,9 @@ data Sector {
   // These count every fragment since it was last compacted, dead or alive.
   filled: Size = 0,
   largest_cost: Size = 0,
+
+  // The most room that another sector had when a search last read this one, if it hasn't changed.
+  searched_with: Size? = none,
 }
 
 data Request { block: Size, cost: Size }
@@ -113,7 +116,7 @@ fn PlainStore.make_room(edit self, request: Request) -> Bool {
   @fineness.find_max() is some(sector) and @drain(sector, request)
 }
 
-// The block's own sector is tried first, and then every sector in order.
+// The block's own sector is tried first, and then each in turn from the roomiest on.
 fn PlainStore.move_one(edit self, request: Request) -> Bool {
   Request { block, cost } = request
   most_room = @most_room(none)
@@ -121,11 +124,24 @@ fn PlainStore.move_one(edit self, request: Request) -> Bool {
     if @move_one_from(own, request) { return true }
   }
 
-  for sector in 0..@sectors.size {
-    if cost <= @room(sector) + most_room and @move_one_from(sector, request) { return true }
+  start = @rooms.find_max() else return false
+  for step in 0..@sectors.size {
+    sector = (start + step) % @sectors.size
+    if @is_worth_reading(sector, cost, most_room) and @move_one_from(sector, request) {
+      return true
+    }
   }
 
   false
+}
+
+fn PlainStore.is_worth_reading(self, sector: Size, cost: Size, most_room: Size) -> Bool {
+  lacking = cost - @room(sector)
+  if lacking > most_room { return false }
+  before = @sectors[sector].searched_with else return true
+  @sectors[sector].blocks.any(block => {
+    lacking <= @costs[block] <= before or before < @costs[block] <= most_room
+  })
 }
 
 fn PlainStore.move_one_from(edit self, source: Size, request: Request) -> Bool {
@@ -140,6 +156,7 @@ fn PlainStore.move_one_from(edit self, source: Size, request: Request) -> Bool {
     return true
   }
 
+  @sectors[source].searched_with = movable
   false
 }
 
@@ -215,12 +232,14 @@ fn PlainStore.append(edit self, block: Size, sector: Size) {
 
 fn PlainStore.add(edit self, block: Size, sector: Size) {
   @sectors[sector].blocks.push(block)
+  @sectors[sector].searched_with = none
   @homes[block] = sector
   @rooms.set(sector, @room(sector))
 }
 
 fn PlainStore.release(edit self, block: Size, sector: Size) {
   @sectors[sector].blocks.retain(other => other != block)
+  @sectors[sector].searched_with = none
   if not @sectors[sector].blocks.is_empty() { return @rooms.set(sector, @room(sector)) }
 
   @rooms.set(sector, 0)
