@@ -155,7 +155,14 @@ pub spec fn Ledger.is_roomiest(self, found: Size?, skipped: Size?) -> Bool {
 }
 
 // Returns the first sector from `from` on that has this much room, or else the number of sectors.
-pub fn Ledger.next_with_room(self, from: Size, bytes: Int) -> Size { @rooms.skip_less(from, bytes) }
+pub fn Ledger.next_with_room(self, from: Size, bytes: Int) -> Size {
+  proved require from <= @live.size
+  claim never panics
+  claim from <= result <= @live.size, result == @live.size or @room_in(result) >= bytes
+  claim every sector in from..result { @room_in(sector) < bytes }
+
+  @rooms.skip_less(from, bytes)
+}
 
 // Returns the sector whose largest fragment is the smallest, or none if no sector has fragments.
 pub fn Ledger.finest(self) -> Size? {
@@ -240,4 +247,14 @@ fn take_free(edit freed: List<u32>, edit never_used: Size, sector_count: Size) -
 proof fn room_is_free(live: [Size], sector_size: Size, sector: Size) {
   require sector < live.size, every bytes in live { bytes <= sector_size }
   claim sector_size - live[sector] <= live.size * sector_size - live.sum()
+}
+
+pub proof fn Ledger.two_rooms_are_free(self) {
+  claim every first in 0..@live.size {
+    every second in 0..@live.size {
+      first == second or 2 * @sector_size - @live[first] - @live[second] <= @free_bytes
+    }
+  } by {
+    room_is_free(@live.with_item_at(first, @sector_size), @sector_size, second)
+  }
 }

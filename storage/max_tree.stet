@@ -173,6 +173,7 @@ pub fn MaxTree.skip_less(self, from: Size, least: Int) -> Size {
   claim from <= result <= @size, result == @size or @numbers[result] >= least
   claim every index in from..result { @numbers[index] < least }
 
+  proof @greatest_is_a_bound()
   if least <= 0 { return from }
   if from == @size or least > @greatest { return @size }
 
@@ -188,24 +189,60 @@ pub fn MaxTree.skip_less(self, from: Size, least: Int) -> Size {
 
 // Returns the first leaf from `from` on whose number is at least `least`.
 simd fn MaxTree.find_leaf(self, from: Size, least: u16) -> Size? {
+  proved require @levels().has(0, from), least > 0
+  claim never panics
+  claim if result is some(leaf) { @levels().is_first_with(from, leaf, least) }
+  claim if result is none {
+    every leaf in from..width(@level_starts, @nodes.size, 0) { @levels().at(0, leaf) < least }
+  }
+
   if @nodes[from] >= least { return from }
 
   var node = from
+  spec levels = @levels()
   for level, start in @level_starts {
+    invariant levels.has(level, node) and node == ancestor(from, level)
+    invariant levels.are_less_before(from, level, node + 1, least)
+
     lane = node % group_size
     later = first_lane(group_of(@nodes, start, node), lane + 1, least)
-    if later < group_size { return @find_leaf_under(level, node - lane + later, least) }
+    proof group_has_nodes(levels, level, node)
+    proof lesser_nodes_are_passed(levels, from, level, node + 1, node - lane + later, least)
+    if later < group_size {
+      return @find_leaf_under(level, node - lane + later, least, proof_only(from))
+    }
+
     node /= group_size
   }
 
+  proof top_is_over_all(levels)
   none
 }
 
-inline fn MaxTree.find_leaf_under(self, level: Size, top: Size, least: u16) -> Size {
+inline fn MaxTree.find_leaf_under(
+  self,
+  level: Size,
+  top: Size,
+  least: u16,
+  from: ProofOnly<Size>,
+) -> Size {
+  spec levels = @levels()
+  proved require level <= @level_starts.size, 0 < least <= levels.at(level, top)
+  proved require ancestor(from, level) < top, levels.are_less_before(from, level, top, least)
+  claim never panics
+  claim levels.is_first_with(from, result, least)
+
   var node = top
-  for start in reverse @level_starts[..level] {
+  for below, start in reverse @level_starts[..level] {
+    invariant levels.at(below, node) >= least, ancestor(from, below) < node
+    invariant levels.are_less_before(from, below, node, least)
+
+    proof some_child_is_equal(levels, below, node)
     node *= group_size
-    node += first_lane(group_of(@nodes, start, node), 0, least)
+    lane = first_lane(group_of(@nodes, start, node), 0, least)
+    proof group_has_nodes(levels, below, node)
+    proof lesser_nodes_are_passed(levels, from, below, node, node + lane, least)
+    node += lane
   }
 
   node

@@ -36,9 +36,13 @@ fn Store.make_room(edit self, request: Request) -> Bool {
   claim @is_valid(), @has_shape_of(old self), @keeps_all(old self)
   claim @ledger.free_count() >= (old self).ledger.free_count()
   claim result == @can_fit(request)
+  claim if not result { (old self).no_move_makes_room(request.block, request.cost) }
 
   own_cost = if @map.get(request.block) is some(own) { @cost(own.size) } else { 0 }
-  if @ledger.free_bytes + own_cost < request.cost { return false }
+  if @ledger.free_bytes + own_cost < request.cost {
+    proof @no_move_adds_bytes(request)
+    return false
+  }
 
   // This comes first, since a drain that fails may use up the room that the one move needs.
   if @move_one(request) { return true }

@@ -3,7 +3,14 @@
 // Bytes of a sector's size get a sector to themselves. Anything smaller is a fragment, and is
 // packed with others into one of a few open sectors, which count as written when they're closed.
 
-part one_move, repacking, saving, terms, proofs/accounts, proofs/contents, proofs/open_sectors
+part one_move
+part repacking
+part saving
+part terms
+part proofs/accounts
+part proofs/contents
+part proofs/one_move
+part proofs/open_sectors
 
 import ./block_map { BlockMap, Home, Location }
 import ./cache

@@ -333,3 +333,43 @@ proof fn MaxTree.others_are_bounded(self, skipped: Size, bound: Int) {
     ancestor_is_a_bound(@levels(), leaf_for(index, @size, @leaf_count), @level_starts.size)
   }
 }
+
+// Each leaf from `from` on has less than `least`, if it's under a node that comes before this one.
+spec fn Levels.are_less_before(self, from: Int, level: Int, node: Int, least: Int) -> Bool {
+  every leaf in from..width(@starts, @nodes.size, 0) {
+    if ancestor(leaf, level) < node { @at(0, leaf) < least }
+  }
+}
+
+spec fn Levels.is_first_with(self, from: Int, leaf: Int, least: Int) -> Bool {
+  from <= leaf and @at(0, leaf) >= least and every other in from..leaf { @at(0, other) < least }
+}
+
+proof fn lesser_nodes_are_passed(
+  levels: Levels,
+  from: Size,
+  level: Int,
+  first: Int,
+  end: Int,
+  least: Int,
+) {
+  require levels.is_right(), 0 <= level < levels.starts.size
+  require levels.are_less_before(from, level, first, least)
+  require every node in first..end { levels.at(level, node) < least }
+  claim levels.are_less_before(from, level, end, least)
+
+  prove every leaf in from..width(levels.starts, levels.nodes.size, 0) {
+    if ancestor(leaf, level) < end { levels.at(0, leaf) < least }
+  } by {
+    ancestor_is_a_bound(levels, leaf, level)
+  }
+}
+
+proof fn top_is_over_all(levels: Levels) {
+  require levels.is_right()
+  claim every leaf in 0..width(levels.starts, levels.nodes.size, 0) {
+    ancestor(leaf, levels.starts.size) == 0
+  } by {
+    ancestor_is_a_bound(levels, leaf, levels.starts.size)
+  }
+}
