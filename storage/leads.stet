@@ -88,7 +88,6 @@ pub fn Leads.note(edit self, sector: Size, room: Size, fragments: [Fragment], mo
 
   var reach = 0, shortness = 0
   for i, Fragment { size, .. } in fragments {
-    invariant 0 <= reach < most, 0 <= shortness <= most
     invariant every fragment in fragments[..i] {
       room + fragment.size <= reach or most - fragment.size <= shortness
     }

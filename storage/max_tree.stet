@@ -202,6 +202,8 @@ simd fn MaxTree.find_leaf(self, from: Size, least: u16) -> Size? {
   spec levels = @levels()
   for level, start in @level_starts {
     invariant levels.has(level, node) and node == ancestor(from, level)
+
+    // Each leaf from `from` to the last under this node has been ruled out.
     invariant levels.are_less_before(from, level, node + 1, least)
 
     lane = node % group_size
@@ -215,7 +217,6 @@ simd fn MaxTree.find_leaf(self, from: Size, least: u16) -> Size? {
     node /= group_size
   }
 
-  proof top_is_over_all(levels)
   none
 }
 

@@ -24,8 +24,6 @@ fn Store.move_one(edit self, request: Request) -> Bool {
     if @move_one_from(own.sector, request) { return true }
   }
 
-  prove if @map.homes()[request.block] is some(own) { @has_no_move_in(own.sector, request) }
-
   // Always starting at one end would use up the moves there, and make each search longer.
   start = @ledger.roomiest() else 0
   if @move_one_among(start, @ledger.sector_count, request) { return true }
@@ -56,7 +54,6 @@ fn Store.move_one_among(edit self, from: Size, to: Size, request: Request) -> Bo
   var sector = from
   while sector < to {
     invariant @is_valid(), @has_shape_of(old self), @keeps_all(old self), @has_only_looked(old self)
-    invariant from <= sector
     invariant every passed in from..sector { (old self).has_no_move_in(passed, request) }
     decreases to - sector
 

@@ -97,6 +97,9 @@ fn Store.restore_whole(edit self, block: Size, bytes: [u8]) -> Bool {
   @map.set(block, Location { sector, slot: 0, size: bytes.size })
   proof layout_stays_valid((old self).layout(), @layout(), sector, @open)
   prove is_tracked(@open, @disk.open_sectors, @ledger.live)
+
+  // Without this step, the proof needs the longer search.
+  prove are_leads_true(@leads, @map.homes(), @ledger.live, @disk.sector_size)
   true
 }
 

@@ -364,12 +364,3 @@ proof fn lesser_nodes_are_passed(
     ancestor_is_a_bound(levels, leaf, level)
   }
 }
-
-proof fn top_is_over_all(levels: Levels) {
-  require levels.is_right()
-  claim every leaf in 0..width(levels.starts, levels.nodes.size, 0) {
-    ancestor(leaf, levels.starts.size) == 0
-  } by {
-    ancestor_is_a_bound(levels, leaf, levels.starts.size)
-  }
-}
