@@ -59,7 +59,7 @@ fn Store.move_one_among(edit self, from: Size, to: Size, request: Request) -> Bo
 
     spec first = sector
     roomy = @ledger.next_with_room(sector, request.cost - movable)
-    sector = @leads.next(roomy, request.cost, movable)
+    sector = @leads.skip(roomy, request.cost, movable)
     proof @skipping_is_safe(first, sector, request, movable)
     if sector == roomy and sector < to {
       proof @sector_is_packed(sector)

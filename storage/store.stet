@@ -209,6 +209,9 @@ fn Store.release(edit self, sector: Size, size: Size) -> Bool {
   @leads.forget(sector)
   is_freed = @ledger.refund(sector, @cost(size))
   proof refunding_pays_the_debt(@map.homes(), old @ledger, @ledger, sector, cost)
+
+  // Without this step, the proof needs the longer search.
+  prove are_leads_true(@leads, @map.homes(), @ledger.live, @disk.sector_size)
   if is_freed and @find_open(sector) is some(index) {
     @open.swap_remove(index)
     @disk.abandon(sector)

@@ -88,6 +88,21 @@ test "refusals don't read a sector again until it changes, whatever their sizes 
   }
 }
 
+test "nor when discards keep making room for their fragments, and new listings take it" {
+  var volume = crowded(1000)
+  expect volume.write(2000, text_of(1400)) fails NoRoom { .. }
+  reads = volume.sector_reads()
+  for block in 0..100 {
+    volume.discard(block)
+    expect volume.write(2000, text_of(2700)) fails NoRoom { .. }
+    volume.write(block, text_of(1400))
+    expect volume.write(2000, text_of(1400)) fails NoRoom { .. }
+  }
+
+  // Each refusal reads the sector that changed and drains two, and the listing may reopen one.
+  expect volume.sector_reads() - reads <= 100 * 7
+}
+
 test "a sector that was ruled out is tried again once another has room for its fragment" {
   var volume = crowded(40)
   expect volume.write(80, text_of(1400)) fails NoRoom { .. }

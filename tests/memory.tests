@@ -56,13 +56,13 @@ test "memory follows what's stored, and not the disk's size" (seed: u32) {
   })
 }
 
-test "the notes of a search for room take up to 9 more bytes for each sector" {
+test "the notes of a search for room take up to 17 more bytes for each sector" {
   sector_count = (1 << 14) + 1
   var full = Volume.new(Options { block_count: sector_count + 1, sector_count, block_size: 32 })
   page = "Bicycle, used".pad_end(32).into_bytes()
   for block in 0..sector_count { full.write(block, page) }
 
-  memory = full.map_bytes() + (32 + 9 + 9) * sector_count + (64 << 10)
+  memory = full.map_bytes() + (32 + 9 + 17) * sector_count + (64 << 10)
   tasks.isolated(limits: tasks.Limits { memory }, () => {
     var volume = copy full
     expect volume.write(sector_count, "abcdefg".pad_end(32)) fails NoRoom { .. }

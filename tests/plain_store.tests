@@ -139,9 +139,10 @@ fn PlainStore.is_worth_reading(self, sector: Size, cost: Size, most_room: Size) 
   lacking = cost - @room(sector)
   if lacking > most_room { return false }
   before = @sectors[sector].searched_with else return true
-  @sectors[sector].blocks.any(block => {
-    lacking <= @costs[block] <= before or before < @costs[block] <= most_room
-  })
+  costs = @sectors[sector].blocks.map(block => @costs[block])
+  costs.any(it => it >= lacking)
+    and costs.any(it => it <= most_room)
+    and costs.any(it => lacking <= it <= before or before < it <= most_room)
 }
 
 fn PlainStore.move_one_from(edit self, source: Size, request: Request) -> Bool {
