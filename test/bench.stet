@@ -114,6 +114,25 @@ fn fill_to_limit() {
   site.check()
 }
 
+// Fills a disk with pages that leave a third of each sector, which no move can add to. The first
+// refusal reads every sector, and the others mustn't.
+fn refuse_on_crowded_disk() {
+  var site = Site.new(100_000)
+  site.samples = List.filled_by(sample_count, _ => site.rng.bytes(1400) + [u8(' '); 2696])
+  stored = fill(edit site)
+  reads = site.volume.sector_reads()
+  site.time("refusal on a crowded disk", (edit it) => {
+    for _ in 0..block_count {
+      if it.write(stored) { panic("a page was put where there was no room") }
+    }
+
+    block_count
+  })
+
+  if site.volume.sector_reads() - reads > 2 * block_count { panic("the refusals read too much") }
+  site.check()
+}
+
 fn main() {
   var site = Site.new(80_000)
   site.time("first write", fill)
@@ -132,4 +151,5 @@ fn main() {
   site.check()
 
   fill_to_limit()
+  refuse_on_crowded_disk()
 }
