@@ -16,13 +16,15 @@
 13. The limit never refuses an edit or a discard.
 14. README.md's example that keeps a volume in a file is safe to copy, with runs at once, from the very first.
 15. Opening ends once my source has no more bytes to give.
+16. A write is never refused for lack of room when moving one fragment would make room for it.
 
 ## Other rules
 - Writing a block of zeros is the same as discarding it, so it succeeds on a full disk.
 - Reading a block of zeros, or one in an open sector, takes no sector read.
 - A sector is free as soon as its last live fragment dies, with no need to repack.
 - Repacking treats bytes that were never filled as dead too. It may move some of a sector's fragments and still be unable to free it.
-- A write that has to make room may read and write a sector for each fragment that it moves, even if it's then refused. With tiny fragments that can be hundreds.
+- If several single moves would make room, a write takes the first sector that has one: the block's own, and then each in turn from the roomiest. It moves the smallest fragment there that would do.
+- A write that no single move makes room for may read and write a sector for each fragment that it moves, even if it's then refused. With tiny fragments that can be hundreds.
 - A volume has from 1 to 2^32 blocks, and as many sectors. An option out of its range is the caller's bug, and panics. So is such a count that's given for opening an image.
 - An opened volume has no open sectors, so at first each block that isn't zeros takes a sector read. Its sectors may be in another order, so later writes may be placed differently than in the saved one.
 - Saving doesn't count a read for an open sector, and leaves it open. A save that fails keeps the reads that it has counted.

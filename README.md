@@ -148,7 +148,18 @@ A code is a series of tokens, each of which starts with a number in LEB128. `2 *
 - **A fragment** is a block's code. Each run of four or more equal bytes becomes a header and one byte, and the bytes between runs are kept, after a header of their own. A header takes 1 byte for a length under 64, 2 under 8,192, and otherwise 3. The fragment's slot takes 6 more. If all that wouldn't be less than a sector, the block is stored as it is.
 - **Open sectors** are filled where they lie, as on a memory-mapped disk, and a fragment goes to the one that it fits most tightly. If it fits none, a free sector is opened, or else the one with the most room is reopened without its dead fragments. If too many would be open, the fullest is closed. Reopening a sector counts as one read, and closing one as one write.
 - **Free space** is exact. `free_bytes` is all that the current contents and their slots don't take, so it includes what overwrites have left dead. `free_sectors` are wholly empty, and at least that many more writes will find room, though the fill limit may refuse a new listing.
-- **When no sector has room,** a write moves fragments out of up to three likely sectors before it gives up, so repacking first seldom helps. It can fail with bytes still free, since a block can't span sectors and the search doesn't try every arrangement. Its moves stay, so a second try now and then succeeds. An overwrite that takes no more room than the old contents always succeeds.
+- **An overwrite** that takes no more room than the old contents always succeeds.
+
+### When no sector has room
+**A write succeeds if moving any one fragment would make room for it,** as the disk stands before the write. That's another block's fragment, and it has to fit in another sector. Dead bytes count as room. The block's old contents count as room for the write, but not for that fragment. If no single move would do, the write moves what it can out of up to three likely sectors before it gives up.
+
+**What it can miss.** A write can still fail with bytes free, since a block can't span sectors and the search doesn't try every arrangement. It misses room that takes two or more moves out of any other sector, a move that has to make way for another, a swap, and a move into the room of the block's old contents. A refused write's moves stay, so a second try now and then succeeds. Repacking first seldom helps.
+
+**What it can cost.** Reads, and writes that need no move, don't search.
+
+- **At worst, one write reads every sector,** which took about 30 ms for 150,000 sectors, 0.3 s for 2 million, and longer with tiny fragments. The first search on a new or opened volume can do that, even if the write then succeeds. A search only reads sectors with enough room that a move could do, and stops at the first that does.
+- **Later ones usually read a few.** A search keeps a note of each sector that it rules out, and only reads it again if it changes or the note leaves it a chance. The notes take up to 17 more bytes for each of the disk's sectors, from when the first is made, and aren't saved. Passing over the ruled-out sectors takes no reads, but its time can grow with the disk.
+- **The worst case can come back** if many sectors have room to spare, and fragments of three or more sizes that are far apart. Each time that the most room in any sector goes past one of the middle sizes, they may all be read again.
 
 ## Speed
 Build a benchmark with `stet build FILE -o tmp/bench`, and run that. These times are from one core of a shared x86-64 server, and vary by a fifth or more from run to run.
@@ -156,6 +167,7 @@ Build a benchmark with `stet build FILE -o tmp/bench`, and run that. These times
 - **bench/ads_site.stet** writes 500,000 listing pages, and then makes 10 million random calls, of which 70% are reads. That took about 8 s on a disk that's 60% full, and 9 s on one that's 90% full. The peak was 978 MB, of which 965 MB is the simulated disk.
 - **bench/images.stet** saves 500,000 of those pages, from a disk that's 90% full, as an image of 595 MB. Saving took about 0.13 s, or 0.4 s to a file with its sync. Opening took about 0.35 s, from a file that the system had cached. The peak was 658 MB, which is one volume's. Saving walks the map, which took 10 s for a volume of 2^32 blocks.
 - **test/bench.stet** stores 1 GiB of pages that shrink to a fifth. A write took about 0.9 µs and a random read 0.5 µs, and the map had 40 bits for each block. A smaller disk was 99% full at its first refusal. Overwrites kept it 97% full, and took about 1.5 µs each.
+- **bench/full_disk.stet** writes to disks of 150,000 sectors that have none free. With pages of one size, the first refusal took up to 40 ms, and the rest under 1 µs each. With texts of 200 to 4,000 and no limit, an edit averaged 4 µs, and a refusal 35 µs and 5 sector reads. The slowest took about 1 ms.
 - **bench/odd_loads.stet** times loads of other kinds, such as tiny volumes, noise and an overfull disk.
 
 ## What's proved
@@ -169,12 +181,14 @@ These hold for all contents and orders of calls, and are proved of the code that
 - **A new listing never takes the used bytes past the allowance.**
 - **The limit never refuses an edit, a discard or zeros,** and a limit of 100 refuses nothing. `OverLimit` gives what's truly left of the allowance, which is less than its `needed_bytes`. It changes no block, sector or count.
 - **A write gets `NoRoom` only if no sector has room for its `needed_bytes`,** either before or after it has moved other fragments. Dead bytes and the block's old contents count as room. A write uses up at most one free sector, and zeros always fit.
+- **Nor does it get `NoRoom` if moving one fragment would have made that room,** on the disk as it was before the write.
 - **The fragment that you write goes to the open sector that it fits most tightly,** counting the room that the block's old contents give up. A sector that held nothing else is freed instead.
 - **Repacking adds exactly as many free sectors as it returns.** Unless it stops at `max_sectors`, it leaves at most one sector in use that's less than half live.
 - **A read is refused only for a wrong block number or size.** A write is refused only for those, the limit or lack of room.
 - **Making a volume, reading, writing, discarding, repacking and saving always end, and never panic,** unless the count of sector reads or writes passes 2^56.
 - **No bytes make opening or `ImageInfo.read` panic,** in pieces of any size. A volume that opens keeps all of these rules from then on, and starts with 0 reads and 0 writes.
 - **Opening ends once your source has no more bytes to give,** whether it then returns none or empty pieces. That the end comes at just 1,000 of those is only tested.
+- **`least_sector_count` and `least_block_count` are never above the saved counts.**
 - **Saving changes no block and no space figure,** even if it fails. It counts no write, and no more reads than there are sectors in use.
 - **An image's records have nothing that was overwritten or discarded,** and are gathered in pieces of at most 1 MiB. That your function gets just those pieces, the header and the checksum is only tested.
 
@@ -190,11 +204,12 @@ The claims are on the calls in volmap.stet, image.stet and opening.stet, and in 
 - **How much a block shrinks.** The code is proved to stand for the block, but not to be any shorter than it. That it's the one described above, and so what `needed_bytes` is, is compared with a plain coder.
 - **That the limit takes every new listing that's within the allowance, and ranks before `NoRoom`.** The first rests on `needed_bytes` being right. A plain version of the rule predicts each refusal and its figures.
 - **The advice on choosing a limit,** with the example above and with pages of drawn sizes.
-- **How hard a write tries.** When no sector has room, a plain version of the store predicts whether moving fragments makes enough.
+- **How hard a write tries when no single move would do, and what searching costs.** A plain version of the store predicts whether moving several fragments makes enough room, and how many sectors a search reads.
 - **Which sectors are used and kept open.** The same plain version predicts the number of free sectors, through best fit for the fragments that are moved, and the exact counts of sector reads and writes.
 - **That an image opens again,** with the same options, blocks and space figures, or is refused with the right least counts. Overfull volumes, with and without a fill limit, are saved, resized and used further beside the plain store. A plain version of the format checks each image's bytes and size, and one image of each version is kept as it is.
+- **That the example with a file is safe.** It's simulated with runs at once, faults and crashes, and test/keep.sh runs it 200 times, eight at a time.
 - **That damage is refused.** A small image is cut at every length, and has every byte changed to every value. Forged ones have to be refused, or else cost what the plain coder says and behave as the plain store does.
 - **Damaged codes,** which a volume never has, are decoded or refused as a plain decoder does it.
-- **Memory.** That's the map's size, and that the rest follows what's stored and not the disk's size. Saving, opening and damaged images are run under limits too.
+- **Memory.** That's the map's size, the search's notes, and that the rest follows what's stored and not the disk's size. Saving, opening and damaged images are run under limits too.
 
 The tests also run volumes beside a plain list of blocks, and test/bench.stet checks every block of a full-sized one, and again once it has been saved and opened. It also fills one to a limit of 87, where none of 262,144 edits was then refused.
