@@ -153,7 +153,7 @@ A code is a series of tokens, each of which starts with a number in LEB128. `2 *
 ### When no sector has room
 **A write succeeds if moving any one fragment would make room for it,** as the disk stands before the write. That's another block's fragment, and it has to fit in another sector. Dead bytes count as room. The block's old contents count as room for the write, but not for that fragment. If no single move would do, the write moves what it can out of up to three likely sectors before it gives up.
 
-**What it can miss.** A write can still fail with bytes free, since a block can't span sectors and the search doesn't try every arrangement. It misses room that takes two or more moves out of any other sector, a move that has to make way for another, a swap, and a move into the room of the block's old contents. A refused write's moves stay, so a second try now and then succeeds. Repacking first seldom helps.
+**What it can miss.** A write can still fail with bytes free, since a block can't span sectors and the search doesn't try every arrangement. It misses room that takes two or more moves out of a sector that isn't one of those three, a move that has to make way for another, a swap, and a move into the room of the block's old contents. A refused write's moves stay, so a second try now and then succeeds. Repacking first seldom helps.
 
 **What it can cost.** Reads, and writes that need no move, don't search.
 
@@ -188,7 +188,7 @@ These hold for all contents and orders of calls, and are proved of the code that
 - **Making a volume, reading, writing, discarding, repacking and saving always end, and never panic,** unless the count of sector reads or writes passes 2^56.
 - **No bytes make opening or `ImageInfo.read` panic,** in pieces of any size. A volume that opens keeps all of these rules from then on, and starts with 0 reads and 0 writes.
 - **Opening ends once your source has no more bytes to give,** whether it then returns none or empty pieces. That the end comes at just 1,000 of those is only tested.
-- **`least_sector_count` and `least_block_count` are never above the saved counts.**
+- **`least_sector_count` and `least_block_count` are never above the counts that an image's header gives.** That it then opens with those, or any larger, is only tested.
 - **Saving changes no block and no space figure,** even if it fails. It counts no write, and no more reads than there are sectors in use.
 - **An image's records have nothing that was overwritten or discarded,** and are gathered in pieces of at most 1 MiB. That your function gets just those pieces, the header and the checksum is only tested.
 
