@@ -103,7 +103,6 @@ fn Notes.new(sector_count: Size) -> Notes {
 
   var tree = MaxTree.new(sector_count)
   for sector in 0..sector_count {
-    invariant tree.numbers.size == sector_count
     invariant every other, number in tree.numbers {
       number == if other < sector { most } else { 0 }
     }
