@@ -1,7 +1,7 @@
 // Writes that have room once one other block's fragment has moved.
 
 import random
-import volmap { NoRoom, Options, Volume }
+import volmap { NoRoom, Options, OverLimit, Space, Volume }
 import ./plain_image { PlainImage, image_of, opened }
 import ./samples { space, text_of, zeros }
 
@@ -64,6 +64,42 @@ test "so does a listing on a disk that's 54% full" {
   var volume = volume_with(options, sizes, [105, 1935, 1885])
   expect_write(edit volume, 2999, text_of(1989))
   expect volume.space() == space(2_203_730, 1_892_270, 0)
+}
+
+test "an edit moves the smallest fragment that would do" {
+  var volume =
+    volume_with(Options { block_count: 20, sector_count: 2 }, [989, 289, 489, 2285, 3085], [])
+  (size, after, sectors) = each<(Size, Space, List<List<Size>>)>(
+    (1189, space(7392, 800, 0), [[0, 2, 3], [1, 4]]),
+    (1389, space(7592, 600, 0), [[0, 1, 3], [2, 4]]),
+  )
+
+  expect_write(edit volume, 0, text_of(size))
+  expect volume.space() == after
+  expect PlainImage.parse(image_of(edit volume)).sectors().map(blocks => blocks.sorted()) == sectors
+}
+
+fn four_halves(fill_limit: Int) -> Volume {
+  options = Options { block_count: 20, sector_count: 2, fill_limit }
+  volume_with(options, [1989, 1889, 2089, 1685], [])
+}
+
+test "a fragment can't move into the room of a block's old contents until they're discarded" {
+  var volume = four_halves(fill_limit: 100)
+  expect volume.write(0, text_of(2289)) fails NoRoom { needed_bytes: 2300, free_bytes: 496 }
+  volume.discard(0)
+  expect_write(edit volume, 0, text_of(2289))
+  expect volume.space() == space(7996, 196, 0)
+}
+
+test "a listing that the limit refuses moves nothing, though one move would make room" {
+  var volume = four_halves(fill_limit: 96)
+  volume.discard(0)
+  image = image_of(edit volume)
+  counts = (volume.sector_reads(), volume.sector_writes())
+  expect volume.write(0, text_of(2289)) fails OverLimit { needed_bytes: 2300, left_bytes: 2168 }
+  expect (volume.sector_reads(), volume.sector_writes()) == counts
+  expect image_of(edit volume) == image
 }
 
 // Each sector has 1,274 bytes of room, which is too little for any of the fragments.

@@ -79,6 +79,15 @@ test "1,000 are the end, after which the source isn't asked again" {
   expect asked == 1001
 }
 
+test "an image can come after 999 empty pieces, but not after 1,000" {
+  var image = short_image(), asked: Size = 0
+  expect opened_without_end(empties(999) + [image], edit asked).space() == space(100, 8092, 1)
+
+  asked = 0
+  expect opened_without_end(empties(1000) + [image], edit asked) fails Damaged {}
+  expect asked == 1000
+}
+
 test "a disk that's full to its last byte opens again" {
   var saved = tightly_packed(), volume = opened(image_of(edit saved))
   expect volume.space() == space(8192, 0, 0)

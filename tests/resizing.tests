@@ -21,6 +21,21 @@ test "a volume can shrink to its least counts" {
   expect volume.read(40) fails NoSuchBlock { .. }
 }
 
+test "sectors that are all over half live can't be repacked, but their blocks can be copied" {
+  var volume = Volume.new(Options { block_count: 10_000, sector_count: 1000 })
+  for block in 0..10_000 { volume.write(block, text_of(389)) }
+  for block in 0..10_000 {
+    if block % 10 < 4 { volume.discard(block) }
+  }
+
+  expect volume.repack() == 0 and volume.space() == space(2_400_000, 1_696_000, 0)
+  expect ImageInfo.read(image_of(edit volume)).least_sector_count == 1000
+
+  var smaller = Volume.new(Options { block_count: 10_000, sector_count: 600 })
+  for block in 0..10_000 { smaller.write(block, volume.read(block)) }
+  expect smaller.space() == space(2_400_000, 57_600, 0)
+}
+
 test "a count that isn't given is the saved one" {
   var saved = mostly_discarded()
   image = image_of(edit saved)
@@ -98,6 +113,17 @@ test "a volume that edits took past its allowance opens on its own disk, or any 
   expect volume.space().used_bytes == 3000 and volume.read(0) == text_of(2989)
   expect volume.write(1, text_of(989)) fails OverLimit { .. }
   volume.write(0, noise())
+}
+
+test "once a volume that's past its allowance has grown, it can't shrink back" {
+  var saved = limited(sector_count: 1, fill_limit: 30)
+  for size in [1217, 2989] { saved.write(0, text_of(size)) }
+  (sector_count, least) = each((2, 2), (4, 3))
+  var grown = opened(image_of(edit saved), sector_count: sector_count)
+  image = image_of(edit grown)
+  expect ImageInfo.read(image).least_sector_count == least
+  expect opened(image, sector_count: 1) fails TooSmall(refusal)
+    and refusal == TooSmall { least_sector_count: least, least_block_count: 1 }
 }
 
 // Returns the image of 100 sectors with a limit of 80, where edits have given each listing a

@@ -25,6 +25,13 @@ test "blocks that share a sector stay together" {
     == [(1, 0), (0, 3), (1, 1), (0, 2)]
 }
 
+test "a block that only just shrinks has a smaller image than one that just doesn't" {
+  (block_size, free_bytes, image_size) = each((8, 0, 95), (9, 1, 89))
+  var volume = Volume.new(Options { block_count: 20, sector_count: 1, block_size })
+  volume.write(0, "a".repeat(block_size))
+  expect volume.space() == space(8, free_bytes, 0) and image_of(edit volume).size == image_size
+}
+
 test "the least counts go by what's still stored" {
   var volume = mostly_discarded()
   expect ImageInfo.read(image_of(edit volume)[..256])
