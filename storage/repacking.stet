@@ -27,36 +27,6 @@ pub fn Store.repack(edit self, limit: Size) -> Size {
   limit
 }
 
-// Tries to gather enough room in one sector. The best arrangement is a bin-packing problem, so if
-// no single move would do, it only drains the sectors that are likeliest to.
-fn Store.make_room(edit self, request: Request) -> Bool {
-  proved require @is_valid(), request.block < @map.block_count
-  proved require not @can_fit(request), request.cost <= @disk.sector_size
-  claim never panics except [add_one]
-  claim @is_valid(), @has_shape_of(old self), @keeps_all(old self)
-  claim @ledger.free_count() >= (old self).ledger.free_count()
-  claim result == @can_fit(request)
-  claim if not result { (old self).no_move_makes_room(request.block, request.cost) }
-
-  own_cost = if @map.get(request.block) is some(own) { @cost(own.size) } else { 0 }
-  if @ledger.free_bytes + own_cost < request.cost {
-    proof @no_move_adds_bytes(request)
-    return false
-  }
-
-  // This comes first, since a drain that fails may use up the room that the one move needs.
-  if @move_one(request) { return true }
-
-  proof if @ledger.roomiest() is some(sector) { @sector_is_packed(sector) }
-  if @ledger.roomiest() is some(sector) and @drain(sector, request) { return true }
-  proof @block_is_charged(request.block)
-  if @map.get(request.block) is some(own) and @drain(own.sector, request) { return true }
-
-  // The gaps may all be too small for those sectors' fragments, and still take smaller ones.
-  proof if @ledger.finest() is some(sector) { @sector_is_packed(sector) }
-  @ledger.finest() is some(sector) and @drain(sector, request)
-}
-
 // Moves out each of a sector's fragments that fits elsewhere, until the sector is free or there's
 // room for the request. Returns whether it got that far.
 fn Store.drain(edit self, source: Size, request: Request? = none) -> Bool {

@@ -3,13 +3,13 @@
 // Bytes of a sector's size get a sector to themselves. Anything smaller is a fragment, and is
 // packed with others into one of a few open sectors, which count as written when they're closed.
 
-part one_move
+part making_room
 part repacking
 part saving
 part terms
 part proofs/accounts
 part proofs/contents
-part proofs/one_move
+part proofs/making_room
 part proofs/open_sectors
 
 import ./block_map { BlockMap, Home, Location }
@@ -33,9 +33,6 @@ pub type Store {
   live: List<Fragment> = [],
   leaving: List<Fragment> = [],
 }
-
-// A block that's about to be written, and the room that its new bytes need.
-data Request { block: Size, cost: Size }
 
 pub fn Store.new(
   block_count: Size,
@@ -218,18 +215,6 @@ fn Store.release(edit self, sector: Size, size: Size) -> Bool {
   }
 
   is_freed
-}
-
-// Whether there's room for a block's new bytes, counting what its old ones would give up.
-fn Store.has_room(self, request: Request) -> Bool {
-  proved require @is_sound(), request.block < @map.block_count
-  claim never panics
-  claim result == @can_fit(request)
-
-  Request { block, cost } = request
-  proof @block_is_charged(block)
-  if @ledger.free_sectors() > 0 or cost <= @ledger.most_room() { return true }
-  @map.get(block) is some(own) and cost <= @ledger.room(own.sector) + @cost(own.size)
 }
 
 fn Store.put_whole(edit self, block: Size, bytes: [u8]) {

@@ -1,8 +1,67 @@
-// Makes room for a write by moving a single fragment, if any on the disk would do.
+// Decides whether a write has room, and makes some if no sector has enough.
+//
+// `make_room` first looks for a single fragment whose move would do, and misses none. Only then
+// does it drain a few sectors, as repacking does.
 
 part of store
 
-// Returns whether it moved one. If not, it has only read sectors.
+// A block that's about to be written, and the room that its new bytes need.
+data Request { block: Size, cost: Size }
+
+// Whether there's room for a block's new bytes, counting what its old ones would give up.
+fn Store.has_room(self, request: Request) -> Bool {
+  proved require @is_sound(), request.block < @map.block_count
+  claim never panics
+  claim result == @can_fit(request)
+
+  Request { block, cost } = request
+  proof @block_is_charged(block)
+  if @ledger.free_sectors() > 0 or cost <= @ledger.most_room() { return true }
+  @map.get(block) is some(own) and cost <= @ledger.room(own.sector) + @cost(own.size)
+}
+
+// A sector's room, with what the block's old bytes would give up.
+fn Store.room_to_replace(self, block: Size, sector: Size) -> Size {
+  proved require @is_sound(), block < @map.block_count, sector < @ledger.live.size
+  claim never panics
+  claim result == @room_for(block, sector)
+
+  proof @block_is_charged(block)
+  room = @ledger.room(sector)
+  if @map.get(block) is some(own) and own.sector == sector { room + @cost(own.size) } else { room }
+}
+
+// Tries to gather enough room in one sector. The best arrangement is a bin-packing problem, so if
+// no single move would do, it only drains the sectors that are likeliest to.
+fn Store.make_room(edit self, request: Request) -> Bool {
+  proved require @is_valid(), request.block < @map.block_count
+  proved require not @can_fit(request), request.cost <= @disk.sector_size
+  claim never panics except [add_one]
+  claim @is_valid(), @has_shape_of(old self), @keeps_all(old self)
+  claim @ledger.free_count() >= (old self).ledger.free_count()
+  claim result == @can_fit(request)
+  claim if not result { (old self).no_move_makes_room(request.block, request.cost) }
+
+  own_cost = if @map.get(request.block) is some(own) { @cost(own.size) } else { 0 }
+  if @ledger.free_bytes + own_cost < request.cost {
+    proof @no_move_adds_bytes(request)
+    return false
+  }
+
+  // This comes first, since a drain that fails may use up the room that the one move needs.
+  if @move_one(request) { return true }
+
+  proof if @ledger.roomiest() is some(sector) { @sector_is_packed(sector) }
+  if @ledger.roomiest() is some(sector) and @drain(sector, request) { return true }
+  proof @block_is_charged(request.block)
+  if @map.get(request.block) is some(own) and @drain(own.sector, request) { return true }
+
+  // The gaps may all be too small for those sectors' fragments, and still take smaller ones.
+  proof if @ledger.finest() is some(sector) { @sector_is_packed(sector) }
+  @ledger.finest() is some(sector) and @drain(sector, request)
+}
+
+// Moves one fragment, if any on the disk would make the room. If none would, it only reads sectors.
 fn Store.move_one(edit self, request: Request) -> Bool {
   proved require @is_valid(), request.block < @map.block_count
   proved require not @can_fit(request), request.cost <= @disk.sector_size
@@ -127,15 +186,4 @@ fn smallest_between(fragments: [Fragment], least: Int, most: Size, skipped: Size
 
 spec fn is_between(fragment: Fragment, least: Int, most: Int, skipped: Int) -> Bool {
   fragment.block != skipped and least <= fragment.size + slot_size <= most
-}
-
-// A sector's room, with what the block's old bytes would give up.
-fn Store.room_to_replace(self, block: Size, sector: Size) -> Size {
-  proved require @is_sound(), block < @map.block_count, sector < @ledger.live.size
-  claim never panics
-  claim result == @room_for(block, sector)
-
-  proof @block_is_charged(block)
-  room = @ledger.room(sector)
-  if @map.get(block) is some(own) and own.sector == sector { room + @cost(own.size) } else { room }
 }
