@@ -6,44 +6,57 @@
 part of store
 
 // A block that's about to be written, and the room that its new bytes need.
-data Request { block: Size, cost: Size }
+data Request {
+  block: Size,
+  cost: Size,
 
-// Whether there's room for a block's new bytes, counting what its old ones would give up.
+  // Where its old bytes are, and the room that they'll give up there. Making room never moves them.
+  own_sector: Size?,
+  own_cost: Size,
+}
+
+inline fn Store.request(self, block: Size, size: Size) -> Request {
+  proved require block < @map.block_count
+
+  cost = @cost(size)
+  own = @map.get(block) else return Request { block, cost, own_sector: none, own_cost: 0 }
+  Request { block, cost, own_sector: own.sector, own_cost: @cost(own.size) }
+}
+
 fn Store.has_room(self, request: Request) -> Bool {
-  proved require @is_sound(), request.block < @map.block_count
+  proved require @is_sound(), @is_current(request)
   claim never panics
   claim result == @can_fit(request)
 
-  Request { block, cost } = request
-  proof @block_is_charged(block)
-  if @ledger.free_sectors() > 0 or cost <= @ledger.most_room() { return true }
-  @map.get(block) is some(own) and cost <= @ledger.room(own.sector) + @cost(own.size)
+  proof @block_is_charged(request.block)
+  if @ledger.free_sectors() > 0 or request.cost <= @ledger.most_room() { return true }
+  request.own_sector is some(own) and @lacking(request, own) <= 0
 }
 
-// A sector's room, with what the block's old bytes would give up.
-fn Store.room_to_replace(self, block: Size, sector: Size) -> Size {
-  proved require @is_sound(), block < @map.block_count, sector < @ledger.live.size
+// How many more bytes of room a sector in use would need for a request.
+fn Store.lacking(self, request: Request, sector: Size) -> Int {
+  proved require @is_sound(), @is_current(request), sector < @ledger.live.size
   claim never panics
-  claim result == @room_for(block, sector)
+  claim result == request.cost - @room_for(request.block, sector)
 
-  proof @block_is_charged(block)
-  room = @ledger.room(sector)
-  if @map.get(block) is some(own) and own.sector == sector { room + @cost(own.size) } else { room }
+  proof @block_is_charged(request.block)
+  given_up = if request.own_sector == sector { request.own_cost } else { 0 }
+  request.cost - @ledger.room(sector) - given_up
 }
 
 // Tries to gather enough room in one sector. The best arrangement is a bin-packing problem, so if
 // no single move would do, it only drains the sectors that are likeliest to.
 fn Store.make_room(edit self, request: Request) -> Bool {
-  proved require @is_valid(), request.block < @map.block_count
+  proved require @is_valid(), @is_current(request)
   proved require not @can_fit(request), request.cost <= @disk.sector_size
   claim never panics except [add_one]
-  claim @is_valid(), @has_shape_of(old self), @keeps_all(old self)
+  claim @is_valid(), @has_shape_of(old self), @keeps_all(old self), @is_current(request)
   claim @ledger.free_count() >= (old self).ledger.free_count()
   claim result == @can_fit(request)
   claim if not result { (old self).no_move_makes_room(request.block, request.cost) }
 
-  own_cost = if @map.get(request.block) is some(own) { @cost(own.size) } else { 0 }
-  if @ledger.free_bytes + own_cost < request.cost {
+  proof @block_is_charged(request.block)
+  if @ledger.free_bytes + request.own_cost < request.cost {
     proof @no_move_adds_bytes(request)
     return false
   }
@@ -54,7 +67,7 @@ fn Store.make_room(edit self, request: Request) -> Bool {
   proof if @ledger.roomiest() is some(sector) { @sector_is_packed(sector) }
   if @ledger.roomiest() is some(sector) and @drain(sector, request) { return true }
   proof @block_is_charged(request.block)
-  if @map.get(request.block) is some(own) and @drain(own.sector, request) { return true }
+  if request.own_sector is some(own) and @drain(own, request) { return true }
 
   // The gaps may all be too small for those sectors' fragments, and still take smaller ones.
   proof if @ledger.finest() is some(sector) { @sector_is_packed(sector) }
@@ -63,10 +76,10 @@ fn Store.make_room(edit self, request: Request) -> Bool {
 
 // Moves one fragment, if any on the disk would make the room. If none would, it only reads sectors.
 fn Store.move_one(edit self, request: Request) -> Bool {
-  proved require @is_valid(), request.block < @map.block_count
+  proved require @is_valid(), @is_current(request)
   proved require not @can_fit(request), request.cost <= @disk.sector_size
   claim never panics except [add_one]
-  claim @is_valid(), @has_shape_of(old self), @keeps_all(old self)
+  claim @is_valid(), @has_shape_of(old self), @keeps_all(old self), @is_current(request)
   claim @ledger.free_count() >= (old self).ledger.free_count()
   claim result == @can_fit(request)
   claim if not result {
@@ -76,11 +89,9 @@ fn Store.move_one(edit self, request: Request) -> Bool {
   proof @block_is_charged(request.block)
 
   // No fragment that takes more than the roomiest sector has can go anywhere.
-  least_room = request.cost - @ledger.most_room()
-  if @map.get(request.block) is some(own)
-      and least_room <= @room_to_replace(request.block, own.sector) {
+  if request.own_sector is some(own) and @lacking(request, own) <= @ledger.most_room() {
     proof @block_is_stored(request.block)
-    if @move_one_from(own.sector, request) { return true }
+    if @move_one_from(own, request) { return true }
   }
 
   // Always starting at one end would use up the moves there, and make each search longer.
@@ -94,14 +105,11 @@ fn Store.move_one(edit self, request: Request) -> Bool {
 
 // Tries each sector in `from..to` that neither its room nor its note rules out.
 fn Store.move_one_among(edit self, from: Size, to: Size, request: Request) -> Bool {
-  proved require @is_valid(), request.block < @map.block_count, to <= @ledger.live.size
-  proved require if @map.homes()[request.block] is some(own) {
-    @has_no_move_in(own.sector, request)
-  }
-
+  proved require @is_valid(), @is_current(request), to <= @ledger.live.size
+  proved require if request.own_sector is some(own) { @has_no_move_in(own, request) }
   proved require not @can_fit(request), request.cost <= @disk.sector_size
   claim never panics except [add_one]
-  claim @is_valid(), @has_shape_of(old self), @keeps_all(old self)
+  claim @is_valid(), @has_shape_of(old self), @keeps_all(old self), @is_current(request)
   claim @ledger.free_count() >= (old self).ledger.free_count()
   claim result == @can_fit(request)
   claim if not result {
@@ -132,11 +140,11 @@ fn Store.move_one_among(edit self, from: Size, to: Size, request: Request) -> Bo
 
 // Moves the smallest of a sector's fragments that fits elsewhere and leaves enough room.
 fn Store.move_one_from(edit self, source: Size, request: Request) -> Bool {
-  proved require @is_valid(), request.block < @map.block_count
+  proved require @is_valid(), @is_current(request)
   proved require @ledger.is_in_use(source), @layout().is_packed(source)
   proved require not @can_fit(request), request.cost <= @disk.sector_size
   claim never panics except [add_one]
-  claim @is_valid(), @has_shape_of(old self), @keeps_all(old self)
+  claim @is_valid(), @has_shape_of(old self), @keeps_all(old self), @is_current(request)
   claim @ledger.free_count() >= (old self).ledger.free_count()
   claim result == @can_fit(request)
   claim if not result {
@@ -147,7 +155,7 @@ fn Store.move_one_from(edit self, source: Size, request: Request) -> Bool {
   proof @fragments_add_up(source)
   proof @blocks_are_charged()
   proof @block_is_charged(request.block)
-  lacking = request.cost - @room_to_replace(request.block, source)
+  lacking = @lacking(request, source)
   movable = if @ledger.roomiest_except(source) is some(other) { @ledger.room(other) } else { 0 }
 
   @disk.hold(source, is_open: @find_open(source) is not none)

@@ -31,13 +31,11 @@ pub fn Store.repack(edit self, limit: Size) -> Size {
 // room for the request. Returns whether it got that far.
 fn Store.drain(edit self, source: Size, request: Request? = none) -> Bool {
   proved require @is_valid(), @ledger.is_in_use(source), @layout().is_packed(source)
-  proved require if request is some(waiting) {
-    waiting.block < @map.block_count and not @can_fit(waiting)
-  }
+  proved require if request is some(waiting) { @is_current(waiting) and not @can_fit(waiting) }
 
   claim never panics except [add_one]
   claim @keeps_all(old self)
-  claim if request is some(waiting) { result == @can_fit(waiting) }
+  claim if request is some(waiting) { @is_current(waiting) and result == @can_fit(waiting) }
   claim @is_valid(), @has_shape_of(old self)
   claim @ledger.free_count() == (old self).ledger.free_count() + Int(not @ledger.is_in_use(source))
   claim if request is none { result == not @ledger.is_in_use(source) }
@@ -59,16 +57,14 @@ fn Store.move_out(edit self, source: Size, request: Request?) -> Bool {
     @ledger.is_in_use(source),
     @disk.held == source,
     @layout().is_packed(source)
-  proved require if request is some(waiting) {
-    waiting.block < @map.block_count and not @can_fit(waiting)
-  }
+  proved require if request is some(waiting) { @is_current(waiting) and not @can_fit(waiting) }
 
   claim never panics except [add_one]
   claim @keeps_all(old self)
   claim @is_sound(), @has_shape_of(old self)
   claim @ledger.free_count() == (old self).ledger.free_count() + Int(not @ledger.is_in_use(source))
   claim if request is none { result == not @ledger.is_in_use(source) }
-  claim if request is some(waiting) { result == @can_fit(waiting) }
+  claim if request is some(waiting) { @is_current(waiting) and result == @can_fit(waiting) }
   claim if request is none and not result {
     @others_have_less_room(source, (old @ledger.live)[source])
   }
@@ -94,7 +90,7 @@ fn Store.move_out(edit self, source: Size, request: Request?) -> Bool {
     invariant @has_waiting(@leaving[i..], source), @keeps_all(old self)
 
     // It stops as soon as there's room, so there's none if it gets to the end.
-    invariant if request is some(waiting) { not @can_fit(waiting) }
+    invariant if request is some(waiting) { @is_current(waiting) and not @can_fit(waiting) }
 
     Fragment { block, size, .. } = @leaving[i]
     if block == request?.block { continue }  // Its room already counts toward the request.

@@ -125,7 +125,7 @@ pub fn Store.put(edit self, block: Size, bytes: [u8]) -> Bool {
   claim if not result { (old self).no_move_makes_room(block, cost) }
 
   proof @block_is_charged(block)
-  request = Request { block, cost: @cost(bytes.size) }
+  request = @request(block, bytes.size)
   proof @no_fit_is_too_full(request)
   if not @has_room(request) and not @make_room(request) {
     proof @no_fit_is_too_full(request)

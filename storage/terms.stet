@@ -89,6 +89,13 @@ pub spec fn Store.has_shape_of(self, was: Store) -> Bool {
     and @max_open == was.max_open
 }
 
+// Whether a request has what the map has for its block's old bytes.
+spec fn Store.is_current(self, request: Request) -> Bool {
+  request.block < @map.block_count
+    and request.own_sector == (@map.homes().get(request.block) else none)?.sector
+    and request.own_cost == @cost_of_block(request.block)
+}
+
 // What `has_room` decides.
 spec fn Store.can_fit(self, request: Request) -> Bool {
   @ledger.has_room(request.cost)
