@@ -151,23 +151,19 @@ fn Store.move_one_from(edit self, source: Size, request: Request) -> Bool {
     @has_only_looked(old self) and (old self).has_no_move_in(source, request)
   }
 
-  proof @open_is_tracked()
-  proof @fragments_add_up(source)
   proof @blocks_are_charged()
   proof @block_is_charged(request.block)
   lacking = @lacking(request, source)
   movable = if @ledger.roomiest_except(source) is some(other) { @ledger.room(other) } else { 0 }
 
-  @disk.hold(source, is_open: @find_open(source) is not none)
-  find_live(source, @disk, @ledger, @map, edit @leaving)
-  prove @has_waiting(@leaving, source), @is_emptied_by(@leaving, source)
-  prove every fragment in @leaving { fragment.size + slot_size <= @ledger.live[source] }
-  chosen = smallest_between(@leaving, lacking, movable, request.block)
+  @hold(source)
+  prove every fragment in @held_fragments { fragment.size + slot_size <= @ledger.live[source] }
+  chosen = smallest_between(@held_fragments, lacking, movable, request.block)
   if chosen is some(fragment) {
     index = @open_for_move(@cost(fragment.size), source) else panic("another sector has room")
     _ = @move(fragment, source, index)
   } else {
-    @leads.note(source, @ledger.room(source), @leaving, movable)
+    @leads.note(source, @ledger.room(source), @held_fragments, movable)
   }
 
   @disk.let_go()

@@ -43,20 +43,19 @@ fn Store.drain(edit self, source: Size, request: Request? = none) -> Bool {
     @others_have_less_room(source, (old @ledger.live)[source])
   }
 
-  // Its bytes stay as they are while it's drained, even if the moves close it.
-  proof @open_is_tracked()
-  @disk.hold(source, is_open: @find_open(source) is not none)
+  @hold(source)
   is_done = @move_out(source, request)
   @disk.let_go()
   is_done
 }
 
-// Does the work of `drain`, while the disk holds the source.
+// Does the work of `drain`, once `hold` has listed the source's fragments.
 fn Store.move_out(edit self, source: Size, request: Request?) -> Bool {
   proved require @is_sound(),
     @ledger.is_in_use(source),
     @disk.held == source,
     @layout().is_packed(source)
+  proved require @has_waiting(@held_fragments, source), @is_emptied_by(@held_fragments, source)
   proved require if request is some(waiting) { @is_current(waiting) and not @can_fit(waiting) }
 
   claim never panics except [add_one]
@@ -69,38 +68,35 @@ fn Store.move_out(edit self, source: Size, request: Request?) -> Bool {
     @others_have_less_room(source, (old @ledger.live)[source])
   }
 
-  proof @fragments_add_up(source)
-  find_live(source, @disk, @ledger, @map, edit @leaving)
-
   // The largest go first, while there's the most room to choose from.
-  @leaving.sort_by(fragment => -fragment.size)
-  prove @has_waiting(@leaving, source)
-    and every fragment in @leaving { fragment.size < @disk.sector_size }
+  @held_fragments.sort_by(fragment => -fragment.size)
+  prove @has_waiting(@held_fragments, source)
+    and every fragment in @held_fragments { fragment.size < @disk.sector_size }
   spec var is_stuck = false
-  for i in 0..@leaving.size {
+  for i in 0..@held_fragments.size {
     invariant if request is none {
       if is_stuck {
         @others_have_less_room(source, (old @ledger.live)[source])
       } else {
-        @is_emptied_by(@leaving[i..], source)
+        @is_emptied_by(@held_fragments[i..], source)
       }
     }
 
     invariant @is_sound(), @has_shape_of(old self), @ledger.is_in_use(source)
-    invariant @has_waiting(@leaving[i..], source), @keeps_all(old self)
+    invariant @has_waiting(@held_fragments[i..], source), @keeps_all(old self)
 
     // It stops as soon as there's room, so there's none if it gets to the end.
     invariant if request is some(waiting) { @is_current(waiting) and not @can_fit(waiting) }
 
-    Fragment { block, size, .. } = @leaving[i]
+    Fragment { block, size, .. } = @held_fragments[i]
     if block == request?.block { continue }  // Its room already counts toward the request.
-    prove @leaving[i].is_at_home(source, @map.homes())
+    prove @held_fragments[i].is_at_home(source, @map.homes())
     index = @open_for_move(@cost(size), source) else {
       spec is_stuck = true
       continue
     }
 
-    if @move(@leaving[i], source, index) { return true }
+    if @move(@held_fragments[i], source, index) { return true }
     if request is some(waiting) and @has_room(waiting) { return true }
   }
 

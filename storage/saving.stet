@@ -22,24 +22,21 @@ pub fn Store.save_sector_of(edit self, block: Size, edit out: List<u8>) {
 
   proof @block_is_stored(block)
   proof @block_is_charged(block)
-  proof @open_is_tracked()
-  spec layout = @layout()
+  layout: ProofOnly<Layout> = proof_only(@layout())
   Location { sector, size, .. } = @map.get(block) else panic("the block is stored")
-  @disk.hold(sector, is_open: @find_open(sector) is not none)
-  bytes = @disk.buffered(sector)
   if @is_whole(size) {
-    record.put(edit out, true, block, bytes, proof_only(layout))
-  } else {
-    proof @fragments_add_up(sector)
-    find_live(sector, @disk, @ledger, @map, edit @live)
-    for i, fragment in @live {
-      invariant record.are_current(out, layout),
-        out.size <= old out.size + 2 * total_cost(@live[..i])
+    return @disk.read(sector, bytes => record.put(edit out, true, block, bytes, layout))
+  }
 
-      proof @block_is_charged(fragment.block)
-      stored = bytes[fragment.start..fragment.start + fragment.size]
-      record.put(edit out, i == 0, fragment.block, stored, proof_only(layout))
-    }
+  @hold(sector)
+  bytes = @disk.buffered(sector)
+  for i, fragment in @held_fragments {
+    invariant record.are_current(out, layout),
+      out.size <= old out.size + 2 * total_cost(@held_fragments[..i])
+
+    proof @block_is_charged(fragment.block)
+    stored = bytes[fragment.start..fragment.start + fragment.size]
+    record.put(edit out, i == 0, fragment.block, stored, layout)
   }
 
   @disk.let_go()

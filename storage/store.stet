@@ -29,9 +29,10 @@ pub type Store {
   open: List<OpenSector> = [],
   pub readonly max_open: Size,
 
-  // Scratch space for compacting a sector, and for draining one.
-  live: List<Fragment> = [],
-  leaving: List<Fragment> = [],
+  // Scratch space, for `hold` and for `compact`. They can't share a list, since moving a fragment
+  // out of the held sector may compact the one that it goes to.
+  held_fragments: List<Fragment> = [],
+  kept_fragments: List<Fragment> = [],
 }
 
 pub fn Store.new(
@@ -368,9 +369,21 @@ fn Store.compact(edit self, index: Size) {
   proof @open_is_tracked()
   proof @fragments_add_up(@open[index].number)
   edit sector = @open[index]
-  find_live(sector.number, @disk, @ledger, @map, edit @live)
-  sector.compact(edit @disk, @live, edit @map)
+  find_live(sector.number, @disk, @ledger, @map, edit @kept_fragments)
+  sector.compact(edit @disk, @kept_fragments, edit @map)
   proof layout_stays_valid((old self).layout(), layout_of(@disk, @map), sector.number, old @open)
+}
+
+// Has the disk hold a sector of fragments, and lists the live ones in `held_fragments`. Until the
+// caller has the disk let go, the sector's bytes can be read, even if it's closed meanwhile.
+inline fn Store.hold(edit self, sector: Size) {
+  proved require @is_valid(), @ledger.is_in_use(sector), @layout().is_packed(sector)
+
+  proof @open_is_tracked()
+  proof @fragments_add_up(sector)
+  @disk.hold(sector, is_open: @find_open(sector) is not none)
+  find_live(sector, @disk, @ledger, @map, edit @held_fragments)
+  prove @has_waiting(@held_fragments, sector), @is_emptied_by(@held_fragments, sector)
 }
 
 // Lists the live fragments of a sector that the disk has open or is holding.
