@@ -50,7 +50,7 @@ pub spec fn Ledger.is_in_use(self, sector: Int) -> Bool {
   0 <= sector < @live.size and @live[sector] > 0
 }
 
-// Whether `note_largest` has been told of a fragment there.
+// Whether `set_largest_fragment` has been told of a fragment there.
 pub spec fn Ledger.has_fragments(self, sector: Int) -> Bool {
   (@fineness.numbers.get(sector) else 0) > 0
 }
@@ -171,7 +171,7 @@ pub fn Ledger.finest(self) -> Size? {
   @fineness.find_max()
 }
 
-pub fn Ledger.note_largest(edit self, sector: Size, fragment_size: Size) {
+pub fn Ledger.set_largest_fragment(edit self, sector: Size, fragment_size: Size) {
   proved require @is_in_use(sector), 0 < fragment_size <= @sector_size
   claim never panics
   claim every other in 0..@live.size {

@@ -35,8 +35,8 @@ test "the finest sector is one that still has fragments" {
   var ledger = Ledger.new(3, 100)
   for bytes in [100, 20, 70] { expect ledger.allocate(bytes) is not none }
   expect ledger.finest() is none
-  ledger.note_largest(1, 14)
-  ledger.note_largest(2, 29)
+  ledger.set_largest_fragment(1, 14)
+  ledger.set_largest_fragment(2, 29)
   expect ledger.finest() == 1
 
   _ = ledger.refund(1, 20)

@@ -88,7 +88,7 @@ fn Store.move_one(edit self, request: Request) -> Bool {
 
   proof @block_is_charged(request.block)
 
-  // No fragment that takes more than the roomiest sector has can go anywhere.
+  // The notes don't know what the block's old bytes give up, so its own sector is tried apart.
   if request.own_sector is some(own) and @lacking(request, own) <= @ledger.most_room() {
     proof @block_is_stored(request.block)
     if @move_one_from(own, request) { return true }
@@ -117,7 +117,8 @@ fn Store.move_one_among(edit self, from: Size, to: Size, request: Request) -> Bo
       and every sector in from..to { (old self).has_no_move_in(sector, request) }
   }
 
-  movable = @ledger.most_room()
+  // No fragment that takes more than the roomiest sector has can go anywhere.
+  room_elsewhere = @ledger.most_room()
   var sector = from
   while sector < to {
     invariant @is_valid(), @has_shape_of(old self), @keeps_all(old self), @has_only_looked(old self)
@@ -125,9 +126,11 @@ fn Store.move_one_among(edit self, from: Size, to: Size, request: Request) -> Bo
     decreases to - sector
 
     spec first = sector
-    roomy = @ledger.next_with_room(sector, request.cost - movable)
-    sector = @leads.skip(roomy, request.cost, movable)
-    proof @skipping_is_safe(first, sector, request, movable)
+    roomy = @ledger.next_with_room(sector, request.cost - room_elsewhere)
+    sector = @notes.skip(roomy, request.cost, room_elsewhere)
+    proof @skipping_is_safe(first, sector, request, room_elsewhere)
+
+    // If the notes skipped any sectors, the one that they stopped at still has to pass both tests.
     if sector == roomy and sector < to {
       proof @sector_is_packed(sector)
       if @move_one_from(sector, request) { return true }
@@ -154,16 +157,20 @@ fn Store.move_one_from(edit self, source: Size, request: Request) -> Bool {
   proof @blocks_are_charged()
   proof @block_is_charged(request.block)
   lacking = @lacking(request, source)
-  movable = if @ledger.roomiest_except(source) is some(other) { @ledger.room(other) } else { 0 }
+  room_elsewhere = if @ledger.roomiest_except(source) is some(other) {
+    @ledger.room(other)
+  } else {
+    0
+  }
 
   @hold(source)
   prove every fragment in @held_fragments { fragment.size + slot_size <= @ledger.live[source] }
-  chosen = smallest_between(@held_fragments, lacking, movable, request.block)
+  chosen = smallest_between(@held_fragments, lacking, room_elsewhere, request.block)
   if chosen is some(fragment) {
     index = @open_for_move(@cost(fragment.size), source) else panic("another sector has room")
     _ = @move(fragment, source, index)
   } else {
-    @leads.note(source, @ledger.room(source), @held_fragments, movable)
+    @notes.make(source, @ledger.room(source), @held_fragments, room_elsewhere)
   }
 
   @disk.let_go()

@@ -177,14 +177,17 @@ pub fn MaxTree.skip_less(self, from: Size, least: Int) -> Size {
   if least <= 0 { return from }
   if from == @size or least > @greatest { return @size }
 
-  // The leaves start with this index's, and those of the indexes before it come last.
-  first = @leaf_count - @size
-  if from < first and @find_leaf(@leaf_of(from), u16(least)) is some(leaf) {
+  // The leaves hold the list rotated: the indexes from `leftmost` on, and then those before it.
+  // With five numbers, their order is 3, 4, 0, 1, 2. So the indexes before `leftmost` are searched
+  // first, from this one's leaf to the last.
+  leftmost = @leaf_count - @size
+  if from < leftmost and @find_leaf(@leaf_of(from), u16(least)) is some(leaf) {
     return @index_of(leaf)
   }
 
-  leaf = @find_leaf(@leaf_of(max(from, first)), u16(least)) else return @size
-  if @index_of(leaf) < first { @size } else { @index_of(leaf) }
+  // A search of the others runs on into those leaves, and what it finds there doesn't count.
+  leaf = @find_leaf(@leaf_of(max(from, leftmost)), u16(least)) else return @size
+  if @index_of(leaf) < leftmost { @size } else { @index_of(leaf) }
 }
 
 // Returns the first leaf from `from` on whose number is at least `least`.

@@ -96,7 +96,7 @@ fn Store.restore_whole(edit self, block: Size, bytes: [u8]) -> Bool {
   prove is_tracked(@open, @disk.open_sectors, @ledger.live)
 
   // Without this step, the proof needs the longer search.
-  prove are_leads_true(@leads, @map.homes(), @ledger.live, @disk.sector_size)
+  prove are_notes_true(@notes, @map.homes(), @ledger.live, @disk.sector_size)
   true
 }
 

@@ -15,7 +15,7 @@ part proofs/open_sectors
 import ./block_map { BlockMap, Home, Location }
 import ./cache
 import ./disk { Disk, Place, add_one, is_overwritten }
-import ./leads { Leads }
+import ./notes { Notes }
 import ./ledger { Ledger }
 import ./packed_sector {
   Fragment, Layout, OpenSector, fragment_start, list_live, slot_offset, slot_size,
@@ -25,7 +25,7 @@ pub type Store {
   pub readonly disk: Disk,
   pub readonly map: BlockMap,
   pub readonly ledger: Ledger,
-  leads: Leads,
+  notes: Notes,
   open: List<OpenSector> = [],
   pub readonly max_open: Size,
 
@@ -54,7 +54,7 @@ pub fn Store.new(
     disk: Disk.new(sector_size),
     map: BlockMap.new(block_count, Location { sector: sector_count - 1, slot, size: sector_size }),
     ledger: Ledger.new(sector_count, sector_size),
-    leads: Leads.new(sector_count),
+    notes: Notes.new(sector_count),
     max_open,
   }
 
@@ -204,12 +204,12 @@ fn Store.release(edit self, sector: Size, size: Size) -> Bool {
   }
 
   proof @open_is_tracked()
-  @leads.forget(sector)
+  @notes.forget(sector)
   is_freed = @ledger.refund(sector, @cost(size))
   proof refunding_pays_the_debt(@map.homes(), old @ledger, @ledger, sector, cost)
 
   // Without this step, the proof needs the longer search.
-  prove are_leads_true(@leads, @map.homes(), @ledger.live, @disk.sector_size)
+  prove are_notes_true(@notes, @map.homes(), @ledger.live, @disk.sector_size)
   if is_freed and @find_open(sector) is some(index) {
     @open.swap_remove(index)
     @disk.abandon(sector)
@@ -352,8 +352,8 @@ fn Store.add_slot(edit self, index: Size, block: Size, size: Size) -> Place {
   )
   proof layout_stays_valid((old self).layout(), layout_of(@disk, @map), sector.number, old @open)
   proof no_whole_is_packed(layout_of(@disk, @map), sector.number)
-  @ledger.note_largest(sector.number, sector.largest_fragment)
-  @leads.forget(sector.number)
+  @ledger.set_largest_fragment(sector.number, sector.largest_fragment)
+  @notes.forget(sector.number)
   Place { sector: sector.number, offset }
 }
 

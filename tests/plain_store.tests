@@ -149,15 +149,18 @@ fn PlainStore.move_one_from(edit self, source: Size, request: Request) -> Bool {
   if not @open.has(source) { @reads += 1 }
   others = @sectors[source].blocks.filter(block => block != request.block)
   kept = others.sum(block => @costs[block])
-  movable = @most_room(source)
+  room_elsewhere = @most_room(source)
   for block in others.sorted_by(block => @costs[block]) {
-    if @costs[block] > movable or kept - @costs[block] + request.cost > @sector_size { continue }
+    if @costs[block] > room_elsewhere or kept - @costs[block] + request.cost > @sector_size {
+      continue
+    }
+
     @append(block, @open_for_move(@costs[block], source) else panic("no sector has room"))
     @release(block, source)
     return true
   }
 
-  @sectors[source].searched_with = movable
+  @sectors[source].searched_with = room_elsewhere
   false
 }
 

@@ -17,7 +17,7 @@ spec fn Store.is_consistent(self, debtor: Int, debt: Int) -> Bool {
     and @ledger.live.size <= 1 << 32
     and @layout().is_valid()
     and are_wholes_unlisted(@map.homes(), @ledger)
-    and are_leads_true(@leads, @map.homes(), @ledger.live, @disk.sector_size)
+    and are_notes_true(@notes, @map.homes(), @ledger.live, @disk.sector_size)
     and is_accounted(@map.homes(), @ledger.live, @disk.sector_size, debtor, debt)
     and is_tracked(@open, @disk.open_sectors, @ledger.live)
     and @open.size <= @max_open

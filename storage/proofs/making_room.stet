@@ -3,11 +3,11 @@
 part of store
 
 // The notes allow for each fragment that the map has.
-spec fn are_leads_true(leads: Leads, homes: [Home?], live: [Size], sector_size: Int) -> Bool {
+spec fn are_notes_true(notes: Notes, homes: [Home?], live: [Size], sector_size: Int) -> Bool {
   opaque
-  leads.sector_count == live.size and every home in homes {
+  notes.sector_count == live.size and every home in homes {
     if home is some(at) and at.size < sector_size and at.sector < live.size {
-      leads.allows(at.sector, sector_size - live[at.sector], at.size)
+      notes.allows(at.sector, sector_size - live[at.sector], at.size)
     }
   }
 }
@@ -30,14 +30,20 @@ spec fn Store.has_only_looked(self, was: Store) -> Bool {
 }
 
 // The search passes over a sector for its room, or else for its note.
-proof fn Store.skipping_is_safe(self, from: Size, to: Size, request: Request, movable: Size) {
+proof fn Store.skipping_is_safe(
+  self,
+  from: Size,
+  to: Size,
+  request: Request,
+  room_elsewhere: Size,
+) {
   require @is_sound(), to <= @ledger.live.size, request.block < @map.block_count
-  require every sector in 0..@ledger.live.size { @ledger.room_in(sector) <= movable }
-  require movable < @disk.sector_size
+  require every sector in 0..@ledger.live.size { @ledger.room_in(sector) <= room_elsewhere }
+  require room_elsewhere < @disk.sector_size
   require if @map.homes()[request.block] is some(own) { @has_no_move_in(own.sector, request) }
   require every sector in from..to {
-    @ledger.room_in(sector) + movable < request.cost
-      or @leads.rules_out(sector, request.cost, movable)
+    @ledger.room_in(sector) + room_elsewhere < request.cost
+      or @notes.rules_out(sector, request.cost, room_elsewhere)
   }
 
   claim every sector in from..to { @has_no_move_in(sector, request) }
