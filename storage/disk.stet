@@ -58,7 +58,8 @@ pub fn Disk.read(edit self, sector: Size, visit: fn([u8])) {
   visit(@bytes_of(sector))
 }
 
-pub fn Disk.write(edit self, sector: Size, contents: [u8]) {
+// Replaces a whole sector. The caller calls `count_write` too, unless it's setting up a new disk.
+pub fn Disk.write_uncounted(edit self, sector: Size, contents: [u8]) {
   require contents.size == @sector_size
   proved require 0 < @sector_size <= 1 << 16, sector < 1 << 32
   claim @sectors().size == max((old self).sectors().size, sector + 1),
@@ -67,8 +68,9 @@ pub fn Disk.write(edit self, sector: Size, contents: [u8]) {
 
   @make_usable(sector)
   @overwrite(Place { sector, offset: 0 }, contents)
-  add_one(edit @writes)
 }
+
+pub fn Disk.count_write(edit self) { add_one(edit @writes) }
 
 // A sector can also be opened, and then used where it lies, as on a memory-mapped disk. That saves
 // copying it to a buffer and back. It counts as one read, and as one write when it's closed.
@@ -82,8 +84,8 @@ pub fn Disk.open(edit self, sector: Size) {
 pub fn Disk.close(edit self, sector: Size) {
   claim @writes == old @writes + 1, @open_sectors == (old @open_sectors).without(sector)
 
-  add_one(edit @writes)
-  @abandon(sector)
+  @count_write()
+  @close_uncounted(sector)
 }
 
 // Opens a sector without reading it, for a caller that has no use for what it holds.
@@ -95,8 +97,9 @@ pub fn Disk.open_blank(edit self, sector: Size) {
   @open_sectors = proof_only(@open_sectors.with_key(sector))
 }
 
-// Closes a sector without writing it, for the same reason.
-pub fn Disk.abandon(edit self, sector: Size) {
+// Closes a sector without counting a write, and keeps its bytes. It's for one that has nothing live
+// to write, or that was filled to set up a new disk.
+pub fn Disk.close_uncounted(edit self, sector: Size) {
   @open_sectors = proof_only(@open_sectors.without(sector))
 }
 

@@ -5,6 +5,7 @@
 
 part making_room
 part repacking
+part restoring
 part saving
 part terms
 part proofs/accounts
@@ -137,13 +138,11 @@ pub fn Store.put(edit self, block: Size, bytes: [u8]) -> Bool {
   prove @can_fit(request)
   @remove(block)
   if @is_whole(bytes.size) {
-    @put_whole(block, bytes)
+    if not @put_whole(block, bytes) { panic("only a free sector has room for a whole one") }
+    @disk.count_write()
   } else {
     place = @place_fragment(block, bytes.size)
-    prove place.offset + bytes.size <= @disk.sector_size
-    spec placed = self
-    @disk.write_at(place, bytes)
-    proof @is_filled_safely(placed, block, place, bytes, 0, 0)
+    @fill(block, place, bytes)
   }
 
   true
@@ -212,28 +211,38 @@ fn Store.release(edit self, sector: Size, size: Size) -> Bool {
   prove are_notes_true(@notes, @map.homes(), @ledger.live, @disk.sector_size)
   if is_freed and @find_open(sector) is some(index) {
     @open.swap_remove(index)
-    @disk.abandon(sector)
+    @disk.close_uncounted(sector)
   }
 
   is_freed
 }
 
-fn Store.put_whole(edit self, block: Size, bytes: [u8]) {
-  proved require @is_sound(), bytes.size == @disk.sector_size, @ledger.free_count() > 0
+// Gives a block a free sector to itself, or returns false if there's none. It counts no write.
+fn Store.put_whole(edit self, block: Size, bytes: [u8]) -> Bool {
+  proved require @is_sound(), bytes.size == @disk.sector_size
   proved require block < @map.block_count, @map.homes()[block] is none
-  claim never panics except [add_one]
-  claim @is_sound(), @has_shape_of(old self)
-  claim @ledger.free_count() == (old self).ledger.free_count() - 1
-  claim @map.homes()[block]?.size == bytes.size
-  claim @keeps_all_but(block, old self), @stored(block) == bytes
+  claim never panics
+  claim @is_sound(), @has_shape_of(old self), result == ((old self).ledger.free_count() > 0)
+  claim @ledger.free_count() == (old self).ledger.free_count() - Int(result)
+  claim if result { @map.homes()[block]?.size == bytes.size }
+  claim @keeps_all_but(block, old self)
+  claim @stored(block) == if result { bytes } else { (old self).stored(block) }
 
   proof @open_is_tracked()
-  sector = @allocate(bytes.size) else panic("only a free sector has room for a whole one")
-  @disk.write(sector, bytes)
+  sector = @allocate(bytes.size) else return false
+  @disk.write_uncounted(sector, bytes)
   spec home = Home { sector, size: bytes.size }
   proof moving_swaps_the_debt(@map.homes(), @ledger.live, @disk.sector_size, block, home)
   @map.set(block, Location { sector, slot: 0, size: bytes.size })
   proof layout_stays_valid((old self).layout(), @layout(), sector, @open)
+  true
+}
+
+// Copies a block's fragment to the place that it has just been given.
+inline fn Store.fill(edit self, block: Size, place: Place, bytes: [u8]) {
+  prove place.offset + bytes.size <= @disk.sector_size
+  @disk.write_at(place, bytes)
+  proof @is_filled_safely(old self, block, place, bytes, 0, 0)
 }
 
 // Puts a free sector to use, if there is one, and charges it for bytes that are about to be put
@@ -282,13 +291,7 @@ fn Store.place_fragment(edit self, block: Size, size: Size) -> Place {
   }
 
   // A free sector is preferred, since it needs no read.
-  if @allocate(cost) is some(sector) {
-    index = @open_empty(sector)
-    @disk.open_blank(sector)
-    proof layout_stays_valid((old self).layout(), @layout(), sector, @open)
-    proof empty_sector_is_described(@layout(), sector)
-    return @add_slot(index, block, size)
-  }
+  if @allocate(cost) is some(sector) { return @add_first_slot(@open_empty(sector), block, size) }
 
   roomiest = @ledger.roomiest() else panic("has_room found a sector with room")
   @append(@reopen(roomiest), block, size)
@@ -317,6 +320,16 @@ fn Store.append(edit self, index: Size, block: Size, size: Size) -> Place {
   if not @open[index].can_append(@disk.sector_size, size) { @compact(index) }
   @ledger.charge(number, @cost(size))
   proof charging_makes_a_debt(@map.homes(), old @ledger, @ledger, number, size + slot_size)
+  @add_slot(index, block, size)
+}
+
+// Opens a sector that was free, once it has been allocated and listed, and gives its first slot to
+// a block.
+inline fn Store.add_first_slot(edit self, index: Size, block: Size, size: Size) -> Place {
+  sector = @open[index].number
+  @disk.open_blank(sector)
+  proof layout_stays_valid((old self).layout(), @layout(), sector, @open)
+  proof empty_sector_is_described(@layout(), sector)
   @add_slot(index, block, size)
 }
 
