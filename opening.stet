@@ -95,8 +95,8 @@ fn Volume.restore(edit self, head: record.Head, bytes: [u8], edit contents: [u8]
   }
 
   size = run_coder.encode(contents, edit @code, edit @edges, () => {})
-  stored = if size is some(end) { @code[..end] } else { contents }
-  if is_zeros(contents) or stored != bytes[..head.size] { return false }
+  stored = bytes_to_store(contents, @code, size) else return false
+  if stored != bytes[..head.size] { return false }
   @store.restore(head.block, stored, head.starts_sector)
 }
 

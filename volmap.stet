@@ -266,9 +266,7 @@ pub fn Volume.write(edit self, block: Int, contents: [u8])
   @store.map.prefetch(block)
   proof @store.block_is_stored(block)
   size = run_coder.encode(contents, edit @code, edit @edges, () => @store.prefetch_for_put(block))
-  if is_zeros(contents) { return @store.remove(block) }
-
-  stored = if size is some(end) { @code[..end] } else { contents }
+  stored = bytes_to_store(contents, @code, size) else return @store.remove(block)
   if @options.has_limit() and @store.map.get(block) is none {
     @check_allowance(@store.cost(stored.size))
   }
@@ -348,6 +346,13 @@ fn Volume.load(edit self, block: Size, edit out: [u8], background: u8?) {
       panic("a fragment is the code of a whole block")
     }
   })
+}
+
+// Chooses a block's code if the coder gave that a size, and otherwise the block as it is. Zeros are
+// never stored, and give none.
+inline fn bytes_to_store(contents: [u8], code: [u8], code_size: Size?) -> [u8]? {
+  if is_zeros(contents) { return none }
+  if code_size is some(end) { code[..end] } else { contents }
 }
 
 // Comparing a block with itself, shifted by a byte, is much faster than a loop that can stop early.
