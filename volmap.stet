@@ -3,7 +3,7 @@
 
 pub module
 
-part image, opening, proofs/image
+part header, opening, saving, proofs/image
 
 import ./storage/disk { Disk, add_one }
 import ./storage/run_coder
