@@ -29,8 +29,43 @@ UnknownVersion is Shown {
 const magic = "volmap\r\n"
 const checksum_size = 4
 
-// The magic, the version, the body's size, 48 bytes that depend on the version, and a checksum.
+// Every version has the magic, the version, the body's size, 48 bytes of fields and a checksum.
+const version_at = 8
+const body_size_at = 16
+const fields_at = 24
 const header_size = 76
+
+table Version | number: u64 {
+  one         | 1
+  two         | 2
+}
+
+// A volume with no limit is saved as version 1, which the release before fill limits can open too.
+fn Options.version(self) -> Version {
+  if @has_limit() { :two } else { :one }
+}
+
+// The fields in order, and how many bytes each takes. One that takes none is left out, and reads as
+// 0. Version 2 narrows the first six, to make room for the others.
+table Field      | size_in_one: Size | size_in_two: Size {
+  block_count    | 8                 | 6
+  sector_count   | 8                 | 6
+  block_size     | 8                 | 6
+  open_sectors   | 8                 | 6
+  sectors_in_use | 8                 | 6
+  blocks_end     | 8                 | 6
+  fill_limit     | 0                 | 4
+  used_bytes     | 0                 | 8
+}
+
+fn Version.size_of(self, field: Field) -> Size {
+  match self {
+    :one => field.size_in_one
+    :two => field.size_in_two
+  }
+}
+
+fn Version.has(self, field: Field) -> Bool { @size_of(field) > 0 }
 
 // Reads an image's first 256 bytes, or all of a shorter one. It doesn't vouch for the rest.
 pub fn ImageInfo.read(start: [u8]) -> ImageInfo fails Damaged | UnknownVersion {
@@ -48,25 +83,24 @@ data Header {
   // One more than the last block that isn't zeros, or 0 if there's none.
   blocks_end: Size,
 
-  // It's only saved with a fill limit, which is all that needs it.
-  used_bytes: Size?,
+  // It's 0 if it was read from a version that lacks it. Only a fill limit needs it.
+  used_bytes: Size,
 }
   where sectors_in_use <= options.sector_count,
     blocks_end <= options.block_count,
-    (used_bytes else 0) <= options.sector_count * options.block_size
+    used_bytes <= options.sector_count * options.block_size
 
 // The fewest sectors that hold the blocks and have the allowance for them. That can be more than
 // the volume has, since edits may pass the allowance.
 fn Header.sectors_needed(self) -> Size {
-  used_bytes = @used_bytes else return max(@sectors_in_use, 1)
-  for_allowance = (100 * used_bytes).ceil_div(@options.block_size * @options.fill_limit)
+  for_allowance = (100 * @used_bytes).ceil_div(@options.block_size * @options.fill_limit)
   max(max(@sectors_in_use, 1), for_allowance)
 }
 
 spec fn Header.fits_on(self, sector_count: Int) -> Bool {
   allowance = sector_count * @options.block_size * @options.fill_limit / 100
   sector_count >= @options.sector_count
-    or (@sectors_in_use <= sector_count and (@used_bytes else 0) <= allowance)
+    or (@sectors_in_use <= sector_count and @used_bytes <= allowance)
 }
 
 fn Header.info(self) -> ImageInfo {
@@ -84,36 +118,29 @@ fn Header.info(self) -> ImageInfo {
   }
 }
 
-// How many bytes each of the six numbers after the body's size takes. Version 2 narrows them, to
-// make room for the fill limit and the used bytes.
-fn number_width(version: u64) -> Size {
-  if version == 1 { 8 } else { 6 }
+fn Header.get(self, field: Field) -> Size {
+  match field {
+    :block_count => @options.block_count
+    :sector_count => @options.sector_count
+    :block_size => @options.block_size
+    :open_sectors => @options.open_sectors
+    :sectors_in_use => @sectors_in_use
+    :blocks_end => @blocks_end
+    :fill_limit => @options.fill_limit
+    :used_bytes => @used_bytes
+  }
 }
 
-// A volume with no limit is saved as version 1, which an older release can open too.
 fn Header.encode(self) -> List<u8> {
   claim never panics
   claim result.size == header_size
 
-  Options { block_count, sector_count, block_size, open_sectors, fill_limit } = @options
-  version: u64 = if @used_bytes is none { 1 } else { 2 }
+  version = @options.version()
   var bytes = copy magic.bytes
-  bytes.put_le64(version)
+  bytes.put_le64(version.number)
   bytes.put_le64(@body_size)
-  for number in [
-    block_count,
-    sector_count,
-    block_size,
-    open_sectors,
-    @sectors_in_use,
-    @blocks_end,
-  ] {
-    bytes.extend(u64(number).le_bytes()[..number_width(version)])
-  }
-
-  if @used_bytes is some(used_bytes) {
-    bytes.put_le32(u32(fill_limit))
-    bytes.put_le64(u64(used_bytes))
+  for field in Field.all {
+    bytes.extend(u64(@get(field)).le_bytes()[..version.size_of(field)])
   }
 
   bytes.put_le32(header_checksum(bytes))
@@ -122,27 +149,42 @@ fn Header.encode(self) -> List<u8> {
 
 fn Header.decode(bytes: [u8]) -> Header fails Damaged | UnknownVersion {
   body_size = body_size_in(bytes)
-  version = bytes.load_le64(8)
-  if not 1 <= version <= 2 { fail UnknownVersion { version } }
+  number = bytes.load_le64(version_at)
+  version = Version.all.first_where(known => known.number == number)
+    else fail UnknownVersion { version: number }
 
-  width = number_width(version)
+  header_in(bytes, version, body_size) else fail Damaged {}
+}
+
+// Returns none if a field is out of its range, or the options would be saved as another version.
+fn header_in(bytes: [u8], version: Version, body_size: u64) -> Header? {
   options = Options {
-    block_count: number_at(bytes, 24, width, 1, 1 << 32),
-    sector_count: number_at(bytes, 24 + width, width, 1, 1 << 32),
-    block_size: number_at(bytes, 24 + 2 * width, width, 1, 1 << 16),
-    open_sectors: number_at(bytes, 24 + 3 * width, width, 1, 1 << 32),
-    fill_limit: if version == 1 { no_limit } else { number_at(bytes, 60, 4, 1, no_limit - 1) },
+    block_count: try Count.of(version.read(bytes, :block_count)),
+    sector_count: try Count.of(version.read(bytes, :sector_count)),
+    block_size: try BlockSize.of(version.read(bytes, :block_size)),
+    open_sectors: try Count.of(version.read(bytes, :open_sectors)),
+    fill_limit: if version.has(:fill_limit) {
+      try FillLimit.of(version.read(bytes, :fill_limit))
+    } else {
+      no_limit
+    },
   }
 
-  sectors_in_use = number_at(bytes, 24 + 4 * width, width, 0, options.sector_count)
-  most_used = sectors_in_use * options.block_size
-  Header {
-    body_size,
-    options,
-    sectors_in_use,
-    blocks_end: number_at(bytes, 24 + 5 * width, width, 0, options.block_count),
-    used_bytes: if version == 1 { none } else { number_at(bytes, 64, 8, 0, most_used) },
-  }
+  sectors_in_use = try Size.of(version.read(bytes, :sectors_in_use))
+  blocks_end = try Size.of(version.read(bytes, :blocks_end))
+  used_bytes = try Size.of(version.read(bytes, :used_bytes))
+  is_possible = options.version() == version
+    and sectors_in_use <= options.sector_count
+    and blocks_end <= options.block_count
+    and used_bytes <= sectors_in_use * options.block_size
+  if not is_possible { return none }
+  Header { body_size, options, sectors_in_use, blocks_end, used_bytes }
+}
+
+inline fn Version.read(self, header: [u8], field: Field) -> u64 {
+  if not @has(field) { return 0 }
+  at = fields_at + Field.all[..Int(field)].sum(earlier => @size_of(earlier))
+  header.load_le64(at) & (u64.max_value() >> (64 - 8 * @size_of(field)))
 }
 
 // Checks the parts of a header that every version has, and returns the size that it gives the body.
@@ -152,15 +194,9 @@ fn body_size_in(bytes: [u8]) -> u64 fails Damaged {
     and bytes.starts_with(magic)
     and bytes.load_le32(header_size - checksum_size) == header_checksum(bytes)
   if not is_intact { fail Damaged {} }
-  bytes.load_le64(16)
+  bytes.load_le64(body_size_at)
 }
 
 // The image's last checksum carries on from this one. If it took in this one's own bytes too, it
 // would come out the same for any header.
 fn header_checksum(header: [u8]) -> u32 { crc.crc32(0, header[..header_size - checksum_size]) }
-
-fn number_at(bytes: [u8], at: Size, width: Size, least: Size, most: Size) -> Size fails Damaged {
-  number = bytes.load_le64(at) & (u64.max_value() >> (64 - 8 * width))
-  if not least <= number <= most { fail Damaged {} }
-  Int(number)
-}

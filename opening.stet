@@ -75,7 +75,10 @@ fn Volume.restore_all<E>(
   }
 
   if sectors_in_use < header.sectors_in_use or blocks_end < header.blocks_end { fail Damaged {} }
-  if header.used_bytes is some(saved) and saved != @space().used_bytes { fail Damaged {} }
+  if header.options.version().has(:used_bytes) and header.used_bytes != @space().used_bytes {
+    fail Damaged {}
+  }
+
   @store.end_restored_sector()
 }
 

@@ -68,6 +68,6 @@ fn Volume.header(self) -> Header {
   }
 
   sectors_in_use = @options.sector_count - @space().free_sectors
-  used_bytes: Size? = if @options.has_limit() { @space().used_bytes } else { none }
+  used_bytes = @space().used_bytes
   Header { body_size, options: @options, sectors_in_use, blocks_end, used_bytes }
 }
