@@ -67,6 +67,22 @@ fn Version.size_of(self, field: Field) -> Size {
 
 fn Version.has(self, field: Field) -> Bool { @size_of(field) > 0 }
 
+inline fn Version.offset_of(self, field: Field) -> Size {
+  fields_at + Field.all[..Int(field)].sum(earlier => @size_of(earlier))
+}
+
+inline fn Version.write(self, edit header: [u8], field: Field, number: u64) {
+  (at, size) = (@offset_of(field), @size_of(field))
+  header[at..at + size].copy_from(number.le_bytes()[..size])
+}
+
+inline fn Version.read(self, header: [u8], field: Field) -> u64 {
+  (at, size) = (@offset_of(field), @size_of(field))
+  var number = [u8(0); 8]
+  number[..size].copy_from(header[at..at + size])
+  number.load_le64(0)
+}
+
 // Reads an image's first 256 bytes, or all of a shorter one. It doesn't vouch for the rest.
 pub fn ImageInfo.read(start: [u8]) -> ImageInfo fails Damaged | UnknownVersion {
   claim never panics
@@ -131,19 +147,16 @@ fn Header.get(self, field: Field) -> Size {
   }
 }
 
-fn Header.encode(self) -> List<u8> {
+fn Header.encode(self) -> [u8; header_size] {
   claim never panics
-  claim result.size == header_size
 
   version = @options.version()
-  var bytes = copy magic.bytes
-  bytes.put_le64(version.number)
-  bytes.put_le64(@body_size)
-  for field in Field.all {
-    bytes.extend(u64(@get(field)).le_bytes()[..version.size_of(field)])
-  }
-
-  bytes.put_le32(header_checksum(bytes))
+  var bytes = [u8(0); header_size]
+  bytes[..version_at].copy_from(magic)
+  bytes.store_le64(version_at, version.number)
+  bytes.store_le64(body_size_at, @body_size)
+  for field in Field.all { version.write(edit bytes, field, u64(@get(field))) }
+  bytes.store_le32(header_size - checksum_size, header_checksum(bytes))
   bytes
 }
 
@@ -179,12 +192,6 @@ fn header_in(bytes: [u8], version: Version, body_size: u64) -> Header? {
     and used_bytes <= sectors_in_use * options.block_size
   if not is_possible { return none }
   Header { body_size, options, sectors_in_use, blocks_end, used_bytes }
-}
-
-inline fn Version.read(self, header: [u8], field: Field) -> u64 {
-  if not @has(field) { return 0 }
-  at = fields_at + Field.all[..Int(field)].sum(earlier => @size_of(earlier))
-  header.load_le64(at) & (u64.max_value() >> (64 - 8 * @size_of(field)))
 }
 
 // Checks the parts of a header that every version has, and returns the size that it gives the body.

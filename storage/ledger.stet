@@ -132,6 +132,11 @@ pub fn Ledger.most_room(self) -> Size {
   @rooms.greatest
 }
 
+// Whether some sector, free or in use, has room for this many bytes.
+pub inline fn Ledger.can_take(self, bytes: Size) -> Bool {
+  @free_sectors() > 0 or bytes <= @most_room()
+}
+
 // Returns the sector in use that has the most room, or none if they're all full.
 pub fn Ledger.roomiest(self) -> Size? {
   claim @is_roomiest(result, none)

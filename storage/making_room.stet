@@ -15,10 +15,9 @@ data Request {
   own_cost: Size,
 }
 
-inline fn Store.request(self, block: Size, size: Size) -> Request {
+inline fn Store.request(self, block: Size, cost: Size) -> Request {
   proved require block < @map.block_count
 
-  cost = @cost(size)
   own = @map.get(block) else return Request { block, cost, own_sector: none, own_cost: 0 }
   Request { block, cost, own_sector: own.sector, own_cost: @cost(own.size) }
 }
@@ -29,7 +28,7 @@ fn Store.has_room(self, request: Request) -> Bool {
   claim result == @can_fit(request)
 
   proof @block_is_charged(request.block)
-  if @ledger.free_sectors() > 0 or request.cost <= @ledger.most_room() { return true }
+  if @ledger.can_take(request.cost) { return true }
   request.own_sector is some(own) and @lacking(request, own) <= 0
 }
 
@@ -44,16 +43,20 @@ fn Store.lacking(self, request: Request, sector: Size) -> Int {
   request.cost - @ledger.room(sector) - given_up
 }
 
-// Tries to gather enough room in one sector. The best arrangement is a bin-packing problem, so if
-// no single move would do, it only drains the sectors that are likeliest to.
+// Tries to gather enough room in one sector, if none has it yet. The best arrangement is a
+// bin-packing problem, so if no single move would do, it only drains the sectors that are likeliest
+// to.
 fn Store.make_room(edit self, request: Request) -> Bool {
   proved require @is_valid(), @is_current(request)
-  proved require not @can_fit(request), request.cost <= @disk.sector_size
+  proved require request.cost <= @disk.sector_size
   claim never panics except [add_one]
   claim @is_valid(), @has_shape_of(old self), @keeps_all(old self), @is_current(request)
   claim @ledger.free_count() >= (old self).ledger.free_count()
   claim result == @can_fit(request)
+  claim if (old self).can_fit(request) { identical(self, old self) }
   claim if not result { (old self).no_move_makes_room(request.block, request.cost) }
+
+  if @has_room(request) { return true }
 
   proof @block_is_charged(request.block)
   if @ledger.free_bytes + request.own_cost < request.cost {

@@ -127,9 +127,10 @@ pub fn Store.put(edit self, block: Size, bytes: [u8]) -> Bool {
   claim if not result { (old self).no_move_makes_room(block, cost) }
 
   proof @block_is_charged(block)
-  request = @request(block, bytes.size)
+  needed = @cost(bytes.size)
+  spec request = @request(block, needed)
   proof @no_fit_is_too_full(request)
-  if not @has_room(request) and not @make_room(request) {
+  if not @ledger.can_take(needed) and not @make_room(@request(block, needed)) {
     proof @no_fit_is_too_full(request)
     return false
   }
@@ -218,7 +219,7 @@ fn Store.release(edit self, sector: Size, size: Size) -> Bool {
 }
 
 // Gives a block a free sector to itself, or returns false if there's none. It counts no write.
-fn Store.put_whole(edit self, block: Size, bytes: [u8]) -> Bool {
+inline fn Store.put_whole(edit self, block: Size, bytes: [u8]) -> Bool {
   proved require @is_sound(), bytes.size == @disk.sector_size
   proved require block < @map.block_count, @map.homes()[block] is none
   claim never panics
