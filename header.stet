@@ -191,6 +191,7 @@ fn header_in(bytes: [u8], version: Version, body_size: u64) -> Header? {
     and blocks_end <= options.block_count
     and used_bytes <= sectors_in_use * options.block_size
   if not is_possible { return none }
+  prove sectors_in_use * options.block_size <= options.sector_count * options.block_size
   Header { body_size, options, sectors_in_use, blocks_end, used_bytes }
 }
 

@@ -167,10 +167,11 @@ fn Store.move_one_from(edit self, source: Size, request: Request) -> Bool {
   }
 
   @hold(source)
-  prove every fragment in @held_fragments { fragment.size + slot_size <= @ledger.live[source] }
   chosen = smallest_between(@held_fragments, lacking, room_elsewhere, request.block)
   if chosen is some(fragment) {
+    prove @has_waiting([fragment], source)
     index = @open_for_move(@cost(fragment.size), source) else panic("another sector has room")
+    prove @has_waiting([fragment], source)
     _ = @move(fragment, source, index)
   } else {
     @notes.make(source, @ledger.room(source), @held_fragments, room_elsewhere)

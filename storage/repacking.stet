@@ -51,11 +51,7 @@ fn Store.drain(edit self, source: Size, request: Request? = none) -> Bool {
 
 // Does the work of `drain`, once `hold` has listed the source's fragments.
 fn Store.move_out(edit self, source: Size, request: Request?) -> Bool {
-  proved require @is_sound(),
-    @ledger.is_in_use(source),
-    @disk.held == source,
-    @layout().is_packed(source)
-  proved require @has_waiting(@held_fragments, source), @is_emptied_by(@held_fragments, source)
+  proved require @is_sound(), @is_holding(source), @layout().is_packed(source)
   proved require if request is some(waiting) { @is_current(waiting) and not @can_fit(waiting) }
 
   claim never panics except [add_one]
@@ -70,8 +66,7 @@ fn Store.move_out(edit self, source: Size, request: Request?) -> Bool {
 
   // The largest go first, while there's the most room to choose from.
   @held_fragments.sort_by(fragment => -fragment.size)
-  prove @has_waiting(@held_fragments, source)
-    and every fragment in @held_fragments { fragment.size < @disk.sector_size }
+  prove @is_holding(source)
   spec var is_stuck = false
   for i in 0..@held_fragments.size {
     invariant if request is none {

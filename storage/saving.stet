@@ -19,21 +19,24 @@ pub fn Store.save_sector_of(edit self, block: Size, edit out: List<u8>) {
 
   proof @block_is_stored(block)
   proof @block_is_charged(block)
-  layout: ProofOnly<Layout> = proof_only(@layout())
+  proof @open_is_tracked()
+  spec layout = @layout()
   Location { sector, size, .. } = @map.get(block) else panic("the block is stored")
   if @is_whole(size) {
-    return @disk.read(sector, bytes => record.put(edit out, true, block, bytes, layout))
-  }
+    proof if @disk.is_open(sector) { no_whole_is_packed(layout, sector) }
+    @disk.hold(sector, is_open: false)
+    record.put(edit out, true, block, @disk.buffered(sector), proof_only(layout))
+  } else {
+    @hold(sector)
+    bytes = @disk.buffered(sector)
+    for i, fragment in @held_fragments {
+      invariant record.are_current(out, layout),
+        out.size <= old out.size + 2 * total_cost(@held_fragments[..i])
 
-  @hold(sector)
-  bytes = @disk.buffered(sector)
-  for i, fragment in @held_fragments {
-    invariant record.are_current(out, layout),
-      out.size <= old out.size + 2 * total_cost(@held_fragments[..i])
-
-    proof @block_is_charged(fragment.block)
-    stored = bytes[fragment.start..fragment.start + fragment.size]
-    record.put(edit out, i == 0, fragment.block, stored, layout)
+      proof @block_is_charged(fragment.block)
+      stored = bytes[fragment.start..fragment.start + fragment.size]
+      record.put(edit out, i == 0, fragment.block, stored, proof_only(layout))
+    }
   }
 
   @disk.let_go()

@@ -236,11 +236,23 @@ inline fn Store.put_whole(edit self, block: Size, bytes: [u8]) -> Bool {
   proof moving_swaps_the_debt(@map.homes(), @ledger.live, @disk.sector_size, block, home)
   @map.set(block, Location { sector, slot: 0, size: bytes.size })
   proof layout_stays_valid((old self).layout(), @layout(), sector, @open)
+
+  // Without this step, the proof needs the longer search.
+  prove are_notes_true(@notes, @map.homes(), @ledger.live, @disk.sector_size)
   true
 }
 
 // Copies a block's fragment to the place that it has just been given.
 inline fn Store.fill(edit self, block: Size, place: Place, bytes: [u8]) {
+  proved require @is_sound(),
+    block < @map.block_count,
+    @layout().is_placed(block, place, bytes.size)
+  proved require @disk.is_open(place.sector), place.sector < @disk.sectors().size
+  proved require bytes.size < @disk.sector_size
+  claim never panics
+  claim @is_sound(), @keeps_all_but(block, old self), @stored(block) == bytes
+
+  proof @block_is_stored(block)
   prove place.offset + bytes.size <= @disk.sector_size
   @disk.write_at(place, bytes)
   proof @is_filled_safely(old self, block, place, bytes, 0, 0)
@@ -327,8 +339,14 @@ fn Store.append(edit self, index: Size, block: Size, size: Size) -> Place {
 // Opens a sector that was free, once it has been allocated and listed, and gives its first slot to
 // a block.
 inline fn Store.add_first_slot(edit self, index: Size, block: Size, size: Size) -> Place {
+  proved require index < @open.size, @is_about_to_open(@open[index], size + slot_size)
+  proved require block < @map.block_count, @map.homes()[block] is none
+  proved require 0 < size < @disk.sector_size - slot_size
+  claim @is_sound(), @keeps_all_but(block, old self), @layout().is_placed(block, result, size)
+
   sector = @open[index].number
   @disk.open_blank(sector)
+  proof @open_is_tracked()
   proof layout_stays_valid((old self).layout(), @layout(), sector, @open)
   proof empty_sector_is_described(@layout(), sector)
   @add_slot(index, block, size)
@@ -397,7 +415,7 @@ inline fn Store.hold(edit self, sector: Size) {
   proof @fragments_add_up(sector)
   @disk.hold(sector, is_open: @find_open(sector) is not none)
   find_live(sector, @disk, @ledger, @map, edit @held_fragments)
-  prove @has_waiting(@held_fragments, sector), @is_emptied_by(@held_fragments, sector)
+  prove @is_holding(sector)
 }
 
 // Lists the live fragments of a sector that the disk has open or is holding.

@@ -12,6 +12,20 @@ spec fn Store.is_sound_but_for(self, debtor: Int, debt: Int) -> Bool {
 
 // All that but the open sectors' own records, one of which is wrong while its sector is reopened.
 spec fn Store.is_consistent(self, debtor: Int, debt: Int) -> Bool {
+  @is_consistent_with(@disk.open_sectors, debtor, debt)
+}
+
+// A sector that was free has been charged and listed as open, but the disk hasn't opened it yet.
+spec fn Store.is_about_to_open(self, sector: OpenSector, debt: Int) -> Bool {
+  number = sector.number
+  @is_consistent_with(@disk.open_sectors.with_key(number), number, debt)
+    and @describes_all_but(number)
+    and @ledger.is_in_use(number)
+    and sector == OpenSector.new(number)
+    and every location in @map.locations { location?.sector != number }
+}
+
+spec fn Store.is_consistent_with(self, open_on_disk: SpecSet<Int>, debtor: Int, debt: Int) -> Bool {
   @ledger.sector_size == @disk.sector_size
     and 0 < @disk.sector_size <= 1 << 16
     and @ledger.live.size <= 1 << 32
@@ -19,7 +33,7 @@ spec fn Store.is_consistent(self, debtor: Int, debt: Int) -> Bool {
     and are_wholes_unlisted(@map.homes(), @ledger)
     and are_notes_true(@notes, @map.homes(), @ledger.live, @disk.sector_size)
     and is_accounted(@map.homes(), @ledger.live, @disk.sector_size, debtor, debt)
-    and is_tracked(@open, @disk.open_sectors, @ledger.live)
+    and is_tracked(@open, open_on_disk, @ledger.live)
     and @open.size <= @max_open
     and 0 < @max_open <= 1 << 32
     and can_map(@map, @ledger.live.size - 1, @disk.sector_size)

@@ -111,3 +111,12 @@ spec fn Store.has_waiting(self, fragments: [Fragment], source: Size) -> Bool {
         == @stored(fragment.block)
     }
 }
+
+// The disk holds this sector, and `held_fragments` has just its live fragments.
+spec fn Store.is_holding(self, sector: Size) -> Bool {
+  @disk.held == sector
+    and @ledger.is_in_use(sector)
+    and @has_waiting(@held_fragments, sector)
+    and @is_emptied_by(@held_fragments, sector)
+    and every fragment in @held_fragments { fragment.size + slot_size <= @ledger.live[sector] }
+}
