@@ -22,7 +22,7 @@ const words = [
 ]
 
 // One page in a hundred is noise, one in ten is a stub, and the rest are indented markup and text.
-pub fn sample_page(edit rng: random.Rng) -> List<u8> {
+pub fn markup_page(edit rng: random.Rng) -> List<u8> {
   kind = rng.below(100)
   if kind == 0 { return rng.bytes(page_size) }
   if kind <= 10 {
@@ -95,7 +95,7 @@ fn run(samples: [List<u8>], percent_full: Int) {
 
 fn main() {
   var rng = random.new(1)
-  samples = List.filled_by(sample_count, _ => sample_page(edit rng))
+  samples = List.filled_by(sample_count, _ => markup_page(edit rng))
   shares = Env.args().map(arg => arg.to_int() else panic("an argument is a percentage"))
   for percent_full in if shares.is_empty() { [60, 90].list() } else { shares } {
     run(samples, percent_full)

@@ -2,14 +2,10 @@
 
 import random
 import volmap { NoRoom, Options, Volume }
+import /tests/blocks { text_of }
 
 const page_size = 4096
 const sector_count = 150_000
-
-// Returns text and then padding, which takes `size` + 11 bytes.
-fn text_of(size: Size) -> List<u8> {
-  List.filled_by(page_size, i => if i < size { u8('a' + i % 26) } else { ' ' })
-}
 
 data Tally { count: Int = 0, time: Duration = 0s, reads: Int = 0, slowest: Duration = 0s }
 

@@ -4,13 +4,13 @@
 import io
 import random
 import volmap { NoRoom, Options, Volume }
-import ./ads_site { mean_cost, sample_page }
+import ./ads_site { markup_page, mean_cost }
 
 const page_count = 500_000
 
 fn busy_site() -> Volume {
   var rng = random.new(1)
-  samples = List.filled_by(2048, _ => sample_page(edit rng))
+  samples = List.filled_by(2048, _ => markup_page(edit rng))
   sector_count = page_count * mean_cost(samples) * 100 / 90 / 4096
   var volume = Volume.new(Options { block_count: page_count, sector_count })
   for step in 0..2 * page_count {

@@ -19,7 +19,7 @@ fn runs(edit rng: random.Rng, size: Size, shortest: Size, longest: Size) -> List
 }
 
 // Returns up to `most` random bytes, and then random padding.
-fn padded(edit rng: random.Rng, size: Size, most: Size) -> List<u8> {
+fn random_start(edit rng: random.Rng, size: Size, most: Size) -> List<u8> {
   var block = rng.bytes(rng.between(1, most))
   block.grow_to(size, u8(rng.below(256)))
   block
@@ -59,13 +59,13 @@ fn time(
 
 fn main() {
   small = Options { block_count: 4, sector_count: 2 }
-  time("tiny volumes", small, 100_000, 2, (edit rng) => padded(edit rng, 4096, 1000))
+  time("tiny volumes", small, 100_000, 2, (edit rng) => random_start(edit rng, 4096, 1000))
   medium = Options { block_count: 1000, sector_count: 1000 }
-  time("barely used volumes", medium, 2000, 2, (edit rng) => padded(edit rng, 4096, 1000))
+  time("barely used volumes", medium, 2000, 2, (edit rng) => random_start(edit rng, 4096, 1000))
   narrow = Options { block_count: 1000, sector_count: 900, block_size: 32 }
-  time("32-byte blocks", narrow, 1, 2_000_000, (edit rng) => padded(edit rng, 32, 16))
+  time("32-byte blocks", narrow, 1, 2_000_000, (edit rng) => random_start(edit rng, 32, 16))
   wide = Options { block_count: 2000, sector_count: 1000, block_size: 1 << 16 }
-  time("64 KiB blocks", wide, 1, 40_000, (edit rng) => padded(edit rng, 1 << 16, 30_000))
+  time("64 KiB blocks", wide, 1, 40_000, (edit rng) => random_start(edit rng, 1 << 16, 30_000))
 
   roomy = Options { block_count: 20_000, sector_count: 20_000 }
   time("noise", roomy, 1, 300_000, (edit rng) => rng.bytes(4096))
@@ -73,12 +73,18 @@ fn main() {
   time("runs of 1 to 6", roomy, 1, 50_000, (edit rng) => runs(edit rng, 4096, 1, 6))
   time("runs of 4", roomy, 1, 50_000, (edit rng) => runs(edit rng, 4096, 4, 4))
   time("runs of 30 to 300", roomy, 1, 300_000, (edit rng) => runs(edit rng, 4096, 30, 300))
-  time("one long literal", roomy, 1, 300_000, (edit rng) => padded(edit rng, 4096, 4000))
+  time("one long literal", roomy, 1, 300_000, (edit rng) => random_start(edit rng, 4096, 4000))
 
   crowded = Options { block_count: 100_000, sector_count: 400 }
-  time("tiny fragments", crowded, 1, 500_000, (edit rng) => padded(edit rng, 4096, 4))
+  time("tiny fragments", crowded, 1, 500_000, (edit rng) => random_start(edit rng, 4096, 4))
   full = Options { block_count: 20_000, sector_count: 3000 }
-  time("overfull disk", full, 1, 200_000, (edit rng) => padded(edit rng, 4096, 2000))
+  time("overfull disk", full, 1, 200_000, (edit rng) => random_start(edit rng, 4096, 2000))
   many_open = Options { block_count: 20_000, sector_count: 8000, open_sectors: 1000 }
-  time("1,000 open sectors", many_open, 1, 200_000, (edit rng) => padded(edit rng, 4096, 2000))
+  time(
+    "1,000 open sectors",
+    many_open,
+    1,
+    200_000,
+    (edit rng) => random_start(edit rng, 4096, 2000),
+  )
 }

@@ -10,7 +10,7 @@ const block_count = 1 << 18
 const sample_count = 1024
 
 // Returns a page of indented lines and then padding. One in a hundred is noise, and can't shrink.
-fn sample_page(edit rng: random.Rng) -> List<u8> {
+fn page_of_lines(edit rng: random.Rng) -> List<u8> {
   if rng.below(100) == 0 { return rng.bytes(page_size) }
 
   var page = List<u8>()
@@ -29,7 +29,7 @@ type Site { volume: Volume, rng: random.Rng, samples: List<List<u8>>, written: L
 
 fn Site.new(sector_count: Size, fill_limit: Int = 100) -> Site {
   var rng = random.new(1)
-  samples = List.filled_by(sample_count, _ => sample_page(edit rng))
+  samples = List.filled_by(sample_count, _ => page_of_lines(edit rng))
   volume = Volume.new(Options { block_count, sector_count, fill_limit })
   Site { volume, rng, samples, written: List.filled(block_count, none) }
 }

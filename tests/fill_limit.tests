@@ -4,10 +4,11 @@ import random
 import sim
 import tasks
 import volmap { NoRoom, NoSuchBlock, Options, OverLimit, Volume, WrongSize }
-import ./samples { limited, noise, space, text_of, zeros }
+import ./blocks { noise, text_of, zeros }
+import ./volumes { empty_volume, space }
 
 test "a new listing is refused at the limit, and changes nothing" {
-  var volume = limited(sector_count: 10, fill_limit: 50)
+  var volume = empty_volume(sector_count: 10, fill_limit: 50)
   for block in 0..5 { volume.write(block, noise()) }
   expect volume.space() == space(20_480, 20_480, 5)
 
@@ -22,14 +23,14 @@ test "a new listing is refused at the limit, and changes nothing" {
 }
 
 test "the allowance is rounded down, and can be used to its last byte" {
-  var volume = limited(sector_count: 1, fill_limit: 30)
+  var volume = empty_volume(sector_count: 1, fill_limit: 30)
   expect volume.write(0, text_of(1218)) fails OverLimit { needed_bytes: 1229, left_bytes: 1228 }
   volume.write(0, text_of(1217))
   expect volume.space() == space(1228, 2868, 0)
 }
 
 test "an edit may pass the allowance, but a block that's zeros again is a new listing" {
-  var volume = limited(sector_count: 1, fill_limit: 30)
+  var volume = empty_volume(sector_count: 1, fill_limit: 30)
   volume.write(0, text_of(1217))
   volume.write(0, text_of(2989))
   expect volume.space() == space(3000, 1096, 0)
@@ -40,7 +41,7 @@ test "an edit may pass the allowance, but a block that's zeros again is a new li
 }
 
 test "the limit ranks before lack of room" {
-  var volume = limited(sector_count: 2, fill_limit: 90)
+  var volume = empty_volume(sector_count: 2, fill_limit: 90)
   for block in 0..2 { volume.write(block, text_of(2089)) }
   expect volume.write(2, text_of(2089)) fails NoRoom { needed_bytes: 2100, free_bytes: 3992 }
   expect volume.write(2, noise()) fails OverLimit { needed_bytes: 4096, left_bytes: 3172 }
@@ -63,7 +64,7 @@ test "a tiny disk can have no allowance at all" {
 test "a limit that's out of range panics, as any such option does" {
   fill_limit = each(-1, 0, 101)
   sim.allow_panics(1)
-  expect tasks.isolated(() => limited(1, fill_limit).options) fails tasks.StopReport { .. }
+  expect tasks.isolated(() => empty_volume(1, fill_limit).options) fails tasks.StopReport { .. }
 }
 
 test "the limit counts only bytes, so large pages can take every sector before it acts" {

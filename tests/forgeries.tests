@@ -1,7 +1,8 @@
 // Images whose checksums are right, but which no volume would save.
 
 import volmap { Damaged, Options }
-import ./plain_image { PlainImage, Record, header_numbers, opened, with_checksums }
+import ./plain_image { PlainImage, Record, header_numbers, with_checksums }
+import ./volumes { opened }
 
 const options = Options { block_count: 10, sector_count: 5, block_size: 32 }
 

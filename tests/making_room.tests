@@ -2,8 +2,9 @@
 
 import random
 import volmap { NoRoom, Options, OverLimit, Space, Volume }
-import ./plain_image { PlainImage, image_of, opened }
-import ./samples { space, text_of, zeros }
+import ./blocks { text_of, zeros }
+import ./plain_image { PlainImage }
+import ./volumes { image_of, opened, space }
 
 // Writes texts of these sizes to the first blocks, and then discards those of the `gone` sizes.
 fn volume_with(options: Options, sizes: [Int], gone: [Int]) -> Volume {

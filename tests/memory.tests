@@ -3,8 +3,9 @@
 import random
 import tasks
 import volmap { Damaged, NoRoom, Options, Volume }
-import ./plain_image { PlainImage, image_of, opened }
-import ./samples { full_of_noise, one_listing, padded }
+import ./blocks { padded }
+import ./plain_image { PlainImage }
+import ./volumes { full_of_noise, image_of, one_listing, opened }
 
 test "a disk can be larger than memory, while little is on it" {
   var volume = Volume.new(Options { block_count: 1000, sector_count: 1 << 24, block_size: 1 << 16 })
@@ -22,11 +23,11 @@ fn up_to_bits(edit rng: random.Rng, bits: Size) -> Size {
 // Makes every kind of call, on no more than the first `used` blocks.
 fn churn(edit volume: Volume, used: Size, seed: u32) {
   var rng = random.new(seed)
-  noise = rng.bytes(volume.options.block_size)
+  random_block = rng.bytes(volume.options.block_size)
   for _ in 0..4 {
     for block in 0..used {
-      var contents = copy noise
-      if rng.below(2) == 0 { contents[rng.below(noise.size)..].fill(' ') }
+      var contents = copy random_block
+      if rng.below(2) == 0 { contents[rng.below(contents.size)..].fill(' ') }
       volume.write(block, contents)
       expect volume.read(block) == contents
     }

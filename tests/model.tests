@@ -2,7 +2,8 @@
 
 import random
 import volmap { Damaged, FillLimit, ImageInfo, NoRoom, Options, OverLimit, TooSmall, Volume }
-import ./plain_image { PlainImage, image_of, opened, with_checksums }
+import ./plain_image { PlainImage, with_checksums }
+import ./volumes { image_of, opened }
 import ./plain_store { PlainStore }
 
 // What a block should cost, worked out from the format that README.md gives.

@@ -1,8 +1,9 @@
 import codec
 import volmap { Damaged, ImageInfo, NoRoom, Options, UnknownVersion, Volume }
-import ./plain_image { PlainImage, image_of, opened }
-import ./samples {
-  full_of_noise, limited, noise, one_listing, padded, space, text_of, tightly_packed, zeros,
+import ./blocks { noise, padded, text_of, zeros }
+import ./plain_image { PlainImage }
+import ./volumes {
+  empty_volume, full_of_noise, image_of, one_listing, opened, space, tightly_packed,
 }
 
 fn listing_image(fill_limit: Int = 100) -> List<u8> {
@@ -34,7 +35,7 @@ test "empty pieces are passed over, and the source isn't asked again after its e
 }
 
 fn short_image() -> List<u8> {
-  var volume = limited(sector_count: 2, fill_limit: 100)
+  var volume = empty_volume(sector_count: 2)
   volume.write(0, text_of(89))
   image_of(edit volume)
 }

@@ -1,7 +1,7 @@
 // The image format, written from README.md alone. It can spell images that no volume would save.
 
 import crc
-import volmap { Count, Options, Volume }
+import volmap { Options }
 
 pub data Record { starts_sector: u8, block: Int, stored: List<u8> }
 
@@ -79,28 +79,4 @@ pub fn PlainImage.sectors(self) -> List<List<Size>> {
   }
 
   sectors
-}
-
-// Saves a volume, and checks what every save promises of its pieces and of the volume's figures.
-pub fn image_of(edit volume: Volume) -> List<u8> {
-  (space, reads, writes) = (volume.space(), volume.sector_reads(), volume.sector_writes())
-  var image = List<u8>()
-  volume.save(piece => {
-    expect 0 < piece.size <= 1 << 20
-    image.extend(piece)
-  })
-
-  expect volume.space() == space and volume.sector_writes() == writes
-  expect volume.sector_reads() <= reads + volume.options.sector_count - space.free_sectors
-  image
-}
-
-pub fn opened(
-  image: [u8],
-  piece_size: Size = 1000,
-  sector_count: Count? = none,
-  block_count: Count? = none,
-) -> Volume {
-  var pieces = image.chunks(piece_size)
-  Volume.open(() => copy try pieces.next(), sector_count, block_count)
 }

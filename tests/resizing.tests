@@ -1,8 +1,9 @@
 // Opening an image with other counts than it was saved with.
 
 import volmap { Count, Damaged, ImageInfo, NoSuchBlock, Options, OverLimit, TooSmall, Volume }
-import ./plain_image { PlainImage, header_numbers, image_of, opened }
-import ./samples { limited, mostly_discarded, noise, space, text_of, tightly_packed, zeros }
+import ./blocks { noise, text_of, zeros }
+import ./plain_image { PlainImage, header_numbers }
+import ./volumes { empty_volume, image_of, mostly_discarded, opened, space, tightly_packed }
 
 test "a full disk can grow, and added blocks are zeros" {
   var saved = tightly_packed()
@@ -71,7 +72,7 @@ test "a volume that's too large for this machine can be opened smaller" {
 }
 
 test "the fill limit applies to the new disk, whose allowance has to cover the used bytes" {
-  var saved = limited(sector_count: 10, fill_limit: 50)
+  var saved = empty_volume(sector_count: 10, fill_limit: 50)
   for block in 0..3 { saved.write(block, noise()) }
   image = image_of(edit saved)
   expect ImageInfo.read(image[..256])
@@ -92,13 +93,13 @@ test "the fill limit applies to the new disk, whose allowance has to cover the u
 
 test "the least sector count goes by an allowance that's rounded down" {
   (size, least) = each((1217, 1), (1218, 2))
-  var saved = limited(sector_count: 10, fill_limit: 30)
+  var saved = empty_volume(sector_count: 10, fill_limit: 30)
   saved.write(0, text_of(size))
   expect ImageInfo.read(image_of(edit saved)).least_sector_count == least
 }
 
 test "a volume that edits took past its allowance opens on its own disk, or any larger one" {
-  var saved = limited(sector_count: 1, fill_limit: 30)
+  var saved = empty_volume(sector_count: 1, fill_limit: 30)
   for size in [1217, 2989] { saved.write(0, text_of(size)) }
   image = image_of(edit saved)
   expect ImageInfo.read(image).least_sector_count == 1
@@ -116,7 +117,7 @@ test "a volume that edits took past its allowance opens on its own disk, or any 
 }
 
 test "once a volume that's past its allowance has grown, it can't shrink back" {
-  var saved = limited(sector_count: 1, fill_limit: 30)
+  var saved = empty_volume(sector_count: 1, fill_limit: 30)
   for size in [1217, 2989] { saved.write(0, text_of(size)) }
   (sector_count, least) = each((2, 2), (4, 3))
   var grown = opened(image_of(edit saved), sector_count: sector_count)

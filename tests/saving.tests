@@ -1,9 +1,8 @@
 import random
 import volmap { ImageInfo, NoRoom, Options, Volume }
-import ./plain_image { PlainImage, Record, header_numbers, image_of }
-import ./samples {
-  full_of_noise, mostly_discarded, noise, one_listing, padded, space, tightly_packed,
-}
+import ./blocks { noise, padded }
+import ./plain_image { PlainImage, Record, header_numbers }
+import ./volumes { full_of_noise, image_of, mostly_discarded, one_listing, space, tightly_packed }
 
 test "an image has the options and the blocks, even in a sector that's still open" {
   var volume = one_listing()

@@ -1,18 +1,38 @@
-// The blocks and volumes that the tests of images and of the fill limit share.
+// The real volumes that tests share, and how they save and open one.
 
-import volmap { Options, Space, Volume }
+import volmap { Count, Options, Space, Volume }
+import ./blocks { noise, padded, text_of }
 
-pub fn zeros() -> List<u8> { List.filled(4096, u8(0)) }
-pub fn noise() -> List<u8> { List.filled_by(4096, i => u8(i % 251)) }
-pub fn padded(text: Str) -> List<u8> { text.pad_end(4096).into_bytes() }
+// Saves a volume, and checks what every save promises of its pieces and of the volume's figures.
+pub fn image_of(edit volume: Volume) -> List<u8> {
+  (space, reads, writes) = (volume.space(), volume.sector_reads(), volume.sector_writes())
+  var image = List<u8>()
+  volume.save(piece => {
+    expect 0 < piece.size <= 1 << 20
+    image.extend(piece)
+  })
 
-// Returns this many bytes with no runs, and then padding. At the sizes used, that takes 11 more.
-pub fn text_of(size: Size, seed: Size = 0) -> List<u8> {
-  List.filled_by(4096, i => if i < size { u8('a' + (seed + i) % 26) } else { ' ' })
+  expect volume.space() == space and volume.sector_writes() == writes
+  expect volume.sector_reads() <= reads + volume.options.sector_count - space.free_sectors
+  image
+}
+
+pub fn opened(
+  image: [u8],
+  piece_size: Size = 1000,
+  sector_count: Count? = none,
+  block_count: Count? = none,
+) -> Volume {
+  var pieces = image.chunks(piece_size)
+  Volume.open(() => copy try pieces.next(), sector_count, block_count)
 }
 
 pub fn space(used_bytes: Size, free_bytes: Size, free_sectors: Size) -> Space {
   Space { used_bytes, free_bytes, free_sectors }
+}
+
+pub fn empty_volume(sector_count: Int, fill_limit: Int = 100) -> Volume {
+  Volume.new(Options { block_count: 20, sector_count, fill_limit })
 }
 
 pub fn one_listing(fill_limit: Int = 100) -> Volume {
@@ -45,8 +65,4 @@ pub fn full_of_noise() -> Volume {
   var volume = Volume.new(Options { block_count: 600, sector_count: 600 })
   for block in 0..600 { volume.write(block, noise()) }
   volume
-}
-
-pub fn limited(sector_count: Int, fill_limit: Int) -> Volume {
-  Volume.new(Options { block_count: 20, sector_count, fill_limit })
 }
