@@ -1,25 +1,97 @@
-// Writes that have room once one other block's fragment has moved.
+// How a write finds room on a disk with no free sector, and when it's refused.
 
 import random
 import volmap { NoRoom, Options, OverLimit, Space, Volume }
-import ./blocks { text_of, zeros }
+import ./blocks { page, text_of, whole_page, zeros }
 import ./plain_image { PlainImage }
-import ./volumes { image_of, opened, space }
+import ./volumes { disk_of_pages, disk_of_texts, expect_pages, image_of, opened, space }
 
-// Writes texts of these sizes to the first blocks, and then discards those of the `gone` sizes.
-fn volume_with(options: Options, sizes: [Int], gone: [Int]) -> Volume {
-  var volume = Volume.new(options)
-  for block, size in sizes { volume.write(block, text_of(size, block)) }
-  for block, size in sizes {
-    if gone.has(size) { volume.discard(block) }
-  }
+// Returns the blocks of each sector in use. It saves a copy, so the volume's counts don't change.
+fn sectors_of(take volume: Volume) -> List<List<Size>> {
+  PlainImage.parse(image_of(edit volume)).sectors()
+}
 
-  volume
+fn share_a_sector(volume: Volume, first: Size, second: Size) -> Bool {
+  sectors_of(volume).any(blocks => blocks.has(first) and blocks.has(second))
+}
+
+test "with no free sector, the dead bytes of a closed one are reused" {
+  var volume = disk_of_pages([[30, 30], [80], [50, 50]])
+  volume.write(5, page(40, 5))
+  expect share_a_sector(volume, 5, 0)
+  expect_pages(edit volume, [30, 30, 80, 50, 50, 40])
+}
+
+test "an overwrite can use the room of the contents that it replaces" {
+  var volume = disk_of_pages([[30, 55], [50, 50]])
+  volume.write(0, page(45))
+  expect_pages(edit volume, [45, 55, 50, 50])
+  expect volume.space().free_bytes == 0
+}
+
+test "an overwrite that can't find room fails, and leaves the previous contents" {
+  var volume = disk_of_pages([[30, 55], [50, 50]])
+  expect volume.write(0, page(46, 9)) fails NoRoom { needed_bytes: 46, free_bytes: 15 }
+  expect volume.write(2, whole_page(9)) fails NoRoom { needed_bytes: 100, free_bytes: 15 }
+  expect_pages(edit volume, [30, 55, 50, 50])
+  expect volume.space() == Space { used_bytes: 185, free_bytes: 15, free_sectors: 0 }
+}
+
+test "a write empties the roomiest sector for a block that doesn't shrink" {
+  var volume = disk_of_pages([[55], [40], [20, 20, 20, 20, 20]])
+  volume.write(7, whole_page(7))
+  expect volume.read(7) == whole_page(7)
+  expect_pages(edit volume, [55, 40, 20, 20, 20, 20, 20])
+}
+
+test "a write moves no more fragments than it has to" {
+  var volume = disk_of_pages([[20, 20, 20], [75], [75]])
+  volume.write(5, page(60, 5))
+  expect [0, 1, 2].count(block => share_a_sector(volume, block, 5)) == 2
+  expect_pages(edit volume, [20, 20, 20, 75, 75, 60])
+}
+
+test "a block that grows can push its neighbor out" {
+  var volume = disk_of_pages([[60], [70, 30], [25, 25, 25, 25]])
+  volume.write(1, whole_page(1))
+  expect volume.read(1) == whole_page(1) and volume.read(2) == page(30, 2)
+}
+
+test "small fragments make way when the roomiest sectors' large ones can't" {
+  var volume = disk_of_pages([[51], [51], [20, 20, 20], [51]])
+  volume.write(6, whole_page(6))
+  expect volume.read(6) == whole_page(6)
+  expect_pages(edit volume, [51, 51, 20, 20, 20, 51])
+}
+
+test "a write that moves fragments and still fails loses nothing" {
+  var volume = disk_of_pages([[15, 45], [60], [50, 20]])
+  expect volume.write(4, whole_page(4)) fails NoRoom { needed_bytes: 100, free_bytes: 110 }
+  expect not share_a_sector(volume, 0, 1)
+  expect_pages(edit volume, [15, 45, 60, 50, 20])
+}
+
+// These two show where the search for room stops.
+test "a refused write's moves can let a second try succeed" {
+  var volume = disk_of_pages([[15, 60], [30, 50], [50]])
+  expect volume.write(0, whole_page(0)) fails NoRoom { needed_bytes: 100, free_bytes: 95 }
+  volume.write(0, whole_page(0))
+  expect volume.read(0) == whole_page(0)
+}
+
+test "a repack that frees nothing can still make way for a write" {
+  var volume = disk_of_pages([[20, 25], [40, 40], [60, 20]])
+  var repacked = copy volume
+  expect volume.write(0, whole_page(0)) fails NoRoom { needed_bytes: 100, free_bytes: 95 }
+
+  expect repacked.repack() == 0
+  repacked.write(0, whole_page(0))
+  expect repacked.read(0) == whole_page(0)
 }
 
 fn three_sectors(gone: [Int]) -> Volume {
   sizes = [1979, 1979, 105, 2139, 1935, 1989, 189, 1885]
-  volume_with(Options { block_count: 20, sector_count: 3 }, sizes, gone)
+  disk_of_texts(Options { block_count: 20, sector_count: 3 }, sizes, gone)
 }
 
 fn expect_only_change(edit volume: Volume, take was: Volume, block: Size, contents: [u8]) {
@@ -62,14 +134,14 @@ test "so does a listing on a disk that's 54% full" {
   var sizes: List<Int> = [1979, 1979, 105, 2139, 1935]
   for _ in 0..998 { sizes.extend([1989, 189, 1885]) }
   options = Options { block_count: 3000, sector_count: 1000 }
-  var volume = volume_with(options, sizes, [105, 1935, 1885])
+  var volume = disk_of_texts(options, sizes, [105, 1935, 1885])
   expect_write(edit volume, 2999, text_of(1989))
   expect volume.space() == space(2_203_730, 1_892_270, 0)
 }
 
 test "an edit moves the smallest fragment that would do" {
   var volume =
-    volume_with(Options { block_count: 20, sector_count: 2 }, [989, 289, 489, 2285, 3085], [])
+    disk_of_texts(Options { block_count: 20, sector_count: 2 }, [989, 289, 489, 2285, 3085], [])
   (size, after, sectors) = each<(Size, Space, List<List<Size>>)>(
     (1189, space(7392, 800, 0), [[0, 2, 3], [1, 4]]),
     (1389, space(7592, 600, 0), [[0, 1, 3], [2, 4]]),
@@ -77,12 +149,12 @@ test "an edit moves the smallest fragment that would do" {
 
   expect_write(edit volume, 0, text_of(size))
   expect volume.space() == after
-  expect PlainImage.parse(image_of(edit volume)).sectors().map(blocks => blocks.sorted()) == sectors
+  expect sectors_of(volume).map(blocks => blocks.sorted()) == sectors
 }
 
 fn four_halves(fill_limit: Int) -> Volume {
   options = Options { block_count: 20, sector_count: 2, fill_limit }
-  volume_with(options, [1989, 1889, 2089, 1685], [])
+  disk_of_texts(options, [1989, 1889, 2089, 1685], [])
 }
 
 test "a fragment can't move into the room of a block's old contents until they're discarded" {
@@ -106,7 +178,7 @@ test "a listing that the limit refuses moves nothing, though one move would make
 // Each sector has 1,274 bytes of room, which is too little for any of the fragments.
 fn crowded(sector_count: Size) -> Volume {
   options = Options { block_count: 2 * sector_count + 1, sector_count }
-  volume_with(options, List.filled(2 * sector_count, 1400), [])
+  disk_of_texts(options, List.filled(2 * sector_count, 1400), [])
 }
 
 test "refusals don't read a sector again until it changes, whatever their sizes are" {
@@ -185,8 +257,8 @@ test "no write is refused if any one move would make room" (seed: u32) {
     }
 
     was = copy volume
-    page = rng.bytes(sizes[rng.below(sizes.size)]) + [u8(' '); 128]
-    volume.write(block, page[..128]) catch NoRoom(refusal) {
+    contents = rng.bytes(sizes[rng.below(sizes.size)]) + [u8(' '); 128]
+    volume.write(block, contents[..128]) catch NoRoom(refusal) {
       expect not one_move_would_do(was, block, refusal.needed_bytes)
     }
   }

@@ -1,7 +1,7 @@
 // The real volumes that tests share, and how they save and open one.
 
 import volmap { Count, Options, Space, Volume }
-import ./blocks { noise, padded, text_of }
+import ./blocks { noise, padded, page, small_size, text_of }
 
 // Saves a volume, and checks what every save promises of its pieces and of the volume's figures.
 pub fn image_of(edit volume: Volume) -> List<u8> {
@@ -33,6 +33,48 @@ pub fn space(used_bytes: Size, free_bytes: Size, free_sectors: Size) -> Space {
 
 pub fn empty_volume(sector_count: Int, fill_limit: Int = 100) -> Volume {
   Volume.new(Options { block_count: 20, sector_count, fill_limit })
+}
+
+pub fn small_volume(sector_count: Count, open_sectors: Count = 2) -> Volume {
+  Volume.new(Options { block_count: 50, sector_count, block_size: small_size, open_sectors })
+}
+
+// Returns a small volume with no free sector. Each list is what one sector's blocks cost, and
+// they're numbered in that order from 0. The sectors' other bytes are dead, and only the last one
+// is open.
+pub fn disk_of_pages(sectors: [List<Int>]) -> Volume {
+  var volume = small_volume(sectors.size, open_sectors: 1), block = 0, filler = 49
+  for costs in sectors {
+    for cost in costs {
+      volume.write(block, page(cost, block))
+      block += 1
+    }
+
+    if costs.sum() < small_size {
+      volume.write(filler, page(small_size - costs.sum()))
+      filler -= 1
+    }
+  }
+
+  for dead in block..50 { volume.discard(dead) }
+  expect volume.space().free_sectors == 0
+  volume
+}
+
+// Checks that the first blocks still have the pages that `disk_of_pages` gave them.
+pub fn expect_pages(edit volume: Volume, costs: [Int]) {
+  for block, cost in costs { expect volume.read(block) == page(cost, block) }
+}
+
+// Writes texts of these sizes to the first blocks, and then discards those of the `gone` sizes.
+pub fn disk_of_texts(options: Options, sizes: [Int], gone: [Int]) -> Volume {
+  var volume = Volume.new(options)
+  for block, size in sizes { volume.write(block, text_of(size, block)) }
+  for block, size in sizes {
+    if gone.has(size) { volume.discard(block) }
+  }
+
+  volume
 }
 
 pub fn one_listing(fill_limit: Int = 100) -> Volume {
