@@ -33,7 +33,7 @@ test "runs at once each post a listing of their own, from the very first" {
   for block in 0..4 { expect printed.has("Posted listing {block}\n") }
 }
 
-test "whatever fails among them, what was posted is kept, and the next run starts" {
+test "whatever fails among runs at once, what was posted is kept, and the next run starts" {
   printed = simulate(() => tasks.map([0; 3], _ => sim.with_crashes(() => run())))
   Disk.restart(Sim.below(9))
   posted = printed.filter_map(line => line) + [run() else panic("the site is locked out")]

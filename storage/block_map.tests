@@ -2,7 +2,12 @@ type Step = set(u8, u32, u16, u16) | clear(u8)
 
 const block_count = 11
 
-test "it behaves like a list of locations" (sector: u32, slot: u8, size: u16, steps: List<Step>) {
+test "the block map behaves like a list of locations" (
+  sector: u32,
+  slot: u8,
+  size: u16,
+  steps: List<Step>,
+) {
   largest = Location { sector, slot, size: Int(size) + 1 }
   var map = BlockMap.new(block_count, largest), model = List<Location?>.filled(block_count, none)
   for step in steps {

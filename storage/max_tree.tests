@@ -7,7 +7,7 @@ fn expect_max(found: Size?, numbers: [Int]) {
 }
 
 // The numbers are few, so that ties and zeros are common.
-test "it agrees with a search of a plain list" (last: u8, changes: List<(u8, u8)>) {
+test "a MaxTree agrees with a search of a plain list" (last: u8, changes: List<(u8, u8)>) {
   size = Int(last) % 20 + 1
   var tree = MaxTree.new(size), model = List.filled(size, 0)
   expect tree.find_max() is none
@@ -23,7 +23,7 @@ test "it agrees with a search of a plain list" (last: u8, changes: List<(u8, u8)
   }
 }
 
-test "at every depth, it settles ties as the binary tree does" (seed: u32) {
+test "at every depth, a MaxTree settles ties as the binary tree does" (seed: u32) {
   var rng = random.new(seed)
   size = [1, 2, 31, 32, 33, 1023, 1024, 1025, rng.between(1, 3000), 33_000][rng.below(10)]
   var tree = MaxTree.new(size), plain = PlainTree.new(size)
@@ -46,7 +46,7 @@ test "at every depth, it settles ties as the binary tree does" (seed: u32) {
   }
 }
 
-test "at every depth, it skips just the numbers that are too small" (seed: u32) {
+test "at every depth, a MaxTree skips just the numbers that are too small" (seed: u32) {
   var rng = random.new(seed)
   size = [1, 2, 31, 32, 33, 1023, 1024, 1025, rng.between(1, 3000), 33_000][rng.below(10)]
   var tree = MaxTree.new(size), model = List.filled(size, u16(0))

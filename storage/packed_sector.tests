@@ -21,7 +21,7 @@ fn Bench.fragment_of(self, block: Size) -> [u8]? {
   @bytes()[fragment_start(@bytes(), location.slot)..][..location.size]
 }
 
-test "the layout, worked by hand" {
+test "a packed sector has the layout that was worked out by hand" {
   var bench = Bench.new(20)
   bench.append(9, "abc")
   expect bench.can_append(5) and not bench.can_append(6)

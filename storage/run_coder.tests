@@ -68,7 +68,7 @@ fn plain_decode(code: [u8], block_size: Size) -> List<u8>? {
 
 fn without_runs(size: Size) -> List<u8> { List.filled_by(size, i => u8('a' + i % 7)) }
 
-test "the format, worked by hand" {
+test "blocks have the codes that were worked out by hand" {
   expect encoded("ab-----c", 20) == [4, 'a', 'b', 11, '-', 2, 'c']
   expect encoded("aaa", 20) == [6, 'a', 'a', 'a']
   expect encoded(" ".repeat(4096), 20) == [0x81, 0x40, ' ']
@@ -80,7 +80,7 @@ test "any bytes are coded as the plain version codes them" (bytes: List<u8>) {
 
 type Piece = short_run(u8, u8) | long_run(u8, u8) | text(u8)
 
-test "so is a mix of runs and text" (pieces: List<Piece>) {
+test "a mix of runs and text is coded as the plain version codes it" (pieces: List<Piece>) {
   var block = List<u8>()
   for piece in pieces {
     match piece {
@@ -103,7 +103,7 @@ test "a run is found wherever it lies against the vectors and the block's end" {
   }
 }
 
-test "lengths at which a header grows" {
+test "runs and literals are coded right at the lengths where a header grows" {
   length = each(63, 64, 8191, 8192, 65_536)
   check_block(List.filled(length, u8(0)))
   check_block(without_runs(length))
@@ -118,7 +118,7 @@ test "a code that's cut off, or is for another size, is refused" {
     and not decode_all([0x89, 0x80, 0x80, 0, 'a'], edit block)
 }
 
-test "so is one that ends in the middle of a block, though the right tokens follow it" {
+test "a code that ends in the middle of a block is refused, though the right tokens follow it" {
   block = concat(["ab-----cd=====", without_runs(300)])
   code = plain_encode(block)
   var decoded = List.filled(block.size, u8(0))
@@ -164,7 +164,7 @@ test "a block can be all short runs" {
   check_block(List.filled_by(size, i => u8(i / run % 3)))
 }
 
-test "lengths around the fixed widths and the short header, in the middle of a block" {
+test "lengths around the fixed widths and the short header are coded right in mid-block" {
   literal = each(0, 1, 63, 64, 127, 128, 8192)
   run = each(4, short_run - 1, short_run, 63, 64, 8191, 8192)
   line = without_runs(literal) + List.filled(run, u8(' '))

@@ -80,7 +80,7 @@ test "the limit counts only bytes, so large pages can take every sector before i
 // The limit that README.md gives for pages that take from `smallest` to `largest` bytes.
 fn advised_limit(smallest: Size, largest: Size) -> Int { 100 * (4096 / largest) * smallest / 4096 }
 
-test "the limit that's advised for those pages lets every one of them be edited" {
+test "the limit that's advised for README.md's large pages lets every one of them be edited" {
   expect advised_limit(1411, 2711) == 34 and advised_limit(1411, 2011) == 68
   var volume = Volume.new(Options { block_count: 201, sector_count: 100, fill_limit: 34 })
   for block in 0..98 { volume.write(block, text_of(1400)) }
@@ -88,7 +88,9 @@ test "the limit that's advised for those pages lets every one of them be edited"
   for block in 0..98 { volume.write(block, text_of(2700)) }
 }
 
-test "so does the one for pages of any sizes" (seed: u32) {
+test "the limit that's advised for pages of any sizes lets every one of them be edited" (
+  seed: u32,
+) {
   var rng = random.new(seed)
   smallest = rng.between(200, 3000)
   largest = rng.between(smallest, rng.between(smallest, 4000))

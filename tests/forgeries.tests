@@ -79,14 +79,14 @@ test "the header's least counts have to be true" {
   expect_refused(image)
 }
 
-test "so does the size that it gives the body" {
+test "the size that the header gives the body has to be true" {
   var image = sound().bytes()
   size = image.load_le64(16)
   image.store_le64(16, each(0, size - 39, size - 1, size + 1, size + 4, u64.max_value()))
   expect opened(with_checksums(image)) fails Damaged {}
 }
 
-test "and so do the used bytes that go with a fill limit" {
+test "the used bytes that go with a fill limit have to be true" {
   expect opened(sound().with_limit(50, 64).bytes()).space().used_bytes == 64
   expect_refused(sound().with_limit(50, each(0, 63, 65, 96)))
 }

@@ -42,27 +42,27 @@ test "a header that's cut short or has a byte changed is damaged" {
   }
 }
 
-test "so is a forged one with a number out of its range" {
+test "a forged header with a number above its range is damaged" {
   (index, limit) = each((0, 1 << 32), (1, 1 << 32), (2, 1 << 16), (3, 1 << 32), (4, 50), (5, 100))
   var forged = sample()
   forged.numbers[index] = each(u64(limit + 1), u64(1) << 63, u64.max_value())
   expect ImageInfo.read(forged.bytes()) fails Damaged {}
 }
 
-test "or with an option of 0" {
+test "a forged header with an option of 0 is damaged" {
   var forged = PlainImage { numbers: header_numbers(options, 0, 0) }
   forged.numbers[each(0..4)] = 0
   expect ImageInfo.read(forged.bytes()) fails Damaged {}
 }
 
-test "or with a fill limit that isn't one, or more used bytes than its sectors in use can have" {
+test "a forged header with an impossible fill limit or too many used bytes is damaged" {
   expect ImageInfo.read(sample().with_limit(99, 1536).bytes()).options.fill_limit == 99
   (fill_limit, used_bytes) =
     each<(u64, u64)>((0, 700), (100, 700), (101, 700), (306, 700), (50, 1537), (50, 1 << 63))
   expect ImageInfo.read(sample().with_limit(fill_limit, used_bytes).bytes()) fails Damaged {}
 }
 
-test "or with another magic" {
+test "a forged header with another magic is damaged" {
   var forged = sample().bytes()
   forged[each(0..8)] ^= 1
   expect ImageInfo.read(with_checksums(forged)) fails Damaged {}

@@ -114,7 +114,7 @@ test "a new listing gets the room that one move makes, to its last byte" {
   expect volume.space() == after
 }
 
-test "a byte more is refused" {
+test "a new listing that needs more room than one move makes is refused, even by a byte" {
   was = three_sectors([105, 1935, 1885])
   var volume = copy was
   (size, needed_bytes) = each((2086, 2097), (2096, 2107))
@@ -123,14 +123,14 @@ test "a byte more is refused" {
   expect_only_change(edit volume, was, 8, zeros())
 }
 
-test "an edit gets that room too, even on a volume that has just been opened" {
+test "an edit gets the room that one move makes, even on a volume that has just been opened" {
   var volume = three_sectors([1935, 1885])
   if each(false, true) { volume = opened(image_of(edit volume)) }
   expect_write(edit volume, 2, text_of(1989))
   expect volume.space() == space(10_330, 1958, 0)
 }
 
-test "so does a listing on a disk that's 54% full" {
+test "a new listing gets the room that one move makes on a large disk that's 54% full" {
   var sizes: List<Int> = [1979, 1979, 105, 2139, 1935]
   for _ in 0..998 { sizes.extend([1989, 189, 1885]) }
   options = Options { block_count: 3000, sector_count: 1000 }
@@ -197,7 +197,7 @@ test "refusals don't read a sector again until it changes, whatever their sizes 
   }
 }
 
-test "nor when discards keep making room for their fragments, and new listings take it" {
+test "refusals read few sectors while discards keep making room and new listings take it" {
   var volume = crowded(1000)
   expect volume.write(2000, text_of(1400)) fails NoRoom { .. }
   reads = volume.sector_reads()

@@ -81,7 +81,7 @@ test "saving doesn't hold the image" {
 }
 
 // The new disk is about as large as the image, and there's no room for both.
-test "nor does opening" {
+test "opening doesn't hold the image" {
   var volume = full_of_noise()
   image = image_of(edit volume)
   tasks.isolated(limits: tasks.Limits { memory: image.size * 3 / 2 }, () => {
@@ -102,7 +102,7 @@ test "no changed byte makes opening ask for more memory than the true image does
   })
 }
 
-test "nor does damage that gives each fragment a sector of its own" {
+test "damage that gives each fragment a sector of its own doesn't make opening take more memory" {
   var volume = Volume.new(Options { block_count: 400, sector_count: 400 })
   for block in 0..400 { volume.write(block, padded("")) }
   image = image_of(edit volume)

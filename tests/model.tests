@@ -205,7 +205,7 @@ type Percent = Int where 0 <= it <= 100
 type SmallSize = Int where 1 <= it <= 200
 type Step = write(Block, Percent) | discard(Block) | repack | repack_some(Few) | save | reopen(Few)
 
-test "any steps agree with the list" (
+test "a volume agrees with the plain versions through any steps" (
   sector_count: Few,
   open_sectors: Few,
   block_size: SmallSize,
@@ -235,7 +235,10 @@ test "any steps agree with the list" (
 }
 
 // Generated steps are too few to keep a disk full for long, which is when fragments move.
-test "so does a long run on a disk that's too small" (seed: u32, open_sectors: Few) {
+test "a long run on too small a disk agrees with the plain versions" (
+  seed: u32,
+  open_sectors: Few,
+) {
   var pair = Pair.new(Options { block_count: 40, sector_count: 11, block_size: 128, open_sectors })
   var rng = random.new(seed)
   for step in 0..500 {
@@ -256,7 +259,7 @@ test "so does a long run on a disk that's too small" (seed: u32, open_sectors: F
 }
 
 // Few sizes are used, so that sectors and fragments often tie.
-test "and one on a disk of many sectors" (seed: u32) {
+test "a long run on a disk of many sectors agrees with the plain versions" (seed: u32) {
   var rng = random.new(seed)
   (sector_count, open_sectors) = (rng.between(33, 80), rng.between(1, 12))
   block_count = sector_count * rng.between(2, 4)
@@ -277,7 +280,7 @@ test "and one on a disk of many sectors" (seed: u32) {
   pair.expect_free_sectors_are_real(edit rng)
 }
 
-test "blocks of the largest size" {
+test "blocks of the largest size agree with the plain versions" {
   var pair = Pair.new(Options { block_count: 4, sector_count: 2, block_size: 65_536 })
   var rng = random.new(1)
   for block, text_size in [65_536, 65_500, 1, 0] {

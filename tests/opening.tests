@@ -69,7 +69,7 @@ test "999 empty pieces in a row are passed over, each time" {
   expect opened_without_end([image] + empties(999) + [[0]], edit asked) fails Damaged {}
 }
 
-test "1,000 are the end, after which the source isn't asked again" {
+test "1,000 empty pieces in a row are the end, after which the source isn't asked again" {
   var image = short_image(), asked: Size = 0
   expect opened_without_end([image] + empties(1000) + [[0]], edit asked).read(0) == text_of(89)
   expect asked == 1001
@@ -98,7 +98,7 @@ test "a disk that's full to its last byte opens again" {
   expect volume.read(0) == text_of(989, seed: 1) and volume.read(3) == text_of(3085)
 }
 
-test "so does one that's full of blocks that don't shrink" {
+test "a disk that's full of blocks that don't shrink opens again" {
   var saved = full_of_noise(), volume = opened(image_of(edit saved), 1 << 20)
   expect volume.sector_reads() == 0 and volume.sector_writes() == 0
   expect volume.space() == space(2_457_600, 0, 0)
@@ -127,7 +127,7 @@ test "an image that's cut short or has bytes added is damaged, and so is noise" 
   expect opened(noise(), piece_size) fails Damaged {}
 }
 
-test "so is one with any byte changed to any other value" {
+test "an image with any byte changed to any other value is damaged" {
   var image = listing_image(each(100, 87))
   for at in 0..image.size {
     for change in 1..256 {
@@ -138,7 +138,7 @@ test "so is one with any byte changed to any other value" {
   }
 }
 
-test "so is one image's header on another's body" {
+test "one image's header on another's body is damaged" {
   image = listing_image()
   var other = PlainImage.parse(image)
   other.numbers[0] += 1
@@ -180,7 +180,7 @@ const version_2_image = [
   "652c20686172646c7920757365642e2043616c6c206d652e822700d2",
 ]
 
-test "so does one of version 2" {
+test "an image of version 2 opens" {
   var volume = opened(codec.from_hex(version_2_image.join("")) else panic("it's hex"))
   expect volume.options
     == Options { block_count: 6, sector_count: 3, block_size: 32, open_sectors: 2, fill_limit: 87 }

@@ -33,7 +33,7 @@ test "repacking spreads a sector's fragments over the gaps in several others" {
   expect_pages(edit volume, [80, 20, 29, 71])
 }
 
-test "a sector that can only be partly emptied keeps the rest" {
+test "a sector that repacking can only partly empty keeps the rest" {
   var volume = disk_of_pages([[80], [15, 30]])
   expect volume.repack() == 0
   expect_pages(edit volume, [80, 15, 30])

@@ -138,7 +138,7 @@ fn edited_to_noise(listings: Size) -> List<u8> {
   image_of(edit volume)
 }
 
-test "such a volume can't shrink, though it has free sectors" {
+test "a volume that edits took past its allowance can't shrink, though it has free sectors" {
   image = edited_to_noise(90)
   expect ImageInfo.read(image) is ImageInfo { least_sector_count: 100, least_block_count: 90, .. }
   expect opened(image, sector_count: 99) fails TooSmall {
