@@ -235,28 +235,25 @@ pub fn Volume.write(edit self, block: Int, contents: [u8])
       and identical(@store, old @store)
   }
 
-  // Each free sector has room for one write, and zeros need none.
-  claim if is_valid and (old self).space().free_sectors > 0 { succeeds or fails OverLimit(_) }
+  // It takes at most one free sector, and zeros take no room.
   claim @space().free_sectors >= (old self).space().free_sectors - 1
   claim if is_valid and contents.all(byte => byte == 0) {
     succeeds and @store.cost_of_block(block) == 0
   }
 
-  // Otherwise a valid write is only refused if it needs more room than the contents it replaces.
+  // A valid write is only refused by the limit, or for lack of room.
   claim if is_valid { succeeds or fails OverLimit(_) or fails NoRoom(_) }
+
+  // Lack of room means that no sector had it, none has it now that fragments have moved, and no
+  // single move would have made it. A free sector has room for any write, and the block's old
+  // contents count as room, so a write that needs no more than they took never lacks it.
   claim if fails NoRoom(refusal) {
-    (old @store).cost_of_block(block) < refusal.needed_bytes <= contents.size
+    refusal.needed_bytes <= contents.size
       and refusal.free_bytes == @space().free_bytes
-  }
-
-  // Nor is it refused if some sector had that room, or has it now that fragments have moved.
-  claim if fails NoRoom(refusal) {
-    (old @store).is_too_full_for(block, refusal.needed_bytes)
+      and (old @store).is_too_full_for(block, refusal.needed_bytes)
       and @store.is_too_full_for(block, refusal.needed_bytes)
+      and (old @store).no_move_makes_room(block, refusal.needed_bytes)
   }
-
-  // Nor if moving any one fragment would have made that room.
-  claim if fails NoRoom(refusal) { (old @store).no_move_makes_room(block, refusal.needed_bytes) }
 
   claim never panics except [add_one]
   claim terminates
