@@ -26,6 +26,8 @@ pub fn Volume.save<E>(edit self, add: fn([u8]) fails E) fails E {
     invariant @store.are_current(records), records.size < piece_size
     invariant @sector_reads() - (old self).sector_reads() <= is_saved.count(it => it)
     invariant is_saved.count(it => it) <= @options.sector_count - @store.ledger.free_count()
+
+    // Only sectors in use are marked, which is what bounds the reads.
     invariant every sector, it in is_saved {
       if it { @store.ledger.is_in_use(sector) }
     }

@@ -38,7 +38,6 @@ fn Store.lacking(self, request: Request, sector: Size) -> Int {
   claim never panics
   claim result == request.cost - @room_for(request.block, sector)
 
-  proof @block_is_charged(request.block)
   given_up = if request.own_sector == sector { request.own_cost } else { 0 }
   request.cost - @ledger.room(sector) - given_up
 }
@@ -93,7 +92,6 @@ fn Store.move_one(edit self, request: Request) -> Bool {
 
   // The notes don't know what the block's old bytes give up, so its own sector is tried apart.
   if request.own_sector is some(own) and @lacking(request, own) <= @ledger.most_room() {
-    proof @block_is_stored(request.block)
     if @move_one_from(own, request) { return true }
   }
 

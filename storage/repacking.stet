@@ -77,6 +77,7 @@ fn Store.move_out(edit self, source: Size, request: Request?) -> Bool {
       }
     }
 
+    // The source is still in use, since the move that frees it is the last.
     invariant @is_sound(), @has_shape_of(old self), @ledger.is_in_use(source)
     invariant @has_waiting(@held_fragments[i..], source), @keeps_all(old self)
 

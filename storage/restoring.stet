@@ -16,7 +16,6 @@ pub fn Store.restore(edit self, block: Size, bytes: [u8], starts_sector: Bool) -
   if @map.get(block) is not none { return false }
   if starts_sector { return @restore_first(block, bytes) }
 
-  proof @open_is_tracked()
   if @open.is_empty() or @cost(bytes.size) > @ledger.room(@open[0].number) { return false }
   place = @append(0, block, bytes.size)
   @fill(block, place, bytes)

@@ -129,7 +129,6 @@ pub fn Store.put(edit self, block: Size, bytes: [u8]) -> Bool {
   proof @block_is_charged(block)
   needed = @cost(bytes.size)
   spec request = @request(block, needed)
-  proof @no_fit_is_too_full(request)
   if not @ledger.can_take(needed) and not @make_room(@request(block, needed)) {
     proof @no_fit_is_too_full(request)
     return false
@@ -253,7 +252,6 @@ inline fn Store.fill(edit self, block: Size, place: Place, bytes: [u8]) {
   claim @is_sound(), @keeps_all_but(block, old self), @stored(block) == bytes
 
   proof @block_is_stored(block)
-  prove place.offset + bytes.size <= @disk.sector_size
   @disk.write_at(place, bytes)
   proof @is_filled_safely(old self, block, place, bytes, 0, 0)
 }
