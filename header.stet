@@ -147,11 +147,12 @@ fn Header.get(self, field: Field) -> Size {
   }
 }
 
-fn Header.encode(self) -> [u8; header_size] {
+fn Header.encode(self) -> List<u8> {
   claim never panics
+  claim result.size == header_size
 
   version = @options.version()
-  var bytes = [u8(0); header_size]
+  var bytes = List.filled(header_size, u8(0))
   bytes[..version_at].copy_from(magic)
   bytes.store_le64(version_at, version.number)
   bytes.store_le64(body_size_at, @body_size)
@@ -171,6 +172,9 @@ fn Header.decode(bytes: [u8]) -> Header fails Damaged | UnknownVersion {
 
 // Returns none if a field is out of its range, or the options would be saved as another version.
 fn header_in(bytes: [u8], version: Version, body_size: u64) -> Header? {
+  require bytes.size >= header_size
+  claim never panics
+
   options = Options {
     block_count: try Count.of(version.read(bytes, :block_count)),
     sector_count: try Count.of(version.read(bytes, :sector_count)),

@@ -42,9 +42,8 @@ fn Store.lacking(self, request: Request, sector: Size) -> Int {
   request.cost - @ledger.room(sector) - given_up
 }
 
-// Tries to gather enough room in one sector, if none has it yet. The best arrangement is a
-// bin-packing problem, so if no single move would do, it only drains the sectors that are likeliest
-// to.
+// Tries to gather enough room in one sector, if none has it yet. Finding the best arrangement is
+// bin packing, so if no single move would do, it only drains the likeliest sectors.
 fn Store.make_room(edit self, request: Request) -> Bool {
   proved require @is_valid(), @is_current(request)
   proved require request.cost <= @disk.sector_size

@@ -408,12 +408,12 @@ fn Store.compact(edit self, index: Size) {
 // caller has the disk let go, the sector's bytes can be read, even if it's closed meanwhile.
 inline fn Store.hold(edit self, sector: Size) {
   proved require @is_valid(), @ledger.is_in_use(sector), @layout().is_packed(sector)
+  claim @is_holding(sector)
 
   proof @open_is_tracked()
   proof @fragments_add_up(sector)
   @disk.hold(sector, is_open: @find_open(sector) is not none)
   find_live(sector, @disk, @ledger, @map, edit @held_fragments)
-  prove @is_holding(sector)
 }
 
 // Lists the live fragments of a sector that the disk has open or is holding.

@@ -3,7 +3,10 @@
 part of store
 
 // The helpers break this halfway through a change, so it can't be a claim on the type.
-pub spec fn Store.is_valid(self) -> Bool { @is_sound() and @disk.held is none }
+pub spec fn Store.is_valid(self) -> Bool {
+  opaque
+  @is_sound() and @disk.held is none
+}
 
 // The bytes on the disk that a block's entry in the map points to, which are empty if it has none.
 pub spec fn Store.stored(self, block: Int) -> [u8] { @layout().stored(block) }
