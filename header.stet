@@ -1,4 +1,4 @@
-// The header that an image starts with. README.md gives the format.
+// The header that an image starts with. FORMAT.md gives the format.
 
 part of volmap
 

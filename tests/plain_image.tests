@@ -1,4 +1,4 @@
-// The image format, written from README.md alone. It can spell images that no volume would save.
+// The image format, written from FORMAT.md alone. It can spell images that no volume would save.
 
 import crc
 import volmap { Options }
