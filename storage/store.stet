@@ -384,6 +384,11 @@ fn Store.add_slot(edit self, index: Size, block: Size, size: Size) -> Place {
   proof no_whole_is_packed(layout_of(@disk, @map), sector.number)
   @ledger.set_largest_fragment(sector.number, sector.largest_fragment)
   @notes.forget(sector.number)
+
+  // Without these steps, the proof needs a longer search than a caller's release gives it.
+  prove are_notes_true(@notes, @map.homes(), @ledger.live, @disk.sector_size)
+  prove are_wholes_unlisted(@map.homes(), @ledger)
+  prove is_tracked(@open, @disk.open_sectors, @ledger.live)
   Place { sector: sector.number, offset }
 }
 
