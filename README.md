@@ -91,7 +91,7 @@ These hold for all contents and orders of calls, and are proved of the code that
 - **Repacking adds exactly as many free sectors as it returns.** Unless it stops at `max_sectors`, it leaves at most one sector in use that's less than half live.
 - **Making a volume, reading, writing, discarding, repacking and saving always end, and never panic,** unless the count of sector reads or writes passes 2^56.
 - **Saving changes no block and no space figure,** even if it fails. It counts no write, and no more reads than there are sectors in use. The records that it gathers for an image have nothing that was overwritten or discarded.
-- **No bytes make opening or `ImageInfo.read` panic,** and opening ends once your source has no more to give. A volume that opens keeps all of these rules, and starts with 0 reads and 0 writes. The least counts that an image needs are never above those that it was saved with.
+- **No bytes make opening or `ImageInfo.read` panic,** and opening ends once your source has no more to give. A volume that opens keeps all of these rules, and starts with 0 reads and 0 writes. The least counts that an image needs are never above the counts that its header gives.
 
 The claims are on the calls in volmap.stet, saving.stet, opening.stet and header.stet, and in proofs/image.stet. They trust storage/disk.stet to count each read of a closed sector, and say nothing of what the functions that you pass do.
 
@@ -102,7 +102,7 @@ The claims are on the calls in volmap.stet, saving.stet, opening.stet and header
 - **The fill limit takes every new listing that's within it,** ranks before `NoRoom`, and does what "Choosing a limit" says.
 - **The store does what a plain version of it does.** That predicts which sectors are used, whether moving several fragments makes room, and the exact counts of reads and writes.
 - **The examples above run as shown.** The second is also simulated with runs at once, faults and crashes, and is run 200 times, eight at a time.
-- **Memory stays within the figures under "Limits".** Speed is only measured.
+- **Memory follows what's stored,** and not the disk's size. Volumes, searches, saving and opening are run under memory limits. Speed is only measured.
 
 `stet prove --thorough` checks the proofs, and `stet test --thorough --scripts` runs the tests, which include a volume of 1 GiB.
 
@@ -111,7 +111,7 @@ The claims are on the calls in volmap.stet, saving.stet, opening.stet and header
 - **Repacking can't shrink a disk whose sectors are all over half live,** though copying the blocks to a new volume can. With 1,000 sectors that are each 59% live, `repack()` frees none, and a copy fits in 600.
 - **Writes slow down with very many open sectors.** Writing 200,000 pages took 8.9 s with `open_sectors` at 2^32, and 0.4 s with 8.
 - **Searching a full disk for room is slow when pages are close in size.** With edits, discards and new listings of texts of 2,000 to 2,200 bytes, where about two calls in five were refused, a call averaged 0.16 ms with 100,000 sectors and 0.86 ms with 400,000.
-- **Your program can be released with `must only panic explicitly`,** but not with `must not panic`.
+- **A caller can release with `must only panic explicitly`,** once its own guards are proved, but not with `must not panic`.
 - **A forged image that's sound may open,** though no volume would have saved it. A forger can also ask for a volume too large for your memory, and so end your program. If you don't trust an image, check its options with `ImageInfo.read` first. Giving both counts isn't enough, since the image still sets `block_size` and `open_sectors`.
 - **What's stored has to fit in memory,** or the program ends. A sector takes memory from when it's first used, and keeps it when it's freed. A new volume takes only its map and up to 9 bytes for each sector, and a search for room may add 17 more.
 
@@ -146,10 +146,10 @@ A *new listing* is a write of anything but zeros to a block that's now zeros. If
 No edit between those sizes is then refused. If the answer is under 1, no limit can promise that. Pages of mixed sizes can usually have a much higher limit, since small ones fill the gaps.
 
 ## Saving and opening
-- **Saving** works on a full disk, and reads each closed sector in use once. [FORMAT.md](FORMAT.md) gives the image's bytes. A volume with no fill limit is saved in the format from before there were limits, so each release opens the other's images of those.
+- **Saving** works on a full disk, and reads each closed sector in use once. [FORMAT.md](FORMAT.md) gives the image's bytes. A volume with no fill limit is saved as version 1, which the release from before fill limits can open too. That release's images open here with no limit.
 - **Opening** gives the same blocks, space figures and fill limit. To resize, write `Volume.open(source, sector_count: 200, block_count: 5000)`, and the limit then applies to the new disk.
 - **A volume opens on a disk of its own size or any larger one,** even if edits have passed the allowance. A smaller disk has to have the sectors in use, and an allowance that covers the used bytes. Blocks that shared a sector still do, so repack before you save if you want to shrink.
-- **An image ends** when your source returns none, or 1,000 empty pieces in a row, and the source isn't asked again. So a source that has to wait for its bytes should wait, and not return empty pieces meanwhile.
+- **An image ends** when your source returns none, or 1,000 empty pieces in a row, and the source isn't asked again. Fewer are passed over. A source that has to wait for its bytes should wait, and not return empty pieces meanwhile.
 - **If your function fails,** either call fails with your own failure. Neither holds the whole image.
 
 | Opening fails with | When |
