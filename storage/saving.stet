@@ -33,7 +33,6 @@ pub fn Store.save_sector_of(edit self, block: Size, edit out: List<u8>) {
       invariant record.are_current(out, layout),
         out.size <= old out.size + 2 * total_cost(@held_fragments[..i])
 
-      proof @block_is_charged(fragment.block)
       stored = bytes[fragment.start..fragment.start + fragment.size]
       record.put(edit out, i == 0, fragment.block, stored, proof_only(layout))
     }

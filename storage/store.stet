@@ -415,7 +415,6 @@ inline fn Store.hold(edit self, sector: Size) {
   proved require @is_valid(), @ledger.is_in_use(sector), @layout().is_packed(sector)
   claim @is_holding(sector)
 
-  proof @open_is_tracked()
   proof @fragments_add_up(sector)
   @disk.hold(sector, is_open: @find_open(sector) is not none)
   find_live(sector, @disk, @ledger, @map, edit @held_fragments)
